@@ -1,0 +1,146 @@
+// How an egg grows from silence into an adult with a song.
+import ./wiring { Hands, Mix, Wiring, hands_off, silence }
+
+// The tape has room for this many beats. A fader can be held forever, so growth needs some end.
+pub const tape_length = 400
+
+// What the listener's hands did on each beat. Past the end of the list, they're off the desk.
+pub fn hands_at(touches: [Hands], beat: Size) -> Hands { touches.get(beat) else hands_off }
+
+// Whether no fader is held from beat `from` up to beat `to`.
+spec fn is_untouched(touches: [Hands], from: Int, to: Int) -> Bool {
+  every beat in from..to {
+    beat < 0 or beat >= touches.size or touches[beat] == hands_off
+  }
+}
+
+// The mix at `to` is the mix at `from` again, and got there by itself. A mix that only comes back
+// because a hand put it there says nothing about what the creature would go on to do.
+spec fn repeats(mixes: [Mix], touches: [Hands], from: Int, to: Int) -> Bool {
+  0 <= from < to < mixes.size and mixes[from] == mixes[to] and is_untouched(touches, from, to)
+}
+
+// A whole growth, with the mix at every beat. It ends at the first repeat, where the creature is
+// adult, or else where the tape runs out.
+pub type Life {
+  pub readonly wiring: Wiring,
+  pub readonly touches: List<Hands>,
+  pub readonly mixes: List<Mix>,
+  // The beat whose mix the last one repeats, or none if the creature never became adult.
+  pub readonly song_start: Size?,
+}
+  claim 1 <= @mixes.size <= tape_length + 1 and @mixes[0] == silence
+  // Each mix follows from the one before, the wiring and the touches, and from nothing else.
+  claim every beat in 0..@mixes.size - 1 {
+    @mixes[beat + 1] == @wiring.step(@mixes[beat], hands_at(@touches, beat))
+  }
+  // It's adult only when its full state repeats.
+  claim if @song_start is some(start) { repeats(@mixes, @touches, start, @mixes.size - 1) }
+  // No repeat is ever missed.
+  claim every to in 0..@mixes.size {
+    every from in 0..to {
+      if repeats(@mixes, @touches, from, to) { to == @mixes.size - 1 and @song_start is not none }
+    }
+  }
+  claim @song_start is not none or @mixes.size == tape_length + 1
+
+pub fn grow(wiring: Wiring, touches: [Hands]) -> Life {
+  claim result.wiring == wiring and result.touches == touches
+  claim terminates
+
+  var mixes: List<Mix> = [silence]
+  var untouched_from: Size = 0
+  for beat in 0..tape_length {
+    invariant mixes.size == beat + 1 and mixes[0] == silence
+    invariant every done in 0..beat {
+      mixes[done + 1] == wiring.step(mixes[done], hands_at(touches, done))
+    }
+
+    invariant untouched_from <= beat and is_untouched(touches, untouched_from, beat)
+    invariant untouched_from == 0 or hands_at(touches, untouched_from - 1) != hands_off
+    invariant every to in 0..=beat {
+      every from in 0..to { not repeats(mixes, touches, from, to) }
+    }
+
+    hands = hands_at(touches, beat)
+    mix = wiring.step(mixes[beat], hands)
+    if hands != hands_off { untouched_from = beat + 1 }
+    song_start = find_from(mixes, untouched_from, mix)
+    mixes.push(mix)
+    if song_start is not none { return Life { wiring, touches, mixes, song_start } }
+  }
+
+  Life { wiring, touches, mixes, song_start: none }
+}
+
+fn find_from(mixes: [Mix], from: Size, wanted: Mix) -> Size? {
+  claim if result is some(beat) { from <= beat < mixes.size and mixes[beat] == wanted }
+  claim if result is none {
+    every beat in from..mixes.size { mixes[beat] != wanted }
+  }
+
+  for beat in from..mixes.size {
+    if mixes[beat] == wanted { return beat }
+  }
+
+  none
+}
+
+pub fn Life.last_beat(self) -> Size { @mixes.size - 1 }
+
+pub fn Life.is_adult_at(self, beat: Size) -> Bool {
+  claim result
+    == (beat >= @last_beat()
+      and any from in 0..@last_beat() { repeats(@mixes, @touches, from, @last_beat()) })
+
+  @song_start is not none and beat >= @last_beat()
+}
+
+// Where a beat falls on the tape. An adult goes round and round the part that holds its song.
+pub fn Life.position(self, beat: Size) -> Size {
+  claim result <= @last_beat()
+
+  if beat <= @last_beat() { return beat }
+  start = @song_start else return @last_beat()
+  start + (beat - start) % (@last_beat() - start)
+}
+
+pub fn Life.mix_at(self, beat: Size) -> Mix { @mixes[@position(beat)] }
+
+// The mixes that the adult repeats forever. A chord has just one.
+pub data Song { mixes: List<Mix> }
+
+// A song is written from its lowest mix on, so that it's the same wherever a growth joined it.
+pub fn Life.song(self) -> Song? {
+  start = try @song_start
+  phrase = @mixes[start..@last_beat()]
+  lowest = try phrase.find(try phrase.min())
+  Song { mixes: phrase[lowest..] + phrase[..lowest] }
+}
+
+// The same wiring and the same touches give the same levels, for as long as the touches agree.
+pub proof fn same_touches_same_levels(one: Life, other: Life, beat: Size) {
+  require one.wiring == other.wiring and beat < one.mixes.size and beat < other.mixes.size
+  require every earlier in 0..beat {
+    hands_at(one.touches, earlier) == hands_at(other.touches, earlier)
+  }
+
+  claim one.mixes[beat] == other.mixes[beat]
+
+  if beat > 0 { same_touches_same_levels(one, other, beat - 1) }
+}
+
+// Nobody is called adult too soon. However long an adult is left to sing, each mix that's played is
+// the one that its wiring would really have led to.
+pub proof fn an_adult_never_changes(life: Life, beat: Size, next: Size) {
+  require life.is_adult_at(beat) and next == beat + 1
+  claim life.mix_at(next) == life.wiring.step(life.mix_at(beat), hands_off)
+
+  start = life.song_start else return
+  length = life.last_beat() - start
+  offset = (beat - start) % length
+  prove (next - start) % length == if offset + 1 == length { 0 } else { offset + 1 }
+  prove life.mix_at(beat) == life.mixes[start + offset]
+  prove life.mix_at(next) == life.mixes[start + offset + 1]
+  prove hands_at(life.touches, start + offset) == hands_off
+}
