@@ -111,11 +111,13 @@ pub fn Life.mix_at(self, beat: Size) -> Mix { @mixes[@position(beat)] }
 pub data Song { mixes: List<Mix> }
 
 // A song is written from its lowest mix on, so that it's the same wherever a growth joined it.
-pub fn Life.song(self) -> Song? {
-  start = try @song_start
-  phrase = @mixes[start..@last_beat()]
-  lowest = try phrase.find(try phrase.min())
+pub fn Song.of(phrase: [Mix]) -> Song {
+  lowest = phrase.find(phrase.min() else silence) else 0
   Song { mixes: phrase[lowest..] + phrase[..lowest] }
+}
+
+pub fn Life.song(self) -> Song? {
+  @song_start.map(start => Song.of(@mixes[start..@last_beat()]))
 }
 
 // The same wiring and the same touches give the same levels, for as long as the touches agree.
