@@ -7,7 +7,7 @@ import ./wiring { Inputs, Urge, Weight, Wiring, gene_count, top_level }
 
 const weights: [Weight; 6] = [-2, -1, -1, 1, 1, 2]
 
-// About one random wiring in twelve is lively, so this many tries all but never run out.
+// About one random wiring in twenty is lively, so this many tries all but never run out.
 const most_tries = 400
 
 pub fn find(seed: Int) -> Wiring {
@@ -36,12 +36,13 @@ fn random_wiring(edit rng: Rng) -> Wiring {
   Wiring { genes }
 }
 
-// A lively egg takes a while to settle, has other songs in it, and gives a hand time to find one.
+// A lively egg takes a while to settle, and has a few other songs in it. Its sensitive moments are
+// rare enough to be worth waiting for, and one is long enough for a hand to catch.
 fn is_lively(wiring: Wiring) -> Bool {
   life = growth.grow(wiring, [])
-  24 <= life.last_beat() <= 52
-    and moments.repertoire(wiring).size >= 3
-    and has_wide_moment(moments.tips(life))
+  if not 24 <= life.last_beat() <= 52 { return false }
+  tips = moments.tips(life)
+  tips.size <= 48 and has_wide_moment(tips) and 3 <= moments.repertoire(wiring).size <= 6
 }
 
 fn has_wide_moment(tips: [Tip]) -> Bool {
