@@ -1,0 +1,49 @@
+// The egg that's on the desk, and the listener's hands on it.
+import ../rules/moments
+import ../rules/session { Session }
+import ../rules/starters
+import ../rules/wiring { Gene, Level, gene_count }
+
+pub var session = Session(starters.first, [])
+pub var is_playing = false
+
+pub live life = @session.life
+pub live tips = moments.tips(@life)
+
+pub fn is_sensitive(gene: Gene) -> Bool {
+  @tips.any(tip => tip.beat == @session.beat and tip.gene == gene)
+}
+
+pub fn toggle_playing() {
+  @is_playing = not @is_playing and not @session.is_out_of_tape()
+}
+
+pub fn pause() { @is_playing = false }
+
+pub fn advance() { @session.advance() }
+
+pub fn seek(beat: Size) { @session.seek(beat) }
+
+pub fn erase_touches() { @session = Session(@life.wiring, []) }
+
+pub fn grab(gene: Gene) { @session.grab(gene) }
+
+pub fn slide(gene: Gene, level: Level) { @session.slide(gene, level) }
+
+pub fn lift(gene: Gene) { @session.lift(gene) }
+
+pub fn toggle_latch(gene: Gene) { @session.toggle_latch(gene) }
+
+// A key or a button that's let go in another window is never reported.
+task lift_fingers_on_leaving {
+  loop {
+    await Window.wait_for(["blur"])
+    for gene in 0..gene_count { lift(gene) }
+  }
+}
+
+task stop_at_end_of_tape {
+  run while @session.is_out_of_tape()
+
+  pause()
+}

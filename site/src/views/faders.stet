@@ -1,0 +1,93 @@
+// The eight channel strips.
+import ../rules/parts { Part }
+import ../rules/wiring { Level, top_level }
+import ../state/desk
+
+pub view Faders() {
+  <div class="strips">
+    for part in Part.all { <Strip part={part}/> }
+  </div>
+}
+
+view Strip(part: Part) {
+  live is_held = desk.session.grips[part.gene()] is not none
+  live is_sensitive = desk.is_sensitive(part.gene()) and not @is_held
+
+  <div class="strip" class.held={@is_held} class.sensitive={@is_sensitive} style.color={part.color}>
+    <p class="lamp">
+      if @is_sensitive { "Hold me" }
+    </p>
+    <Fader part={part}/>
+    <button
+      class="latch"
+      aria-label="Hold {part.label}"
+      aria-pressed={@is_held}
+      disabled={not desk.session.is_growing()}
+      on.click={desk.toggle_latch(part.gene())}
+    >
+      "Hold" <kbd>"{part.gene() + 1}"</kbd>
+    </button>
+    <p class="scribble"><b>{part.label}</b><small>{part.voice}</small></p>
+  </div>
+}
+
+// Which pointer has a fader, and where both of them were when it was pressed.
+data Drag { pointer: Int, y: F64, level: Level }
+
+// The share of a fader's height that its cap travels through, as in faders.css.
+const travel = 0.8
+
+// A press anywhere in the slot holds the fader where it is, since a moving cap is hard to hit.
+view Fader(part: Part) {
+  var drag: Drag? = none
+
+  live gene = part.gene()
+  live level = desk.session.level(@gene)
+
+  fn press(event: PointerEvent) {
+    if event.button != 0 { return }
+    @drag = Drag { pointer: event.id, y: event.client_y, level: @level }
+    desk.grab(@gene)
+  }
+
+  fn follow(event: PointerEvent) {
+    start = @drag else return
+    if start.pointer != event.id { return }
+    notches = (start.y - event.client_y) / (event.height * travel) * F64(top_level)
+    desk.slide(@gene, (F64(start.level) + notches).round().to_int_clamped(0, top_level))
+  }
+
+  fn release(event: PointerEvent) {
+    if @drag?.pointer != event.id { return }
+    @drag = none
+    desk.lift(@gene)
+  }
+
+  fn nudge(notches: Int) {
+    desk.grab(@gene)
+    desk.slide(@gene, (@level + notches).clamp(0, top_level))
+    desk.lift(@gene)
+  }
+
+  <div
+    class="fader"
+    role="slider"
+    tabindex="0"
+    aria-label={part.label}
+    aria-orientation="vertical"
+    aria-valuemin="0"
+    aria-valuemax={top_level}
+    aria-valuenow={@level}
+    aria-readonly={not desk.session.is_growing()}
+    style.--level={@level}
+    on.pointerdown={press(event)}
+    on.pointermove={follow(event)}
+    on.pointerup={release(event)}
+    on.pointercancel={release(event)}
+    on.keydown.up.prevent={nudge(1)}
+    on.keydown.down.prevent={nudge(-1)}
+  >
+    <div class="slot"><div class="glow"></div></div>
+    <div class="cap">"{@level}"</div>
+  </div>
+}

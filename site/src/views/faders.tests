@@ -1,0 +1,89 @@
+import test_tabs { css, open_tab, wait }
+
+import ../steps { beat, fader, levels, step }
+
+with test_tabs
+
+// The levels in these tests were worked out apart from the page, from the first egg's wiring.
+test "the faders follow the genes, two beats a second, until they're paused" {
+  tab = open_tab("/")
+  expect levels(tab) == "0 0 0 0 0 0 0 0"
+  tab.click("Play")
+  wait(2200ms)
+  expect beat(tab) == "5" and levels(tab) == "5 1 0 5 5 0 0 3"
+  tab.click("Pause")
+  wait(5s)
+  step(tab, 1)
+  expect beat(tab) == "6" and levels(tab) == "6 2 0 6 6 1 0 4"
+}
+
+test "the tempo changes the pace, and not the levels" {
+  tab = open_tab("/")
+  tab.type("Tempo", "240")
+  tab.click("Play")
+  wait(1100ms)
+  expect beat(tab) == "5" and levels(tab) == "5 1 0 5 5 0 0 3"
+}
+
+test "only the crest's lamp lights at beat 11" {
+  tab = open_tab("/")
+  step(tab, 10)
+  expect tab.count(css(".sensitive")) == 0
+  step(tab, 1)
+  expect tab.texts(css(".sensitive .scribble b")) == ["Crest"]
+  expect tab.texts(css(".sensitive .lamp")) == ["Hold me"]
+}
+
+test "a latched fader stays put, and moves again once it's freed" {
+  tab = open_tab("/")
+  step(tab, 2)
+  tab.click("Hold Belly")
+  step(tab, 2)
+  expect levels(tab) == "2 0 0 4 4 0 0 2"
+  tab.click("Hold Belly")
+  step(tab, 1)
+  expect levels(tab) == "3 1 0 5 5 0 0 3"
+}
+
+test "the arrow keys set a fader for one beat, and erasing forgets it" {
+  tab = open_tab("/")
+  expect tab.is_disabled("Erase touches")
+  for _ in 0..3 { tab.press_in(fader("Tail"), "up") }
+  step(tab, 1)
+  expect levels(tab) == "1 0 3 1 1 0 0 0"
+  tab.click("Rewind")
+  step(tab, 1)
+  expect levels(tab) == "1 0 3 1 1 0 0 0"
+  tab.click("Erase touches")
+  step(tab, 1)
+  expect levels(tab) == "1 0 1 1 1 0 0 0"
+}
+
+test "a press holds a fader where it is, and a drag takes it no further than its end" {
+  tab = open_tab("/")
+  tab.click("Play")
+  wait(700ms)
+  tab.point_at(fader("Belly"), 20.0, 20.0)
+  tab.pointer_down()
+  wait(1s)
+  expect levels(tab) == "2 0 0 4 4 0 0 2"
+  notch = tab.bounding_box(fader("Belly")).height * 0.8 / 7.0
+  tab.point_at(fader("Belly"), 20.0, 20.0 + notch)
+  expect levels(tab).starts_with("1 ")
+  tab.point_at(fader("Belly"), 20.0, 20.0 + notch * 5.0)
+  expect levels(tab).starts_with("0 ")
+  tab.pointer_up()
+  wait(1s)
+  expect levels(tab).starts_with("1 ") and tab.count(css(".held")) == 0
+}
+
+test "two fingers hold two faders, and an interrupted touch lets both go" {
+  tab = open_tab("/")
+  tab.click("Play")
+  tab.finger_down(fader("Belly"), 20.0, 20.0)
+  tab.finger_down(fader("Wings"), 20.0, 20.0, finger: 2)
+  wait(1200ms)
+  expect tab.texts(css(".held .scribble b")) == ["Belly", "Wings"]
+  tab.cancel_touch()
+  expect tab.count(css(".held")) == 0
+}
