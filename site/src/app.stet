@@ -2,6 +2,7 @@ import widgets/tooltips
 
 import ./state/clock
 import ./views/faders { Faders }
+import ./views/tape { Tape }
 import ./views/transport { Transport }
 
 view Page() {
@@ -10,6 +11,7 @@ view Page() {
     <main>
       <section class="console" aria-label="The desk">
         <Transport/>
+        <Tape/>
         <Faders/>
       </section>
     </main>
