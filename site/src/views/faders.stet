@@ -1,19 +1,30 @@
-// The eight channel strips.
+// The eight channel strips, under their cables.
 import ../rules/parts { Part }
 import ../rules/wiring { Level, top_level }
 import ../state/desk
+import ./cables { Cables }
 
 pub view Faders() {
-  <div class="strips">
-    for part in Part.all { <Strip part={part}/> }
+  var chosen: Part? = none
+
+  <Cables wiring={desk.life.wiring} mix={desk.session.mix()} chosen={@chosen}/>
+  <div class="strips" on.pointerleave={@chosen = none} on.focusout={@chosen = none}>
+    for part in Part.all { <Strip part={part} on.choose={@chosen = part}/> }
   </div>
 }
 
-view Strip(part: Part) {
+view Strip(part: Part, on.choose) {
   live is_held = desk.session.grips[part.gene()] is not none
   live is_sensitive = desk.is_sensitive(part.gene()) and not @is_held
 
-  <div class="strip" class.held={@is_held} class.sensitive={@is_sensitive} style.color={part.color}>
+  <div
+    class="strip"
+    class.held={@is_held}
+    class.sensitive={@is_sensitive}
+    style.color={part.color}
+    on.pointerenter={on.choose()}
+    on.focusin={on.choose()}
+  >
     <p class="lamp">
       if @is_sensitive { "Hold me" }
     </p>

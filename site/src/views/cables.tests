@@ -1,0 +1,19 @@
+import test_tabs { css, open_tab }
+
+import ../rules/samples { wired }
+import ../steps { fader }
+
+test "a cable runs from the pushing gene's outlet to a plug on the one that it pushes" {
+  [cable] = cables(wired([], [(2, -1, 0)])) else panic("there should be one cable")
+  expect cable.path().starts_with("M218 66C") and cable.path().ends_with(" 42 66")
+}
+
+test "pointing at a channel says what pushes it" with test_tabs {
+  tab = open_tab("/")
+  expect tab.count(css(".cable")) == 23 and tab.count(css(".cable.suppresses")) == 10
+  tab.hover(fader("Belly"))
+  expect tab.is_visible("Belly: raised by Feet, suppressed by Tail and Crest.")
+  tab.focus(fader("Feet"))
+  expect tab.is_visible("Feet: raised by Belly and Throat (strongly) and Ears.")
+  expect tab.texts(css(".cable.chosen")) == ["+", "+", "+"]
+}
