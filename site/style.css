@@ -1,6 +1,6 @@
 @import "stet/look";
 
-@palette { color: #f5c95c }
+@palette { color: #f5c95c; gray: cool }
 
 :root {
   --font-heading: "Iowan Old Style", "Palatino Linotype", Palatino, Georgia, "Liberation Serif", serif;
@@ -31,6 +31,13 @@ body {
   padding: 12px 0;
 }
 .top h1 { margin: 0; font: italic 500 26px var(--font-heading); }
+
+.studio {
+  display: grid;
+  grid-template-columns: 340px minmax(0, 1fr);
+  align-items: start;
+  gap: 24px;
+}
 
 /* The desk has a wooden cheek at each side. */
 .console {

@@ -1,5 +1,5 @@
 // One egg on the desk: its growth so far, the playhead, and the faders that are being held.
-import ./growth { Life, hands_at }
+import ./growth { Life, Song, hands_at }
 import ./wiring { Gene, Hands, Level, Mix, Wiring, gene_count, hands_off }
 
 // A finger, or a key, holds a fader until it's lifted, and a latch until it's pressed again. A
@@ -85,6 +85,17 @@ pub fn Session.advance(edit self) {
     is_over = grip.holder == :tap or not @is_growing()
     @grips[gene] = if is_over { none } else { Grip { ..grip, has_played: true } }
   }
+}
+
+// The song that it would grow if every fader were let go now, counting the taps that would leave.
+pub fn Session.outlook(self) -> Song? {
+  var released = copy self
+  for gene in 0..gene_count {
+    if @grips[gene]?.holder == :latch { released.toggle_latch(gene) } else { released.lift(gene) }
+  }
+
+  released.advance()
+  released.life.song()
 }
 
 // Moves the playhead, and lets go of every fader. The touches stay on the tape.

@@ -52,6 +52,14 @@ test "rewinding plays the touches back, and a new one replaces those after it" {
   expect not session.is_replaying()
 }
 
+test "the outlook counts a touch that hasn't been played yet" {
+  var session = Session(rivals(), [])
+  session.grab(1)
+  session.slide(1, 6)
+  expect session.outlook()?.mixes == [[0, 6, 0, 0, 0, 0, 0, 0]]
+  expect session.life.song()?.mixes == [[7, 0, 0, 0, 0, 0, 0, 0]]
+}
+
 test "an adult's faders can't be held" {
   var session = Session(chase(), [])
   session.play(5)

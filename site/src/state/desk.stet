@@ -1,4 +1,5 @@
 // The egg that's on the desk, and the listener's hands on it.
+import ../rules/growth
 import ../rules/moments
 import ../rules/session { Session }
 import ../rules/starters
@@ -10,8 +11,16 @@ pub var is_playing = false
 pub live life = @session.life
 pub live tips = moments.tips(@life)
 
+live wiring = @life.wiring
+live untouched_song = growth.grow(@wiring, []).song()
+pub live outlook = @session.outlook()
+
+// Whether the touches have led to some song other than the one that the egg grows alone.
+pub live is_tipped = @outlook is not none and @outlook != @untouched_song
+
+// A moment is judged with the other faders free, so none is offered while one is held.
 pub fn is_sensitive(gene: Gene) -> Bool {
-  @tips.any(tip => tip.beat == @session.beat and tip.gene == gene)
+  not @session.is_held() and @tips.any(tip => tip.beat == @session.beat and tip.gene == gene)
 }
 
 pub fn toggle_playing() {

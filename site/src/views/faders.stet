@@ -15,7 +15,7 @@ pub view Faders() {
 
 view Strip(part: Part, on.choose) {
   live is_held = desk.session.grips[part.gene()] is not none
-  live is_sensitive = desk.is_sensitive(part.gene()) and not @is_held
+  live is_sensitive = desk.is_sensitive(part.gene())
 
   <div
     class="strip"

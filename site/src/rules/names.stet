@@ -1,0 +1,53 @@
+// Names for songs and creatures. The same song or wiring always gets the same one.
+import ./growth { Song }
+import ./wiring { Inputs, Wiring }
+
+const moods: List<Str> = [
+  "Amber", "Velvet", "Drowsy", "Copper", "Tidal", "Paper", "Moonlit", "Mossy", "Breezy", "Hollow",
+  "Golden", "Rainy", "Crooked", "Silver", "Smoky", "Orchard", "Winter", "Harbor", "Clockwork",
+  "Feather", "Midnight", "Honey", "Thistle", "Glass", "Ember", "Willow", "Lunar", "Pebble",
+  "Indigo", "Meadow", "Attic", "Cinnamon", "Foggy", "Marble", "Sunday", "Juniper", "Coral",
+]
+
+const first_sounds: List<Str> = [
+  "Bo", "Mi", "Lu", "Ta", "Fe", "Zu", "Pi", "No", "Wi", "Ko", "Su", "Da", "Ro", "Vi", "Ju", "Ha",
+  "Qui",
+]
+
+const last_sounds: List<Str> = [
+  "mo", "ra", "bble", "ffin", "lo", "ki", "na", "dge", "po", "zzle", "mble", "sha", "bo",
+]
+
+// Stirs numbers into one that's never negative, for choosing names and looks.
+fn stir(numbers: [Int]) -> Int {
+  var stirred = 7
+  for number in numbers { stirred = (stirred * 8191 + number).floor_mod(1_000_003) }
+  stirred
+}
+
+pub fn gene_number(inputs: Inputs) -> Int {
+  stir(inputs.weights.map(weight => Int(weight)) + [Int(inputs.urge), 0])
+}
+
+table form(beats: Int) -> Str {
+  1                 => "Chord"
+  2                 => "Trill"
+  3 or 6 or 9 or 12 => "Waltz"
+  4..=11            => "Jig"
+  13..=23           => "Round"
+  else              => "Ballad"
+}
+
+pub fn song_title(song: Song) -> Text {
+  number = stir(song.mixes.flat_map(mix => mix.map(level => Int(level))))
+  "{moods[number % moods.size]} {form(song.mixes.size)}"
+}
+
+pub fn song_shape(song: Song) -> Text {
+  if song.mixes.size == 1 { "a held chord" } else { "a phrase of {song.mixes.size} beats" }
+}
+
+pub fn egg_name(wiring: Wiring) -> Text {
+  number = stir(wiring.genes.map(gene_number))
+  "{first_sounds[number % first_sounds.size]}{last_sounds[number % last_sounds.size]}"
+}

@@ -1,0 +1,43 @@
+.incubator { text-align: center; }
+
+svg { display: block; width: 100%; max-height: 34vh; overflow: visible; }
+
+.halo {
+  fill: oklch(0.72 0.14 var(--hue));
+  opacity: calc(0.1 + var(--loudness) * 0.34);
+  filter: blur(30px);
+  scale: 0.8;
+  transition: opacity var(--glide);
+}
+
+.embryo {
+  opacity: 0.92;
+  transform: translateY(14px) rotate(-14deg) scale(var(--size));
+  transition: transform 0.7s cubic-bezier(0.3, 1.5, 0.6, 1), opacity 0.7s;
+}
+.hatched .embryo { opacity: 1; transform: translateY(6px) scale(var(--size)); }
+
+.shell {
+  fill: oklch(0.88 0.07 var(--hue));
+  fill-opacity: 0.16;
+  transition: transform 0.9s ease-out, fill-opacity 0.9s;
+}
+.hatched .upper { fill-opacity: 0; transform: translate(90px, -70px) rotate(50deg) scale(0.6); }
+.hatched .lower { fill-opacity: 0.9; transform: translate(-122px, 92px) rotate(-22deg) scale(0.3); }
+
+.gloss { fill: none; stroke: oklch(0.92 0.06 var(--hue)); stroke-width: 2; transition: opacity 0.2s; }
+.shine { stroke: #fff8; stroke-width: 7; stroke-linecap: round; }
+.hatched .gloss { opacity: 0; }
+
+h2 { margin: 4px 0 2px; font: italic 500 28px/1.2 var(--font-heading); }
+
+/* This keeps its height, so that what's below it stays still as the words change. */
+.report { height: 76px; }
+.report p { margin: 0; text-wrap: balance; }
+.outlook { font-size: 14px; font-weight: 600; }
+.tipped .outlook { color: var(--lamp); }
+.report .advice { margin-top: 4px; color: var(--muted-foreground); font-size: 13px; }
+
+@media (prefers-reduced-motion: reduce) {
+  .embryo, .shell { transition: none; }
+}

@@ -1,0 +1,55 @@
+import test_tabs { BrowserTab, css, open_tab, wait }
+
+import ../steps { beat, step }
+
+with test_tabs
+
+fn outlook(tab: BrowserTab) -> Text { tab.texts(css(".outlook")).join("") }
+
+test "an egg hatches on the beat that repeats, and not one beat sooner" {
+  tab = open_tab("/")
+  tab.type("Playhead", "42")
+  expect tab.name_of(css(".incubator svg")) == "Miki, in the egg"
+  expect outlook(tab).starts_with("Heading for ") and outlook(tab).ends_with("a phrase of 32 beats")
+  step(tab, 1)
+  expect tab.name_of(css(".incubator svg")) == "Miki, hatched"
+  expect tab.is_visible("Adult, since beat 43 repeated beat 11.") and tab.is_disabled("Hold Tail")
+}
+
+test "holding a lit fader for four beats tips the song, as the page says it will" {
+  tab = open_tab("/")
+  tab.type("Playhead", "11")
+  expect tab.is_visible("When a fader's lamp lights, hold it for four beats to tip the song.")
+  tab.click("Hold Crest")
+  expect tab.is_visible("Play or step, to record this hold.")
+  step(tab, 3)
+  expect outlook(tab).ends_with("a phrase of 32 beats") and tab.count(css(".tipped")) == 0
+  step(tab, 1)
+  expect outlook(tab) == "Let go now for Rainy Waltz, a phrase of 9 beats"
+  tab.click("Hold Crest")
+  expect tab.is_visible("Tipped! That's not the song it would have grown alone.")
+  tab.click("Play")
+  wait(15s)
+  expect outlook(tab) == "Sings Rainy Waltz, a phrase of 9 beats"
+  expect tab.is_visible("Adult, since beat 37 repeated beat 28.")
+}
+
+test "the creature's parts move with their own faders" {
+  tab = open_tab("/")
+  tab.type("Playhead", "17")
+  for (part, level) in [("feet", 7), ("tail", 1), ("wings", 3), ("crest", 5), ("lantern", 4)] {
+    expect tab.count(css(".part-{part}[style*='--level: {level}']")) > 0
+  }
+}
+
+test "a latch that's left on runs the tape out, and a rewind recovers" {
+  set_time_limit(2m)
+  tab = open_tab("/")
+  tab.click("Hold Tail")
+  tab.click("Play")
+  wait(210s)
+  expect beat(tab) == "400" and tab.is_disabled("Play")
+  expect tab.is_visible("No mix repeated in 400 beats. Rewind and try another touch.")
+  tab.click("Erase touches")
+  expect tab.is_visible("Press Play, and listen to it grow.")
+}
