@@ -1,6 +1,17 @@
 // Steps and questions that the page tests share.
 import test_tabs { BrowserTab, css }
 
+import ./sound/score { Note }
+import ./sound/speaker { Speaker }
+
+// A test reads what this was given from the port's calls.
+pub data FakeSpeaker {}
+
+pub FakeSpeaker is Speaker {
+  fn play(self, _notes: List<Note>, _beat_seconds: F64) {}
+  fn set_volume(self, _volume: F64) {}
+}
+
 // The eight faders' levels, as in "1 0 1 1 1 0 0 0".
 pub fn levels(tab: BrowserTab) -> Text { tab.texts(css(".cap")).join(" ") }
 

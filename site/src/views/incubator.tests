@@ -1,8 +1,9 @@
 import test_tabs { BrowserTab, css, open_tab, wait }
 
-import ../steps { beat, step }
+import ../sound/speaker { Speaker }
+import ../steps { FakeSpeaker, beat, step }
 
-with test_tabs
+with test_tabs, Speaker = FakeSpeaker {}
 
 fn outlook(tab: BrowserTab) -> Text { tab.texts(css(".outlook")).join("") }
 

@@ -1,8 +1,9 @@
 import test_tabs { BrowserTab, css, open_tab }
 
-import ../steps { beat, levels, step }
+import ../sound/speaker { Speaker }
+import ../steps { FakeSpeaker, beat, levels, step }
 
-with test_tabs
+with test_tabs, Speaker = FakeSpeaker {}
 
 fn has_moment(tab: BrowserTab, at: Int, gene: Int) -> Bool {
   tab.count(css("rect.moment[x='{at}'][y='{gene * 9 + 1}']")) == 1

@@ -1,0 +1,77 @@
+// Turns fader levels into notes. A fader's level sets both the pitch and the loudness of its voice.
+import ../rules/growth { Life }
+import ../rules/parts { Part }
+import ../rules/wiring { Mix, top_level }
+
+// `pitch` is a MIDI number, `loudness` is up to 1, and `start` and `length` are in beats.
+pub data Note { part: Part, pitch: Int, loudness: F64, start: F64, length: F64 }
+
+// `ladder` has the pitches for levels 1 to 7. A fader that moves always sounds, and one that stands
+// still sounds at each x of its `rhythm`. `start` is how far into the beat the voice comes in.
+data Line { ladder: [Int; 7], rhythm: Str, start: F64 = 0.0 }
+
+// All but the bass keep to one pentatonic scale, so any mix of any creatures is in harmony. The
+// bass has one more note, which lets it change the chord under them.
+table line(part: Part) -> Line {
+  :belly   => Line { ladder: [38, 40, 42, 43, 45, 47, 50], rhythm: "x..x..x." }
+  :feet    => Line { ladder: [45, 47, 50, 52, 54, 57, 59], rhythm: "x.xxx.x." }
+  :tail    => Line { ladder: [57, 59, 62, 64, 66, 69, 71], rhythm: "xx.x.xx.", start: 0.5 }
+  :wings   => Line { ladder: [52, 54, 57, 59, 62, 64, 66], rhythm: "x.x.x.x." }
+  :throat  => Line { ladder: [54, 57, 59, 62, 64, 66, 69], rhythm: ".x.x.x.x" }
+  :ears    => Line { ladder: [62, 64, 66, 69, 71, 74, 76], rhythm: "x.x..x.x", start: 0.25 }
+  :crest   => Line { ladder: [64, 66, 69, 71, 74, 76, 78], rhythm: "x..x.x.." }
+  :lantern => Line { ladder: [71, 74, 76, 78, 81, 83, 86], rhythm: ".x...x..", start: 0.75 }
+}
+
+// The notes of one beat of a growth, or of the song that follows it.
+pub fn notes_at(life: Life, beat: Size) -> List<Note> {
+  notes(life.mix_at(max(beat, 1) - 1), life.mix_at(beat), beat)
+}
+
+pub fn notes(before: Mix, mix: Mix, beat: Size) -> List<Note> {
+  Part.all.filter_map(part => note(part, before, mix, beat))
+}
+
+fn note(part: Part, before: Mix, mix: Mix, beat: Size) -> Note? {
+  // A fader that's all the way down is silent, and one that has just moved is always heard.
+  claim if mix[part.gene()] == 0 { result is none }
+  claim if 0 != mix[part.gene()] and mix[part.gene()] != before[part.gene()] { result is not none }
+
+  level = mix[part.gene()]
+  has_moved = level != before[part.gene()]
+  voice = line(part)
+  if level == 0 or not (has_moved or voice.rhythm[beat % voice.rhythm.size] == 'x') { return none }
+
+  // A moving fader stands out, so that the ear follows whatever is changing.
+  accent = if has_moved { 1.0 } else { 0.7 }
+  Note {
+    part,
+    pitch: voice.ladder[level - 1],
+    loudness: accent * (0.3 + 0.7 * F64(level) / F64(top_level)),
+    start: voice.start,
+    length: if has_moved { 1.0 } else { 2.0 },
+  }
+}
+
+pub fn frequency(pitch: Int) -> F64 { 440.0 * 2.0.pow(F64(pitch - 69) / 12.0) }
+
+expect frequency(57) == 220.0
+
+test "a higher fader plays a higher and louder note" {
+  level = each(1..top_level)
+  var lower = wiring.silence, higher = wiring.silence
+  lower.fill(level)
+  higher.fill(level + 1)
+  (low, high) = (notes(wiring.silence, lower, 0), notes(wiring.silence, higher, 0))
+  expect low.map(note => note.part) == Part.all
+  for gene, note in high {
+    expect note.pitch > low[gene].pitch and note.loudness > low[gene].loudness
+  }
+}
+
+test "a chord keeps sounding all its voices, though nothing moves" {
+  chord: Mix = [7, 0, 3, 3, 1, 0, 2, 5]
+  bar = each(0..8)
+  heard = [0, 1, 2, 3].flat_map(beat => notes(chord, chord, bar + beat)).map(note => note.part)
+  expect Part.all.filter(part => not heard.has(part)) == [:feet, :ears]
+}
