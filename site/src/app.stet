@@ -1,4 +1,5 @@
 import icons { Icon }
+import widgets/toasts
 import widgets/tooltips
 
 import ./sound/speaker { Speaker, WebAudio }
@@ -32,6 +33,7 @@ view Page() {
         <Faders/>
       </section>
     </main>
+    <toasts.ToastList/>
     <tooltips.Tooltips/>
   </div>
 }

@@ -9,6 +9,7 @@ pub var tempo: Tempo = 120
 pub var is_muted = false
 
 pub live beat_length = 1m / @tempo
+pub live beat_seconds = 60.0 / F64(@tempo)
 
 pub fn set_tempo(beats_a_minute: Tempo) { @tempo = beats_a_minute }
 
@@ -19,7 +20,7 @@ pub fn toggle_mute() {
 
 fn play_beat() {
   desk.advance()
-  Speaker.play(score.notes_at(desk.life, desk.session.beat), F64(@beat_length.ms()) / 1000.0)
+  Speaker.play(score.notes_at(desk.life, desk.session.beat), @beat_seconds)
 }
 
 // Plays one beat of the desk, and stops.

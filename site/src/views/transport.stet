@@ -3,6 +3,7 @@ import icons { Icon }
 
 import ../state/clock
 import ../state/desk
+import ./sharing { Sharing }
 
 pub view Transport() {
   <div class="transport">
@@ -50,5 +51,6 @@ pub view Transport() {
         on.input={clock.set_tempo(value)}
       />
     </label>
+    <Sharing/>
   </div>
 }
