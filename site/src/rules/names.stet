@@ -51,3 +51,16 @@ pub fn egg_name(wiring: Wiring) -> Text {
   number = stir(wiring.genes.map(gene_number))
   "{first_sounds[number % first_sounds.size]}{last_sounds[number % last_sounds.size]}"
 }
+
+// A name that's taken gets a number, as in "Miki 2".
+pub fn unused(name: Str, taken: [Text]) -> Text {
+  var free: Text = name, number = 1
+  while taken.has(free) {
+    number += 1
+    free = "{name} {number}"
+  }
+
+  free
+}
+
+expect unused("Miki", ["Bolo"]) == "Miki" and unused("Miki", ["Miki 2", "Miki"]) == "Miki 3"

@@ -1,0 +1,145 @@
+// Everything that a listener owns: the eggs on the tray, and the grown creatures.
+import json { Json }
+
+import ./breeding { Adult, Egg, Lineage, Picks }
+import ./care { Activity, Care }
+import ./names
+import ./session { Session }
+import ./starters
+import ./wiring { Wiring }
+
+pub data Creature is Json {
+  key id: Int,
+  name: Text,
+  adult: Adult,
+  lineage: Lineage,
+  care: Care = Care {},
+}
+
+pub type Nest {
+  // The newest egg is first. There's always one, so that the desk is never empty.
+  pub readonly eggs: List<Egg>,
+  pub readonly creatures: List<Creature> = [],
+  next_id: Int = 1,
+  // The creatures' care is counted up to this time, in milliseconds since 1970.
+  counted_until: Size = 0,
+}
+  claim @eggs.size > 0
+
+pub Nest is Json
+
+pub type Refusal = not_adult | already_kept | same_creature | gone | needs_care | same_egg
+
+pub fn Nest.new() -> Nest {
+  wirings = [starters.first, starters.second, starters.third]
+  Nest { eggs: wirings.map(wiring => Egg { name: names.egg_name(wiring), wiring }) }
+}
+
+pub fn Nest.egg(self, wiring: Wiring) -> Egg? { @eggs.first_where(egg => egg.wiring == wiring) }
+
+pub fn Nest.creature(self, id: Int) -> Creature? { @creatures.first_where(it => it.id == id) }
+
+pub fn Nest.twin_of(self, adult: Adult) -> Creature? {
+  @creatures.first_where(it => it.adult.is_same_as(adult))
+}
+
+// Returns the egg with this wiring, which is put on the tray unless it's there already.
+pub fn Nest.add_egg(edit self, wiring: Wiring, lineage: Lineage) -> Egg {
+  claim result.wiring == wiring and @eggs.has(result)
+  claim identical(@creatures, old @creatures)
+
+  if @egg(wiring) is some(egg) { return egg }
+  name = names.unused(names.egg_name(wiring), @eggs.map(egg => egg.name))
+  egg = Egg { name, wiring, lineage }
+  @eggs.insert(0, egg)
+  egg
+}
+
+pub fn Nest.discard_egg(edit self, wiring: Wiring) {
+  others = @eggs.filter(egg => egg.wiring != wiring)
+  if not others.is_empty() { @eggs = others }
+}
+
+// Moves the creature that has grown on the desk into the nest.
+pub fn Nest.keep(edit self, egg: Egg, session: Session) -> Creature {
+  claim if succeeds {
+    session.is_adult() and @creatures == old @creatures + [result]
+  }
+
+  claim if succeeds {
+    result.adult.wiring == session.life.wiring and result.adult.touches == session.life.touches
+  }
+
+  claim if fails { identical(self, old self) }
+
+  if not session.is_adult() { fail Refusal.not_adult }
+  adult = Adult.of(session.life.wiring, session.life.touches) else fail Refusal.not_adult
+  if @twin_of(adult) is not none { fail Refusal.already_kept }
+  name = names.unused(egg.name, @creatures.map(it => it.name))
+  creature = Creature { id: @next_id, name, adult, lineage: egg.lineage }
+  @next_id += 1
+  @creatures.push(creature)
+  creature
+}
+
+pub fn Nest.release(edit self, id: Int) { @creatures.retain(it => it.id != id) }
+
+pub fn Nest.feed(edit self, id: Int) {
+  if @creature(id) is some(creature) { @set_care(id, creature.care.fed()) }
+}
+
+// Lays the egg of two creatures, which leaves them both hungrier and more tired.
+pub fn Nest.cross(edit self, first_id: Int, second_id: Int, picks: Picks) -> Egg {
+  claim if succeeds {
+    first_id != second_id and @eggs.has(result) and any first in old @creatures {
+      first.id == first_id and first.care.can_cross() and any second in old @creatures {
+        second.id == second_id
+          and second.care.can_cross()
+          and result.wiring == breeding.cross(first.adult, second.adult, picks)
+      }
+    }
+  }
+
+  claim if fails { identical(self, old self) }
+
+  if first_id == second_id { fail Refusal.same_creature }
+  first = @creature(first_id) else fail Refusal.gone
+  second = @creature(second_id) else fail Refusal.gone
+  if not (first.care.can_cross() and second.care.can_cross()) { fail Refusal.needs_care }
+  wiring = breeding.cross(first.adult, second.adult, picks)
+  if @egg(wiring) is not none { fail Refusal.same_egg }
+
+  @set_care(first_id, first.care.after_crossing())
+  @set_care(second_id, second.care.after_crossing())
+  generation = max(first.lineage.generation, second.lineage.generation) + 1
+  @add_egg(wiring, Lineage { parents: [first.name, second.name], generation })
+}
+
+fn Nest.set_care(edit self, id: Int, care: Care) {
+  for edit creature in @creatures {
+    if creature.id == id { creature.care = care }
+  }
+}
+
+// Any time that hasn't been counted as noise was quiet, including while the page was closed. If the
+// clock has been set back, counting starts again from there.
+pub fn Nest.rest_until(edit self, now: Size) {
+  quiet = max(now - @counted_until, 0)
+  for edit creature in @creatures { creature.care = creature.care.after(:resting, quiet) }
+  if quiet > 0 or @is_ahead_of(now) { @counted_until = now }
+}
+
+// Noise is counted a beat ahead, so only a lead of more than any beat means a changed clock.
+pub fn Nest.is_ahead_of(self, now: Size) -> Bool { @counted_until - now > 2000 }
+
+// Counts a sound that starts now. The singers make it, and the others have to listen.
+pub fn Nest.hear(edit self, now: Size, milliseconds: u16, singers: [Int]) {
+  @rest_until(now)
+  noise = max(now + milliseconds - @counted_until, 0)
+  for edit creature in @creatures {
+    activity: Activity = if singers.has(creature.id) { :singing } else { :listening }
+    creature.care = creature.care.after(activity, noise)
+  }
+
+  @counted_until += noise
+}

@@ -1,0 +1,86 @@
+import ./care { percent }
+import ./samples { chase, holding, rivals }
+import ./wiring { Hands }
+import ./growth
+
+const half_each: Picks = [:first, :second, :first, :second, :first, :second, :first, :second]
+
+fn Nest.raise(edit self, wiring: Wiring, touches: [Hands]) -> Creature {
+  var session = Session(wiring, touches)
+  session.seek(growth.tape_length)
+  egg = @add_egg(wiring, Lineage {})
+  @keep(egg, session)
+}
+
+// Two creatures, with ids 1 and 2, which have been fed and have had six seconds of quiet.
+fn ready_pair() -> Nest {
+  var nest = Nest()
+  for wiring in [chase(), rivals()] { nest.feed(nest.raise(wiring, []).id) }
+  nest.rest_until(6000)
+  nest
+}
+
+fn meters(nest: Nest) -> List<(Int, Int)> {
+  nest.creatures.map(it => (percent(it.care.food), percent(it.care.rest)))
+}
+
+test "an embryo can't be kept, even one beat before it's adult" {
+  var nest = Nest(), session = Session(starters.first, [])
+  session.seek(42)
+  expect nest.keep(copy nest.eggs[0], session) fails :not_adult
+}
+
+test "an egg's creature is kept once for each song, under a name of its own" {
+  var nest = Nest()
+  name = nest.raise(rivals(), []).name
+  expect nest.raise(rivals(), [holding(5, 1)]) fails :already_kept
+  expect nest.raise(rivals(), List.filled(4, holding(0, 0))).name == "{name} 2"
+}
+
+test "crossing lays an egg of the next generation, and costs both parents" {
+  var nest = ready_pair()
+  expect meters(nest) == [(64, 50), (64, 50)]
+  egg = nest.cross(1, 2, half_each)
+  expect nest.eggs[0] == egg and egg.wiring == samples.wired([3, 6], [(1, -2, 0), (0, -2, 1)])
+  expect egg.lineage == Lineage { parents: nest.creatures.map(it => it.name), generation: 2 }
+  expect meters(nest) == [(24, 10), (24, 10)]
+  expect nest.cross(2, 1, half_each) fails :needs_care
+}
+
+test "crossing is refused if it makes no sense, or no new egg" {
+  var nest = ready_pair()
+  expect nest.cross(1, 1, half_each) fails :same_creature
+  expect nest.cross(1, 2, [:second; 8]) fails :same_egg
+  nest.release(2)
+  expect nest.cross(1, 2, half_each) fails :gone
+}
+
+test "the time between beats isn't quiet, and the time after them is" {
+  var nest = ready_pair()
+  for beat in 0..60 { nest.hear(6000 + beat * 500, 500, [2]) }
+  expect meters(nest) == [(62, 40), (54, 30)]
+  nest.rest_until(36_000 + 6000)
+  expect meters(nest) == [(61, 50), (54, 40)]
+}
+
+test "two sounds at once, as from two tabs, are counted as one" {
+  var once = ready_pair(), twice = ready_pair()
+  once.hear(6000, 500, [])
+  for _ in 0..2 { twice.hear(6000, 500, []) }
+  expect once == twice
+}
+
+test "creatures still rest after the clock is set back" {
+  var nest = Nest()
+  nest.rest_until(9_000_000_000_000)
+  _ = nest.raise(chase(), [])
+  nest.rest_until(1000)
+  nest.rest_until(7000)
+  expect meters(nest) == [(29, 50)]
+}
+
+test "the last egg can't be discarded" {
+  var nest = Nest()
+  for egg in copy nest.eggs { nest.discard_egg(egg.wiring) }
+  expect nest.eggs.map(egg => egg.wiring) == [starters.third]
+}
