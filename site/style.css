@@ -39,6 +39,18 @@ body {
   gap: 24px;
 }
 
+.bench { display: grid; gap: 14px; }
+
+.caps {
+  margin: 0 0 6px;
+  color: var(--muted-foreground);
+  font: 600 11px var(--font-sans);
+  letter-spacing: 0.09em;
+  text-transform: uppercase;
+}
+
+.thumbnail { display: block; width: 100%; height: 100%; }
+
 /* The desk has a wooden cheek at each side. */
 .console {
   display: grid;

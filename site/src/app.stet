@@ -1,4 +1,5 @@
 import icons { Icon }
+import widgets/dialog
 import widgets/toasts
 import widgets/tooltips
 
@@ -6,8 +7,10 @@ import ./sound/speaker { Speaker, WebAudio }
 import ./state/clock
 import ./views/faders { Faders }
 import ./views/incubator { Incubator }
+import ./views/songs { Songs }
 import ./views/tape { Tape }
 import ./views/transport { Transport }
+import ./views/tray { Tray }
 
 with Speaker = WebAudio {}
 
@@ -26,13 +29,18 @@ view Page() {
       </button>
     </header>
     <main class="studio">
-      <Incubator/>
+      <div class="bench">
+        <Incubator/>
+        <Songs/>
+        <Tray/>
+      </div>
       <section class="console" aria-label="The desk">
         <Transport/>
         <Tape/>
         <Faders/>
       </section>
     </main>
+    <dialog.ConfirmDialog/>
     <toasts.ToastList/>
     <tooltips.Tooltips/>
   </div>

@@ -22,3 +22,11 @@ pub fn step(tab: BrowserTab, beats: Int) {
 }
 
 pub fn fader(label: Str) -> Text { css(".fader[aria-label={label}]") }
+
+// Holds the first egg's crest from beat 11 to beat 15, after which it's adult at beat 37.
+pub fn tip_first_egg(tab: BrowserTab) {
+  tab.type("Playhead", "11")
+  tab.click("Hold Crest")
+  step(tab, 4)
+  tab.click("Hold Crest")
+}

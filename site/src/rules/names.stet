@@ -1,4 +1,5 @@
 // Names for songs and creatures. The same song or wiring always gets the same one.
+import ./breeding { Lineage }
 import ./growth { Song }
 import ./wiring { Inputs, Wiring }
 
@@ -50,6 +51,11 @@ pub fn song_shape(song: Song) -> Text {
 pub fn egg_name(wiring: Wiring) -> Text {
   number = stir(wiring.genes.map(gene_number))
   "{first_sounds[number % first_sounds.size]}{last_sounds[number % last_sounds.size]}"
+}
+
+pub fn descent(lineage: Lineage) -> Text {
+  if lineage.parents.is_empty() { return "Found in the wild" }
+  "Child of {lineage.parents.join(" and ")}, generation {lineage.generation}"
 }
 
 // A name that's taken gets a number, as in "Miki 2".

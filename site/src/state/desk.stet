@@ -1,17 +1,19 @@
 // The egg that's on the desk, and the listener's hands on it.
+import ../rules/breeding { Egg }
 import ../rules/growth
 import ../rules/moments
 import ../rules/session { Session }
-import ../rules/starters
-import ../rules/wiring { Gene, Level, gene_count }
+import ../rules/wiring { Gene, Hands, Level, gene_count }
+import ./home
 
-pub var session = Session(starters.first, [])
+pub var egg = home.eggs[0]
+pub var session = Session(home.eggs[0].wiring, [])
 pub var is_playing = false
 
 pub live life = @session.life
 pub live tips = moments.tips(@life)
 
-live wiring = @life.wiring
+pub live wiring = @life.wiring
 live untouched_song = growth.grow(@wiring, []).song()
 pub live outlook = @session.outlook()
 
@@ -21,6 +23,18 @@ pub live is_tipped = @outlook is not none and @outlook != @untouched_song
 // A moment is judged with the other faders free, so none is offered while one is held.
 pub fn is_sensitive(gene: Gene) -> Bool {
   not @session.is_held() and @tips.any(tip => tip.beat == @session.beat and tip.gene == gene)
+}
+
+// Puts an egg on the desk, with any touches that are to be played back.
+pub fn load(egg: Egg, touches: [Hands]) {
+  @egg = egg
+  @session = Session(egg.wiring, touches)
+  pause()
+}
+
+pub fn replay(egg: Egg, touches: [Hands]) {
+  load(egg, touches)
+  @is_playing = true
 }
 
 pub fn toggle_playing() {

@@ -29,10 +29,12 @@ svg { display: block; width: 100%; max-height: 34vh; overflow: visible; }
 .shine { stroke: #fff8; stroke-width: 7; stroke-linecap: round; }
 .hatched .gloss { opacity: 0; }
 
-h2 { margin: 4px 0 2px; font: italic 500 28px/1.2 var(--font-heading); }
+h2 { margin: 4px 0 0; font: italic 500 28px/1.2 var(--font-heading); }
+
+.lineage { margin: 0 0 8px; color: var(--muted-foreground); font-size: 12px; }
 
 /* This keeps its height, so that what's below it stays still as the words change. */
-.report { height: 76px; }
+.report { min-height: 62px; }
 .report p { margin: 0; text-wrap: balance; }
 .outlook { font-size: 14px; font-weight: 600; }
 .tipped .outlook { color: var(--lamp); }

@@ -15,7 +15,7 @@ fn embryo_size(beat: Size) -> F64 { 0.3 + 0.7 * F64(beat) / (F64(beat) + 14.0) }
 
 pub view Incubator() {
   live is_adult = desk.session.is_adult()
-  live name = names.egg_name(desk.life.wiring)
+  live name = desk.egg.name
 
   <section class="incubator" aria-label="The incubator">
     <svg
@@ -42,6 +42,7 @@ pub view Incubator() {
       </g>
     </svg>
     <h2>{@name}</h2>
+    <p class="lineage">{names.descent(desk.egg.lineage)}</p>
     <Report/>
   </section>
 }

@@ -1,4 +1,5 @@
 // Draws a run of mixes as eight lanes, one above another. A beat is one unit wide.
+import ../rules/growth { Song }
 import ../rules/parts { Part }
 import ../rules/wiring { Gene, Level, Mix, gene_count }
 
@@ -22,4 +23,18 @@ pub view Lanes(mixes: [Mix]) {
   for part in Part.all {
     <path class="lane" d={outline(mixes, part.gene())} fill={part.color}/>
   }
+}
+
+// Every thumbnail has the same number of beats, so that a short phrase is seen to repeat.
+const thumbnail_beats = 32
+
+pub view Thumbnail(song: Song) {
+  <svg
+    class="thumbnail"
+    viewBox="0 0 {thumbnail_beats} {height}"
+    preserveAspectRatio="none"
+    aria-hidden="true"
+  >
+    <Lanes mixes={List.filled_by(thumbnail_beats, beat => song.mixes[beat % song.mixes.size])}/>
+  </svg>
 }

@@ -3,7 +3,6 @@ import browser
 import icons { Icon }
 import widgets/toasts
 
-import ../rules/names
 import ../sound/recording
 import ../state/clock
 import ../state/desk
@@ -11,7 +10,7 @@ import ../state/desk
 action download() {
   skip if running
 
-  name = names.egg_name(desk.life.wiring)
+  name = copy desk.egg.name
   sound = await recording.record(copy desk.life, clock.beat_seconds) catch _ {
     toasts.show("This browser couldn't make the recording.", kind: :error)
     return
