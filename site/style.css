@@ -35,8 +35,9 @@ body {
 .studio {
   display: grid;
   grid-template-columns: 340px minmax(0, 1fr);
+  grid-template-rows: auto 1fr;
   align-items: start;
-  gap: 24px;
+  gap: 10px 24px;
 }
 
 .bench { display: grid; gap: 14px; }
@@ -51,9 +52,15 @@ body {
 
 .thumbnail { display: block; width: 100%; height: 100%; }
 
+[role="tablist"] { border: 0; box-shadow: none; }
+[role="tabpanel"] { margin: 0; padding: 0; }
+
 /* The desk has a wooden cheek at each side. */
 .console {
   display: grid;
+  grid-area: 1 / 2 / 3;
+  grid-template-rows: auto auto auto 1fr;
+  min-height: min(100dvh - 84px, 860px);
   grid-template-columns: minmax(0, 1fr);
   border-radius: 14px;
   border-inline: 12px solid #6b4029;

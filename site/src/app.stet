@@ -1,12 +1,16 @@
 import icons { Icon }
 import widgets/dialog
+import widgets/tabs
 import widgets/toasts
 import widgets/tooltips
 
 import ./sound/speaker { Speaker, WebAudio }
 import ./state/clock
+import ./state/home
+import ./state/place { Place }
 import ./views/faders { Faders }
 import ./views/incubator { Incubator }
+import ./views/nest_room { NestRoom }
 import ./views/songs { Songs }
 import ./views/tape { Tape }
 import ./views/transport { Transport }
@@ -18,6 +22,20 @@ view Page() {
   <div class="app dark" style.--glide="{clock.beat_length.ms() * 3 / 5}ms">
     <header class="top">
       <h1>"The Mixing Desk Embryo"</h1>
+      <tabs.Tabs
+        id="places"
+        aria-label="Places"
+        items={Place.all}
+        selected={place.current}
+        on.select={place.go(value)}
+      >
+        view label(tab) {
+          match tab {
+            :desk => "Desk"
+            :nest => "Nest ({home.creatures.size})"
+          }
+        }
+      </tabs.Tabs>
       <button
         class="ghost icon end"
         aria-label="Mute"
@@ -28,20 +46,31 @@ view Page() {
         <Icon name={if clock.is_muted { icons.volume_x } else { icons.volume_2 }}/>
       </button>
     </header>
-    <main class="studio">
-      <div class="bench">
-        <Incubator/>
-        <Songs/>
-        <Tray/>
-      </div>
-      <section class="console" aria-label="The desk">
-        <Transport/>
-        <Tape/>
-        <Faders/>
-      </section>
+    <main>
+      <tabs.Panel id="places">
+        match place.current {
+          :desk => <Studio/>
+          :nest => <NestRoom/>
+        }
+      </tabs.Panel>
     </main>
     <dialog.ConfirmDialog/>
     <toasts.ToastList/>
     <tooltips.Tooltips/>
+  </div>
+}
+
+view Studio() {
+  <div class="studio">
+    <Incubator/>
+    <section class="console" aria-label="The desk">
+      <Transport/>
+      <Tape/>
+      <Faders/>
+    </section>
+    <div class="bench">
+      <Songs/>
+      <Tray/>
+    </div>
   </div>
 }

@@ -30,3 +30,12 @@ pub fn tip_first_egg(tab: BrowserTab) {
   step(tab, 4)
   tab.click("Hold Crest")
 }
+
+// Skips to the end of the growth that's on the desk, and keeps the creature.
+pub fn keep(tab: BrowserTab) {
+  tab.type("Playhead", tab.attribute("Playhead", "max") else "")
+  tab.click("Keep in the nest")
+}
+
+// Each creature's food and then its rest, as in "30% 40%".
+pub fn meters(tab: BrowserTab) -> Text { tab.texts(css(".gauge .figure")).join(" ") }

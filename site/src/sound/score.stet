@@ -53,6 +53,23 @@ fn note(part: Part, before: Mix, mix: Mix, beat: Size) -> Note? {
   }
 }
 
+// Several creatures at once are each turned down, so that a choir is about as loud as a solo.
+pub fn together(singers: [List<Note>]) -> List<Note> {
+  share = 1.0 / F64(singers.size).sqrt()
+  singers.flat_map(sung => sung.map(note => Note { ..note, loudness: note.loudness * share }))
+}
+
+// The little run that a creature sings when it's fed.
+pub fn thanks() -> List<Note> {
+  List.filled_by(3, index => Note {
+    part: :tail,
+    pitch: [74, 78, 81][index],
+    loudness: 0.6,
+    start: F64(index) * 0.2,
+    length: 0.2,
+  })
+}
+
 pub fn frequency(pitch: Int) -> F64 { 440.0 * 2.0.pow(F64(pitch - 69) / 12.0) }
 
 expect frequency(57) == 220.0

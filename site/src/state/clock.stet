@@ -1,7 +1,9 @@
 // The beat that everything in the room keeps to.
 import ../sound/score
 import ../sound/speaker { Speaker }
+import ./choir
 import ./desk
+import ./home
 
 pub type Tempo = Int where 50 <= it <= 240
 
@@ -10,6 +12,7 @@ pub var is_muted = false
 
 pub live beat_length = 1m / @tempo
 pub live beat_seconds = 60.0 / F64(@tempo)
+pub live is_quiet = not desk.is_playing and choir.singers.is_empty()
 
 pub fn set_tempo(beats_a_minute: Tempo) { @tempo = beats_a_minute }
 
@@ -18,23 +21,35 @@ pub fn toggle_mute() {
   Speaker.set_volume(if @is_muted { 0.0 } else { 1.0 })
 }
 
-fn play_beat() {
-  desk.advance()
-  Speaker.play(score.notes_at(desk.life, desk.session.beat), @beat_seconds)
+// The creatures hear the desk and each other even when the listener has muted the page.
+fn play_beat(has_desk: Bool) {
+  var voices = choir.next_notes()
+  if has_desk {
+    desk.advance()
+    voices.push(score.notes_at(desk.life, desk.session.beat))
+  }
+
+  Speaker.play(score.together(voices), @beat_seconds)
+  home.hear(@beat_length, choir.singers.map(singer => singer.id))
 }
 
 // Plays one beat of the desk, and stops.
 pub fn step() {
   desk.pause()
-  play_beat()
+  play_beat(true)
+}
+
+pub fn hush() {
+  desk.pause()
+  choir.stop_all()
 }
 
 task keep_time {
-  run while desk.is_playing
+  run while not @is_quiet
 
   var due = Clock.monotonic()
   loop {
-    play_beat()
+    play_beat(desk.is_playing)
 
     // Beats are counted from when they were due, so that a late timer doesn't drag the tempo. But
     // after a long stall, the missed beats aren't played in a rush.

@@ -55,13 +55,17 @@ pub fn slide(gene: Gene, level: Level) { @session.slide(gene, level) }
 
 pub fn lift(gene: Gene) { @session.lift(gene) }
 
+pub fn lift_all() {
+  for gene in 0..gene_count { lift(gene) }
+}
+
 pub fn toggle_latch(gene: Gene) { @session.toggle_latch(gene) }
 
 // A key or a button that's let go in another window is never reported.
 task lift_fingers_on_leaving {
   loop {
     await Window.wait_for(["blur"])
-    for gene in 0..gene_count { lift(gene) }
+    lift_all()
   }
 }
 

@@ -1,8 +1,9 @@
 // The nest, which is saved in the browser.
 import storage
 
-import ../rules/breeding { Egg, Lineage }
-import ../rules/nest { Nest }
+import ../rules/breeding { Adult, Egg, Lineage }
+import ../rules/nest { Creature, Nest }
+import ../rules/session { Session }
 import ../rules/wiring { Wiring }
 
 live saved = storage.slot("nest", Nest())
@@ -44,3 +45,19 @@ pub fn add_egg(wiring: Wiring, lineage: Lineage) -> Egg {
 }
 
 pub fn discard_egg(wiring: Wiring) { change(home => home.discard_egg(wiring)) }
+
+pub fn keep(egg: Egg, session: Session) -> Creature { change(home => home.keep(egg, session)) }
+
+pub fn twin_of(adult: Adult) -> Creature? { @saved.value.twin_of(adult) }
+
+pub fn creature(id: Int) -> Creature? { @creatures.first_where(it => it.id == id) }
+
+pub fn feed(id: Int) { change(home => home.feed(id)) }
+
+pub fn release(id: Int) { change(home => home.release(id)) }
+
+pub fn hear(length: Duration, singers: [Int]) {
+  if @creatures.is_empty() { return }
+  time = time_now()
+  change(home => home.hear(time, u16(length.ms()), singers))
+}

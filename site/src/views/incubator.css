@@ -40,6 +40,8 @@ h2 { margin: 4px 0 0; font: italic 500 28px/1.2 var(--font-heading); }
 .tipped .outlook { color: var(--lamp); }
 .report .advice { margin-top: 4px; color: var(--muted-foreground); font-size: 13px; }
 
+.keep { min-height: 36px; }
+
 @media (prefers-reduced-motion: reduce) {
   .embryo, .shell { transition: none; }
 }

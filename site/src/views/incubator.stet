@@ -1,7 +1,10 @@
 // The egg that's on the desk, held up to the light, and a few words on how it's doing.
+import ../rules/breeding { Adult }
 import ../rules/growth
 import ../rules/names
 import ../state/desk
+import ../state/home
+import ../state/place
 import ./creature { Creature }
 
 // The shell is in two halves, which meet along a crack.
@@ -44,7 +47,32 @@ pub view Incubator() {
     <h2>{@name}</h2>
     <p class="lineage">{names.descent(desk.egg.lineage)}</p>
     <Report/>
+    <Keep/>
   </section>
+}
+
+fn keep() {
+  desk.pause()
+
+  // The only refusal that can come is that another tab kept it first, and then it's in the nest
+  // too.
+  _ = home.keep(desk.egg, desk.session) catch _ {}
+  place.go(:nest)
+}
+
+view Keep() {
+  live twin =
+    Adult.of(desk.wiring, desk.life.touches).map(adult => home.twin_of(adult)?.name) else none
+
+  <div class="keep">
+    if desk.session.is_adult() {
+      if @twin is some(name) {
+        <button on.click={place.go(:nest)}>"Visit {name} in the nest"</button>
+      } else {
+        <button class="primary" on.click={keep()}>"Keep in the nest"</button>
+      }
+    }
+  </div>
 }
 
 view Report() {

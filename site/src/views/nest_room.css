@@ -1,0 +1,20 @@
+header {
+  display: flex;
+  flex-wrap: wrap;
+  align-items: center;
+  gap: 8px 12px;
+  margin: 4px 0 16px;
+  padding: 10px 14px;
+  border-radius: 12px;
+  background: #ffffff0a;
+}
+.noise { display: flex; flex: 1 1 18rem; align-items: center; gap: 10px; margin: 0; }
+
+.perches {
+  display: grid;
+  grid-template-columns: repeat(auto-fill, minmax(270px, 1fr));
+  gap: 16px;
+  outline: none;
+}
+
+.empty { margin-top: 18vh; }

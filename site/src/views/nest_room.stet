@@ -1,0 +1,43 @@
+// The nest, where grown creatures sing, eat and sleep.
+import icons { Icon }
+
+import ../state/choir
+import ../state/clock
+import ../state/desk
+import ../state/home
+import ../state/place
+import ./perch { Perch }
+
+fn noise() -> Text {
+  singers = choir.singers.size.with_noun("creature is", "creatures are")
+  match (desk.is_playing, choir.singers.is_empty()) {
+    (false, true) => "All is quiet, so everyone can rest."
+    (true, true) => "The desk is playing, so nobody can rest."
+    (false, false) => "{singers} singing, so nobody can rest."
+    (true, false) => "The desk is playing and {singers} singing, so nobody can rest."
+  }
+}
+
+pub view NestRoom() {
+  if home.creatures.is_empty() {
+    <div class="empty">
+      <Icon name={icons.egg}/>
+      <h2>"Nobody lives here yet"</h2>
+      <p>
+        "Grow an egg until its mix repeats, and then keep the creature. With two, you can breed."
+      </p>
+      <button class="primary" on.click={place.go(:desk)}>"Go to the desk"</button>
+    </div>
+    return
+  }
+
+  <header>
+    <p class="noise" role="status">
+      <Icon name={if clock.is_quiet { icons.moon } else { icons.audio_lines }}/>{noise()}
+    </p>
+    <button disabled={clock.is_quiet} on.click={clock.hush()}>"Hush"</button>
+  </header>
+  <div class="perches" tabindex="-1">
+    for creature in home.creatures { <Perch creature={creature}/> }
+  </div>
+}

@@ -1,0 +1,103 @@
+import test_tabs { css, open_tab, wait }
+
+import ../sound/speaker { Speaker }
+import ../steps { FakeSpeaker, keep, meters, tip_first_egg }
+
+with test_tabs, Speaker = FakeSpeaker {}
+
+test "the empty nest says how to fill it, and an embryo can't be kept" {
+  tab = open_tab("/")
+  tab.click("Nest (0)")
+  expect tab.is_visible("Nobody lives here yet")
+  tab.click("Go to the desk")
+  tab.type("Playhead", "42")
+  expect not tab.is_visible("Keep in the nest")
+  keep(tab)
+  expect tab.texts(css(".perch h2")) == ["Miki"] and tab.is_visible("Nest (1)")
+}
+
+test "one egg gives a creature for each song, and each can be replayed from its touches" {
+  tab = open_tab("/")
+  keep(tab)
+  tab.click("Desk")
+  expect tab.is_visible("Visit Miki in the nest") and not tab.is_visible("Keep in the nest")
+  tip_first_egg(tab)
+  keep(tab)
+  tab.reload()
+  tab.click("Nest (2)")
+  expect tab.texts(css(".perch small")) == ["a phrase of 32 beats", "a phrase of 9 beats"]
+  tab.click("Replay Miki 2's growth")
+  wait(20s)
+  expect tab.is_visible("Adult, since beat 37 repeated beat 28.")
+  expect tab.is_visible("Visit Miki 2 in the nest")
+}
+
+test "a hatchling needs food and quiet, and can't be overfed" {
+  tab = open_tab("/")
+  keep(tab)
+  expect meters(tab) == "30% 40%" and tab.is_visible("Needs food and quiet")
+  tab.click("Feed Miki")
+  expect tab.is_visible("Needs quiet")
+  wait(6500ms)
+  expect meters(tab) == "64% 50%" and tab.is_visible("Ready to cross")
+  tab.click("Feed Miki")
+  expect tab.is_disabled("Feed Miki")
+}
+
+test "the desk tires the nest, even when it's muted, until it's hushed" {
+  tab = open_tab("/")
+  keep(tab)
+  tab.click("Mute")
+  tab.click("Desk")
+  tab.click("Play")
+  tab.click("Nest (1)")
+  wait(28s)
+  expect meters(tab) == "27% 30%" and tab.is_visible("The desk is playing, so nobody can rest.")
+  tab.click("Hush")
+  wait(1m)
+  expect meters(tab) == "22% 100%" and tab.is_visible("All is quiet, so everyone can rest.")
+}
+
+test "a creature sings its own song until it's worn out" {
+  tab = open_tab("/")
+  tip_first_egg(tab)
+  keep(tab)
+  tab.click("Sing, Miki")
+  expect tab.is_visible("1 creature is singing, so nobody can rest.")
+  wait(59s)
+  expect tab.count(css(".singing")) == 1
+
+  // In this song the Belly stays at the top, and the Tail at the bottom.
+  sung = Speaker.play.calls.flat_map(call => call.args.notes)
+  expect sung.any(note => note.part == :belly) and not sung.any(note => note.part == :tail)
+  expect sung.all(note => note.part != :belly or note.pitch == 50)
+  wait(2s)
+  expect tab.count(css(".singing")) == 0 and tab.is_disabled("Sing, Miki")
+}
+
+test "a creature rests, and gets hungry, while the page is closed" {
+  tab = open_tab("/")
+  keep(tab)
+  tab.close()
+  wait(72h)
+  later = open_tab("/")
+  later.click("Nest (1)")
+  expect meters(later) == "0% 100%" and later.is_disabled("Sing, Miki")
+}
+
+test "two tabs share one nest, and a singer that one releases stops in the other" {
+  tab = open_tab("/")
+  keep(tab)
+  tab.click("Sing, Miki")
+  other = open_tab("/")
+  other.click("Nest (1)")
+  other.click("Feed Miki")
+  wait(1s)
+  expect meters(tab) == "64% 39%"
+  other.click("Release Miki")
+  other.click("Release")
+  wait(1s)
+  beats = Speaker.play.calls.size
+  wait(2s)
+  expect tab.is_visible("Nobody lives here yet") and Speaker.play.calls.size == beats
+}

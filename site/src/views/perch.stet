@@ -1,0 +1,153 @@
+// One grown creature, with its needs and what can be done for it.
+import icons { Icon }
+import widgets/dialog
+
+import ../rules/care { Care, Meter }
+import ../rules/names
+import ../rules/nest { Creature }
+import ../rules/parts { Part }
+import ../rules/wiring { Mix }
+import ../sound/score
+import ../sound/speaker { Speaker }
+import ../state/choir
+import ../state/clock
+import ../state/desk
+import ../state/home
+import ../state/place
+import ./creature as picture
+import ./plot
+
+// While this runs, the creature is shown eating.
+action feed(id: Int) {
+  restart if running for id
+
+  home.feed(id)
+  if clock.is_quiet { Speaker.play(score.thanks(), 0.5) }
+  await sleep(700ms)
+}
+
+action release(id: Int, name: Text) {
+  skip if running
+
+  detail = "It leaves the nest for good. Its children stay."
+  if await dialog.confirm(
+    "Release {name}?",
+    detail: detail,
+    accept: "Release",
+    is_destructive: true,
+  ) {
+    home.release(id)
+  }
+}
+
+// Its egg goes back on the tray if it had been discarded.
+fn replay(creature: Creature) {
+  desk.replay(home.add_egg(creature.adult.wiring, creature.lineage), creature.adult.touches)
+  place.go(:desk)
+}
+
+pub fn condition(needs: Care) -> Str {
+  match (needs.is_hungry(), needs.is_tired()) {
+    (true, true) => "Needs food and quiet"
+    (true, false) => "Needs food"
+    (false, true) => "Needs quiet"
+    (false, false) => "Ready to cross"
+  }
+}
+
+// A creature that isn't singing holds a pose from its song, and opens its mouth only to eat.
+pub fn pose(take mix: Mix, is_eating: Bool) -> Mix {
+  mix[Part.throat.gene()] = if is_eating { 7 } else { 1 }
+  mix
+}
+
+pub view Perch(creature: Creature) {
+  live adult = creature.adult
+  live life = @adult.life()
+  live singing = choir.mix_of(creature.id)
+  live is_eating = feed.running_for(creature.id)
+  live face: picture.Face = if @singing is not none or @is_eating {
+    :awake
+  } else if clock.is_quiet and creature.care.rest < care.full {
+    :asleep
+  } else if creature.care.can_cross() {
+    :awake
+  } else {
+    :weary
+  }
+
+  song = @life.song() else return
+
+  <article
+    class="perch"
+    class.singing={@singing is not none}
+    style.--hue={picture.hue(@adult.wiring)}
+  >
+    <svg viewBox="-125 -100 250 190" aria-hidden="true">
+      <ellipse class="cushion" cy="70" rx="72" ry="13"/>
+      <picture.Creature
+        wiring={@adult.wiring}
+        mix={@singing else pose(song.mixes[0], @is_eating)}
+        face={@face}
+      />
+      if @face == :asleep { <text class="snore" x="58" y="-54">"z z z"</text> }
+      if @is_eating { <text class="morsel">"♪"</text> }
+    </svg>
+    <h2>{creature.name}</h2>
+    <p class="muted">{names.descent(creature.lineage)}</p>
+    <div class="song">
+      <span><plot.Thumbnail song={song}/></span>
+      <p><b>{names.song_title(song)}</b><small>{names.song_shape(song)}</small></p>
+    </div>
+    <Gauge label="Food" meter={creature.care.food}/>
+    <Gauge label="Rest" meter={creature.care.rest}/>
+    <p class="condition" class.ready={creature.care.can_cross()}>{condition(creature.care)}</p>
+    <Buttons creature={creature} is_singing={@singing is not none}/>
+  </article>
+}
+
+view Gauge(label: Str, meter: Meter) {
+  percent = care.percent(meter)
+
+  <div class="gauge" class.low={meter < care.enough_to_cross}>
+    <span>{label}</span>
+    <span class="bar"><span style.width="{percent}%"></span></span>
+    <span class="figure">"{percent}%"</span>
+  </div>
+}
+
+view Buttons(creature: Creature, is_singing: Bool) {
+  <footer>
+    <button
+      aria-label="Feed {creature.name}"
+      disabled={creature.care.is_full()}
+      on.click={feed(creature.id)}
+    >
+      "Feed"
+    </button>
+    <button
+      aria-label="Sing, {creature.name}"
+      aria-pressed={is_singing}
+      disabled={not is_singing and not creature.care.can_start_singing()}
+      on.click={if is_singing { choir.stop(creature.id) } else { choir.start(creature) }}
+    >
+      <Icon name={if is_singing { icons.square } else { icons.music }}/>"Sing"
+    </button>
+    <button
+      class="ghost icon end"
+      aria-label="Replay {creature.name}'s growth"
+      data-tip="Replay its growth on the desk"
+      on.click={replay(creature)}
+    >
+      <Icon name={icons.sliders_vertical}/>
+    </button>
+    <button
+      class="ghost icon"
+      aria-label="Release {creature.name}"
+      data-tip="Release it"
+      on.click={release(creature.id, creature.name)}
+    >
+      <Icon name={icons.door_open}/>
+    </button>
+  </footer>
+}
