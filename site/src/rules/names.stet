@@ -1,5 +1,6 @@
-// Names for songs and creatures. The same song or wiring always gets the same one.
+// Names and descriptions of songs and creatures. The same song or wiring always gets the same name.
 import ./breeding { Lineage }
+import ./care { Care }
 import ./growth { Song }
 import ./wiring { Inputs, Wiring }
 
@@ -56,6 +57,15 @@ pub fn egg_name(wiring: Wiring) -> Text {
 pub fn descent(lineage: Lineage) -> Text {
   if lineage.parents.is_empty() { return "Found in the wild" }
   "Child of {lineage.parents.join(" and ")}, generation {lineage.generation}"
+}
+
+pub fn condition(needs: Care) -> Str {
+  match (needs.is_hungry(), needs.is_tired()) {
+    (true, true) => "Needs food and quiet"
+    (true, false) => "Needs food"
+    (false, true) => "Needs quiet"
+    (false, false) => "Ready to cross"
+  }
 }
 
 // A name that's taken gets a number, as in "Miki 2".

@@ -28,7 +28,8 @@ pub type Nest {
 
 pub Nest is Json
 
-pub type Refusal = not_adult | already_kept | same_creature | gone | needs_care | same_egg
+pub type KeepRefusal = not_adult | already_kept
+pub type CrossRefusal = same_creature | gone | needs_care | same_egg
 
 pub fn Nest.new() -> Nest {
   wirings = [starters.first, starters.second, starters.third]
@@ -72,9 +73,9 @@ pub fn Nest.keep(edit self, egg: Egg, session: Session) -> Creature {
 
   claim if fails { identical(self, old self) }
 
-  if not session.is_adult() { fail Refusal.not_adult }
-  adult = Adult.of(session.life.wiring, session.life.touches) else fail Refusal.not_adult
-  if @twin_of(adult) is not none { fail Refusal.already_kept }
+  if not session.is_adult() { fail KeepRefusal.not_adult }
+  adult = Adult.of(session.life.wiring, session.life.touches) else fail KeepRefusal.not_adult
+  if @twin_of(adult) is not none { fail KeepRefusal.already_kept }
   name = names.unused(egg.name, @creatures.map(it => it.name))
   creature = Creature { id: @next_id, name, adult, lineage: egg.lineage }
   @next_id += 1
@@ -102,12 +103,12 @@ pub fn Nest.cross(edit self, first_id: Int, second_id: Int, picks: Picks) -> Egg
 
   claim if fails { identical(self, old self) }
 
-  if first_id == second_id { fail Refusal.same_creature }
-  first = @creature(first_id) else fail Refusal.gone
-  second = @creature(second_id) else fail Refusal.gone
-  if not (first.care.can_cross() and second.care.can_cross()) { fail Refusal.needs_care }
+  if first_id == second_id { fail CrossRefusal.same_creature }
+  first = @creature(first_id) else fail CrossRefusal.gone
+  second = @creature(second_id) else fail CrossRefusal.gone
+  if not (first.care.can_cross() and second.care.can_cross()) { fail CrossRefusal.needs_care }
   wiring = breeding.cross(first.adult, second.adult, picks)
-  if @egg(wiring) is not none { fail Refusal.same_egg }
+  if @egg(wiring) is not none { fail CrossRefusal.same_egg }
 
   @set_care(first_id, first.care.after_crossing())
   @set_care(second_id, second.care.after_crossing())

@@ -1,8 +1,8 @@
 // The nest, which is saved in the browser.
 import storage
 
-import ../rules/breeding { Adult, Egg, Lineage }
-import ../rules/nest { Creature, Nest }
+import ../rules/breeding { Adult, Egg, Lineage, Picks }
+import ../rules/nest { Creature, CrossRefusal, Nest }
 import ../rules/session { Session }
 import ../rules/wiring { Wiring }
 
@@ -55,6 +55,17 @@ pub fn creature(id: Int) -> Creature? { @creatures.first_where(it => it.id == id
 pub fn feed(id: Int) { change(home => home.feed(id)) }
 
 pub fn release(id: Int) { change(home => home.release(id)) }
+
+pub fn cross(first_id: Int, second_id: Int, picks: Picks) -> Egg {
+  change(home => home.cross(first_id, second_id, picks))
+}
+
+// Tries the crossing on a copy of the nest.
+pub fn refusal_to_cross(first_id: Int, second_id: Int, picks: Picks) -> CrossRefusal? {
+  var trial = rested(@saved.value, @now)
+  _ = trial.cross(first_id, second_id, picks) catch refusal { return refusal }
+  none
+}
 
 pub fn hear(length: Duration, singers: [Int]) {
   if @creatures.is_empty() { return }

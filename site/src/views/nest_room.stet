@@ -6,6 +6,7 @@ import ../state/clock
 import ../state/desk
 import ../state/home
 import ../state/place
+import ./crossing { Crossing }
 import ./perch { Perch }
 
 fn noise() -> Text {
@@ -19,6 +20,8 @@ fn noise() -> Text {
 }
 
 pub view NestRoom() {
+  var is_crossing = false
+
   if home.creatures.is_empty() {
     <div class="empty">
       <Icon name={icons.egg}/>
@@ -36,7 +39,15 @@ pub view NestRoom() {
       <Icon name={if clock.is_quiet { icons.moon } else { icons.audio_lines }}/>{noise()}
     </p>
     <button disabled={clock.is_quiet} on.click={clock.hush()}>"Hush"</button>
+    if home.creatures.size > 1 {
+      <button class="primary" on.click={@is_crossing = true}>
+        <Icon name={icons.egg}/>"Cross two creatures"
+      </button>
+    } else {
+      <button on.click={place.go(:desk)}>"Grow a mate"</button>
+    }
   </header>
+  if @is_crossing { <Crossing on.close={@is_crossing = false}/> }
   <div class="perches" tabindex="-1">
     for creature in home.creatures { <Perch creature={creature}/> }
   </div>

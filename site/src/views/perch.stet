@@ -2,7 +2,7 @@
 import icons { Icon }
 import widgets/dialog
 
-import ../rules/care { Care, Meter }
+import ../rules/care { Meter }
 import ../rules/names
 import ../rules/nest { Creature }
 import ../rules/parts { Part }
@@ -46,17 +46,8 @@ fn replay(creature: Creature) {
   place.go(:desk)
 }
 
-pub fn condition(needs: Care) -> Str {
-  match (needs.is_hungry(), needs.is_tired()) {
-    (true, true) => "Needs food and quiet"
-    (true, false) => "Needs food"
-    (false, true) => "Needs quiet"
-    (false, false) => "Ready to cross"
-  }
-}
-
 // A creature that isn't singing holds a pose from its song, and opens its mouth only to eat.
-pub fn pose(take mix: Mix, is_eating: Bool) -> Mix {
+fn pose(take mix: Mix, is_eating: Bool) -> Mix {
   mix[Part.throat.gene()] = if is_eating { 7 } else { 1 }
   mix
 }
@@ -101,7 +92,9 @@ pub view Perch(creature: Creature) {
     </div>
     <Gauge label="Food" meter={creature.care.food}/>
     <Gauge label="Rest" meter={creature.care.rest}/>
-    <p class="condition" class.ready={creature.care.can_cross()}>{condition(creature.care)}</p>
+    <p class="condition" class.ready={creature.care.can_cross()}>
+      {names.condition(creature.care)}
+    </p>
     <Buttons creature={creature} is_singing={@singing is not none}/>
   </article>
 }
