@@ -4,8 +4,8 @@ import json { Json }
 import ./growth { Life }
 import ./wiring { Hands, Wiring, gene_count }
 
-// The parents' names are empty for a wild egg, which is of the first generation.
-pub data Lineage is Json { parents: List<Text> = [], generation: Int = 1 }
+// A wild egg has no parents' names, and nor has a gift, which came in a link.
+pub data Lineage is Json { parents: List<Text> = [], generation: Int = 1, is_gift: Bool = false }
 
 // An egg has no place for a touch, or for a fader's level. Each one starts from silence.
 pub data Egg is Json { name: Text, wiring: Wiring, lineage: Lineage = Lineage {} }

@@ -55,6 +55,7 @@ pub fn egg_name(wiring: Wiring) -> Text {
 }
 
 pub fn descent(lineage: Lineage) -> Text {
+  if lineage.is_gift { return "A gift from a link" }
   if lineage.parents.is_empty() { return "Found in the wild" }
   "Child of {lineage.parents.join(" and ")}, generation {lineage.generation}"
 }

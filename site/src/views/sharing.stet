@@ -1,11 +1,15 @@
-// Ways to take the growth that's on the desk away with you.
+// Ways to send the growth that's on the desk to someone, and to receive one.
 import browser
 import icons { Icon }
+import router
 import widgets/toasts
 
+import ../rules/breeding { Lineage }
+import ../rules/link
 import ../sound/recording
 import ../state/clock
 import ../state/desk
+import ../state/home
 
 action download() {
   skip if running
@@ -19,7 +23,38 @@ action download() {
   Files.download(File([Uint8Array(sound)], "{name}.wav", type: "audio/wav"))
 }
 
+action copy_link() {
+  skip if running
+
+  address = "{window.location.origin}{window.location.pathname}?egg={link.write(desk.life)}"
+  if await Clipboard.write(address) {
+    toasts.show("Link copied. It grows this egg with your touches.", kind: :success)
+  } else {
+    toasts.show("This browser wouldn't copy the link.", kind: :error)
+  }
+}
+
+// The link is then taken out of the address, so that a reload doesn't bring back a discarded egg.
+task receive_link {
+  text = router.query("egg") else return
+  router.replace("?")
+  life = link.read(text) else {
+    toasts.show("That link is damaged, so its egg couldn't be read.", kind: :error)
+    return
+  }
+
+  desk.load(home.add_egg(life.wiring, Lineage { is_gift: true }), life.touches)
+}
+
 pub view Sharing() {
+  <button
+    class="icon"
+    aria-label="Copy a link"
+    data-tip="Copy a link to this growth"
+    on.click={copy_link()}
+  >
+    <Icon name={icons.link}/>
+  </button>
   <button
     class="icon"
     aria-label="Download as sound"

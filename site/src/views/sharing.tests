@@ -1,5 +1,9 @@
 import math { tau }
-import test_tabs { becomes_true, open_tab }
+import test_tabs { becomes_true, css, open_tab, wait }
+
+import ../rules/growth
+import ../rules/samples
+import ../steps { tip_first_egg }
 
 with test_tabs
 
@@ -40,4 +44,29 @@ test "the download is the growth's own music, and is neither faint nor clipped" 
   (first, fifth) = (sound[..rate / 4], sound[rate..rate + rate / 4])
   expect strength(first, 73.42) > 4.0 * strength(first, 110.0)
   expect strength(fifth, 110.0) > 4.0 * strength(fifth, 73.42)
+}
+
+test "a link plays the same growth, touches and all, in a friend's browser" {
+  tab = open_tab("/")
+  tip_first_egg(tab)
+  tab.click("Copy a link")
+  (_, some(query)) = (tab.copied() else "").cut('?') else panic("no link was copied")
+  friend = open_tab("/?{query}", browser: "friend")
+  expect friend.is_visible("Replaying its touches. Hold a fader to record over them.")
+  expect friend.count(css(".tray button")) == 3 and not friend.address().contains("egg")
+  friend.click("Play")
+  wait(20s)
+  expect friend.is_visible("Adult, since beat 37 repeated beat 28.")
+}
+
+test "a new egg in a link joins the tray" {
+  tab = open_tab("/?egg={link.write(growth.grow(samples.chase(), []))}")
+  expect tab.count(css(".tray button")) == 4 and tab.is_visible("A gift from a link")
+  expect tab.has_text(css(".outlook"), "a phrase of 4 beats")
+}
+
+test "a damaged link says so, and leaves the desk working" {
+  tab = open_tab("/?egg=AAAA")
+  expect tab.is_visible("That link is damaged, so its egg couldn't be read.")
+  expect tab.texts(css(".incubator h2")) == ["Miki"]
 }

@@ -1,0 +1,66 @@
+// A growth as a short text, for a link. Only the wiring and the touches are sent, since the levels
+// follow from them.
+import codec
+
+import ./growth { Life, tape_length }
+import ./wiring { Hands, Inputs, Urge, Weight, Wiring, gene_count, hands_off }
+
+// A gene takes a byte for its urge and one for each weight, with this added so that none is
+// negative.
+const offset = 100
+const gene_size = 9
+const wiring_size = gene_size * gene_count
+
+// Each held fader then takes two bytes, which have its beat, its gene and its level.
+pub fn write(life: Life) -> Text {
+  var bytes = List<u8>()
+  for inputs in life.wiring.genes {
+    bytes.push(u8(inputs.urge + offset))
+    for weight in inputs.weights { bytes.push(u8(weight + offset)) }
+  }
+
+  for beat in 0..life.last_beat() {
+    for gene, held in growth.hands_at(life.touches, beat) {
+      if held is some(level) { bytes.put_be16(u16(beat * 64 + gene * 8 + level)) }
+    }
+  }
+
+  codec.base64_url(bytes)
+}
+
+pub fn read(text: Str) -> Life? {
+  bytes = try codec.from_base64(text)
+  if bytes.size < wiring_size { return none }
+  wiring = try read_wiring(bytes[..wiring_size])
+  life = growth.grow(wiring, try read_touches(bytes[wiring_size..]))
+
+  // The desk can't record a touch on an adult, so a link that has one is damaged.
+  if life.touches.size > life.last_beat() { return none }
+  life
+}
+
+fn read_wiring(bytes: [u8]) -> Wiring? {
+  var genes = [Inputs { urge: 0, weights: [0; 8] }; 8]
+  for gene, edit inputs in genes {
+    at = gene * gene_size
+    inputs.urge = try Urge.of(Int(bytes[at]) - offset)
+    for source, edit weight in inputs.weights {
+      weight = try Weight.of(Int(bytes[at + 1 + source]) - offset)
+    }
+  }
+
+  Wiring { genes }
+}
+
+fn read_touches(bytes: [u8]) -> List<Hands>? {
+  var touches = List<Hands>()
+  for at in 0..bytes.size by 2 {
+    touch = Int(try bytes.be16(at))
+    beat = touch / 64
+    if beat >= tape_length { return none }
+    while touches.size <= beat { touches.push(hands_off) }
+    touches[beat][touch / 8 % 8] = touch % 8
+  }
+
+  touches
+}
