@@ -1,3 +1,5 @@
+// The page's frame. The rules are in rules/, what the page remembers is in state/, what it shows is
+// in views/, and what it plays is in sound/.
 import icons { Icon }
 import widgets/dialog
 import widgets/tabs
@@ -8,6 +10,7 @@ import ./sound/speaker { Speaker, WebAudio }
 import ./state/clock
 import ./state/home
 import ./state/place { Place }
+import ./views/controls
 import ./views/faders { Faders }
 import ./views/incubator { Incubator }
 import ./views/nest_room { NestRoom }
@@ -19,33 +22,13 @@ import ./views/tray { Tray }
 with Speaker = WebAudio {}
 
 view Page() {
-  <div class="app dark" style.--glide="{clock.beat_length.ms() * 3 / 5}ms">
-    <header class="top">
-      <h1>"The Mixing Desk Embryo"</h1>
-      <tabs.Tabs
-        id="places"
-        aria-label="Places"
-        items={Place.all}
-        selected={place.current}
-        on.select={place.go(value)}
-      >
-        view label(tab) {
-          match tab {
-            :desk => "Desk"
-            :nest => "Nest ({home.creatures.size})"
-          }
-        }
-      </tabs.Tabs>
-      <button
-        class="ghost icon end"
-        aria-label="Mute"
-        data-tip="Mute"
-        aria-pressed={clock.is_muted}
-        on.click={clock.toggle_mute()}
-      >
-        <Icon name={if clock.is_muted { icons.volume_x } else { icons.volume_2 }}/>
-      </button>
-    </header>
+  <div
+    class="app dark"
+    style.--glide="{clock.beat_length.ms() * 3 / 5}ms"
+    on.keydown={controls.key_down(event)}
+    on.keyup={controls.key_up(event)}
+  >
+    <TopBar/>
     <main>
       <tabs.Panel id="places">
         match place.current {
@@ -54,10 +37,48 @@ view Page() {
         }
       </tabs.Panel>
     </main>
+    if controls.shows_help { <controls.Help/> }
     <dialog.ConfirmDialog/>
     <toasts.ToastList/>
     <tooltips.Tooltips/>
   </div>
+}
+
+view TopBar() {
+  <header class="top">
+    <h1>"The Mixing Desk Embryo"</h1>
+    <tabs.Tabs
+      id="places"
+      aria-label="Places"
+      items={Place.all}
+      selected={place.current}
+      on.select={place.go(value)}
+    >
+      view label(tab) {
+        match tab {
+          :desk => "Desk"
+          :nest => "Nest ({home.creatures.size})"
+        }
+      }
+    </tabs.Tabs>
+    <button
+      class="ghost icon end"
+      aria-label="Mute"
+      data-tip="Mute"
+      aria-pressed={clock.is_muted}
+      on.click={clock.toggle_mute()}
+    >
+      <Icon name={if clock.is_muted { icons.volume_x } else { icons.volume_2 }}/>
+    </button>
+    <button
+      class="ghost icon"
+      aria-label="How it works"
+      data-tip="How it works"
+      on.click={controls.open_help()}
+    >
+      <Icon name={icons.circle_question_mark}/>
+    </button>
+  </header>
 }
 
 view Studio() {

@@ -1,0 +1,92 @@
+// The keyboard, and the sheet that explains the page.
+import widgets/dialog
+import widgets/shortcuts { Command }
+
+import ../rules/wiring { Gene }
+import ../state/clock
+import ../state/desk
+import ../state/place
+
+type Shortcut = play | step | rewind | erase | mute | help
+
+const anywhere: List<Command<Shortcut>> = [
+  Command { id: :mute, label: "Mute", keys: "m" },
+  Command { id: :help, label: "How it works", keys: "?" },
+]
+
+const at_the_desk: List<Command<Shortcut>> = [
+  Command { id: :play, label: "Play or pause", keys: "p" },
+  Command { id: :step, label: "Step one beat", keys: "s" },
+  Command { id: :rewind, label: "Rewind", keys: "r" },
+  Command { id: :erase, label: "Erase touches", keys: "e" },
+]
+
+var listener = shortcuts.Listener()
+pub var shows_help = false
+
+pub fn open_help() {
+  desk.lift_all()
+  @shows_help = true
+}
+
+// The digits are found by their place, since some layouts need Shift to type them.
+fn fader_of(key: KeyEvent) -> Gene? {
+  digit = try (key.code.strip_prefix("Digit") else key.key[..]).parse_digits(10)
+  Gene.of(Int(digit) - 1)
+}
+
+pub fn key_down(key: KeyEvent) {
+  is_at_desk = place.current == :desk
+  if is_at_desk and fader_of(key) is some(gene) {
+    if not (key.repeat or key.ctrl or key.alt or key.meta) { desk.grab(gene) }
+    return
+  }
+
+  commands = if is_at_desk { at_the_desk + anywhere } else { anywhere }
+  match @listener.press(key, commands) else return {
+    :play => desk.toggle_playing()
+    :step => clock.step()
+    :rewind => desk.seek(0)
+    :erase => desk.erase_touches()
+    :mute => clock.toggle_mute()
+    :help => open_help()
+  }
+}
+
+pub fn key_up(key: KeyEvent) {
+  if fader_of(key) is some(gene) { desk.lift(gene) }
+}
+
+pub view Help() {
+  <dialog.Dialog class="help" aria-label="How it works" on.close={@shows_help = false}>
+    <h2 tabindex="-1" autofocus>"How it works"</h2>
+    <ol>
+      <li>
+        <b>"Listen. "</b>
+        "Each fader is a gene, and plays one voice. On every beat, the cables push it one notch up "
+        "or down. Once the whole mix repeats by itself, the creature is adult, and that's its song."
+      </li>
+      <li>
+        <b>"Touch. "</b>
+        "Press a fader to hold it still, or drag it. When its lamp is lit, a hold of four beats "
+        "tips the creature into another song. You can pause, rewind and try again."
+      </li>
+      <li>
+        <b>"Tend. "</b>
+        "Keep adults in the nest, and feed them. They rest only when nothing is playing, and they "
+        "hear the desk even if you mute it. Neglect silences them, but never harms them."
+      </li>
+      <li>
+        <b>"Cross. "</b>
+        "Two fed and rested adults can lay an egg. It inherits their cables, and none of your touches."
+      </li>
+    </ol>
+    <h3 class="caps">"Keys"</h3>
+    <p>
+      "Hold " <kbd>"1"</kbd> " to " <kbd>"8"</kbd> " to hold the faders. "
+      <kbd>"↑"</kbd> " and " <kbd>"↓"</kbd> " move the one that has the focus."
+    </p>
+    <shortcuts.Sheet commands={at_the_desk + anywhere}/>
+    <footer><button class="primary" on.click={@shows_help = false}>"Close"</button></footer>
+  </dialog.Dialog>
+}

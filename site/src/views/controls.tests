@@ -1,0 +1,48 @@
+import test_tabs { css, open_tab, wait }
+
+import ../sound/speaker { Speaker }
+import ../steps { FakeSpeaker, beat, levels }
+
+with test_tabs, Speaker = FakeSpeaker {}
+
+test "a digit holds its fader for as long as it's down, however it repeats" {
+  tab = open_tab("/")
+  for _ in 0..2 { tab.press("s") }
+  tab.key_down("1")
+  tab.press("s")
+  tab.press("s")
+  tab.key_repeat("1")
+  tab.key_up("1")
+  expect levels(tab) == "2 0 0 4 4 0 0 2"
+  tab.press("s")
+  expect levels(tab) == "3 1 0 5 5 0 0 3"
+}
+
+test "the keys run the desk, but not from the nest" {
+  tab = open_tab("/")
+  tab.press("p")
+  tab.press("9")
+  tab.press("3")
+  wait(1200ms)
+  tab.press("p")
+  expect beat(tab) == "3" and tab.count(css("rect.touch")) == 1
+  tab.press("r")
+  expect beat(tab) == "0" and tab.count(css("rect.touch")) == 1
+  tab.press("e")
+  tab.click("Nest (0)")
+  tab.press("s")
+  tab.press("1")
+  tab.click("Desk")
+  expect beat(tab) == "0" and tab.count(css("rect.touch, .held")) == 0
+}
+
+test "a key that's down when the help opens doesn't stay held" {
+  tab = open_tab("/")
+  tab.key_down("4")
+  tab.press("s")
+  expect tab.count(css(".held")) == 1
+  tab.press("?")
+  expect tab.has_text(css("dialog"), "Play or pause")
+  tab.click("Close")
+  expect tab.count(css(".held, dialog")) == 0
+}
