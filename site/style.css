@@ -1,6 +1,6 @@
 @import "stet/look";
 
-@palette { color: #f5c95c; gray: cool }
+@palette { color: #f5c95c }
 
 :root {
   --font-heading: "Iowan Old Style", "Palatino Linotype", Palatino, Georgia, "Liberation Serif", serif;
@@ -9,6 +9,12 @@
   --panel: #2a2533;
   --screen: #0d0b12;
   --lamp: #ffe9a0;
+
+  /* The look's grays are given the room's plum tint. */
+  --secondary: light-dark(#ece7f2, #3d364a);
+  --accent: light-dark(#e2dbeb, #4a4259);
+  --popover: light-dark(#fff, #241e2e);
+  --muted-foreground: light-dark(#584f66, #b9b0c7);
 }
 
 body {
@@ -30,6 +36,8 @@ body {
   gap: 8px 24px;
   padding: 12px 0;
 }
+.tagline { margin: 0 auto 0 0; color: var(--muted-foreground); font: italic 16px var(--font-heading); }
+.tools { display: flex; }
 .top h1 { margin: 0; font: italic 500 26px var(--font-heading); }
 
 .studio {
@@ -66,4 +74,21 @@ body {
   border-inline: 12px solid #6b4029;
   background: linear-gradient(#ffffff08, #0002), var(--panel);
   box-shadow: inset 0 1px #ffffff1a, inset 0 0 0 1px #0008, 0 18px 40px #0009;
+}
+
+@media (max-width: 1080px) {
+  .tagline { display: none; }
+  .tools { margin-left: auto; }
+  .studio { grid-template-columns: minmax(0, 1fr); }
+  .console { grid-area: auto; min-height: 0; }
+  .bench { margin-top: 8px; }
+}
+
+@media (max-width: 640px) {
+  .app { padding: 0 6px 20px; }
+  .top { gap: 0 8px; padding: 6px 4px; }
+  .top h1 { flex: 1; font-size: 16px; line-height: 1.1; }
+  .tools { margin: 0; }
+  .console { border-inline-width: 4px; }
+  .bench { padding: 0 6px; }
 }

@@ -7,6 +7,7 @@ import widgets/toasts
 import widgets/tooltips
 
 import ./sound/speaker { Speaker, WebAudio }
+import ./state/choir
 import ./state/clock
 import ./state/home
 import ./state/place { Place }
@@ -47,6 +48,7 @@ view Page() {
 view TopBar() {
   <header class="top">
     <h1>"The Mixing Desk Embryo"</h1>
+    <p class="tagline">"Breed creatures whose growing up is a piece of music."</p>
     <tabs.Tabs
       id="places"
       aria-label="Places"
@@ -57,27 +59,29 @@ view TopBar() {
       view label(tab) {
         match tab {
           :desk => "Desk"
-          :nest => "Nest ({home.creatures.size})"
+          :nest => "Nest ({home.creatures.size}){if choir.singers.is_empty() { "" } else { " ♪" }}"
         }
       }
     </tabs.Tabs>
-    <button
-      class="ghost icon end"
-      aria-label="Mute"
-      data-tip="Mute"
-      aria-pressed={clock.is_muted}
-      on.click={clock.toggle_mute()}
-    >
-      <Icon name={if clock.is_muted { icons.volume_x } else { icons.volume_2 }}/>
-    </button>
-    <button
-      class="ghost icon"
-      aria-label="How it works"
-      data-tip="How it works"
-      on.click={controls.open_help()}
-    >
-      <Icon name={icons.circle_question_mark}/>
-    </button>
+    <div class="tools">
+      <button
+        class="ghost icon"
+        aria-label="Mute"
+        data-tip="Mute"
+        aria-pressed={clock.is_muted}
+        on.click={clock.toggle_mute()}
+      >
+        <Icon name={if clock.is_muted { icons.volume_x } else { icons.volume_2 }}/>
+      </button>
+      <button
+        class="ghost icon"
+        aria-label="How it works"
+        data-tip="How it works"
+        on.click={controls.open_help()}
+      >
+        <Icon name={icons.circle_question_mark}/>
+      </button>
+    </div>
   </header>
 }
 

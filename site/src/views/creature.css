@@ -1,8 +1,14 @@
-.creature { --skin: oklch(0.86 0.085 var(--hue)); --ink: #2a1a30; }
+.creature {
+  --skin: oklch(0.86 0.085 var(--hue));
+  --trim: oklch(0.68 0.15 var(--trim-hue));
+  --ink: #2a1a30;
+}
 
 .piece, .body { transition: transform var(--glide) ease-in-out; }
+
+/* A part takes on more of its fader's color as that rises. */
 .piece path {
-  fill: color-mix(in oklab, currentColor calc(40% + var(--level) * 7%), var(--skin));
+  fill: color-mix(in oklch, currentColor calc(10% + var(--level) * 7%), var(--trim));
   stroke: var(--ink);
   stroke-width: 1.6;
   stroke-linejoin: round;
@@ -10,6 +16,7 @@
 
 .body { transform: scale(calc(0.94 + var(--level) * 0.022), calc(1 + var(--level) * 0.004)); }
 .body path { fill: var(--skin); stroke: var(--ink); stroke-width: 1.8; }
+.body .markings { fill: none; stroke: var(--trim); stroke-width: 5; stroke-linecap: round; }
 .body ellipse { opacity: calc(0.15 + var(--level) * 0.1); transition: opacity var(--glide); }
 
 .part-feet { transform: rotate(calc(var(--level) * -5deg)) scale(calc(0.85 + var(--level) * 0.06)); }
@@ -22,7 +29,7 @@
 .part-throat path { fill: var(--ink); stroke: color-mix(in oklab, currentColor 70%, var(--ink)); stroke-width: 2.4; }
 
 .part-lantern { transform: scale(calc(0.7 + var(--level) * 0.1)); }
-.part-lantern path { stroke: currentColor; stroke-opacity: 0.3; stroke-width: calc(var(--level) * 1.4px); }
+.part-lantern path { fill: currentColor; stroke: currentColor; stroke-opacity: 0.3; stroke-width: calc(var(--level) * 1.4px); }
 .stalk { fill: none; stroke: var(--skin); stroke-width: 2.5; stroke-linecap: round; }
 
 .eye { fill: var(--ink); }

@@ -52,11 +52,23 @@ fn shape(wiring: Wiring, part: Part) -> Literal {
 }
 
 // A creature's skin, and the shell of its egg, take their color from the Belly gene.
-pub fn hue(wiring: Wiring) -> Int { names.gene_number(wiring.genes[0]) / 3 % 360 }
+pub fn hue(wiring: Wiring) -> Int { tint(wiring, :belly) }
+
+fn tint(wiring: Wiring, part: Part) -> Int {
+  names.gene_number(wiring.genes[part.gene()]) / 3 % 360
+}
+
+// Its markings go with its Tail gene.
+const markings: [Literal; 4] = [
+  "M-30 14h.1M-25 25h.1M-33 27h.1M30 14h.1M25 25h.1M33 27h.1",
+  "M-10-39v7M0-40v11M10-39v7",
+  "M-38 12l9 2M-38 22l8 1M38 12l-9 2M38 22l-8 1",
+  "M-24-29l11-2M24-29l-11-2",
+]
 
 // This goes in an <svg>, where it fills about 200 units around the origin.
 pub view Creature(wiring: Wiring, mix: Mix, face: Face) {
-  <g class="creature" style.--hue={hue(wiring)}>
+  <g class="creature" style.--hue={hue(wiring)} style.--trim-hue={tint(wiring, :wings)}>
     <g transform="translate(36 34)"><Piece wiring={wiring} mix={mix} part={:tail}/></g>
     <path class="stalk" d="M-4-40C-8-84-44-92-52-66"/>
     <g transform="translate(-53 -60)"><Piece wiring={wiring} mix={mix} part={:lantern}/></g>
@@ -70,6 +82,7 @@ pub view Creature(wiring: Wiring, mix: Mix, face: Face) {
     }
     <g class="body" style.--level={mix[Part.belly.gene()]}>
       <path d={shape(wiring, :belly)}/>
+      <path class="markings" d={markings[tint(wiring, :tail) % 4]}/>
       <ellipse cy="31" rx="22" ry="14" fill={Part.belly.color}/>
     </g>
     for side in [1, -1] {

@@ -112,6 +112,7 @@
 .scribble small { color: #63523c; font-size: 12px; }
 
 @media (max-width: 640px) {
+  .fader { min-height: 160px; }
   .lamp { font-size: 8px; }
   .latch { min-height: 36px; font-size: 11px; }
   .latch kbd { display: none; }

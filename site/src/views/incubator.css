@@ -1,10 +1,10 @@
 .incubator { text-align: center; }
 
-svg { display: block; width: 100%; max-height: 34vh; overflow: visible; }
+svg { display: block; width: 100%; max-height: 38vh; overflow: visible; }
 
 .halo {
-  fill: oklch(0.72 0.14 var(--hue));
-  opacity: calc(0.1 + var(--loudness) * 0.34);
+  fill: oklch(0.72 0.17 var(--hue));
+  opacity: calc(0.28 + var(--loudness) * 0.34);
   filter: blur(30px);
   scale: 0.8;
   transition: opacity var(--glide);
@@ -41,6 +41,25 @@ h2 { margin: 4px 0 0; font: italic 500 28px/1.2 var(--font-heading); }
 .report .advice { margin-top: 4px; color: var(--muted-foreground); font-size: 13px; }
 
 .keep { min-height: 36px; }
+
+/* On a narrow screen the words go beside the egg, so that both can be seen along with the faders. */
+@media (max-width: 1080px) {
+  .incubator {
+    display: grid;
+    grid-template-columns: clamp(116px, 28vw, 240px) minmax(0, 1fr);
+    align-items: center;
+    column-gap: 10px;
+    text-align: left;
+  }
+  h2 { font-size: 22px; }
+  .lineage { margin-bottom: 4px; }
+
+  /* Keeping takes the place of the advice, as there's no room for both. */
+  .words { height: 146px; }
+  .report { min-height: 0; }
+  .keep { min-height: 0; margin-top: 6px; }
+  .words:has(button) .advice { display: none; }
+}
 
 @media (prefers-reduced-motion: reduce) {
   .embryo, .shell { transition: none; }

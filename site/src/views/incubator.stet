@@ -14,7 +14,7 @@ const shell_bottom =
   "M-99 10C-103 76-60 118 0 118S103 76 99 10L70-4L44 16L14-4L-14 16L-44-4L-70 16z"
 
 // An embryo grows quickly at first, and never quite fills its shell.
-fn embryo_size(beat: Size) -> F64 { 0.3 + 0.7 * F64(beat) / (F64(beat) + 14.0) }
+fn embryo_size(beat: Size) -> F64 { 0.42 + 0.56 * F64(beat) / (F64(beat) + 14.0) }
 
 pub view Incubator() {
   live is_adult = desk.session.is_adult()
@@ -44,10 +44,12 @@ pub view Incubator() {
         <path class="shine" d="M-72-30C-64-62-48-86-26-98"/>
       </g>
     </svg>
-    <h2>{@name}</h2>
-    <p class="lineage">{names.descent(desk.egg.lineage)}</p>
-    <Report/>
-    <Keep/>
+    <div class="words">
+      <h2>{@name}</h2>
+      <p class="lineage">{names.descent(desk.egg.lineage)}</p>
+      <Report/>
+      <Keep/>
+    </div>
   </section>
 }
 

@@ -17,4 +17,16 @@ header {
   outline: none;
 }
 
+.vacancy {
+  display: grid;
+  place-content: center;
+  justify-items: center;
+  gap: 10px;
+  min-height: 120px;
+  border: 1px dashed #ffffff30;
+  border-radius: 14px;
+  color: var(--muted-foreground);
+}
+.vacancy :global(svg) { width: 36px; height: 36px; stroke-width: 1.2; }
+
 .empty { margin-top: 18vh; }

@@ -38,17 +38,24 @@ pub view NestRoom() {
     <p class="noise" role="status">
       <Icon name={if clock.is_quiet { icons.moon } else { icons.audio_lines }}/>{noise()}
     </p>
+    if home.creatures.size > 1 {
+      <button on.click={for creature in home.creatures { choir.start(creature) }}>
+        "All sing"
+      </button>
+    }
     <button disabled={clock.is_quiet} on.click={clock.hush()}>"Hush"</button>
     if home.creatures.size > 1 {
       <button class="primary" on.click={@is_crossing = true}>
         <Icon name={icons.egg}/>"Cross two creatures"
       </button>
-    } else {
-      <button on.click={place.go(:desk)}>"Grow a mate"</button>
     }
   </header>
   if @is_crossing { <Crossing on.close={@is_crossing = false}/> }
   <div class="perches" tabindex="-1">
     for creature in home.creatures { <Perch creature={creature}/> }
+    <button class="plain vacancy" on.click={place.go(:desk)}>
+      <Icon name={icons.egg}/>
+      if home.creatures.size == 1 { "Grow a mate from another egg" } else { "Grow another" }
+    </button>
   </div>
 }

@@ -101,3 +101,16 @@ test "two tabs share one nest, and a singer that one releases stops in the other
   wait(2s)
   expect tab.is_visible("Nobody lives here yet") and Speaker.play.calls.size == beats
 }
+
+test "the whole nest can sing together, and one singer can be stopped" {
+  tab = open_tab("/")
+  keep(tab)
+  tab.click("Grow a mate from another egg")
+  tab.click("Zubo's egg")
+  keep(tab)
+  for _ in 0..2 { tab.click("All sing") }
+  expect tab.is_visible("2 creatures are singing, so nobody can rest.")
+    and tab.is_visible("Nest (2) ♪")
+  tab.click("Stop, Miki")
+  expect tab.texts(css(".singing h2")) == ["Zubo"]
+}

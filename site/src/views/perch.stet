@@ -110,6 +110,8 @@ view Gauge(label: Str, meter: Meter) {
 }
 
 view Buttons(creature: Creature, is_singing: Bool) {
+  verb = if is_singing { "Stop" } else { "Sing" }
+
   <footer>
     <button
       aria-label="Feed {creature.name}"
@@ -119,12 +121,11 @@ view Buttons(creature: Creature, is_singing: Bool) {
       "Feed"
     </button>
     <button
-      aria-label="Sing, {creature.name}"
-      aria-pressed={is_singing}
+      aria-label="{verb}, {creature.name}"
       disabled={not is_singing and not creature.care.can_start_singing()}
       on.click={if is_singing { choir.stop(creature.id) } else { choir.start(creature) }}
     >
-      <Icon name={if is_singing { icons.square } else { icons.music }}/>"Sing"
+      <Icon name={if is_singing { icons.square } else { icons.music }}/>{verb}
     </button>
     <button
       class="ghost icon end"

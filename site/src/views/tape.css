@@ -82,3 +82,9 @@ input::-moz-range-thumb { width: var(--beat); border: 0; }
 .legend span::before { content: ""; width: 10px; }
 .legend .moment::before { height: 10px; border: 1px solid var(--lamp); background: #ffe9a066; }
 .legend .touch::before { height: 3px; background: white; }
+
+@media (max-width: 640px) {
+  .tape { gap: 2px 4px; margin: 0 6px; padding: 20px 6px 4px; }
+  .names { font-size: 9px; }
+  svg { height: 104px; }
+}

@@ -27,3 +27,12 @@
   font-size: 13px;
 }
 .tempo input { width: 130px; }
+
+@media (max-width: 640px) {
+  .transport { gap: 6px; padding: 8px; }
+  .play { min-width: 88px; }
+  .tempo { flex: 1 1 60%; order: 2; }
+  .tempo input { flex: 1; width: 0; }
+  .counter { order: 1; margin: 0; }
+  .erase { margin-right: auto; }
+}

@@ -36,8 +36,13 @@ pub view Transport() {
     >
       <Icon name={icons.skip_back}/>
     </button>
-    <button disabled={desk.life.touches.is_empty()} on.click={desk.erase_touches()}>
-      <Icon name={icons.eraser}/>"Erase touches"
+    <button
+      class="erase"
+      aria-label="Erase touches"
+      disabled={desk.life.touches.is_empty()}
+      on.click={desk.erase_touches()}
+    >
+      <Icon name={icons.eraser}/><span class="wide-only">"Erase touches"</span>
     </button>
     <p class="counter">"Beat " <b>"{desk.life.position(desk.session.beat)}"</b></p>
     <label class="tempo">

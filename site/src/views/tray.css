@@ -1,5 +1,5 @@
 header { display: flex; align-items: center; margin-bottom: 2px; }
-header h3 { margin: 0 auto 0 0; }
+header h3.caps { margin: 0 auto 0 0; }
 
 .tray { display: grid; grid-template-columns: repeat(auto-fill, minmax(62px, 1fr)); gap: 4px; }
 .tray button {
