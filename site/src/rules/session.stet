@@ -1,6 +1,6 @@
 // One egg on the desk: its growth so far, the playhead, and the faders that are being held.
 import ./growth { Life, Song, hands_at }
-import ./wiring { Gene, Hands, Level, Mix, Wiring, gene_count, hands_off }
+import ./wiring { Gene, Hands, Level, Mix, Wiring, gene_count, hands_off, top_level }
 
 // A finger, or a key, holds a fader until it's lifted, and a latch until it's pressed again. A
 // finger that's lifted before any beat has passed leaves a tap, so that no touch is lost.
@@ -58,6 +58,15 @@ pub fn Session.lift(edit self, gene: Gene) {
   grip = @grips[gene] else return
   if grip.holder != :finger { return }
   @grips[gene] = if grip.has_played { none } else { Grip { level: grip.level, holder: :tap } }
+}
+
+// Moves a fader by a notch or so. That's a tap, unless something is holding it already.
+pub fn Session.nudge(edit self, gene: Gene, notches: i8) {
+  if @is_growing() and @grips[gene] is none {
+    @grips[gene] = Grip { level: @level(gene), holder: :tap }
+  }
+
+  @slide(gene, (Int(@level(gene)) + notches).clamp(0, top_level))
 }
 
 // Latches a free fader, or frees one that's held in any way.

@@ -41,6 +41,14 @@ test "a latch outlasts a finger, and records nothing if no beat is played" {
   expect session.life.touches == [holding(1, 4), holding(1, 4)]
 }
 
+test "a nudge doesn't make a finger let go" {
+  var session = Session(chase(), [])
+  session.grab(1)
+  session.nudge(1, 1)
+  session.play(2)
+  expect session.life.touches == [holding(1, 1), holding(1, 1)]
+}
+
 test "rewinding plays the touches back, and a new one replaces those after it" {
   var session = Session(rivals(), List.filled(4, holding(0, 0)))
   session.play(3)

@@ -53,6 +53,8 @@ pub fn grab(gene: Gene) { @session.grab(gene) }
 
 pub fn slide(gene: Gene, level: Level) { @session.slide(gene, level) }
 
+pub fn nudge(gene: Gene, notches: i8) { @session.nudge(gene, notches) }
+
 pub fn lift(gene: Gene) { @session.lift(gene) }
 
 pub fn lift_all() {

@@ -74,12 +74,6 @@ view Fader(part: Part) {
     desk.lift(@gene)
   }
 
-  fn nudge(notches: Int) {
-    desk.grab(@gene)
-    desk.slide(@gene, (@level + notches).clamp(0, top_level))
-    desk.lift(@gene)
-  }
-
   <div
     class="fader"
     role="slider"
@@ -95,8 +89,8 @@ view Fader(part: Part) {
     on.pointermove={follow(event)}
     on.pointerup={release(event)}
     on.pointercancel={release(event)}
-    on.keydown.up.prevent={nudge(1)}
-    on.keydown.down.prevent={nudge(-1)}
+    on.keydown.up.prevent={desk.nudge(@gene, 1)}
+    on.keydown.down.prevent={desk.nudge(@gene, -1)}
   >
     <div class="slot"><div class="glow"></div></div>
     <div class="cap">"{@level}"</div>
