@@ -11,8 +11,9 @@
   --lamp: #ffe9a0;
 
   /* The look's grays are given the room's plum tint. */
-  --secondary: light-dark(#ece7f2, #3d364a);
-  --accent: light-dark(#e2dbeb, #4a4259);
+  --secondary: light-dark(#f6f3f9, #3d364a);
+  --accent: light-dark(#f6f3f9, #4a4259);
+  --input: light-dark(#6f6680, #9a91a8);
   --popover: light-dark(#fff, #241e2e);
   --muted-foreground: light-dark(#584f66, #b9b0c7);
 }

@@ -31,6 +31,11 @@ view Page() {
   >
     <TopBar/>
     <main>
+      if home.is_unreadable {
+        <p class="alert warning" role="alert">
+          "Your saved nest couldn't be read, so this is a new one."
+        </p>
+      }
       <tabs.Panel id="places">
         match place.current {
           :desk => <Studio/>

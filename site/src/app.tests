@@ -1,4 +1,4 @@
-import test_tabs { css, open_tab }
+import test_tabs { css, open_tab, wait }
 
 import ./steps { FakeSpeaker, keep }
 
@@ -23,4 +23,34 @@ test "the faders stay under the finger as the page's words change" {
   before = tab.bounding_box(css(".strips")).y - tab.bounding_box(css("h1")).y
   tab.click("Hold Wings")
   expect tab.bounding_box(css(".strips")).y - tab.bounding_box(css("h1")).y == before
+}
+
+test "a saved nest that's damaged is reported, and set aside" {
+  tab = open_tab("/")
+  tab.store(:local, "nest", `{"eggs":[]}`)
+  tab.reload()
+  expect tab.is_visible("Your saved nest couldn't be read, so this is a new one.")
+  keep(tab)
+  expect tab.count(css(".alert")) == 0 and tab.stored(:local, "nest.unread") == `{"eggs":[]}`
+}
+
+test "a full disk doesn't stop the game" {
+  tab = open_tab("/")
+  tab.set_storage_full(true)
+  keep(tab)
+  tab.click("Feed Miki")
+  tab.click("Sing, Miki")
+  wait(2s)
+  expect steps.meters(tab) == "64% 38%"
+}
+
+test "nothing that's pressed at random breaks the page" {
+  set_time_limit(3m)
+  tab = open_tab("/")
+  keep(tab)
+  tab.click("Desk")
+  tab.click("Jumble's egg")
+  keep(tab)
+  tab.click(each("Desk", "Cross two creatures"))
+  tab.run_random_steps(60)
 }

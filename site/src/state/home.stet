@@ -12,6 +12,7 @@ var now = time_now()
 // Quiet is worked out from the clock, so nothing has to be saved while the creatures rest.
 pub live creatures = rested(@saved.value, @now).creatures
 pub live eggs = @saved.value.eggs
+pub live is_unreadable = @saved.is_unreadable
 
 fn time_now() -> Size { Clock.now().ms().clamp(0, 1 << 50) }
 

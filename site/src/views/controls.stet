@@ -14,12 +14,14 @@ const anywhere: List<Command<Shortcut>> = [
   Command { id: :help, label: "How it works", keys: "?" },
 ]
 
-const at_the_desk: List<Command<Shortcut>> = [
+const desk_only: List<Command<Shortcut>> = [
   Command { id: :play, label: "Play or pause", keys: "p" },
   Command { id: :step, label: "Step one beat", keys: "s" },
   Command { id: :rewind, label: "Rewind", keys: "r" },
   Command { id: :erase, label: "Erase touches", keys: "e" },
 ]
+
+const at_the_desk = desk_only + anywhere
 
 var listener = shortcuts.Listener()
 pub var shows_help = false
@@ -42,7 +44,7 @@ pub fn key_down(key: KeyEvent) {
     return
   }
 
-  commands = if is_at_desk { at_the_desk + anywhere } else { anywhere }
+  commands = if is_at_desk { at_the_desk } else { anywhere }
   match @listener.press(key, commands) else return {
     :play => desk.toggle_playing()
     :step => clock.step()
@@ -86,7 +88,7 @@ pub view Help() {
       "Hold " <kbd>"1"</kbd> " to " <kbd>"8"</kbd> " to hold the faders. "
       <kbd>"↑"</kbd> " and " <kbd>"↓"</kbd> " move the one that has the focus."
     </p>
-    <shortcuts.Sheet commands={at_the_desk + anywhere}/>
+    <shortcuts.Sheet commands={at_the_desk}/>
     <footer><button class="primary" on.click={@shows_help = false}>"Close"</button></footer>
   </dialog.Dialog>
 }
