@@ -53,10 +53,19 @@ fn note(part: Part, before: Mix, mix: Mix, beat: Size) -> Note? {
   }
 }
 
-// Several creatures at once are each turned down, so that a choir is about as loud as a solo.
+// Several creatures at once are each turned down, so that a choir is about as loud as a solo. A
+// note that several of them sing is played once, so a choir of any size has at most 56 in a beat.
 pub fn together(singers: [List<Note>]) -> List<Note> {
   share = 1.0 / F64(singers.size).sqrt()
-  singers.flat_map(sung => sung.map(note => Note { ..note, loudness: note.loudness * share }))
+  var merged = Map<(Part, Int), Note>()
+  for sung in singers {
+    for note in sung {
+      edit played = merged.get_or_insert((note.part, note.pitch), Note { ..note, loudness: 0.0 })
+      played.loudness = played.loudness.hypot(note.loudness * share)
+    }
+  }
+
+  merged.values()
 }
 
 // The little run that a creature sings when it's fed.
@@ -91,4 +100,12 @@ test "a chord keeps sounding all its voices, though nothing moves" {
   bar = each(0..8)
   heard = [0, 1, 2, 3].flat_map(beat => notes(chord, chord, bar + beat)).map(note => note.part)
   expect Part.all.filter(part => not heard.has(part)) == [:feet, :ears]
+}
+
+test "four creatures in unison sound like one, and two that differ are both heard" {
+  solo = notes(wiring.silence, [7, 0, 0, 0, 0, 0, 0, 0], 0)
+  other = notes(wiring.silence, [1, 0, 0, 0, 0, 0, 0, 0], 0)
+  [unison] = together([solo, solo, solo, solo]) else panic("there should be one note")
+  expect unison.pitch == 50 and unison.loudness.to_fixed(6) == "1.000000"
+  expect together([solo, other]).map(note => note.pitch) == [50, 38]
 }

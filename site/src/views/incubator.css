@@ -2,11 +2,9 @@
 
 svg { display: block; width: 100%; max-height: 38vh; overflow: visible; }
 
+stop { stop-color: oklch(0.72 0.17 var(--hue)); }
 .halo {
-  fill: oklch(0.72 0.17 var(--hue));
   opacity: calc(0.28 + var(--loudness) * 0.34);
-  filter: blur(30px);
-  scale: 0.8;
   transition: opacity var(--glide);
 }
 

@@ -29,7 +29,11 @@ pub view Incubator() {
       style.--hue={creature.hue(desk.life.wiring)}
       style.--loudness={F64(desk.session.mix().sum(level => Int(level))) / 56.0}
     >
-      <circle class="halo" r="135"/>
+      <radialGradient id="halo">
+        <stop offset="0.35"/>
+        <stop offset="1" stop-opacity="0"/>
+      </radialGradient>
+      <circle class="halo" r="150" fill="url(#halo)"/>
       <g class="embryo" style.--size={if @is_adult { 1.3 } else { embryo_size(desk.session.beat) }}>
         <Creature
           wiring={desk.life.wiring}
