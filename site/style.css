@@ -12,7 +12,7 @@
 
   /* The look's grays are given the room's plum tint. */
   --secondary: light-dark(#f6f3f9, #332d3f);
-  --accent: light-dark(#f6f3f9, #443c52);
+  --accent: light-dark(#f6f3f9, #3f374c);
   --input: light-dark(#6f6680, #9a91a8);
   --popover: light-dark(#fff, #241e2e);
   --muted-foreground: light-dark(#584f66, #b9b0c7);

@@ -9,6 +9,9 @@ import ../state/place
 import ./crossing { Crossing }
 import ./perch { Perch }
 
+live with_appetite = home.creatures.filter(it => not it.care.is_full())
+live with_voice = home.creatures.filter(it => it.care.can_start_singing())
+
 fn noise() -> Text {
   singers = choir.singers.size.with_noun("creature is", "creatures are")
   match (desk.is_playing, choir.singers.is_empty()) {
@@ -39,7 +42,16 @@ pub view NestRoom() {
       <Icon name={if clock.is_quiet { icons.moon } else { icons.audio_lines }}/>{noise()}
     </p>
     if home.creatures.size > 1 {
-      <button on.click={for creature in home.creatures { choir.start(creature) }}>
+      <button
+        disabled={@with_appetite.is_empty()}
+        on.click={for it in @with_appetite { perch.feed(it.id) }}
+      >
+        "Feed all"
+      </button>
+      <button
+        disabled={@with_voice.is_empty()}
+        on.click={for it in @with_voice { choir.start(it) }}
+      >
         "All sing"
       </button>
     }

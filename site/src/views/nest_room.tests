@@ -114,3 +114,16 @@ test "the whole nest can sing together, and one singer can be stopped" {
   tab.click("Stop, Miki")
   expect tab.texts(css(".singing h2")) == ["Zubo"]
 }
+
+test "a nest that has gone hungry can't sing until it's fed" {
+  tab = open_tab("/")
+  keep(tab)
+  tab.click("Desk")
+  tab.click("Zubo's egg")
+  keep(tab)
+  wait(5m)
+  expect tab.is_disabled("All sing")
+  tab.click("Feed all")
+  expect meters(tab) == "40% 100% 40% 100%" and tab.is_enabled("All sing")
+  expect Speaker.play.calls.size == 1
+}

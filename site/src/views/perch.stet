@@ -18,12 +18,20 @@ import ./creature as picture
 import ./plot
 
 // While this runs, the creature is shown eating.
-action feed(id: Int) {
+pub action feed(id: Int) {
   restart if running for id
 
   home.feed(id)
-  if clock.is_quiet { Speaker.play(score.thanks(), 0.5) }
+  thank()
   await sleep(700ms)
+}
+
+// However many are fed at once, they give thanks once.
+action thank() {
+  skip if running
+
+  if clock.is_quiet { Speaker.play(score.thanks(), 0.5) }
+  await sleep(200ms)
 }
 
 action release(id: Int, name: Text) {
