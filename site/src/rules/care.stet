@@ -41,7 +41,11 @@ pub fn Care.is_hungry(self) -> Bool { @food < enough_to_cross }
 
 pub fn Care.is_tired(self) -> Bool { @rest < enough_to_cross }
 
-pub fn Care.can_cross(self) -> Bool { not @is_hungry() and not @is_tired() }
+pub fn Care.can_cross(self) -> Bool {
+  claim result == (@food * 2 >= full and @rest * 2 >= full)
+
+  not @is_hungry() and not @is_tired()
+}
 
 pub fn Care.can_start_singing(self) -> Bool { min(@food, @rest) >= enough_to_sing }
 

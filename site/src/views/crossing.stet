@@ -28,6 +28,18 @@ fn shuffled() -> Picks {
   picks
 }
 
+// The dialog opens on the best of a few shuffles, since a quick, still chord is a poor first child.
+fn suggested_picks() -> Picks {
+  first = home.creature(suggested_parent(0)) else return shuffled()
+  second = home.creature(suggested_parent(1)) else return shuffled()
+  tries = List.filled_by(8, _ => shuffled())
+  tries.max_by(picks => promise(breeding.cross(first.adult, second.adult, picks))) else shuffled()
+}
+
+fn promise(wiring: Wiring) -> (Int, Int) {
+  (min(moments.repertoire(wiring).size, 3), min(growth.grow(wiring, []).last_beat(), 40))
+}
+
 // Those that are ready to cross come first.
 fn suggested_parent(place_in_line: Size) -> Int {
   home.creatures.sorted_by(it => not it.care.can_cross()).get(place_in_line)?.id else 0
@@ -43,7 +55,7 @@ table explain(refusal: CrossRefusal) -> Str {
 pub view Crossing(on.close) {
   var first_id = suggested_parent(0)
   var second_id = suggested_parent(1)
-  var picks = shuffled()
+  var picks = suggested_picks()
 
   live first_adult = home.creature(@first_id)?.adult
   live second_adult = home.creature(@second_id)?.adult
@@ -55,6 +67,7 @@ pub view Crossing(on.close) {
       return
     }
 
+    clock.hush()
     desk.load(egg, [])
     place.go(:desk)
   }

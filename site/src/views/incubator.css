@@ -32,7 +32,7 @@ h2 { margin: 4px 0 0; font: italic 500 28px/1.2 var(--font-heading); }
 .lineage { margin: 0 0 8px; color: var(--muted-foreground); font-size: 12px; }
 
 /* This keeps its height, so that what's below it stays still as the words change. */
-.report { min-height: 62px; }
+.report { min-height: 66px; }
 .report p { margin: 0; text-wrap: balance; }
 .outlook { font-size: 14px; font-weight: 600; }
 .tipped .outlook { color: var(--lamp); }

@@ -98,14 +98,22 @@ fn outlook_words() -> Text {
 fn advice() -> Text {
   session = desk.session
   if session.is_adult() {
-    return "Adult, since beat {desk.life.last_beat()} repeated beat {desk.life.song_start else 0}."
+    start = desk.life.song_start else 0
+    return "Adult, since beat {desk.life.last_beat()} repeated beat {start}. Rewind to try again."
   }
 
   if session.is_out_of_tape() {
     return "No mix repeated in {growth.tape_length} beats. Rewind and try another touch."
   }
 
-  if session.is_held() and not desk.is_playing { return "Play or step, to record this hold." }
+  if session.is_held() and not (desk.is_playing or desk.is_tipped) {
+    return "Play or step, to record this hold."
+  }
+
+  if session.is_replaying() and not desk.is_playing {
+    return "Press Play to hear its recorded touches."
+  }
+
   if session.is_replaying() {
     return "Replaying its touches. Hold a fader to record over them."
   }

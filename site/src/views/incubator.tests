@@ -14,7 +14,8 @@ test "an egg hatches on the beat that repeats, and not one beat sooner" {
   expect outlook(tab).starts_with("Heading for ") and outlook(tab).ends_with("a phrase of 32 beats")
   step(tab, 1)
   expect tab.name_of(css(".incubator svg")) == "Miki, hatched"
-  expect tab.is_visible("Adult, since beat 43 repeated beat 11.") and tab.is_disabled("Hold Tail")
+  expect tab.is_visible("Adult, since beat 43 repeated beat 11. Rewind to try again.")
+    and tab.is_disabled("Hold Tail")
 }
 
 test "holding a lit fader for four beats tips the song, as the page says it will" {
@@ -32,7 +33,7 @@ test "holding a lit fader for four beats tips the song, as the page says it will
   tab.click("Play")
   wait(15s)
   expect outlook(tab) == "Sings Rainy Waltz, a phrase of 9 beats"
-  expect tab.is_visible("Adult, since beat 37 repeated beat 28.")
+  expect tab.is_visible("Adult, since beat 37 repeated beat 28. Rewind to try again.")
 }
 
 test "the creature's parts move with their own faders" {

@@ -28,7 +28,7 @@ test "one egg gives a creature for each song, and each can be replayed from its 
   expect tab.texts(css(".perch small")) == ["a phrase of 32 beats", "a phrase of 9 beats"]
   tab.click("Replay Miki 2's growth")
   wait(20s)
-  expect tab.is_visible("Adult, since beat 37 repeated beat 28.")
+  expect tab.is_visible("Adult, since beat 37 repeated beat 28. Rewind to try again.")
   expect tab.is_visible("Visit Miki 2 in the nest")
 }
 

@@ -52,11 +52,12 @@ test "a link plays the same growth, touches and all, in a friend's browser" {
   tab.click("Copy a link")
   (_, some(query)) = (tab.copied() else "").cut('?') else panic("no link was copied")
   friend = open_tab("/?{query}", browser: "friend")
-  expect friend.is_visible("Replaying its touches. Hold a fader to record over them.")
+  expect friend.is_visible("Press Play to hear its recorded touches.")
   expect friend.count(css(".tray button")) == 3 and not friend.address().contains("egg")
   friend.click("Play")
+  expect friend.is_visible("Replaying its touches. Hold a fader to record over them.")
   wait(20s)
-  expect friend.is_visible("Adult, since beat 37 repeated beat 28.")
+  expect friend.is_visible("Adult, since beat 37 repeated beat 28. Rewind to try again.")
 }
 
 test "a new egg in a link joins the tray" {

@@ -51,5 +51,5 @@ test "a song is found once its creature is adult, and can then be replayed" {
   expect tab.is_visible("Songs found: 1 of 3")
   tab.click("Replay Rainy Waltz")
   wait(20s)
-  expect tab.is_visible("Adult, since beat 37 repeated beat 28.")
+  expect tab.is_visible("Adult, since beat 37 repeated beat 28. Rewind to try again.")
 }
