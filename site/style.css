@@ -12,7 +12,7 @@
 
   /* The look's grays are given the room's plum tint. */
   --secondary: light-dark(#f6f3f9, #332d3f);
-  --accent: light-dark(#f6f3f9, #3f374c);
+  --accent: light-dark(#f6f3f9, #332d40);
   --input: light-dark(#6f6680, #9a91a8);
   --popover: light-dark(#fff, #241e2e);
   --muted-foreground: light-dark(#584f66, #b9b0c7);
@@ -76,6 +76,9 @@ body {
   background: linear-gradient(#ffffff08, #0002), var(--panel);
   box-shadow: inset 0 1px #ffffff1a, inset 0 0 0 1px #0008, 0 18px 40px #0009;
 }
+
+.console button { box-shadow: inset 0 0 0 1px #ffffff1f, 0 1px 2px #0008; }
+button:enabled:hover { filter: brightness(1.15); }
 
 @media (max-width: 1080px) {
   .tagline { display: none; }

@@ -46,3 +46,14 @@ test "a key that's down when the help opens doesn't stay held" {
   tab.click("Close")
   expect tab.count(css(".held, dialog")) == 0
 }
+
+test "a key that's down when the window is left doesn't stay held, but a latch does" {
+  tab = open_tab("/")
+  tab.click("Hold Ears")
+  tab.key_down("4")
+  tab.press("s")
+  expect tab.texts(css(".held .scribble b")) == ["Wings", "Ears"]
+  tab.hide()
+  tab.show()
+  expect tab.texts(css(".held .scribble b")) == ["Ears"]
+}

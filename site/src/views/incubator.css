@@ -44,7 +44,7 @@ h2 { margin: 4px 0 0; font: italic 500 28px/1.2 var(--font-heading); }
 @media (max-width: 1080px) {
   .incubator {
     display: grid;
-    grid-template-columns: clamp(116px, 28vw, 240px) minmax(0, 1fr);
+    grid-template-columns: clamp(116px, 24vw, 190px) minmax(0, 1fr);
     align-items: center;
     column-gap: 10px;
     text-align: left;
