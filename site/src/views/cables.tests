@@ -17,3 +17,14 @@ test "pointing at a channel says what pushes it" with test_tabs {
   expect tab.is_visible("Feet: raised by Belly and Throat (strongly) and Ears.")
   expect tab.texts(css(".cable.chosen")) == ["+", "+", "+"]
 }
+
+test "a cable is as bright as the gene that feeds it" with test_tabs {
+  tab = open_tab("/")
+  tab.type("Playhead", "9")
+  tab.hover(fader("Tail"))
+
+  // The Tail is fed by the Belly at 7, the Ears at 4 and the Crest at 0.
+  for (place, signal) in [(7, "1;"), (8, "0.571"), (9, "0;")] {
+    expect tab.count(css(".cable.chosen:nth-child({place})[style*='--signal: {signal}']")) == 1
+  }
+}

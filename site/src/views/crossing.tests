@@ -87,3 +87,10 @@ test "a parent that another tab releases can't be crossed" {
   wait(1s)
   expect tab.is_visible("One of them has left the nest.") and tab.is_disabled("Lay the egg")
 }
+
+test "each parent's side shows its own connections" {
+  tab = two_hatchlings(false)
+  tend_and_open(tab)
+  expect tab.texts("Belly from the first parent").join("").replace(" ", "") == "+Feet−Tail−Crest"
+  expect tab.texts("Belly from the second parent").join("").replace(" ", "") == "−Feet+Throat"
+}

@@ -87,3 +87,21 @@ test "two fingers hold two faders, and an interrupted touch lets both go" {
   tab.cancel_touch()
   expect tab.count(css(".held")) == 0
 }
+
+test "no lamp is lit while another fader is held, since its promise might not come true" {
+  tab = open_tab("/")
+  tab.type("Playhead", "11")
+  expect tab.count(css(".sensitive")) == 1
+  tab.click("Hold Belly")
+  expect tab.count(css(".sensitive")) == 0
+}
+
+test "each cap is drawn at the height of its level" {
+  tab = open_tab("/")
+  tab.type("Playhead", "17")
+  wait(1s)
+  caps = tab.bounding_boxes(css(".cap"))
+  slot = tab.bounding_box(fader("Belly"))
+  heights = caps.map(cap => (7.0 - (cap.y - slot.y) / (slot.height - cap.height) * 7.0).to_fixed(0))
+  expect heights.join(" ") == "7 7 1 3 3 7 5 4"
+}

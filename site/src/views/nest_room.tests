@@ -127,3 +127,18 @@ test "a nest that has gone hungry can't sing until it's fed" {
   expect meters(tab) == "40% 100% 40% 100%" and tab.is_enabled("All sing")
   expect Speaker.play.calls.size == 1
 }
+
+test "a perch draws the creature's own song and meters, and it dances to what it sings" {
+  tab = open_tab("/")
+  keep(tab)
+  belly = tab.attribute(css(".thumbnail .lane:first-child"), "d") else ""
+  expect belly.starts_with("M0 9V9h1V9h1V8h1V7h1V6h1")
+  expect tab.count(css(".bar span[style*='width: 30%'], .bar span[style*='width: 40%']")) == 2
+
+  // Its song starts at beat 11 of its growth, so seven beats on, it has the mix of beat 18.
+  tab.click("Sing, Miki")
+  wait(3200ms)
+  for (part, level) in [("tail", 2), ("crest", 6), ("lantern", 3)] {
+    expect tab.count(css(".part-{part}[style*='--level: {level}']")) == 1
+  }
+}

@@ -53,3 +53,12 @@ test "a song is found once its creature is adult, and can then be replayed" {
   wait(20s)
   expect tab.is_visible("Adult, since beat 37 repeated beat 28. Rewind to try again.")
 }
+
+test "one egg's songs aren't counted as another's" {
+  tab = open_tab("/")
+  tab.type("Playhead", "43")
+  expect tab.is_visible("Songs found: 1 of 3")
+  tab.click("Zubo's egg")
+  expect tab.is_visible("Songs found: 0 of 3")
+  expect tab.texts(css(".songs .title")) == ["1 beat", "17 beats", "12 beats"]
+}
