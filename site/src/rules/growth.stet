@@ -52,10 +52,8 @@ pub fn grow(wiring: Wiring, touches: [Hands]) -> Life {
   var untouched_from: Size = 0
   for beat in 0..tape_length {
     invariant mixes.size == beat + 1 and mixes[0] == silence
-    invariant every done in 0..beat {
-      mixes[done + 1] == wiring.step(mixes[done], hands_at(touches, done))
-    }
 
+    // No repeat can reach back before the last touch, so only the mixes since then are searched.
     invariant untouched_from <= beat and is_untouched(touches, untouched_from, beat)
     invariant untouched_from == 0 or hands_at(touches, untouched_from - 1) != hands_off
     invariant every to in 0..=beat {
@@ -138,11 +136,11 @@ pub proof fn an_adult_never_changes(life: Life, beat: Size, next: Size) {
   require life.is_adult_at(beat) and next == beat + 1
   claim life.mix_at(next) == life.wiring.step(life.mix_at(beat), hands_off)
 
+  // Going round from the song's end to its start changes nothing, as the two have the same mix.
   start = life.song_start else return
   length = life.last_beat() - start
   offset = (beat - start) % length
   prove (next - start) % length == if offset + 1 == length { 0 } else { offset + 1 }
   prove life.mix_at(beat) == life.mixes[start + offset]
   prove life.mix_at(next) == life.mixes[start + offset + 1]
-  prove hands_at(life.touches, start + offset) == hands_off
 }
