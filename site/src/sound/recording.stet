@@ -2,7 +2,7 @@
 import browser
 
 import ../rules/growth { Life }
-import ./score
+import ./score { Note }
 import ./synth
 
 const sample_rate = 32_000
@@ -10,18 +10,50 @@ const sample_rate = 32_000
 // The recording goes on for this many beats after the creature is adult.
 const encore_beats = 16
 
+// The browser works on every note that's scheduled, even before it sounds. So a long growth is
+// recorded in takes of this many beats, which are added together and then played into the room.
+const take_beats = 4
+
+fn samples_in(seconds: F64) -> Size { (seconds * F64(sample_rate)).to_int_clamped(0, 1 << 30) }
+
 pub fn record(life: Life, beat_seconds: F64) -> List<u8> {
   beats = life.last_beat() + if life.song_start is none { 0 } else { encore_beats }
-  seconds = F64(beats + 1) * beat_seconds + synth.echo_seconds
-  length = (seconds * F64(sample_rate)).to_int_clamped(1, Int.max_value())
-  context = OfflineAudioContext(2, length, sample_rate)
-  room = synth.connect_room(context, context.destination)
-  for beat in 1..=beats {
-    synth.play(room, score.notes_at(life, beat), F64(beat - 1) * beat_seconds, beat_seconds)
+  length = samples_in(F64(beats + 1) * beat_seconds + synth.echo_seconds)
+  var channels = List.filled(2, List.filled(length, F32(0.0)))
+  for first in 0..beats by take_beats {
+    notes = List.filled_by(min(take_beats, beats - first), beat => score.notes_at(life, first + beat + 1))
+    sound = await record_take(notes, beat_seconds)
+    start = samples_in(F64(first) * beat_seconds)
+    for channel, edit samples in channels {
+      for index, sample in sound.get_channel_data(channel).list() {
+        if start + index < length { samples[start + index] += sample }
+      }
+    }
   }
 
-  sound = await context.start_rendering()
+  sound = await play_into_room(channels, length)
   wav(sound.get_channel_data(0).list(), sound.get_channel_data(1).list())
+}
+
+// Records a few beats' notes, and lets the last of them ring out.
+fn record_take(beats: [List<Note>], beat_seconds: F64) -> AudioBuffer {
+  seconds = F64(beats.size + 1) * beat_seconds + synth.longest_ring
+  context = OfflineAudioContext(2, samples_in(seconds), sample_rate)
+  for beat, notes in beats {
+    synth.play(context.destination, notes, F64(beat) * beat_seconds, beat_seconds)
+  }
+
+  await context.start_rendering()
+}
+
+fn play_into_room(channels: [List<F32>], length: Size) -> AudioBuffer {
+  context = OfflineAudioContext(2, length, sample_rate)
+  buffer = context.create_buffer(2, length, sample_rate)
+  for channel, samples in channels { buffer.copy_to_channel(samples, channel) }
+  player = AudioBufferSourceNode(context, buffer: buffer)
+  player.connect(synth.connect_room(context, context.destination))
+  player.start()
+  await context.start_rendering()
 }
 
 // A stereo WAV file of 16-bit samples.

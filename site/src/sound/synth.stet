@@ -77,6 +77,9 @@ fn instrument(part: Part) -> Instrument {
 }
 
 pub const echo_seconds = 2.0
+
+// After this many seconds, even the bell is too faint to hear.
+pub const longest_ring = 3.0
 const release_seconds = 0.09
 
 // Builds the room, and returns the node that the instruments play into.

@@ -31,7 +31,9 @@ test "the download is the growth's own music, and is neither faint nor clipped" 
   tab = open_tab("/")
   tab.type("Tempo", "240")
   tab.click("Download as sound")
-  expect becomes_true(60s, () => tab.downloads().size == 1)
+
+  // The test's clock runs far ahead of the real time that the browser needs for this.
+  expect becomes_true(15m, () => tab.downloads().size == 1)
   file = tab.downloads()[0]
   expect file.name == "Miki.wav" and file.body.starts_with("RIFF")
 
