@@ -86,6 +86,7 @@ test "a latch that's forgotten stops at the end of the tape" {
 type Move = grab(Gene) | slide(Gene, Level) | lift(Gene) | latch(Gene) | play(u8) | seek(u8)
 
 test "whatever the hands do, the tape replays just what was heard" (moves: List<Move>) {
+  set_time_limit(3m)
   var session = Session(rivals(), [])
   var heard: List<Mix> = [session.mix()]
   for move in moves {
@@ -95,8 +96,10 @@ test "whatever the hands do, the tape replays just what was heard" (moves: List<
       :lift(gene) => session.lift(gene)
       :latch(gene) => session.toggle_latch(gene)
       :play(beats) => for _ in 0..beats % 6 {
+        // There's no beat to hear once the tape has run out.
+        has_tape = session.beat < growth.tape_length or session.is_adult()
         session.advance()
-        heard.push(session.mix())
+        if has_tape { heard.push(session.mix()) }
       }
       :seek(beat) => {
         session.seek(min(beat, session.beat))

@@ -36,7 +36,7 @@ fn play_beat(has_desk: Bool) {
 // Plays one beat of the desk, and stops.
 pub fn step() {
   desk.pause()
-  play_beat(true)
+  if not desk.session.is_out_of_tape() { play_beat(true) }
 }
 
 pub fn hush() {

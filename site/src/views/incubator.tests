@@ -52,6 +52,8 @@ test "a latch that's left on runs the tape out, and a rewind recovers" {
   wait(210s)
   expect beat(tab) == "400" and tab.is_disabled("Play")
   expect tab.is_visible("No mix repeated in 400 beats. Rewind and try another touch.")
+  tab.press("s")
+  expect Speaker.play.calls.size == 400
   tab.click("Erase touches")
   expect tab.is_visible("Press Play, and listen to it grow.")
 }
