@@ -21,7 +21,8 @@ pub fn record(life: Life, beat_seconds: F64) -> List<u8> {
   length = samples_in(F64(beats + 1) * beat_seconds + synth.echo_seconds)
   var channels = List.filled(2, List.filled(length, F32(0.0)))
   for first in 0..beats by take_beats {
-    notes = List.filled_by(min(take_beats, beats - first), beat => score.notes_at(life, first + beat + 1))
+    notes =
+      List.filled_by(min(take_beats, beats - first), beat => score.notes_at(life, first + beat + 1))
     sound = await record_take(notes, beat_seconds)
     start = samples_in(F64(first) * beat_seconds)
     for channel, edit samples in channels {
