@@ -1,6 +1,9 @@
 // Steps and questions that the page tests share.
-import test_tabs { BrowserTab, css }
+import test_tabs { BrowserTab, css, open_tab }
 
+import ./rules/growth
+import ./rules/link
+import ./rules/wiring { Hands, Wiring }
 import ./sound/score { Note }
 import ./sound/speaker { Speaker }
 
@@ -10,6 +13,11 @@ pub data FakeSpeaker {}
 pub FakeSpeaker is Speaker {
   fn play(self, _notes: List<Note>, _beat_seconds: F64) {}
   fn set_volume(self, _volume: F64) {}
+}
+
+// Opens the page with this egg on the desk, and these touches on the tape.
+pub fn open_egg(wiring: Wiring, touches: [Hands]) -> BrowserTab {
+  open_tab("/?egg={link.write(growth.grow(wiring, touches))}")
 }
 
 // The eight faders' levels, as in "1 0 1 1 1 0 0 0".

@@ -97,13 +97,23 @@ pub fn Life.is_adult_at(self, beat: Size) -> Bool {
 // Where a beat falls on the tape. An adult goes round and round the part that holds its song.
 pub fn Life.position(self, beat: Size) -> Size {
   claim result <= @last_beat()
+  claim if beat <= @last_beat() { result == beat }
+  claim if beat > @last_beat() and @song_start is none { result == @last_beat() }
+  claim if beat > @last_beat() and @song_start is some(start) {
+    start <= result < @last_beat() and (beat - result) % (@last_beat() - start) == 0
+  }
 
   if beat <= @last_beat() { return beat }
   start = @song_start else return @last_beat()
   start + (beat - start) % (@last_beat() - start)
 }
 
-pub fn Life.mix_at(self, beat: Size) -> Mix { @mixes[@position(beat)] }
+// The faders, the tape, the speaker and the download all get their levels from here.
+pub fn Life.mix_at(self, beat: Size) -> Mix {
+  claim if beat < @mixes.size { result == @mixes[beat] }
+
+  @mixes[@position(beat)]
+}
 
 // The mixes that the adult repeats forever. A chord has just one.
 pub data Song { mixes: List<Mix> }
@@ -119,15 +129,31 @@ pub fn Life.song(self) -> Song? {
 }
 
 // The same wiring and the same touches give the same levels, for as long as the touches agree.
+// Neither growth ends before the other.
 pub proof fn same_touches_same_levels(one: Life, other: Life, beat: Size) {
-  require one.wiring == other.wiring and beat < one.mixes.size and beat < other.mixes.size
+  require one.wiring == other.wiring and beat < one.mixes.size
   require every earlier in 0..beat {
     hands_at(one.touches, earlier) == hands_at(other.touches, earlier)
   }
 
-  claim one.mixes[beat] == other.mixes[beat]
+  claim beat < other.mixes.size
+  claim every earlier in 0..=beat { one.mixes[earlier] == other.mixes[earlier] }
+  claim one.is_adult_at(beat) == other.is_adult_at(beat)
+  claim (beat == one.last_beat()) == (beat == other.last_beat())
 
   if beat > 0 { same_touches_same_levels(one, other, beat - 1) }
+  prove every earlier in 0..=beat { one.mixes[earlier] == other.mixes[earlier] }
+  prove every from in 0..beat {
+    repeats(one.mixes, one.touches, from, beat) == repeats(other.mixes, other.touches, from, beat)
+  }
+}
+
+// No beat of a growth is skipped or played twice. From silence on, each mix that's played is the
+// one that the wiring and the touches lead to.
+pub proof fn an_embryo_is_played_as_it_grew(life: Life, beat: Size, next: Size) {
+  require next < life.mixes.size and next == beat + 1
+  claim life.mix_at(0) == silence
+  claim life.mix_at(next) == life.wiring.step(life.mix_at(beat), hands_at(life.touches, beat))
 }
 
 // Nobody is called adult too soon. However long an adult is left to sing, each mix that's played is

@@ -1,5 +1,5 @@
-// Wirings that are small enough to work out by hand.
-import ./wiring { Gene, Hands, Inputs, Level, Urge, Weight, Wiring, hands_off }
+// Wirings that are small enough to work out by hand, and two that grow for a very long time.
+import ./wiring { Gene, Hands, Inputs, Level, Mix, Urge, Weight, Wiring, hands_off, silence }
 
 // Each link is (source, weight, the gene that it pushes).
 pub fn wired(urges: [Urge], links: [(Gene, Weight, Gene)]) -> Wiring {
@@ -21,3 +21,42 @@ pub fn chase() -> Wiring { wired([3, 0], [(0, 1, 1), (1, -2, 0)]) }
 // Two genes suppress each other. Left alone, gene 0 wins and they settle at 7 and 0. If gene 0 is
 // held down while gene 1 climbs, they settle at 0 and 6.
 pub fn rivals() -> Wiring { wired([7, 6], [(0, -2, 1), (1, -2, 0)]) }
+
+// Random wirings settle too soon to try the far end of the tape, so these came from a long search.
+// This one is adult at beat 374, which repeats beat 38, so its song is 336 beats long.
+pub const epic = Wiring {
+  genes: [
+    Inputs { urge: -2, weights: [0, 2, 0, 0, 0, -2, 2, 0] },
+    Inputs { urge: -13, weights: [0, 0, 2, 0, 2, 1, 0, 0] },
+    Inputs { urge: 8, weights: [0, -1, 0, -1, 0, 1, 0, 0] },
+    Inputs { urge: 4, weights: [2, -1, 0, 0, 0, -1, 0, 0] },
+    Inputs { urge: 11, weights: [0, 0, 0, -1, 0, 1, -2, 0] },
+    Inputs { urge: 15, weights: [0, 0, 0, 0, -2, 0, -1, 0] },
+    Inputs { urge: 8, weights: [0, 0, 2, 0, -1, -2, 0, 0] },
+    Inputs { urge: 1, weights: [0, 0, 0, 0, 2, 0, -1, 0] },
+  ],
+}
+
+// This one would first repeat at beat 413, which is past the end of the tape.
+pub const wanderer = Wiring {
+  genes: [
+    Inputs { urge: -10, weights: [0, 0, 0, 1, 0, 1, 0, 2] },
+    Inputs { urge: -4, weights: [0, 0, 2, -1, 1, 0, 0, 0] },
+    Inputs { urge: 10, weights: [0, 0, 0, -1, -1, 0, 0, 0] },
+    Inputs { urge: -4, weights: [-1, 2, 0, 0, 0, 0, 0, 1] },
+    Inputs { urge: 17, weights: [-2, -1, 0, 0, 0, 0, -1, 0] },
+    Inputs { urge: 10, weights: [2, 0, -2, 0, 0, 0, 0, -2] },
+    Inputs { urge: 3, weights: [0, 0, -1, -1, 0, 0, 0, 2] },
+    Inputs { urge: 6, weights: [-2, 0, 0, 0, 0, 0, 1, 0] },
+  ],
+}
+
+// The mixes from beat 0 to `last`, each worked out from the one before, with no use of a Life.
+pub fn plain_mixes(wiring: Wiring, touches: [Hands], last: Size) -> List<Mix> {
+  var mixes: List<Mix> = [silence]
+  for beat in 0..last {
+    mixes.push(wiring.step(mixes[beat], touches.get(beat) else hands_off))
+  }
+
+  mixes
+}

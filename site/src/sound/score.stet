@@ -25,17 +25,34 @@ table line(part: Part) -> Line {
 
 // The notes of one beat of a growth, or of the song that follows it.
 pub fn notes_at(life: Life, beat: Size) -> List<Note> {
+  claim if beat > 0 {
+    identical(result, notes(life.mix_at(beat - 1), life.mix_at(beat), beat))
+  }
+
   notes(life.mix_at(max(beat, 1) - 1), life.mix_at(beat), beat)
 }
 
 pub fn notes(before: Mix, mix: Mix, beat: Size) -> List<Note> {
+  // Every note is that of its own fader's level, and no fader that has moved is left out.
+  claim every played in result { is_pitched_by(played, mix) }
+  claim every part: Part {
+    level = mix[part.gene()]
+    level == 0 or level == before[part.gene()] or result.any(played => played.part == part)
+  }
+
   Part.all.filter_map(part => note(part, before, mix, beat))
+}
+
+spec fn is_pitched_by(played: Note, mix: Mix) -> Bool {
+  level = mix[played.part.gene()]
+  level > 0 and played.pitch == line(played.part).ladder[level - 1]
 }
 
 fn note(part: Part, before: Mix, mix: Mix, beat: Size) -> Note? {
   // A fader that's all the way down is silent, and one that has just moved is always heard.
   claim if mix[part.gene()] == 0 { result is none }
   claim if 0 != mix[part.gene()] and mix[part.gene()] != before[part.gene()] { result is not none }
+  claim if result is some(played) { played.part == part and is_pitched_by(played, mix) }
 
   level = mix[part.gene()]
   has_moved = level != before[part.gene()]

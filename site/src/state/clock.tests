@@ -1,6 +1,7 @@
-import test_tabs { open_tab, wait }
+import test_tabs { css, open_tab, wait }
 
-import ../steps { FakeSpeaker }
+import ../rules/samples { epic, plain_mixes, wanderer }
+import ../steps { FakeSpeaker, beat, levels, open_egg }
 
 with test_tabs, Speaker = FakeSpeaker {}
 
@@ -33,4 +34,31 @@ test "Mute turns the sound off, and on again" {
   tab.click("Mute")
   tab.click("Mute")
   expect Speaker.set_volume.calls.map(call => call.args.volume) == [0.0, 1.0]
+}
+
+test "every beat of a long growth is shown and played, and then its song comes round again" {
+  set_time_limit(2m)
+  mixes = plain_mixes(epic, [], 420)
+  tab = open_egg(epic, [])
+  tab.click("Play")
+  wait(250ms)
+  for at in 1..=420 {
+    expect levels(tab) == mixes[at].map(level => "{level}").join(" ")
+    expect beat(tab) == "{if at <= 374 { at } else { at - 336 }}"
+    expect (tab.count(css(".hatched")) == 1) == (at >= 374)
+    expect Speaker.play.calls.size == at
+    expect Speaker.play.calls[at - 1].args.notes == score.notes(mixes[at - 1], mixes[at], at)
+    wait(500ms)
+  }
+}
+
+test "an egg that doesn't repeat within the tape never hatches" {
+  tab = open_egg(wanderer, [])
+  tab.type("Playhead", "398")
+  tab.click("Play")
+  wait(10s)
+  expect beat(tab) == "400" and Speaker.play.calls.size == 2
+  expect levels(tab) == plain_mixes(wanderer, [], 400)[400].map(level => "{level}").join(" ")
+  expect tab.is_visible("No song before the tape runs out")
+  expect tab.count(css(".hatched, .keep button, .songs")) == 0
 }

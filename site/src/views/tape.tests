@@ -1,7 +1,8 @@
 import test_tabs { BrowserTab, css, open_tab }
 
+import ../rules/samples { epic, plain_mixes }
 import ../sound/speaker { Speaker }
-import ../steps { FakeSpeaker, beat, levels, step }
+import ../steps { FakeSpeaker, beat, levels, open_egg, step }
 
 with test_tabs, Speaker = FakeSpeaker {}
 
@@ -43,4 +44,15 @@ test "an adult's playhead goes back to the start of its song" {
   tab.type("Playhead", "43")
   step(tab, 1)
   expect beat(tab) == "12" and tab.attribute(css(".playhead"), "x") == "12"
+}
+
+test "the tape draws all of a long growth, in every lane" {
+  tab = open_egg(epic, [])
+  grown = plain_mixes(epic, [], 383)
+  for gene in 0..gene_count {
+    floor = (gene + 1) * 9
+    outline = grown.map(mix => "V{floor - mix[gene]}h1").join("")
+    expect tab.attribute(css(".tape .lane:nth-of-type({gene + 1})"), "d")
+      == "M0 {floor}{outline}V{floor}z"
+  }
 }
