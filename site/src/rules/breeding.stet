@@ -23,10 +23,17 @@ pub fn Adult.of(wiring: Wiring, touches: [Hands]) -> Adult? {
   Adult { wiring, touches }
 }
 
-pub fn Adult.life(self) -> Life { growth.grow(@wiring, @touches) }
+pub fn Adult.life(self) -> Life {
+  claim result.wiring == @wiring and result.touches == @touches and result.song_start is not none
+
+  growth.grow(@wiring, @touches)
+}
 
 // Two growths of one egg that came to the same song made the same creature.
 pub fn Adult.is_same_as(self, other: Adult) -> Bool {
+  claim result == (@wiring == other.wiring and growth.sings_ending_of(@life(), other.life()))
+
+  proof growth.one_round_is_one_song(@life(), other.life())
   @wiring == other.wiring and @life().song() == other.life().song()
 }
 

@@ -120,11 +120,32 @@ pub data Song { mixes: List<Mix> }
 
 // A song is written from its lowest mix on, so that it's the same wherever a growth joined it.
 pub fn Song.of(phrase: [Mix]) -> Song {
+  claim any first in 0..=phrase.size { result.mixes == phrase[first..] + phrase[..first] }
+  claim every mix in phrase { result.mixes[0] <= mix }
+
   lowest = phrase.find(phrase.min() else silence) else 0
   Song { mixes: phrase[lowest..] + phrase[..lowest] }
 }
 
+// Left alone, the wiring goes from each of these mixes to the next, and from the last to the first.
+spec fn goes_round(wiring: Wiring, mixes: [Mix]) -> Bool {
+  mixes.size > 0 and every at in 0..mixes.size {
+    wiring.step(mixes[at], hands_off) == mixes[if at + 1 == mixes.size { 0 } else { at + 1 }]
+  }
+}
+
+// A song is one whole round, no more and no less, which starts from its lowest mix.
+spec fn is_song(wiring: Wiring, mixes: [Mix]) -> Bool {
+  goes_round(wiring, mixes) and every at in 1..mixes.size { mixes[0] < mixes[at] }
+}
+
 pub fn Life.song(self) -> Song? {
+  claim (result is none) == (@song_start is none)
+  claim if result is some(song) { is_song(@wiring, song.mixes) }
+  claim if result is some(song) and @song_start is some(start) {
+    is_permutation(song.mixes, @mixes[start..@last_beat()])
+  }
+
   @song_start.map(start => Song.of(@mixes[start..@last_beat()]))
 }
 
@@ -169,4 +190,56 @@ pub proof fn an_adult_never_changes(life: Life, beat: Size, next: Size) {
   prove (next - start) % length == if offset + 1 == length { 0 } else { offset + 1 }
   prove life.mix_at(beat) == life.mixes[start + offset]
   prove life.mix_at(next) == life.mixes[start + offset + 1]
+}
+
+// The mix that one growth ended on is in the part of the other that repeats.
+pub spec fn sings_ending_of(singer: Life, other: Life) -> Bool {
+  singer.song_start is some(start) and singer.mixes[start..].has(other.mixes[other.last_beat()])
+}
+
+// Two adults of one egg have the same song exactly when one comes to the other's full state. So a
+// song is never counted twice, and two different songs are never taken for one.
+pub proof fn one_round_is_one_song(one: Life, other: Life) {
+  require one.song_start is not none and other.song_start is not none
+  claim if one.wiring == other.wiring {
+    (one.song() == other.song()) == sings_ending_of(one, other)
+  }
+
+  if one.wiring != other.wiring { return }
+  song = one.song() else return
+  other_song = other.song() else return
+  ending = other.mixes[other.last_beat()]
+  prove other_song.mixes.has(ending)
+  prove song.mixes.has(ending) == sings_ending_of(one, other)
+  at = song.mixes.find(ending) else return
+  other_at = other_song.mixes.find(ending) else return
+
+  // Each has the other's lowest mix, so they start alike, and then they go on alike.
+  comes_round(one.wiring, song.mixes, at, other_song.mixes, other_at)
+  comes_round(one.wiring, other_song.mixes, other_at, song.mixes, at)
+  prove song.mixes[0] == other_song.mixes[0]
+  go_on_alike(one.wiring, song.mixes, other_song.mixes, song.mixes.size - 1)
+  go_on_alike(one.wiring, other_song.mixes, song.mixes, other_song.mixes.size - 1)
+}
+
+proof fn comes_round(wiring: Wiring, one: [Mix], at: Int, other: [Mix], other_at: Int) {
+  require goes_round(wiring, one) and goes_round(wiring, other)
+  require 0 <= at < one.size and 0 <= other_at < other.size and one[at] == other[other_at]
+  claim other.has(one[0])
+
+  other_next = if other_at + 1 == other.size { 0 } else { other_at + 1 }
+  prove other[other_next] == wiring.step(one[at], hands_off)
+  if at + 1 < one.size { comes_round(wiring, one, at + 1, other, other_next) }
+}
+
+proof fn go_on_alike(wiring: Wiring, one: [Mix], other: [Mix], last: Int) {
+  require is_song(wiring, one) and is_song(wiring, other)
+  require one[0] == other[0] and 0 <= last < one.size
+  claim last < other.size and every at in 0..=last { one[at] == other[at] }
+
+  if last == 0 { return }
+  go_on_alike(wiring, one, other, last - 1)
+
+  // If the other had ended here, this one would be back at its lowest mix too soon.
+  prove one[last] == wiring.step(other[last - 1], hands_off) and one[last] != other[0]
 }

@@ -1,4 +1,4 @@
-import ./samples { chase, holding, rivals, wired }
+import ./samples { chase, epic, holding, plain_mixes, rivals, wired }
 
 // The levels of the first two genes, as in "00 10 21".
 fn pairs(mixes: [Mix]) -> Text { mixes.map(mix => "{mix[0]}{mix[1]}").join(" ") }
@@ -47,6 +47,14 @@ test "a fader that's never let go runs the tape out, with no adult" {
 
 test "a wiring with nothing in it is adult after one silent beat" {
   expect pairs(grow(wired([], []), []).mixes) == "00 00"
+}
+
+test "a long song is all of the part that repeats, from its lowest mix on" {
+  life = grow(epic, [])
+  expect life.song_start == 38 and life.last_beat() == 374
+  mixes = plain_mixes(epic, [], 2 * 374)
+  lowest = mixes.find([0, 3, 7, 4, 1, 7, 7, 0]) else panic("the lowest mix isn't played")
+  expect life.song()?.mixes == mixes[lowest..lowest + 336]
 }
 
 test "a song is just what the adult goes on to sing" (wiring: Wiring, touches: List<Hands>) {

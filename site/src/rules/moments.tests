@@ -1,4 +1,4 @@
-import ./samples { chase, holding, rivals, wired }
+import ./samples { chase, holding, rivals, saga, wired }
 import ./wild
 import ./wiring { Hands }
 
@@ -51,4 +51,18 @@ test "a hold isn't offered if the tape would run out before its song" {
   touches = List.filled(each(385..394), both_down)
   life = growth.grow(rivals(), touches)
   expect tips(life) == plain_tips(life)
+}
+
+// These figures were worked out apart from this program, by growing the egg again for every hold.
+test "a long song has its own moments, and isn't one of them itself" {
+  found = tips(growth.grow(saga, []))
+  expect [14, 12].map(beats => found.count(tip => tip.song.mixes.size == beats)) == [461, 74]
+  expect found.size == 461 + 74 and found.last()?.beat == 346
+  expect repertoire(saga).map(song => song.mixes.size) == [297, 14, 12]
+}
+
+test "a short song can be tipped into all of a long one" {
+  life = growth.grow(saga, List.filled(4, holding(4, 0)))
+  expect tips(life) == plain_tips(life)
+  expect tips(life).any(tip => tip.song.mixes.size == 297)
 }

@@ -1,5 +1,5 @@
 import ./care { percent }
-import ./samples { chase, holding, rivals }
+import ./samples { chase, holding, rivals, saga }
 import ./wiring { Hands }
 import ./growth
 
@@ -35,6 +35,15 @@ test "an egg's creature is kept once for each song, under a name of its own" {
   name = nest.raise(rivals(), []).name
   expect nest.raise(rivals(), [holding(5, 1)]) fails :already_kept
   expect nest.raise(rivals(), List.filled(4, holding(0, 0))).name == "{name} 2"
+}
+
+test "a long song is the same one wherever a growth joins it" {
+  var nest = Nest()
+  first = nest.raise(saga, [])
+  late = List.filled(99, wiring.hands_off) + List.filled(4, holding(7, 2))
+  expect growth.grow(saga, late).last_beat() == growth.tape_length
+  expect nest.raise(saga, late) fails :already_kept
+  expect nest.raise(saga, List.filled(4, holding(4, 0))).name == "{first.name} 2"
 }
 
 test "crossing lays an egg of the next generation, and costs both parents" {

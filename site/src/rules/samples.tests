@@ -1,4 +1,4 @@
-// Wirings that are small enough to work out by hand, and two that grow for a very long time.
+// Wirings that are small enough to work out by hand, and three that grow for a very long time.
 import ./wiring { Gene, Hands, Inputs, Level, Mix, Urge, Weight, Wiring, hands_off, silence }
 
 // Each link is (source, weight, the gene that it pushes).
@@ -34,6 +34,20 @@ pub const epic = Wiring {
     Inputs { urge: 15, weights: [0, 0, 0, 0, -2, 0, -1, 0] },
     Inputs { urge: 8, weights: [0, 0, 2, 0, -1, -2, 0, 0] },
     Inputs { urge: 1, weights: [0, 0, 0, 0, 2, 0, -1, 0] },
+  ],
+}
+
+// This one's song is 297 beats long, and single holds tip it into songs of 14 and 12.
+pub const saga = Wiring {
+  genes: [
+    Inputs { urge: 7, weights: [0, -2, -1, 0, 0, 2, 0, 0] },
+    Inputs { urge: -1, weights: [1, 0, 0, 0, 1, 0, 0, -1] },
+    Inputs { urge: -18, weights: [0, 2, 0, 0, 0, 2, 2, 0] },
+    Inputs { urge: -7, weights: [0, 1, 2, 0, 0, 0, 0, 0] },
+    Inputs { urge: 15, weights: [0, -2, 0, 0, 0, -2, 1, 0] },
+    Inputs { urge: 18, weights: [-2, 0, -1, 0, 0, 0, 0, -1] },
+    Inputs { urge: -7, weights: [0, 0, 0, 0, 2, 0, 0, 1] },
+    Inputs { urge: 3, weights: [0, 1, 0, 0, 0, 0, -1, 0] },
   ],
 }
 

@@ -1,5 +1,6 @@
 import test_tabs { BrowserTab, css, open_tab, wait }
 
+import ../rules/samples { saga }
 import ../sound/speaker { Speaker }
 import ../steps { FakeSpeaker, beat, levels, step }
 
@@ -61,4 +62,13 @@ test "one egg's songs aren't counted as another's" {
   tab.click("Zubo's egg")
   expect tab.is_visible("Songs found: 0 of 3")
   expect tab.texts(css(".songs .title")) == ["1 beat", "17 beats", "12 beats"]
+}
+
+test "a long song is listed, found and kept at its whole length" {
+  tab = steps.open_egg(saga, [])
+  expect tab.texts(css(".songs .title")) == ["297 beats", "14 beats", "12 beats"]
+  tab.type("Playhead", "347")
+  expect tab.is_visible("Songs found: 1 of 3")
+  tab.click("Keep in the nest")
+  expect tab.texts(css(".perch small")) == ["a phrase of 297 beats"]
 }
