@@ -34,6 +34,21 @@ test "a saved nest that's damaged is reported, and set aside" {
   expect tab.count(css(".alert")) == 0 and tab.stored(:local, "nest.unread") == `{"eggs":[]}`
 }
 
+test "so is one whose ids would mix up two creatures" {
+  tab = open_tab("/")
+  keep(tab)
+  tab.click("Desk")
+  tab.click("Zubo's egg")
+  keep(tab)
+  (sound, damaged) = each((`"id":2`, `"id":1`), (`"next_id":3`, `"next_id":2`))
+  saved = (tab.stored(:local, "nest") else "").replace(sound, damaged)
+  tab.store(:local, "nest", saved)
+  tab.reload()
+  expect tab.is_visible("Your saved nest couldn't be read, so this is a new one.")
+  keep(tab)
+  expect tab.texts(css(".perch h2")) == ["Miki"] and tab.stored(:local, "nest.unread") == saved
+}
+
 test "a full disk doesn't stop the game" {
   tab = open_tab("/")
   tab.set_storage_full(true)

@@ -71,6 +71,8 @@ pub fn condition(needs: Care) -> Str {
 
 // A name that's taken gets a number, as in "Miki 2".
 pub fn unused(name: Str, taken: [Text]) -> Text {
+  claim not taken.has(result)
+
   var free: Text = name, number = 1
   while taken.has(free) {
     number += 1

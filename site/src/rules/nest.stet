@@ -25,6 +25,14 @@ pub type Nest {
   counted_until: Size = 0,
 }
   claim @eggs.size > 0
+  // Creatures are fed, released and crossed by id, so no two have the same one, now or later.
+  // allow(slow-guard): each creature is kept by hand, and growing it again costs far more.
+  claim every later in 0..@creatures.size {
+    every earlier in 0..later { @creatures[earlier].id != @creatures[later].id }
+  }
+  claim every creature in @creatures { creature.id < @next_id }
+  // A released creature's id is never given to another.
+  claim every method { @next_id >= old @next_id }
 
 pub Nest is Json
 

@@ -93,3 +93,23 @@ test "the last egg can't be discarded" {
   for egg in copy nest.eggs { nest.discard_egg(egg.wiring) }
   expect nest.eggs.map(egg => egg.wiring) == [starters.third]
 }
+
+test "a saved nest is refused if two creatures share an id, or the next id is taken" {
+  saved = json.encode(ready_pair())
+  expect json.try_decode<Nest>(saved) == ready_pair()
+  (sound, damaged) = each(
+    (`"id":2`, `"id":1`),
+    (`"next_id":3`, `"next_id":2`),
+    (`"next_id":3`, `"next_id":1`),
+    // The next id is free here, but the one after it isn't.
+    (`"id":2`, `"id":4`),
+  )
+  expect saved.contains(sound) and json.try_decode<Nest>(saved.replace(sound, damaged)) is none
+}
+
+test "a nest with gaps in its ids reads back, and a released id isn't used again" {
+  var nest = ready_pair()
+  nest.release(each(1, 2))
+  var read = json.try_decode<Nest>(json.encode(nest)) else panic("it can't be read")
+  expect read == nest and read.raise(starters.first, []).id == 3
+}
