@@ -18,6 +18,7 @@ pub Adult is Json
 
 pub fn Adult.of(wiring: Wiring, touches: [Hands]) -> Adult? {
   claim if result is some(adult) { adult.wiring == wiring and adult.touches == touches }
+  claim (result is none) == (growth.grow(wiring, touches).song_start is none)
 
   if growth.grow(wiring, touches).song_start is none { return none }
   Adult { wiring, touches }

@@ -27,6 +27,16 @@ pub fn Care.after(self, activity: Activity, milliseconds: Size) -> Care {
   claim if activity == :resting { result.rest >= @rest } else { result.rest <= @rest }
   claim if activity == :resting and milliseconds >= 60_000 { result.rest == full }
 
+  // Food lasts 20 minutes, or 5 of singing. Rest comes back in 1, and lasts 5, or 2.5 of singing.
+  // `whole` is the change in this time to a meter that lasts one minute.
+  spec whole = milliseconds * full / 60_000
+  claim result.food == max(@food - whole / if activity == :singing { 5 } else { 20 }, 0)
+  claim result.rest == match activity {
+    :resting => min(@rest + whole, full)
+    :listening => max(@rest - whole / 5, 0)
+    :singing => max(@rest - whole * 2 / 5, 0)
+  }
+
   Care {
     food: (@food + activity.food_rate * milliseconds).clamp(0, full),
     rest: (@rest + activity.rest_rate * milliseconds).clamp(0, full),
@@ -35,7 +45,11 @@ pub fn Care.after(self, activity: Activity, milliseconds: Size) -> Care {
 
 pub fn Care.is_full(self) -> Bool { @food > full * 95 / 100 }
 
-pub fn Care.fed(self) -> Care { Care { food: min(@food + meal, full), rest: @rest } }
+pub fn Care.fed(self) -> Care {
+  claim result.rest == @rest and (result.food > @food or result.food == full)
+
+  Care { food: min(@food + meal, full), rest: @rest }
+}
 
 pub fn Care.is_hungry(self) -> Bool { @food < enough_to_cross }
 
@@ -47,18 +61,31 @@ pub fn Care.can_cross(self) -> Bool {
   not @is_hungry() and not @is_tired()
 }
 
-pub fn Care.can_start_singing(self) -> Bool { min(@food, @rest) >= enough_to_sing }
+pub fn Care.can_start_singing(self) -> Bool {
+  claim result == (@food * 10 >= full and @rest * 10 >= full)
 
-pub fn Care.is_spent(self) -> Bool { min(@food, @rest) == 0 }
+  min(@food, @rest) >= enough_to_sing
+}
+
+pub fn Care.is_spent(self) -> Bool {
+  claim result == (@food == 0 or @rest == 0)
+
+  min(@food, @rest) == 0
+}
 
 pub fn Care.after_crossing(self) -> Care {
   proved require @can_cross()
+  claim percent(result.food) == percent(@food) - 40 and percent(result.rest) == percent(@rest) - 40
 
   Care { food: @food - cost_of_an_egg, rest: @rest - cost_of_an_egg }
 }
 
 // This rounds down, so a meter that reads 50 really has enough for crossing.
-pub fn percent(meter: Meter) -> Int { meter * 100 / full }
+pub fn percent(meter: Meter) -> Int {
+  claim result * full <= meter * 100 < (result + 1) * full
+
+  meter * 100 / full
+}
 
 // However long it was neglected, a minute of quiet and two meals make a creature ready to cross.
 pub proof fn neglect_can_be_mended(care: Care) {

@@ -3,6 +3,7 @@ import json { Json }
 
 import ./breeding { Adult, Egg, Lineage, Picks }
 import ./care { Activity, Care }
+import ./growth
 import ./names
 import ./session { Session }
 import ./starters
@@ -33,8 +34,19 @@ pub type Nest {
   claim every creature in @creatures { creature.id < @next_id }
   // A released creature's id is never given to another.
   claim every method { @next_id >= old @next_id }
+  // Nothing else, not even neglect, adds or removes a creature, or changes more than its meters.
+  claim every method except [keep, release] { differ_only_in_care(old @creatures, @creatures) }
+  // No egg is lost unless it's discarded.
+  claim every method except [discard_egg] {
+    every egg in old @eggs { @eggs.has(egg) }
+  }
 
 pub Nest is Json
+
+spec fn differ_only_in_care(before: [Creature], after: [Creature]) -> Bool {
+  before.size == after.size
+    and every at in 0..before.size { after[at] == Creature { ..before[at], care: after[at].care } }
+}
 
 pub type KeepRefusal = not_adult | already_kept
 pub type CrossRefusal = same_creature | gone | needs_care | same_egg
@@ -46,7 +58,12 @@ pub fn Nest.new() -> Nest {
 
 pub fn Nest.egg(self, wiring: Wiring) -> Egg? { @eggs.first_where(egg => egg.wiring == wiring) }
 
-pub fn Nest.creature(self, id: Int) -> Creature? { @creatures.first_where(it => it.id == id) }
+pub fn Nest.creature(self, id: Int) -> Creature? {
+  claim every creature in @creatures { (result == creature) == (creature.id == id) }
+  claim if result is some(found) { @creatures.has(found) }
+
+  @creatures.first_where(it => it.id == id)
+}
 
 pub fn Nest.twin_of(self, adult: Adult) -> Creature? {
   @creatures.first_where(it => it.adult.is_same_as(adult))
@@ -65,6 +82,9 @@ pub fn Nest.add_egg(edit self, wiring: Wiring, lineage: Lineage) -> Egg {
 }
 
 pub fn Nest.discard_egg(edit self, wiring: Wiring) {
+  claim every egg in old @eggs { egg.wiring == wiring or @eggs.has(egg) }
+  claim identical(@creatures, old @creatures)
+
   others = @eggs.filter(egg => egg.wiring != wiring)
   if not others.is_empty() { @eggs = others }
 }
@@ -79,9 +99,21 @@ pub fn Nest.keep(edit self, egg: Egg, session: Session) -> Creature {
     result.adult.wiring == session.life.wiring and result.adult.touches == session.life.touches
   }
 
+  // Every adult can be kept, unless the nest has one with its wiring and its song.
+  claim if session.is_adult() {
+    fails == any kept in old @creatures {
+      kept.adult.wiring == session.life.wiring
+        and growth.sings_ending_of(kept.adult.life(), session.life)
+    }
+  }
+
   claim if fails { identical(self, old self) }
 
   if not session.is_adult() { fail KeepRefusal.not_adult }
+
+  // An Adult is grown again from its touches, which gives the growth that's on the desk.
+  spec regrown = growth.grow(session.life.wiring, session.life.touches)
+  proof growth.same_touches_same_levels(session.life, regrown, session.life.last_beat())
   adult = Adult.of(session.life.wiring, session.life.touches) else fail KeepRefusal.not_adult
   if @twin_of(adult) is not none { fail KeepRefusal.already_kept }
   name = names.unused(egg.name, @creatures.map(it => it.name))
@@ -91,9 +123,18 @@ pub fn Nest.keep(edit self, egg: Egg, session: Session) -> Creature {
   creature
 }
 
-pub fn Nest.release(edit self, id: Int) { @creatures.retain(it => it.id != id) }
+pub fn Nest.release(edit self, id: Int) {
+  claim every creature in old @creatures { @creatures.has(creature) == (creature.id != id) }
+  claim every creature in @creatures { (old @creatures).has(creature) }
+
+  @creatures.retain(it => it.id != id)
+}
 
 pub fn Nest.feed(edit self, id: Int) {
+  claim every at, was in old @creatures {
+    @creatures[at].care == if was.id == id { was.care.fed() } else { was.care }
+  }
+
   if @creature(id) is some(creature) { @set_care(id, creature.care.fed()) }
 }
 
@@ -107,6 +148,20 @@ pub fn Nest.cross(edit self, first_id: Int, second_id: Int, picks: Picks) -> Egg
           and result.wiring == breeding.cross(first.adult, second.adult, picks)
       }
     }
+  }
+
+  // Any two creatures that are ready can be crossed, unless their egg is on the tray already.
+  claim if old @creature(first_id) is some(first) and old @creature(second_id) is some(second) {
+    wiring = breeding.cross(first.adult, second.adult, picks)
+    is_new = every egg in old @eggs { egg.wiring != wiring }
+    succeeds
+      == (first_id != second_id and first.care.can_cross() and second.care.can_cross() and is_new)
+  }
+
+  // Each parent pays once, and nobody else does.
+  claim every at, was in old @creatures {
+    pays = succeeds and (was.id == first_id or was.id == second_id)
+    @creatures[at].care == if pays { was.care.after_crossing() } else { was.care }
   }
 
   claim if fails { identical(self, old self) }
@@ -125,6 +180,10 @@ pub fn Nest.cross(edit self, first_id: Int, second_id: Int, picks: Picks) -> Egg
 }
 
 fn Nest.set_care(edit self, id: Int, care: Care) {
+  claim every at, was in old @creatures {
+    @creatures[at].care == if was.id == id { care } else { was.care }
+  }
+
   for edit creature in @creatures {
     if creature.id == id { creature.care = care }
   }
@@ -133,16 +192,39 @@ fn Nest.set_care(edit self, id: Int, care: Care) {
 // Any time that hasn't been counted as noise was quiet, including while the page was closed. If the
 // clock has been set back, counting starts again from there.
 pub fn Nest.rest_until(edit self, now: Size) {
+  claim every at, was in old @creatures {
+    @creatures[at].care == was.care.after(:resting, max(now - old @counted_until, 0))
+  }
+
+  // No time is counted twice, unless the clock was set back.
+  claim @counted_until == if old @is_ahead_of(now) { now } else { max(now, old @counted_until) }
+
   quiet = max(now - @counted_until, 0)
   for edit creature in @creatures { creature.care = creature.care.after(:resting, quiet) }
   if quiet > 0 or @is_ahead_of(now) { @counted_until = now }
 }
 
 // Noise is counted a beat ahead, so only a lead of more than any beat means a changed clock.
-pub fn Nest.is_ahead_of(self, now: Size) -> Bool { @counted_until - now > 2000 }
+pub fn Nest.is_ahead_of(self, now: Size) -> Bool {
+  // The slowest beat lasts 1200 ms.
+  claim if @counted_until <= now + 1200 { not result }
+  claim if @counted_until > now + 2000 { result }
+
+  @counted_until - now > 2000
+}
 
 // Counts a sound that starts now. The singers make it, and the others have to listen.
 pub fn Nest.hear(edit self, now: Size, milliseconds: u16, singers: [Int]) {
+  // The time before the sound was quiet, and none of it is counted twice where sounds overlap.
+  claim if not old @is_ahead_of(now) {
+    (start, end) = (max(now, old @counted_until), max(now + milliseconds, old @counted_until))
+    @counted_until == end and every at, was in old @creatures {
+      activity: Activity = if singers.has(was.id) { :singing } else { :listening }
+      rested = was.care.after(:resting, start - old @counted_until)
+      @creatures[at].care == rested.after(activity, end - start)
+    }
+  }
+
   @rest_until(now)
   noise = max(now + milliseconds - @counted_until, 0)
   for edit creature in @creatures {

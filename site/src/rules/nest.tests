@@ -1,7 +1,6 @@
 import ./care { percent }
 import ./samples { chase, holding, rivals, saga }
 import ./wiring { Hands }
-import ./growth
 
 const half_each: Picks = [:first, :second, :first, :second, :first, :second, :first, :second]
 
