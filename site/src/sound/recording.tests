@@ -1,0 +1,117 @@
+// These tests listen to downloads.
+import math { tau }
+import test_tabs { BrowserTab, becomes_true }
+
+import ../rules/parts { Part }
+import ../rules/samples { holding, wired }
+import ../rules/wiring { Hands, Level }
+import ../steps { open_egg }
+
+with test_tabs
+
+fn download(tab: BrowserTab) -> List<u8> {
+  tab.click("Download as sound")
+
+  // The test's clock runs far ahead of the real time that the browser needs for this.
+  expect becomes_true(6h, () => tab.downloads().size == 1)
+  tab.downloads()[0].body
+}
+
+// A stretch of one channel of a WAV file, from -1 to 1. The times are in seconds.
+fn excerpt(file: [u8], channel: Int, from: F64, to: F64) -> List<F64> {
+  (first, last) = (44 + samples_in(from) * 4, 44 + samples_in(to) * 4)
+  file[first..last].chunks(4).map(frame => F64(i16.wrap(frame.le16(channel * 2) else 0)) / 32767.0)
+}
+
+fn loudness(sound: [F64]) -> F64 {
+  (sound.sum(sample => sample * sample) / F64(sound.size)).sqrt()
+}
+
+// How strongly a frequency sounds. The ends are faded, so that a loud neighbor doesn't leak in.
+fn strength(sound: [F64], frequency: F64) -> F64 {
+  var along = 0.0, across = 0.0
+  for index, sample in sound {
+    faded = sample * (1.0 - (tau * F64(index) / F64(sound.size)).cos())
+    angle = tau * frequency * F64(index) / 32_000.0
+    along += faded * angle.cos()
+    across += faded * angle.sin()
+  }
+
+  along.hypot(across) / F64(sound.size)
+}
+
+// What each fader should sound like. `pitches` are in hertz, for levels 1, 4 and 7, and the voice
+// comes in `delay` seconds into a beat. No two have the same `character`.
+data Voice { pitches: [F64; 3], delay: F64 = 0.0, character: Str }
+
+table voice(part: Part) -> Voice {
+  :belly   => Voice { pitches: [73.4, 98.0, 146.8], character: "struck, middle, 2.00" }
+  :feet    => Voice { pitches: [110.0, 164.8, 246.9], character: "struck, middle, 0.50" }
+  :tail    => Voice { pitches: [220.0, 329.6, 493.9], delay: 0.25, character: "struck, left, 4.00" }
+  :wings   => Voice { pitches: [164.8, 246.9, 370.0], character: "held, right, 2.00" }
+  :throat  => Voice { pitches: [185.0, 293.7, 440.0], character: "held, left, 2.00" }
+  :ears    => Voice { pitches: [293.7, 440.0, 659.3], delay: 0.125, character: "struck, right, 3.00" }
+  :crest   => Voice { pitches: [329.6, 493.9, 740.0], character: "held, right, 3.00" }
+  :lantern => Voice { pitches: [493.9, 740.0, 1174.7], delay: 0.375, character: "struck, left, 2.76" }
+}
+
+// Whether the note at `start` lasts, which side it's on, and which multiple of its pitch colors it.
+fn character(file: [u8], start: F64, pitch: F64) -> Text {
+  // In its first instant, a held note has hardly begun, and the room's echo hasn't blurred its
+  // side.
+  (left, right) = (excerpt(file, 0, start, start + 0.02), excerpt(file, 1, start, start + 0.02))
+  is_held = loudness(excerpt(file, 0, start + 0.1, start + 0.4)) > 3.0 * loudness(left)
+  balance = loudness(left) / loudness(right)
+  side = if balance > 1.1 { "left" } else if balance < 0.9 { "right" } else { "middle" }
+  onset = excerpt(file, 0, start, start + 0.1)
+  overtone = [0.5, 2.0, 2.76, 3.0, 4.0].max_by(
+    ratio => (strength(onset, pitch * ratio) * 1e6).to_int() else 0
+  )
+  "{if is_held { "held" } else { "struck" }}, {side}, {(overtone else 0.0).to_fixed(2)}"
+}
+
+test "each fader is heard as its own voice, higher and louder as it rises, and silent at 0" {
+  set_time_limit(3m)
+
+  // Every three seconds, one fader goes up for one beat. That lasts for 145 beats.
+  levels: [Level; 3] = [1, 4, 7]
+  var touches: List<Hands> = [holding(0, 0)]
+  for part in Part.all {
+    for level in levels {
+      touches += [holding(part.gene(), level)] + List.filled(5, holding(part.gene(), 0))
+    }
+  }
+
+  file = download(open_egg(wired([], []), touches))
+  for part in Part.all {
+    var quietest = 0.002
+    for rung, pitch in voice(part).pitches {
+      start = 0.5 + F64(part.gene() * levels.size + rung) * 3.0 + voice(part).delay
+      expect loudness(excerpt(file, 0, start - 0.2, start)) < 0.001
+      expect (part, rung, character(file, start, pitch)) == (part, rung, voice(part).character)
+
+      // By now the drum has swooped down, and only its lower octave is still ringing.
+      ringing = if part == :feet { pitch / 2.0 } else { pitch }
+      sound = excerpt(file, 0, start + 0.05, start + 0.35)
+      expect loudness(sound) > quietest
+      quietest = loudness(sound)
+      semitone = 1.0595
+      expect strength(sound, ringing)
+        > max(strength(sound, ringing / semitone), strength(sound, ringing * semitone))
+    }
+  }
+}
+
+test "a download goes on into the adult's song, with all of a chord's voices at once" {
+  set_time_limit(2m)
+
+  // The Wings, the Throat and the Crest settle at 1, 4 and 7. It's adult at beat 8, after 4
+  // seconds.
+  file = download(open_egg(wired([0, 0, 0, 1, 4, 0, 7], []), []))
+  last_beats =
+    List.filled_by(4, beat => excerpt(file, 0, 10.0 + F64(beat) * 0.5, 10.5 + F64(beat) * 0.5))
+  heard = [164.8, 220.0, 293.7, 392.0, 740.0].filter(
+    pitch => last_beats.any(beat => strength(beat, pitch) > 0.001)
+  )
+  expect heard == [164.8, 293.7, 740.0]
+}
