@@ -1,4 +1,4 @@
-// These tests listen to downloads.
+// These listen to downloads. test/listen.py checks that the desk sounds just like a download.
 import math { tau }
 import test_tabs { BrowserTab, becomes_true }
 

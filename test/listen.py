@@ -1,0 +1,249 @@
+#!/usr/bin/env python3
+"""Listens to what the built page sends to the loudspeaker.
+
+A page test can see the notes that the Speaker is given, but not the sound that comes of them. So
+this drives Chromium itself, and taps the audio context's destination.
+"""
+import array
+import base64
+import contextlib
+import functools
+import http.server
+import json
+import math
+import os
+import shutil
+import subprocess
+import tempfile
+import threading
+import time
+import wave
+
+VOICES = ["bass", "drum", "marimba", "strings", "choir", "harp", "flute", "bell"]
+RATE = 32_000  # A download's samples a second
+BEAT_SECONDS = 0.5
+
+# Chromium makes sound in blocks, and the phase of the drum's swoop depends on where in one it
+# starts. With the speaker's lead, this puts the desk's beats a whole number of blocks late.
+BLOCK = 128
+CLOCK_START = 0.002
+
+# The page keeps its real context, and whatever it connects to the destination is also measured.
+TAP = """
+  const connect = AudioNode.prototype.connect;
+  AudioNode.prototype.connect = function (target, ...rest) {
+    if (target instanceof AudioDestinationNode) {
+      window.tap ??= new AnalyserNode(this.context, { fftSize: 16384 });
+      connect.call(this, tap);
+    }
+    return connect.call(this, target, ...rest);
+  };
+  window.peak = () => {
+    const samples = new Float32Array(16384);
+    window.tap?.getFloatTimeDomainData(samples);
+    return Math.max(...samples.map(Math.abs));
+  };
+"""
+
+# The page's context is one that records, on a clock that's set by hand, so a busy machine can't
+# change a sample.
+RECORDER = f"""
+  window.now = 0;
+  window.AudioContext = class extends OfflineAudioContext {{
+    constructor() {{ super(2, {RATE} * 30, {RATE}); window.recorder = this; }}
+    get state() {{ return "running"; }}
+    get currentTime() {{ return now; }}
+  }};
+  window.recorded = async () => {{
+    const sound = await recorder.startRendering();
+    return [0, 1].map(side => Array.from(sound.getChannelData(side), it => Math.round(it * 32767)));
+  }};
+"""
+
+
+def until(what, condition):
+    deadline = time.monotonic() + 30
+    while not condition():
+        assert time.monotonic() < deadline, f"expected {what}"
+        time.sleep(0.05)
+
+
+class Chromium:
+    """Speaks the DevTools protocol over a pair of pipes."""
+
+    def __init__(self, folder):
+        names = [os.environ.get("CHROME_PATH"), os.environ.get("CHROME"), "chromium",
+                 "chromium-browser", "google-chrome", "chrome-headless-shell"]
+        program = next((name for name in names if name and shutil.which(name)), None)
+        assert program, "Chromium isn't on PATH, and CHROME_PATH doesn't name it"
+        flags = ["--headless", "--remote-debugging-pipe", "--mute-audio", "--no-first-run",
+                 "--disable-background-networking", f"--user-data-dir={folder}/profile"]
+        if os.environ.get("STET_NO_BROWSER_SANDBOX"):  # As for the page tests
+            flags.append("--no-sandbox")
+
+        # It expects the pipes as files 3 and 4.
+        self.process = subprocess.Popen(
+            ["sh", "-c", 'exec "$@" 3<&0 4>&1 </dev/null >&2', "sh", program, *flags],
+            stdin=subprocess.PIPE, stdout=subprocess.PIPE, stderr=subprocess.DEVNULL)
+        self.unread, self.calls = bytearray(), 0
+
+    def call(self, method, session=None, **params):
+        self.calls += 1
+        request = {"id": self.calls, "method": method, "params": params}
+        if session:
+            request["sessionId"] = session
+        self.process.stdin.write(json.dumps(request).encode() + b"\0")
+        self.process.stdin.flush()
+        while True:
+            while 0 not in self.unread:
+                more = self.process.stdout.read1()
+                assert more, "Chromium has stopped"
+                self.unread += more
+            text, _, self.unread = self.unread.partition(b"\0")
+            reply = json.loads(text)
+            if reply.get("id") == self.calls:
+                assert "error" not in reply, reply
+                return reply["result"]
+
+    def close(self):
+        self.process.stdin.close()  # It quits when its pipe does.
+        self.process.wait()
+
+
+class Tab:
+    def __init__(self, browser, address, script):
+        self.browser = browser
+        self.target = browser.call("Target.createTarget", url="about:blank")["targetId"]
+        attached = browser.call("Target.attachToTarget", targetId=self.target, flatten=True)
+        self.session = attached["sessionId"]
+        browser.call("Page.enable", self.session)
+        browser.call("Page.addScriptToEvaluateOnNewDocument", self.session, source=script)
+        browser.call("Page.navigate", self.session, url=address)
+        until("the desk to show", lambda: self.run("!!document.querySelector('.counter b')"))
+
+    def run(self, code, is_gesture=False):
+        reply = self.browser.call("Runtime.evaluate", self.session, expression=code,
+                                  returnByValue=True, awaitPromise=True, userGesture=is_gesture)
+        assert "exceptionDetails" not in reply, reply["result"].get("description")
+        return reply["result"].get("value")
+
+    def click(self, label):
+        self.run(f"""[...document.querySelectorAll("button")]
+          .find(it => (it.ariaLabel ?? it.textContent.trim()) == "{label}").click()""", True)
+
+    def beat(self):
+        return int(self.run("document.querySelector('.counter b').textContent"))
+
+    def close(self):
+        self.browser.call("Target.closeTarget", targetId=self.target)
+
+
+def expect_sound(tab, when):
+    until(f"sound {when}", lambda: tab.run("peak()") > 0.05)
+
+
+def expect_silence(tab, when):
+    """The desk has to play three more beats without a sound."""
+    first = tab.beat()
+
+    def has_played():
+        assert tab.run("peak()") < 0.0001, f"expected silence {when}"
+        return tab.beat() >= first + 3
+
+    until(f"the desk to go on playing {when}", has_played)
+
+
+def play_is_heard_unless_muted(browser, site):
+    with contextlib.closing(Tab(browser, site, TAP)) as tab:
+        tab.click("Play")
+        expect_sound(tab, "after Play")
+        tab.click("Mute")
+        until("Mute to fade the sound out", lambda: tab.run("peak()") < 0.0001)
+        expect_silence(tab, "while it's muted")
+        tab.click("Mute")
+        expect_sound(tab, "after Mute is pressed again")
+
+        # A phone does this for a call.
+        tab.run("tap.context.suspend()")
+        until("the sound to resume", lambda: tab.run("tap.context.state") == "running")
+
+
+def mute_holds_from_the_first_note(browser, site):
+    with contextlib.closing(Tab(browser, site, TAP)) as tab:
+        tab.click("Mute")
+        tab.click("Play")
+        expect_silence(tab, "when it's muted before Play")
+        tab.click("Mute")
+        expect_sound(tab, "after Mute is pressed again")
+
+
+def solos_link():
+    """An egg with no wiring, whose faders each go up to 4 for one beat, three seconds apart."""
+    egg = bytearray([100] * 72)
+    for beat in range(1, 49):
+        gene, is_up = (beat - 1) // 6, beat % 6 == 1
+        egg += (beat * 64 + gene * 8 + (4 if is_up else 0)).to_bytes(2, "big")
+
+    # The first beat is held at 0, or the egg would hatch at once.
+    return "?egg=" + base64.urlsafe_b64encode(egg + bytes(2)).decode().rstrip("=")
+
+
+def loudness(samples):
+    return math.sqrt(sum(sample * sample for sample in samples) / len(samples)) / 32767
+
+
+def onset(samples):
+    return next((at for at, sample in enumerate(samples) if abs(sample) > 300), 0)
+
+
+def each_voice_is_as_in_a_download(browser, site, folder):
+    """sound/recording.tests checks that a download has the right voice for each fader."""
+    browser.call("Browser.setDownloadBehavior", behavior="allow", downloadPath=folder)
+    with contextlib.closing(Tab(browser, site + solos_link(), RECORDER)) as tab:
+        until("the link's egg", lambda: tab.run("document.querySelectorAll('rect.touch').length"))
+        for beat in range(49):
+            tab.run(f"now = {beat * BEAT_SECONDS + CLOCK_START}")
+            tab.click("Step one beat")
+            until(f"beat {beat + 1}", lambda: tab.beat() == beat + 1)
+
+        desk = tab.run("recorded()")
+        tab.click("Download as sound")
+        name = tab.run("document.querySelector('.incubator h2').textContent")
+        path = f"{folder}/{name}.wav"
+        until("a download", lambda: os.path.exists(path))
+
+    with wave.open(path) as file:
+        frames = array.array("h", file.readframes(file.getnframes()))
+    download = [frames[0::2], frames[1::2]]
+
+    # The desk plays a little late, to leave room for its timers.
+    lag = onset(desk[0]) - onset(download[0])
+    assert 0 <= lag < RATE / 10, "expected the desk's first note, within a tenth of a second"
+    assert lag % BLOCK == 0, "if the speaker's lead has changed, change CLOCK_START to match"
+    for gene, voice in enumerate(VOICES):
+        start = round((1 + gene * 6) * BEAT_SECONDS * RATE)
+        for heard, recorded in zip(desk, download):
+            heard, recorded = heard[start + lag:][:RATE], recorded[start:][:RATE]
+            assert loudness(heard) > 0.002, f"expected to hear the {voice} on the desk"
+            difference = loudness([one - other for one, other in zip(heard, recorded)])
+            assert difference < 0.05 * loudness(recorded), f"the {voice} differs from a download's"
+
+
+class QuietFiles(http.server.SimpleHTTPRequestHandler):
+    def log_message(self, *_):
+        pass
+
+
+def main():
+    files = functools.partial(QuietFiles, directory=os.environ["SITE"])
+    server = http.server.ThreadingHTTPServer(("127.0.0.1", 0), files)
+    threading.Thread(target=server.serve_forever, daemon=True).start()
+    site = f"http://127.0.0.1:{server.server_port}/"
+    with tempfile.TemporaryDirectory(ignore_cleanup_errors=True) as folder:
+        with contextlib.closing(Chromium(folder)) as browser:
+            play_is_heard_unless_muted(browser, site)
+            mute_holds_from_the_first_note(browser, site)
+            each_voice_is_as_in_a_download(browser, site, folder)
+
+
+main()
