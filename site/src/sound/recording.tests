@@ -1,5 +1,6 @@
 // These listen to downloads. test/listen.py checks that the desk sounds just like a download.
 import math { tau }
+import random
 import test_tabs { BrowserTab, becomes_true }
 
 import ../rules/parts { Part }
@@ -114,4 +115,21 @@ test "a download goes on into the adult's song, with all of a chord's voices at 
     pitch => last_beats.any(beat => strength(beat, pitch) > 0.001)
   )
   expect heard == [164.8, 293.7, 740.0]
+}
+
+test "a download has every beat of a whole tape, in order" {
+  set_time_limit(3m)
+
+  // The marimba moves among levels 4 to 7 on every beat, in a tune that doesn't repeat.
+  var rng = random.new(1), tune: List<Size> = [0]
+  for at in 1..400 { tune.push((tune[at - 1] + rng.between(1, 3)) % 4) }
+  tab = open_egg(wired([], []), tune.map(rung => holding(Part.tail.gene(), 4 + rung)))
+  tab.type("Tempo", "240")
+  file = download(tab)
+  for at, rung in tune {
+    start = (F64(at) + 0.5) * 0.25
+    sound = excerpt(file, 0, start, start + 0.06)
+    strengths = [329.6, 370.0, 440.0, 493.9].map(pitch => strength(sound, pitch))
+    expect strengths.all(other => other <= strengths[rung]) and strengths[rung] > 0.01
+  }
 }

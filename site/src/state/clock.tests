@@ -1,7 +1,7 @@
 import test_tabs { css, open_tab, wait }
 
 import ../rules/samples { epic, plain_mixes, wanderer }
-import ../steps { FakeSpeaker, beat, levels, open_egg }
+import ../steps { FakeSpeaker, beat, keep, levels, meters, open_egg }
 
 with test_tabs, Speaker = FakeSpeaker {}
 
@@ -34,6 +34,32 @@ test "Mute turns the sound off, and on again" {
   tab.click("Mute")
   tab.click("Mute")
   expect Speaker.set_volume.calls.map(call => call.args.volume) == [0.0, 1.0]
+}
+
+test "the tempo sets how long the notes last, and a minute of any tempo is a minute of noise" {
+  (beats_a_minute, seconds) = each((50, 1.2), (240, 0.25))
+  tab = open_tab("/")
+  keep(tab)
+  tab.click("Desk")
+  tab.type("Tempo", "{beats_a_minute}")
+  tab.click("Play")
+  tab.click("Nest (1)")
+  wait(61s)
+  expect meters(tab) == "24% 19%"
+  expect Speaker.play.calls.all(call => call.args.beat_seconds == seconds)
+}
+
+test "stepping through the beats is noise too" {
+  tab = open_tab("/")
+  keep(tab)
+  tab.click("Desk")
+  for _ in 0..20 {
+    steps.step(tab, 1)
+    wait(500ms)
+  }
+
+  tab.click("Nest (1)")
+  expect meters(tab) == "29% 36%"
 }
 
 test "every beat of a long growth is shown and played, and then its song comes round again" {

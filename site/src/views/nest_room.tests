@@ -85,6 +85,18 @@ test "a creature rests, and gets hungry, while the page is closed" {
   expect meters(later) == "0% 100%" and later.is_disabled("Sing, Miki")
 }
 
+test "a creature still rests after the clock has been set back" {
+  tab = open_tab("/")
+  keep(tab)
+
+  // Another digit puts the time of the last save centuries ahead.
+  saved = tab.stored(:local, "nest") else ""
+  tab.store(:local, "nest", saved.replace(`"counted_until":`, `"counted_until":1`))
+  expect tab.stored(:local, "nest") != saved
+  wait(7s)
+  expect meters(tab) == "29% 50%"
+}
+
 test "two tabs share one nest, and a singer that one releases stops in the other" {
   tab = open_tab("/")
   keep(tab)
