@@ -22,6 +22,10 @@ import ./views/tray { Tray }
 
 with Speaker = WebAudio {}
 
+// Neither of these can be undone, so no button, key or task does them without asking.
+claim before home.release(_) { dialog.confirm returned true }
+claim before home.discard_egg(_) { dialog.confirm returned true }
+
 view Page() {
   <div
     class="app dark"

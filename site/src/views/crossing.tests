@@ -5,13 +5,19 @@ import ../steps { FakeSpeaker, fader, keep, levels, meters, step, tip_first_egg 
 
 with test_tabs, Speaker = FakeSpeaker {}
 
-// Opens a nest that has the first egg's creature, tipped or not, and the second's.
+// Opens a nest that has the first two eggs' creatures, which were either both touched or left
+// alone.
 fn two_hatchlings(is_tipped: Bool) -> BrowserTab {
   tab = open_tab("/")
   if is_tipped { tip_first_egg(tab) }
   keep(tab)
   tab.click("Desk")
   tab.click("Jumble's egg")
+  if is_tipped {
+    tab.click("Hold Belly")
+    step(tab, 4)
+  }
+
   keep(tab)
   tab
 }

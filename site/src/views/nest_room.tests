@@ -114,6 +114,26 @@ test "two tabs share one nest, and a singer that one releases stops in the other
   expect tab.is_visible("Nobody lives here yet") and Speaker.play.calls.size == beats
 }
 
+test "only the creature that's named is fed or released, and only once that's confirmed" {
+  tab = open_tab("/")
+  for name in ["Miki", "Jumble", "Zubo"] {
+    tab.click("Desk")
+    tab.click("{name}'s egg")
+    keep(tab)
+  }
+
+  tab.click("Feed Jumble")
+  expect meters(tab) == "30% 40% 65% 40% 30% 40%"
+  tab.click("Release Jumble")
+  tab.press("escape")
+  expect tab.texts(css(".perch h2")) == ["Miki", "Jumble", "Zubo"]
+  tab.click("Release Jumble")
+  tab.click("Release")
+  tab.reload()
+  tab.click("Nest (2)")
+  expect tab.texts(css(".perch h2")) == ["Miki", "Zubo"]
+}
+
 test "the whole nest can sing together, and one singer can be stopped" {
   tab = open_tab("/")
   keep(tab)

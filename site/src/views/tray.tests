@@ -55,6 +55,23 @@ test "a song is found once its creature is adult, and can then be replayed" {
   expect tab.is_visible("Adult, since beat 37 repeated beat 28. Rewind to try again.")
 }
 
+test "each of an egg's songs is found once, and keeps the touches that first found it" {
+  tab = open_tab("/")
+  tab.type("Playhead", "43")
+  steps.tip_first_egg(tab)
+  tab.type("Playhead", "37")
+  expect tab.is_visible("Songs found: 2 of 3")
+
+  // Holding the Feet at 0 on the first beat is a touch, though it changes no level.
+  tab.click("Erase touches")
+  tab.click("Hold Feet")
+  step(tab, 1)
+  tab.type("Playhead", "43")
+  expect tab.is_visible("Songs found: 2 of 3") and tab.count(css("rect.touch")) == 1
+  tab.click(css(".songs li:first-child button"))
+  expect tab.count(css("rect.touch")) == 0
+}
+
 test "one egg's songs aren't counted as another's" {
   tab = open_tab("/")
   tab.type("Playhead", "43")
