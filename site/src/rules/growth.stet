@@ -5,7 +5,11 @@ import ./wiring { Hands, Mix, Wiring, hands_off, silence }
 pub const tape_length = 400
 
 // What the listener's hands did on each beat. Past the end of the list, they're off the desk.
-pub fn hands_at(touches: [Hands], beat: Size) -> Hands { touches.get(beat) else hands_off }
+pub fn hands_at(touches: [Hands], beat: Size) -> Hands {
+  claim result == if beat < touches.size { touches[beat] } else { hands_off }
+
+  touches.get(beat) else hands_off
+}
 
 // Whether no fader is held from beat `from` up to beat `to`.
 spec fn is_untouched(touches: [Hands], from: Int, to: Int) -> Bool {

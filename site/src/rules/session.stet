@@ -24,13 +24,29 @@ pub fn Session.new(wiring: Wiring, touches: [Hands]) -> Session {
   Session { life: growth.grow(wiring, touches) }
 }
 
-pub fn Session.is_growing(self) -> Bool { @beat < @life.last_beat() }
+pub fn Session.is_growing(self) -> Bool {
+  claim result == (@beat + 1 < @life.mixes.size)
 
-pub fn Session.is_adult(self) -> Bool { @life.is_adult_at(@beat) }
+  @beat < @life.last_beat()
+}
 
-pub fn Session.is_out_of_tape(self) -> Bool { not @is_growing() and not @is_adult() }
+pub fn Session.is_adult(self) -> Bool {
+  claim result == (@life.song_start is not none and not @is_growing())
 
-pub fn Session.is_held(self) -> Bool { @hands() != hands_off }
+  @life.is_adult_at(@beat)
+}
+
+pub fn Session.is_out_of_tape(self) -> Bool {
+  claim result == (@life.song_start is none and @beat >= growth.tape_length)
+
+  not @is_growing() and not @is_adult()
+}
+
+pub fn Session.is_held(self) -> Bool {
+  claim result == any grip in @grips { grip is not none }
+
+  @hands() != hands_off
+}
 
 // Whether there are recorded touches ahead of the playhead, which will be played back.
 pub fn Session.is_replaying(self) -> Bool { @is_growing() and @beat < @life.touches.size }
