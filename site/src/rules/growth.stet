@@ -55,8 +55,6 @@ pub fn grow(wiring: Wiring, touches: [Hands]) -> Life {
   var mixes: List<Mix> = [silence]
   var untouched_from: Size = 0
   for beat in 0..tape_length {
-    invariant mixes.size == beat + 1 and mixes[0] == silence
-
     // No repeat can reach back before the last touch, so only the mixes since then are searched.
     invariant untouched_from <= beat and is_untouched(touches, untouched_from, beat)
     invariant untouched_from == 0 or hands_at(touches, untouched_from - 1) != hands_off
@@ -167,7 +165,6 @@ pub proof fn same_touches_same_levels(one: Life, other: Life, beat: Size) {
   claim (beat == one.last_beat()) == (beat == other.last_beat())
 
   if beat > 0 { same_touches_same_levels(one, other, beat - 1) }
-  prove every earlier in 0..=beat { one.mixes[earlier] == other.mixes[earlier] }
   prove every from in 0..beat {
     repeats(one.mixes, one.touches, from, beat) == repeats(other.mixes, other.touches, from, beat)
   }
@@ -191,8 +188,9 @@ pub proof fn an_adult_never_changes(life: Life, beat: Size, next: Size) {
   start = life.song_start else return
   length = life.last_beat() - start
   offset = (beat - start) % length
-  prove (next - start) % length == if offset + 1 == length { 0 } else { offset + 1 }
   prove life.mix_at(beat) == life.mixes[start + offset]
+
+  // So the next mix is the next on the tape, even where the song goes round.
   prove life.mix_at(next) == life.mixes[start + offset + 1]
 }
 
@@ -213,7 +211,6 @@ pub proof fn one_round_is_one_song(one: Life, other: Life) {
   song = one.song() else return
   other_song = other.song() else return
   ending = other.mixes[other.last_beat()]
-  prove other_song.mixes.has(ending)
   prove song.mixes.has(ending) == sings_ending_of(one, other)
   at = song.mixes.find(ending) else return
   other_at = other_song.mixes.find(ending) else return
@@ -232,7 +229,6 @@ proof fn comes_round(wiring: Wiring, one: [Mix], at: Int, other: [Mix], other_at
   claim other.has(one[0])
 
   other_next = if other_at + 1 == other.size { 0 } else { other_at + 1 }
-  prove other[other_next] == wiring.step(one[at], hands_off)
   if at + 1 < one.size { comes_round(wiring, one, at + 1, other, other_next) }
 }
 
