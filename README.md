@@ -14,10 +14,11 @@ the faders up and down until the mix settles into a chord or a phrase, and then 
 A growth can be sent as a link or downloaded as a WAV file. The eggs, the nest and the songs found
 are saved in the browser, but a growth that's half done isn't. Press `?` for help.
 
-    stet run --watch    # serves it at http://127.0.0.1:8080
-    stet prove          # proves the claims
-    stet test           # runs the tests, some of them in Chromium
-    stet release        # writes the site to site/dist
+    stet run --watch       # serves it at http://127.0.0.1:8080
+    stet prove             # proves the claims
+    stet test              # runs the tests, some of them in Chromium
+    stet test --scripts    # also listens to the built page, which needs Python 3.10 or later
+    stet release           # writes the site to site/dist
 
 It's written in Stet, whose pages are experimental. It has been tried only in Chromium.
 
@@ -40,35 +41,74 @@ quiet, and time with the page closed is quiet. A creature needs 10% of both to s
 stops when either runs out. It never dies.
 
 **Crossing** needs two creatures with both meters at least half full, and takes 40 points from each
-meter. There's no mutation, so new wiring comes from wild eggs and from links. An egg can be grown
-any number of times, and the nest keeps one creature for each of its songs.
+meter. It's refused if the tray has that egg already. There's no mutation, so new wiring comes from
+wild eggs and from links. An egg can be grown any number of times, and the nest keeps one creature
+for each of its songs.
 
 ## What's proved
 
+The proofs are about the rules and the score. They stop where a view draws a value, where the page
+passes a rule its arguments, and where a note is handed to the speaker. The last one below is the
+exception, and rests on Stet's experimental model of a page.
+
+**Growth**
 - Each beat's levels follow from the last beat's, the wiring and the touches, by the rule above. So
-  the same wiring and the same touches give the same levels.
+  the same wiring and the same touches give the same levels, and an adult on the same beat.
 - A creature is adult exactly when its full state has repeated with no touch in between, and no
   earlier repeat is missed. From then on, what it plays is what its wiring would go on to do, and
   holding a fader can't change that.
-- Only an adult can be kept, and it's kept with its own wiring and touches.
+- The desk goes through that growth a beat at a time, with none skipped or repeated. Its next levels
+  come from the faders that are held, or else from the recorded touches, and a new touch never
+  rewrites the beats before it.
+- Each note of a beat has the pitch that the score lists for its own fader's level on that beat. A
+  fader at 0 gives no note, and one that has just moved to any other level always gives one.
+
+**Songs**
+- A song is all of the part that repeats, once round and in order, however long it is.
+- Two creatures count as the same exactly when they have the same wiring, and one's song has the mix
+  that the other became adult on.
+
+**The nest**
+- Only an adult can be kept, and it's kept with its own wiring and touches. It's refused only if the
+  nest has the same creature already, and then always.
+- No two creatures share an id, and a released one's is never used again. Feeding and releasing
+  reach only the creature with that id.
+- Only keeping adds a creature, only releasing removes one, and nothing changes more of one than its
+  meters. Only discarding removes an egg.
 - Each of a child's genes is that of the parent picked for it, and the child's wiring is the same
   whatever touches its parents had.
-- An egg is laid only by two different creatures whose meters are at least half full, and a refusal
-  changes nothing. That a fair crossing is accepted, and what it costs, are only tested.
-- Time never feeds a creature, and only quiet rests it. A minute of quiet and two meals make any
-  creature ready to cross. Deciding which time was quiet is only tested.
-- A fader at 0 gives no note, and one that has just moved to any other level always gives one.
+- A crossing is accepted exactly when it has two different creatures whose meters are at least half
+  full, and its egg isn't on the tray. Each parent then pays 40 points from each meter, nobody else
+  pays, and a refusal changes nothing.
+- The meters move at the rates above, so time never feeds a creature and only quiet rests it. A
+  minute of quiet and two meals make any creature ready to cross. Given when the sounds were and who
+  sang, the time between them is quiet, and none is counted twice unless the clock is set back.
+- The page releases a creature or discards an egg only after a yes to its dialog.
+
+## What's checked at run time
+
+A saved nest is checked as it's read. It's refused if it has no egg, if a creature isn't adult when
+it's grown again, if two creatures share an id, or if the next id isn't above them all. The page then
+says so and starts a new nest, and sets the old text aside at the next save.
 
 ## What's only tested
 
 - That presses, drags and keys become the right touches, including ones that are interrupted, and
-  that the tape replays just what was heard.
-- The sensitive moments, against growing the egg again for every hold.
-- What the page shows: the faders, the tape, the cables, the songs, the meters and the crossing.
-- Links, saving, damaged saves, and two tabs that share a nest. A saved creature is grown again as
-  it's read, and the save is refused if it isn't adult.
-- The sound. Tests read the notes that are sent to the speaker, and measure the bass's pitch and the
-  peak level in a recording. Nobody has listened to it, so the voices' balance is unjudged.
+  that a child goes on the desk with none.
+- The sensitive moments and the list of songs found. The moments are compared with growing the egg
+  again for every hold, and both are tried on a song of 297 beats.
+- What the page shows: the faders, the tape, the cables, the songs, the meters and the crossing. For
+  a growth of 374 beats, every beat's faders, tape and notes are read back.
+- That the page tells the nest of each sound and its singers, starts and stops a singer when it
+  should, and acts on the creature whose button was pressed.
+- The score's pitches, rhythms and loudness, and that a choir plays every singer's own song.
+- Downloads. Each fader is measured alone at three levels, for its pitch, its loudness and its
+  instrument's character, and a whole tape is checked beat by beat.
+- The desk's sound. test/listen.py taps what the built page sends to the loudspeaker. Play has to be
+  heard, Mute has to silence it, and each voice has to match the same voice in a download.
+- Links, saving, damaged saves, and two tabs that share a nest.
+
+Nobody has listened to it, so the voices' balance is unjudged.
 
 If two tabs save within a few milliseconds of each other, the browser may lose one of the changes.
 
