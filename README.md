@@ -83,7 +83,8 @@ exception, and rests on Stet's experimental model of a page.
 - The meters move at the rates above, so time never feeds a creature and only quiet rests it. A
   minute of quiet and two meals make any creature ready to cross. Given when the sounds were and who
   sang, the time between them is quiet, and none is counted twice unless the clock is set back.
-- The page releases a creature or discards an egg only after a yes to its dialog.
+- The page calls `home.release` or `home.discard_egg` only after a yes in a dialog. That the dialog
+  names the right one is only tested.
 
 ## What's checked at run time
 

@@ -125,6 +125,7 @@ test "only the creature that's named is fed or released, and only once that's co
   tab.click("Feed Jumble")
   expect meters(tab) == "30% 40% 65% 40% 30% 40%"
   tab.click("Release Jumble")
+  expect tab.is_visible("Release Jumble?")
   tab.press("escape")
   expect tab.texts(css(".perch h2")) == ["Miki", "Jumble", "Zubo"]
   tab.click("Release Jumble")

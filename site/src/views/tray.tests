@@ -31,6 +31,7 @@ test "a wild egg goes on the desk, and is still there after a reload" {
 test "an egg is discarded only once that's confirmed, and never the last one" {
   tab = open_tab("/")
   tab.click("Discard this egg")
+  expect tab.is_visible("Discard Miki's egg?")
   tab.press("escape")
   expect eggs(tab).size == 3
   for _ in 0..2 {
