@@ -90,3 +90,13 @@ test "a long song is listed, found and kept at its whole length" {
   tab.click("Keep in the nest")
   expect tab.texts(css(".perch small")) == ["a phrase of 297 beats"]
 }
+
+test "a saved list of songs that's damaged is reported, and set aside" {
+  tab = open_tab("/")
+  tab.store(:local, "songbook", "[1]")
+  tab.reload()
+  expect tab.texts(css(".alert"))
+    == ["The songs you had found couldn't be read, so that list starts again."]
+  tab.type("Playhead", "43")
+  expect tab.count(css(".alert")) == 0 and tab.stored(:local, "songbook.unread") == "[1]"
+}
