@@ -1,6 +1,6 @@
 import test_tabs { css, open_tab, wait }
 
-import ./steps { FakeSpeaker, keep }
+import ./steps { FakeSpeaker, belongings, keep, raise_wild_egg, saves }
 
 with test_tabs, Speaker = FakeSpeaker {}
 
@@ -47,6 +47,21 @@ test "so is one whose ids would mix up two creatures" {
   expect tab.is_visible("Your saved nest couldn't be read, so this is a new one.")
   keep(tab)
   expect tab.texts(css(".perch h2")) == ["Miki"] and tab.stored(:local, "nest.unread") == saved
+}
+
+test "whichever save is damaged, the page says so or has lost nothing" {
+  tab = open_tab("/")
+  raise_wild_egg(tab)
+  steps.step(tab, 1)
+  owned = belongings(tab)
+  expect owned.has("Nest (1)") and not saves(tab).is_empty()
+  for save in saves(tab) {
+    tab.store(save.area, save.name, save.text.first_bytes(save.text.size / 2))
+    tab.reload()
+    is_reported = tab.count(css(".alert")) == 1
+    expect (save.name, is_reported) == (save.name, belongings(tab) != owned)
+    tab.store(save.area, save.name, save.text)
+  }
 }
 
 test "a full disk doesn't stop the game" {

@@ -1,5 +1,5 @@
 // Steps and questions that the page tests share.
-import test_tabs { BrowserTab, css, open_tab }
+import test_tabs { BrowserTab, TabStorageArea, css, open_tab }
 
 import ./rules/growth
 import ./rules/link
@@ -47,3 +47,29 @@ pub fn keep(tab: BrowserTab) {
 
 // Each creature's food and then its rest, as in "30% 40%".
 pub fn meters(tab: BrowserTab) -> Text { tab.texts(css(".gauge .figure")).join(" ") }
+
+// Makes one of each thing that's saved, which is an egg, a song and a creature.
+pub fn raise_wild_egg(tab: BrowserTab) {
+  tab.click("Find a wild egg")
+  keep(tab)
+  tab.click("Desk")
+}
+
+// What the desk shows of those things.
+pub fn belongings(tab: BrowserTab) -> List<Text> {
+  tab.texts(css("[role=tab], .songs button, .tray button"))
+}
+
+pub data Save { area: TabStorageArea, name: Text, text: Text }
+
+// Everything that the page has stored for its next visit.
+pub fn saves(tab: BrowserTab) -> List<Save> {
+  var found = List<Save>()
+  for area in [TabStorageArea.local, :unsent] {
+    for name in tab.stored_keys(area) {
+      found.push(Save { area, name, text: tab.stored(area, name) else panic("it was just listed") })
+    }
+  }
+
+  found
+}
