@@ -11,6 +11,7 @@ import ./state/choir
 import ./state/clock
 import ./state/home
 import ./state/place { Place }
+import ./state/songbook
 import ./views/controls
 import ./views/faders { Faders }
 import ./views/incubator { Incubator }
@@ -38,6 +39,11 @@ view Page() {
       if home.is_unreadable {
         <p class="alert warning" role="alert">
           "Your saved nest couldn't be read, so this is a new one."
+        </p>
+      }
+      if songbook.is_unreadable {
+        <p class="alert warning" role="alert">
+          "The songs you had found couldn't be read, so that list starts again."
         </p>
       }
       <tabs.Panel id="places">

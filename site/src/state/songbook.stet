@@ -8,6 +8,7 @@ import ../rules/wiring { Hands }
 import ./desk
 
 live found = storage.slot("songbook", List<Adult>())
+pub live is_unreadable = @found.is_unreadable
 
 // A song of the egg on the desk. Its touches are none until it's been found.
 pub data Entry { song: Song, touches: List<Hands>? = none }
