@@ -24,3 +24,20 @@ test "a beat that's saved late doesn't undo what was done in another tab" {
   other.click(css("[role=tab]", showing: "Nest"))
   expect other.texts(css(".perch h2")) == ["Miki", "Zubo"] and meters(other) == "64% 39% 30% 40%"
 }
+
+// A person can't press in two tabs at once, so then no two saves of the nest can clash.
+test "a tab that's left alone never saves an egg or a creature, whatever it's doing" {
+  tab = open_tab("/")
+  steps.keep(tab)
+  if each(false, true) { tab.click("Sing, Miki") }
+  tab.click("Desk")
+  tab.click("Zubo's egg")
+  if each(false, true) { tab.click("Play") }
+  [nest] = saves(tab).filter(save => save.text.contains("Miki")) else panic("Miki is saved once")
+
+  // Another digit makes it look as if the clock has been set back.
+  text = nest.text.replace(`"counted_until":`, each(`"counted_until":`, `"counted_until":1`))
+  tab.store(nest.area, nest.name, text)
+  wait(70s)
+  expect saves(tab).map(save => save.text).filter(saved => saved.contains("Miki")) == [text]
+}
