@@ -112,6 +112,7 @@ says so and starts a new nest, and sets the old text aside at the next save.
 Nobody has listened to it, so the voices' balance is unjudged.
 
 If two tabs save within a few milliseconds of each other, the browser may lose one of the changes.
+Only a press saves the nest, so that can cost a beat's noise, or one of two songs that hatch at once.
 
 ## The code
 

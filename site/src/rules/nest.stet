@@ -48,6 +48,13 @@ spec fn differ_only_in_care(before: [Creature], after: [Creature]) -> Bool {
     and every at in 0..before.size { after[at] == Creature { ..before[at], care: after[at].care } }
 }
 
+// All that time and noise can change, which is each creature's care and how far that's been
+// counted.
+pub data Meters is Json { cares: List<Care> = [], counted_until: Size = 0 }
+
+// What time and noise have done to a nest since it was saved with the meters `from`.
+pub data Tally is Json { from: Meters = Meters {}, to: Meters = Meters {} }
+
 pub type KeepRefusal = not_adult | already_kept
 pub type CrossRefusal = same_creature | gone | needs_care | same_egg
 
@@ -233,4 +240,21 @@ pub fn Nest.hear(edit self, now: Size, milliseconds: u16, singers: [Int]) {
   }
 
   @counted_until += noise
+}
+
+pub fn Nest.meters(self) -> Meters {
+  claim result.counted_until == @counted_until and result.cares.size == @creatures.size
+  claim every at, creature in @creatures { result.cares[at] == creature.care }
+
+  Meters { cares: @creatures.map(it => it.care), counted_until: @counted_until }
+}
+
+pub fn Nest.catch_up(edit self, tally: Tally) {
+  // A tally that another tab began before the latest meal, crossing or keeping can't undo that.
+  spec fits = tally.from == old @meters() and tally.to.cares.size == tally.from.cares.size
+  claim if fits { @meters() == tally.to } else { identical(self, old self) }
+
+  if tally.from != @meters() or tally.to.cares.size != @creatures.size { return }
+  for at, edit creature in @creatures { creature.care = tally.to.cares[at] }
+  @counted_until = tally.to.counted_until
 }

@@ -2,19 +2,30 @@
 import storage
 
 import ../rules/breeding { Adult, Egg, Lineage, Picks }
-import ../rules/nest { Creature, CrossRefusal, Nest }
+import ../rules/nest { Creature, CrossRefusal, Nest, Tally }
 import ../rules/session { Session }
 import ../rules/wiring { Wiring }
 
+// A browser has no lock on its storage, so of two tabs' saves at one moment, one is lost. Only a
+// press saves the nest, then, and what happens by itself goes in the tally.
 live saved = storage.slot("nest", Nest())
+live tally = storage.slot("tally", Tally {})
 var now = time_now()
 
+live counted = caught_up(@saved.value, @tally.value)
+
 // Quiet is worked out from the clock, so nothing has to be saved while the creatures rest.
-pub live creatures = rested(@saved.value, @now).creatures
+live present = rested(@counted, @now)
+pub live creatures = @present.creatures
 pub live eggs = @saved.value.eggs
 pub live is_unreadable = @saved.is_unreadable
 
 fn time_now() -> Size { Clock.now().ms().clamp(0, 1 << 50) }
+
+fn caught_up(take home: Nest, latest: Tally) -> Nest {
+  home.catch_up(latest)
+  home
+}
 
 fn rested(take home: Nest, time: Size) -> Nest {
   home.rest_until(time)
@@ -25,17 +36,21 @@ task watch_the_clock {
   loop {
     await sleep(500ms)
     @now = time_now()
-    if @saved.value.is_ahead_of(@now) {
-      change(_ => {})
-    }
+    if @counted.is_ahead_of(@now) { save_meters(@present) }
   }
+}
+
+fn save_meters(later: Nest) {
+  @tally.set(Tally { from: @saved.value.meters(), to: later.meters() })
 }
 
 // Every change starts by bringing the creatures' care up to date.
 fn change<R: Owned, E>(make_change: pure fn(edit Nest) -> R fails E) -> R fails E {
   time = time_now()
   @now = time
+  latest = copy @tally.value
   @saved.change(home => {
+    home.catch_up(latest)
     home.rest_until(time)
     make_change(edit home)
   })
@@ -63,13 +78,15 @@ pub fn cross(first_id: Int, second_id: Int, picks: Picks) -> Egg {
 
 // Tries the crossing on a copy of the nest.
 pub fn refusal_to_cross(first_id: Int, second_id: Int, picks: Picks) -> CrossRefusal? {
-  var trial = rested(@saved.value, @now)
+  var trial = copy @present
   _ = trial.cross(first_id, second_id, picks) catch refusal { return refusal }
   none
 }
 
 pub fn hear(length: Duration, singers: [Int]) {
   if @creatures.is_empty() { return }
-  time = time_now()
-  change(home => home.hear(time, u16(length.ms()), singers))
+  @now = time_now()
+  var later = copy @counted
+  later.hear(@now, u16(length.ms()), singers)
+  save_meters(later)
 }

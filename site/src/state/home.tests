@@ -41,3 +41,17 @@ test "a tab that's left alone never saves an egg or a creature, whatever it's do
   wait(70s)
   expect saves(tab).map(save => save.text).filter(saved => saved.contains("Miki")) == [text]
 }
+
+test "noise is counted once, through a reload and a meal" {
+  tab = open_tab("/")
+  steps.keep(tab)
+  tab.click("Sing, Miki")
+  wait(14_900ms)
+  tab.reload()
+  tab.click("Nest (1)")
+  expect meters(tab) == "25% 30%"
+  tab.click("Feed Miki")
+  tab.reload()
+  tab.click("Nest (1)")
+  expect meters(tab) == "60% 30%"
+}
