@@ -7,17 +7,12 @@ this drives Chromium itself, and taps the audio context's destination.
 import array
 import base64
 import contextlib
-import functools
-import http.server
-import json
 import math
 import os
-import shutil
-import subprocess
 import tempfile
-import threading
-import time
 import wave
+
+from support.chromium import Chromium, Tab, serve_site, until
 
 VOICES = ["bass", "drum", "marimba", "strings", "choir", "harp", "flute", "bell"]
 RATE = 32_000  # A download's samples a second
@@ -59,83 +54,6 @@ RECORDER = f"""
     return [0, 1].map(side => Array.from(sound.getChannelData(side), it => Math.round(it * 32767)));
   }};
 """
-
-
-def until(what, condition):
-    deadline = time.monotonic() + 30
-    while not condition():
-        assert time.monotonic() < deadline, f"expected {what}"
-        time.sleep(0.05)
-
-
-class Chromium:
-    """Speaks the DevTools protocol over a pair of pipes."""
-
-    def __init__(self, folder):
-        names = [os.environ.get("CHROME_PATH"), os.environ.get("CHROME"), "chromium",
-                 "chromium-browser", "google-chrome", "chrome-headless-shell"]
-        program = next((name for name in names if name and shutil.which(name)), None)
-        assert program, "Chromium isn't on PATH, and CHROME_PATH doesn't name it"
-        flags = ["--headless", "--remote-debugging-pipe", "--mute-audio", "--no-first-run",
-                 "--disable-background-networking", f"--user-data-dir={folder}/profile"]
-        if os.environ.get("STET_NO_BROWSER_SANDBOX"):  # As for the page tests
-            flags.append("--no-sandbox")
-
-        # It expects the pipes as files 3 and 4.
-        self.process = subprocess.Popen(
-            ["sh", "-c", 'exec "$@" 3<&0 4>&1 </dev/null >&2', "sh", program, *flags],
-            stdin=subprocess.PIPE, stdout=subprocess.PIPE, stderr=subprocess.DEVNULL)
-        self.unread, self.calls = bytearray(), 0
-
-    def call(self, method, session=None, **params):
-        self.calls += 1
-        request = {"id": self.calls, "method": method, "params": params}
-        if session:
-            request["sessionId"] = session
-        self.process.stdin.write(json.dumps(request).encode() + b"\0")
-        self.process.stdin.flush()
-        while True:
-            while 0 not in self.unread:
-                more = self.process.stdout.read1()
-                assert more, "Chromium has stopped"
-                self.unread += more
-            text, _, self.unread = self.unread.partition(b"\0")
-            reply = json.loads(text)
-            if reply.get("id") == self.calls:
-                assert "error" not in reply, reply
-                return reply["result"]
-
-    def close(self):
-        self.process.stdin.close()  # It quits when its pipe does.
-        self.process.wait()
-
-
-class Tab:
-    def __init__(self, browser, address, script):
-        self.browser = browser
-        self.target = browser.call("Target.createTarget", url="about:blank")["targetId"]
-        attached = browser.call("Target.attachToTarget", targetId=self.target, flatten=True)
-        self.session = attached["sessionId"]
-        browser.call("Page.enable", self.session)
-        browser.call("Page.addScriptToEvaluateOnNewDocument", self.session, source=script)
-        browser.call("Page.navigate", self.session, url=address)
-        until("the desk to show", lambda: self.run("!!document.querySelector('.counter b')"))
-
-    def run(self, code, is_gesture=False):
-        reply = self.browser.call("Runtime.evaluate", self.session, expression=code,
-                                  returnByValue=True, awaitPromise=True, userGesture=is_gesture)
-        assert "exceptionDetails" not in reply, reply["result"].get("description")
-        return reply["result"].get("value")
-
-    def click(self, label):
-        self.run(f"""[...document.querySelectorAll("button")]
-          .find(it => (it.ariaLabel ?? it.textContent.trim()) == "{label}").click()""", True)
-
-    def beat(self):
-        return int(self.run("document.querySelector('.counter b').textContent"))
-
-    def close(self):
-        self.browser.call("Target.closeTarget", targetId=self.target)
 
 
 def expect_sound(tab, when):
@@ -229,16 +147,8 @@ def each_voice_is_as_in_a_download(browser, site, folder):
             assert difference < 0.05 * loudness(recorded), f"the {voice} differs from a download's"
 
 
-class QuietFiles(http.server.SimpleHTTPRequestHandler):
-    def log_message(self, *_):
-        pass
-
-
 def main():
-    files = functools.partial(QuietFiles, directory=os.environ["SITE"])
-    server = http.server.ThreadingHTTPServer(("127.0.0.1", 0), files)
-    threading.Thread(target=server.serve_forever, daemon=True).start()
-    site = f"http://127.0.0.1:{server.server_port}/"
+    site = serve_site()
     with tempfile.TemporaryDirectory(ignore_cleanup_errors=True) as folder:
         with contextlib.closing(Chromium(folder)) as browser:
             play_is_heard_unless_muted(browser, site)
