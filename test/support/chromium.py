@@ -4,6 +4,7 @@ import http.server
 import json
 import os
 import shutil
+import signal
 import subprocess
 import threading
 import time
@@ -32,7 +33,8 @@ class Chromium:
         # It expects the pipes as files 3 and 4.
         self.process = subprocess.Popen(
             ["sh", "-c", 'exec "$@" 3<&0 4>&1 </dev/null >&2', "sh", program, *flags],
-            stdin=subprocess.PIPE, stdout=subprocess.PIPE, stderr=subprocess.DEVNULL)
+            stdin=subprocess.PIPE, stdout=subprocess.PIPE, stderr=subprocess.DEVNULL,
+            start_new_session=True)
         self.unread, self.calls = bytearray(), 0
 
     def call(self, method, session=None, **params):
@@ -55,6 +57,11 @@ class Chromium:
 
     def close(self):
         self.process.stdin.close()  # It quits when its pipe does.
+        self.process.wait()
+
+    def crash(self):
+        """Ends this browser and its own helpers, with no chance to save."""
+        os.killpg(self.process.pid, signal.SIGKILL)
         self.process.wait()
 
 
