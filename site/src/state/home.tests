@@ -1,7 +1,7 @@
 import test_tabs { css, open_tab, wait }
 
 import ../sound/speaker { Speaker }
-import ../steps { FakeSpeaker, meters, saves }
+import ../steps { FakeSpeaker, belongings, meters, raise_wild_egg, saves }
 
 with test_tabs, Speaker = FakeSpeaker {}
 
@@ -54,4 +54,16 @@ test "noise is counted once, through a reload and a meal" {
   tab.reload()
   tab.click("Nest (1)")
   expect meters(tab) == "60% 30%"
+}
+
+test "nothing that a person has made is kept only where a crash can lose it" {
+  tab = open_tab("/")
+  raise_wild_egg(tab)
+  owned = belongings(tab)
+  for save in saves(tab) {
+    if save.area != :unsent { tab.store(save.area, save.name, none) }
+  }
+
+  tab.reload()
+  expect owned.has("Nest (1)") and belongings(tab) == owned
 }
