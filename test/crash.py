@@ -44,6 +44,10 @@ def main():
 
         with contextlib.closing(Chromium(folder)) as browser:
             tab = Tab(browser, site, "")
+
+            # What the crash took comes back a moment after the desk has been given an older egg.
+            until("both creatures after a crash", lambda: "Nest (2)" in belongings(tab))
+            tab.run("document.querySelector('.tray button').click()")
             until(f"{owned} after a crash", lambda: belongings(tab) == owned)
 
 

@@ -27,11 +27,11 @@ test "the faders stay under the finger as the page's words change" {
 
 test "a saved nest that's damaged is reported, and set aside" {
   tab = open_tab("/")
-  tab.store(:local, "nest", `{"eggs":[]}`)
+  tab.store(:unsent, "nest", `{"eggs":[]}`)
   tab.reload()
   expect tab.is_visible("Your saved nest couldn't be read, so this is a new one.")
   keep(tab)
-  expect tab.count(css(".alert")) == 0 and tab.stored(:local, "nest.unread") == `{"eggs":[]}`
+  expect tab.count(css(".alert")) == 0 and tab.stored(:unsent, "nest.unread") == `{"eggs":[]}`
 }
 
 test "so is one whose ids would mix up two creatures" {
@@ -41,12 +41,12 @@ test "so is one whose ids would mix up two creatures" {
   tab.click("Zubo's egg")
   keep(tab)
   (sound, damaged) = each((`"id":2`, `"id":1`), (`"next_id":3`, `"next_id":2`))
-  saved = (tab.stored(:local, "nest") else "").replace(sound, damaged)
-  tab.store(:local, "nest", saved)
+  saved = (tab.stored(:unsent, "nest") else "").replace(sound, damaged)
+  tab.store(:unsent, "nest", saved)
   tab.reload()
   expect tab.is_visible("Your saved nest couldn't be read, so this is a new one.")
   keep(tab)
-  expect tab.texts(css(".perch h2")) == ["Miki"] and tab.stored(:local, "nest.unread") == saved
+  expect tab.texts(css(".perch h2")) == ["Miki"] and tab.stored(:unsent, "nest.unread") == saved
 }
 
 test "whichever save is damaged, the page says so or has lost nothing" {

@@ -6,9 +6,12 @@ import ../rules/nest { Creature, CrossRefusal, Nest, Tally }
 import ../rules/session { Session }
 import ../rules/wiring { Wiring }
 
+// Only :unsent outlasts a crash. Until it has a nest, one that an older version saved stands in.
+live older = storage.slot("nest", Nest())
+live saved = storage.slot("nest", @older.value, area: :unsent)
+
 // A browser has no lock on its storage, so of two tabs' saves at one moment, one is lost. Only a
 // press saves the nest, then, and what happens by itself goes in the tally.
-live saved = storage.slot("nest", Nest())
 live tally = storage.slot("tally", Tally {})
 var now = time_now()
 
@@ -18,7 +21,7 @@ live counted = caught_up(@saved.value, @tally.value)
 live present = rested(@counted, @now)
 pub live creatures = @present.creatures
 pub live eggs = @saved.value.eggs
-pub live is_unreadable = @saved.is_unreadable
+pub live is_unreadable = @saved.is_unreadable or (@saved.found is none and @older.is_unreadable)
 
 fn time_now() -> Size { Clock.now().ms().clamp(0, 1 << 50) }
 

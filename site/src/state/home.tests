@@ -67,3 +67,30 @@ test "nothing that a person has made is kept only where a crash can lose it" {
   tab.reload()
   expect owned.has("Nest (1)") and belongings(tab) == owned
 }
+
+test "what an older version saved is carried on with, until it's replaced" {
+  tab = open_tab("/")
+  raise_wild_egg(tab)
+  owned = belongings(tab)
+  for name in ["nest", "songbook"] {
+    tab.store(:local, name, tab.stored(:unsent, name))
+    tab.store(:unsent, name, none)
+  }
+
+  tab.reload()
+  expect belongings(tab) == owned
+  raise_wild_egg(tab)
+  tab.reload()
+  tab.click(css(".tray button:nth-child(2)"))
+  expect tab.is_visible("Nest (2)") and tab.count(css(".songs button")) == 1
+}
+
+test "an older version's save that's damaged is reported, and left as it is" {
+  name = each("nest", "songbook")
+  tab = open_tab("/")
+  tab.store(:local, name, "[1]")
+  tab.reload()
+  expect tab.count(css(".alert")) == 1
+  raise_wild_egg(tab)
+  expect tab.count(css(".alert")) == 0 and tab.stored(:local, name) == "[1]"
+}

@@ -7,8 +7,10 @@ import ../rules/moments
 import ../rules/wiring { Hands }
 import ./desk
 
-live found = storage.slot("songbook", List<Adult>())
-pub live is_unreadable = @found.is_unreadable
+// This is kept where the nest is, and in the same way.
+live older = storage.slot("songbook", List<Adult>())
+live saved = storage.slot("songbook", @older.value, area: :unsent)
+pub live is_unreadable = @saved.is_unreadable or (@saved.found is none and @older.is_unreadable)
 
 // A song of the egg on the desk. Its touches are none until it's been found.
 pub data Entry { song: Song, touches: List<Hands>? = none }
@@ -16,7 +18,7 @@ pub data Entry { song: Song, touches: List<Hands>? = none }
 // Sliding a fader, or holding several, can find songs that no single hold would. Those come last.
 pub live entries = {
   var all = moments.repertoire(desk.wiring).map(song => Entry { song })
-  for adult in @found.value {
+  for adult in @saved.value {
     if adult.wiring != desk.wiring { continue }
     entry = Entry { song: adult.life().song() else continue, touches: adult.touches }
     if all.find_where(it => it.song == entry.song) is some(at) {
@@ -34,5 +36,5 @@ task note_each_adult {
   restart on desk.life
 
   adult = Adult.of(desk.wiring, desk.life.touches) else return
-  @found.change(book => if not book.any(other => other.is_same_as(adult)) { book.push(adult) })
+  @saved.change(book => if not book.any(other => other.is_same_as(adult)) { book.push(adult) })
 }

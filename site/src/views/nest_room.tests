@@ -90,9 +90,9 @@ test "a creature still rests after the clock has been set back" {
   keep(tab)
 
   // Another digit puts the time of the last save centuries ahead.
-  saved = tab.stored(:local, "nest") else ""
-  tab.store(:local, "nest", saved.replace(`"counted_until":`, `"counted_until":1`))
-  expect tab.stored(:local, "nest") != saved
+  saved = tab.stored(:unsent, "nest") else ""
+  tab.store(:unsent, "nest", saved.replace(`"counted_until":`, `"counted_until":1`))
+  expect tab.stored(:unsent, "nest") != saved
   wait(7s)
   expect meters(tab) == "29% 50%"
 }

@@ -93,10 +93,10 @@ test "a long song is listed, found and kept at its whole length" {
 
 test "a saved list of songs that's damaged is reported, and set aside" {
   tab = open_tab("/")
-  tab.store(:local, "songbook", "[1]")
+  tab.store(:unsent, "songbook", "[1]")
   tab.reload()
   expect tab.texts(css(".alert"))
     == ["The songs you had found couldn't be read, so that list starts again."]
   tab.type("Playhead", "43")
-  expect tab.count(css(".alert")) == 0 and tab.stored(:local, "songbook.unread") == "[1]"
+  expect tab.count(css(".alert")) == 0 and tab.stored(:unsent, "songbook.unread") == "[1]"
 }
