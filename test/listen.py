@@ -44,9 +44,10 @@ TAP = """
 # change a sample.
 RECORDER = f"""
   window.now = 0;
+  window.soundState = "running";
   window.AudioContext = class extends OfflineAudioContext {{
     constructor() {{ super(2, {RATE} * 30, {RATE}); window.recorder = this; }}
-    get state() {{ return "running"; }}
+    get state() {{ return soundState; }}
     get currentTime() {{ return now; }}
   }};
   window.recorded = async () => {{
@@ -54,6 +55,12 @@ RECORDER = f"""
     return [0, 1].map(side => Array.from(sound.getChannelData(side), it => Math.round(it * 32767)));
   }};
 """
+
+
+def step(tab, beats):
+    for beat in range(tab.beat() + 1, tab.beat() + beats + 1):
+        tab.click("Step one beat")
+        until(f"beat {beat}", lambda: tab.beat() == beat)
 
 
 def expect_sound(tab, when):
@@ -121,8 +128,7 @@ def each_voice_is_as_in_a_download(browser, site, folder):
         until("the link's egg", lambda: tab.run("document.querySelectorAll('rect.touch').length"))
         for beat in range(49):
             tab.run(f"now = {beat * BEAT_SECONDS + CLOCK_START}")
-            tab.click("Step one beat")
-            until(f"beat {beat + 1}", lambda: tab.beat() == beat + 1)
+            step(tab, 1)
 
         desk = tab.run("recorded()")
         tab.click("Download as sound")
@@ -147,13 +153,31 @@ def each_voice_is_as_in_a_download(browser, site, folder):
             assert difference < 0.05 * loudness(recorded), f"the {voice} differs from a download's"
 
 
-def main():
-    site = serve_site()
+def a_call_ends_without_a_blast(browser, site):
+    with contextlib.closing(Tab(browser, site, RECORDER)) as tab:
+        tab.run("soundState = 'suspended'")
+        step(tab, 40)
+        peak = max(abs(sample) for side in tab.run("recorded()") for sample in side) / 32767
+        assert 0.05 < peak < 0.6, f"expected one beat's loudness after a call, and not {peak:.2f}"
+
+
+@contextlib.contextmanager
+def new_browser():
     with tempfile.TemporaryDirectory(ignore_cleanup_errors=True) as folder:
         with contextlib.closing(Chromium(folder)) as browser:
-            play_is_heard_unless_muted(browser, site)
-            mute_holds_from_the_first_note(browser, site)
-            each_voice_is_as_in_a_download(browser, site, folder)
+            yield browser, folder
+
+
+def main():
+    site = serve_site()
+    with new_browser() as (browser, _):
+        play_is_heard_unless_muted(browser, site)
+        mute_holds_from_the_first_note(browser, site)
+        a_call_ends_without_a_blast(browser, site)
+
+    # This one leaves another egg on the desk.
+    with new_browser() as (browser, folder):
+        each_voice_is_as_in_a_download(browser, site, folder)
 
 
 main()
