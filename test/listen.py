@@ -7,6 +7,7 @@ this drives Chromium itself, and taps the audio context's destination.
 import array
 import base64
 import contextlib
+import itertools
 import math
 import os
 import tempfile
@@ -54,6 +55,12 @@ RECORDER = f"""
     const sound = await recorder.startRendering();
     return [0, 1].map(side => Array.from(sound.getChannelData(side), it => Math.round(it * 32767)));
   }};
+"""
+
+COUNTER = """
+  window.tones = 0;
+  const start = OscillatorNode.prototype.start;
+  OscillatorNode.prototype.start = function (time) { tones += 1; start.call(this, time); };
 """
 
 
@@ -161,6 +168,24 @@ def a_call_ends_without_a_blast(browser, site):
         assert 0.05 < peak < 0.6, f"expected one beat's loudness after a call, and not {peak:.2f}"
 
 
+def beats_never_pile_up(browser, site):
+    """However and whenever the sound is stopped, notes stop being queued, until it's back."""
+    for state, beats_before in itertools.product(["suspended", "interrupted"], [0, 3]):
+        with contextlib.closing(Tab(browser, site, RECORDER + COUNTER)) as tab:
+            for _ in range(beats_before):
+                step(tab, 1)
+                tab.run(f"now += {BEAT_SECONDS}")
+            tab.run(f"soundState = '{state}'")
+            step(tab, 1)
+            queued = tab.run("tones")
+            assert queued > 0, "expected the first beat to wait for the sound to start"
+            step(tab, 5)
+            assert tab.run("tones") == queued, f"expected no more notes while the sound is {state}"
+            tab.run(f"soundState = 'running'; now += {BEAT_SECONDS}")
+            step(tab, 1)
+            assert tab.run("tones") > queued, f"expected notes once it's no longer {state}"
+
+
 @contextlib.contextmanager
 def new_browser():
     with tempfile.TemporaryDirectory(ignore_cleanup_errors=True) as folder:
@@ -173,6 +198,7 @@ def main():
     with new_browser() as (browser, _):
         play_is_heard_unless_muted(browser, site)
         mute_holds_from_the_first_note(browser, site)
+        beats_never_pile_up(browser, site)
         a_call_ends_without_a_blast(browser, site)
 
     # This one leaves another egg on the desk.
