@@ -29,7 +29,12 @@ fn schedule(notes: [Note], beat_seconds: F64) {
   // A browser allows sound only after a click or a key press, so this waits for the first note.
   if @output is none and window.supports("AudioContext") { @output = open(@loudness) }
   opened = @output else return
-  if opened.context.state != :running { wake(opened.context) }
+  if opened.context.state != :running {
+    wake(opened.context)
+
+    // Its clock is standing still, so more beats would all sound with the one that's waiting.
+    if @next_beat > opened.context.current_time { return }
+  }
 
   time = beat_time(opened.context.current_time, @next_beat)
   @next_beat = time + beat_seconds
