@@ -57,3 +57,11 @@ test "a key that's down when the window is left doesn't stay held, but a latch d
   tab.show()
   expect tab.texts(css(".held .scribble b")) == ["Ears"]
 }
+
+test "a slow press of P leaves the desk playing" {
+  tab = open_tab("/")
+  tab.key_down("p")
+  tab.key_repeat("p")
+  tab.key_up("p")
+  expect tab.is_visible("Pause")
+}
