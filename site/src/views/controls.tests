@@ -65,3 +65,13 @@ test "a slow press of P leaves the desk playing" {
   tab.key_up("p")
   expect tab.is_visible("Pause")
 }
+
+test "only stepping happens again while its key is held" {
+  command = at_the_desk[each(0..at_the_desk.size)]
+  tab = open_tab("/")
+  steps.tip_first_egg(tab)
+  tab.key_down(command.keys)
+  pressed = tab.screen()
+  tab.key_repeat(command.keys)
+  expect (tab.screen() != pressed) == (command.id == :step)
+}
