@@ -45,7 +45,9 @@ pub fn key_down(key: KeyEvent) {
   }
 
   commands = if is_at_desk { at_the_desk } else { anywhere }
-  match @listener.press(key, commands) else return {
+  shortcut = @listener.press(key, commands) else return
+  if key.repeat and shortcut != :step { return }
+  match shortcut {
     :play => desk.toggle_playing()
     :step => clock.step()
     :rewind => desk.seek(0)
