@@ -58,3 +58,13 @@ test "a singer stops when its food runs out, though it has rest to spare" {
   wait(1500ms)
   expect tab.count(css(".singing")) == 0 and meters(tab) == "0% 70%"
 }
+
+test "a step plays the desk's beat alone, even while a creature sings" {
+  tab = open_tab("/")
+  keep(tab)
+  tab.click("Sing, Miki")
+  tab.click("Desk")
+  tab.click("Zubo's egg")
+  steps.step(tab, 1)
+  expect pitches(Speaker.play.calls[1].args.notes) == pitches(plain_notes(starters.third, 1))
+}
