@@ -68,3 +68,20 @@ test "a step plays the desk's beat alone, even while a creature sings" {
   steps.step(tab, 1)
   expect pitches(Speaker.play.calls[1].args.notes) == pitches(plain_notes(starters.third, 1))
 }
+
+test "a singer keeps to the tempo, whatever is done at the desk" {
+  tab = open_tab("/")
+  keep(tab)
+  tab.click("Sing, Miki")
+  tab.click("Desk")
+  tab.click("Zubo's egg")
+  for _ in 0..2 {
+    tab.press(each("p", "s", "r", "e", "m", "1"))
+    wait(600ms)
+  }
+
+  if tab.is_visible("Pause") { tab.click("Pause") }
+  wait(1s)
+  sung = Speaker.play.calls[Speaker.play.calls.size - 1].args.notes
+  expect pitches(sung) == pitches(plain_notes(starters.first, 43 + 5))
+}
