@@ -1,5 +1,5 @@
 // The beat that everything in the room keeps to.
-import ../sound/score
+import ../sound/score { Note }
 import ../sound/speaker { Speaker }
 import ./choir
 import ./desk
@@ -21,22 +21,21 @@ pub fn toggle_mute() {
   Speaker.set_volume(if @is_muted { 0.0 } else { 1.0 })
 }
 
-// The creatures hear the desk and each other even when the listener has muted the page.
-fn play_beat(has_desk: Bool) {
-  var voices = choir.next_notes()
-  if has_desk {
-    desk.advance()
-    voices.push(score.notes_at(desk.life, desk.session.beat))
-  }
+fn next_desk_notes() -> List<Note> {
+  desk.advance()
+  score.notes_at(desk.life, desk.session.beat)
+}
 
+// The creatures hear the desk and each other even when the listener has muted the page.
+fn play_beat(voices: [List<Note>]) {
   Speaker.play(score.together(voices), @beat_seconds)
   home.hear(@beat_length, choir.singers.map(singer => singer.id))
 }
 
-// Plays one beat of the desk, and stops.
+// Plays one beat of the desk, and stops. Any singers keep to the tempo.
 pub fn step() {
   desk.pause()
-  if not desk.session.is_out_of_tape() { play_beat(true) }
+  if not desk.session.is_out_of_tape() { play_beat([next_desk_notes()]) }
 }
 
 pub fn hush() {
@@ -49,7 +48,9 @@ task keep_time {
 
   var due = Clock.monotonic()
   loop {
-    play_beat(desk.is_playing)
+    var voices = choir.next_notes()
+    if desk.is_playing { voices.push(next_desk_notes()) }
+    play_beat(voices)
 
     // Beats are counted from when they were due, so that a late timer doesn't drag the tempo. But
     // after a long stall, the missed beats aren't played in a rush.
