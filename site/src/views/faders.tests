@@ -105,3 +105,14 @@ test "each cap is drawn at the height of its level" {
   heights = caps.map(cap => (7.0 - (cap.y - slot.y) / (slot.height - cap.height) * 7.0).to_fixed(0))
   expect heights.join(" ") == "7 7 1 3 3 7 5 4"
 }
+
+test "a fader that's held by its key stays held after the mouse has dragged it" {
+  tab = open_tab("/")
+  tab.key_down("1")
+  tab.point_at(fader("Belly"), 20.0, 100.0)
+  tab.pointer_down()
+  tab.point_at(fader("Belly"), 20.0, 20.0)
+  tab.pointer_up()
+  for _ in 0..4 { tab.press("s") }
+  expect tab.count(css("rect.touch")) == 4
+}
