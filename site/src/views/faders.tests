@@ -1,4 +1,4 @@
-import test_tabs { css, open_tab, wait }
+import test_tabs { BrowserTab, css, open_tab, wait }
 
 import ../steps { beat, fader, levels, step }
 
@@ -115,4 +115,41 @@ test "a fader that's held by its key stays held after the mouse has dragged it" 
   tab.pointer_up()
   for _ in 0..4 { tab.press("s") }
   expect tab.count(css("rect.touch")) == 4
+}
+
+type Means = digit | mouse | finger(Int)
+
+fn put_down(tab: BrowserTab, means: Means) {
+  match means {
+    :digit => tab.key_down("1")
+    :mouse => {
+      tab.point_at(fader("Belly"), 20.0, 20.0)
+      tab.pointer_down()
+    }
+    :finger(number) => tab.finger_down(fader("Belly"), 20.0, 60.0 * F64(number), finger: number)
+  }
+}
+
+fn take_off(tab: BrowserTab, means: Means) {
+  match means {
+    :digit => tab.key_up("1")
+    :mouse => tab.pointer_up()
+    :finger(number) => tab.finger_up(finger: number)
+  }
+}
+
+test "a fader that's held in two ways is let go with the last of them" {
+  pairs: List<(Means, Means)> = [
+    (:digit, :mouse), (:mouse, :digit), (:finger(1), :digit), (:finger(1), :finger(2)),
+  ]
+  (one, other) = pairs[each(0..4)]
+  (first_off, last_off) = each((one, other), (other, one))
+  tab = open_tab("/")
+  put_down(tab, one)
+  put_down(tab, other)
+  tab.press("s")
+  take_off(tab, first_off)
+  expect tab.count(css(".held")) == 1
+  take_off(tab, last_off)
+  expect tab.count(css(".held")) == 0
 }
