@@ -2,11 +2,12 @@
 import ./growth { Life, Song, hands_at }
 import ./wiring { Gene, Hands, Level, Mix, Wiring, gene_count, hands_off, silence, top_level }
 
-// A finger, or a key, holds a fader until it's lifted, and a latch until it's pressed again. A
-// finger that's lifted before any beat has passed leaves a tap, so that no touch is lost.
-pub type Holder = finger | latch | tap
+// A pointer or a key holds a fader until it's lifted, and a latch until it's pressed again.
+pub type Holder = pointer(id: Int) | digit | latch
 
-pub data Grip { level: Level, holder: Holder, has_played: Bool = false }
+// A grip that's let go before any beat has passed stays for one, so that no touch is lost. That's a
+// tap, which has no holders.
+pub data Grip { level: Level, holders: List<Holder> = [], has_played: Bool = false }
 
 pub type Session {
   // Past the playhead, this is what will happen if no fader is touched again.
@@ -72,10 +73,13 @@ fn Session.hands(self) -> Hands {
   hands
 }
 
-// Only an embryo's faders can be held. One that's latched stays latched when a finger takes it.
-pub fn Session.grab(edit self, gene: Gene) {
-  if not @is_growing() or @grips[gene]?.holder == :latch { return }
-  @grips[gene] = Grip { level: @level(gene), holder: :finger }
+pub fn Session.holders(self, gene: Gene) -> List<Holder> { @grips[gene]?.holders else [] }
+
+// Only an embryo's faders can be held.
+pub fn Session.grab(edit self, gene: Gene, holder: Holder) {
+  if not @is_growing() or @holders(gene).has(holder) { return }
+  if @grips[gene] is none { @grips[gene] = Grip { level: @level(gene) } }
+  if edit @grips[gene] is some(grip) { grip.holders.push(holder) }
 }
 
 pub fn Session.slide(edit self, gene: Gene, level: Level) {
@@ -85,17 +89,28 @@ pub fn Session.slide(edit self, gene: Gene, level: Level) {
   }
 }
 
-pub fn Session.lift(edit self, gene: Gene) {
+pub fn Session.lift(edit self, gene: Gene, holder: Holder) {
   grip = @grips[gene] else return
-  if grip.holder != :finger { return }
-  @grips[gene] = if grip.has_played { none } else { Grip { level: grip.level, holder: :tap } }
+  holders = grip.holders.filter(other => other != holder)
+  @grips[gene] = if holders.is_empty() and grip.has_played {
+    none
+  } else {
+    Grip { ..grip, holders }
+  }
+}
+
+// Lifts every pointer and key, and leaves the latches on.
+pub fn Session.lift_all(edit self) {
+  for gene in 0..gene_count {
+    for holder in @holders(gene) {
+      if holder != :latch { @lift(gene, holder) }
+    }
+  }
 }
 
 // Moves a fader by a notch or so. That's a tap, unless something is holding it already.
 pub fn Session.nudge(edit self, gene: Gene, notches: i8) {
-  if @is_growing() and @grips[gene] is none {
-    @grips[gene] = Grip { level: @level(gene), holder: :tap }
-  }
+  if @is_growing() and @grips[gene] is none { @grips[gene] = Grip { level: @level(gene) } }
 
   @slide(gene, (Int(@level(gene)) + notches).clamp(0, top_level))
 }
@@ -103,7 +118,7 @@ pub fn Session.nudge(edit self, gene: Gene, notches: i8) {
 // Latches a free fader, or frees one that's held in any way.
 pub fn Session.toggle_latch(edit self, gene: Gene) {
   is_free = @is_growing() and @grips[gene] is none
-  @grips[gene] = if is_free { Grip { level: @level(gene), holder: :latch } } else { none }
+  @grips[gene] = if is_free { Grip { level: @level(gene), holders: [:latch] } } else { none }
 }
 
 // Plays one beat. A touch is recorded over whatever the tape had from there on.
@@ -140,17 +155,17 @@ pub fn Session.advance(edit self) {
   }
 
   for gene in 0..gene_count {
-    grip = @grips[gene] else continue
-    is_over = grip.holder == :tap or not @is_growing()
-    @grips[gene] = if is_over { none } else { Grip { ..grip, has_played: true } }
+    if @holders(gene).is_empty() or not @is_growing() { @grips[gene] = none }
+    if edit @grips[gene] is some(grip) { grip.has_played = true }
   }
 }
 
 // The song that it would grow if every fader were let go now, counting the taps that would leave.
 pub fn Session.outlook(self) -> Song? {
   var released = copy self
+  released.lift_all()
   for gene in 0..gene_count {
-    if @grips[gene]?.holder == :latch { released.toggle_latch(gene) } else { released.lift(gene) }
+    if @holders(gene).has(:latch) { released.toggle_latch(gene) }
   }
 
   released.advance()

@@ -9,9 +9,9 @@ fn first_levels(session: Session) -> List<Level> { session.life.mixes.map(mix =>
 test "a finger holds a fader still until it's lifted" {
   var session = Session(wired([4], []), [])
   session.play(2)
-  session.grab(0)
+  session.grab(0, :digit)
   session.play(2)
-  session.lift(0)
+  session.lift(0, :digit)
   session.play(1)
   expect first_levels(session) == [0, 1, 2, 2, 2, 3, 4, 4]
   expect not session.is_held()
@@ -19,9 +19,9 @@ test "a finger holds a fader still until it's lifted" {
 
 test "a touch between two beats still counts, for one beat" {
   var session = Session(wired([2], []), [])
-  session.grab(0)
+  session.grab(0, :digit)
   session.slide(0, 5)
-  session.lift(0)
+  session.lift(0, :digit)
   expect session.level(0) == 5
   session.play(2)
   expect first_levels(session) == [0, 5, 4, 3, 2, 2]
@@ -30,9 +30,9 @@ test "a touch between two beats still counts, for one beat" {
 test "a latch outlasts a finger, and records nothing if no beat is played" {
   var session = Session(chase(), [])
   session.toggle_latch(1)
-  session.grab(1)
+  session.grab(1, :digit)
   session.slide(1, 4)
-  session.lift(1)
+  session.lift(1, :digit)
   session.play(2)
   session.toggle_latch(1)
   session.toggle_latch(0)
@@ -43,7 +43,7 @@ test "a latch outlasts a finger, and records nothing if no beat is played" {
 
 test "a nudge doesn't make a finger let go" {
   var session = Session(chase(), [])
-  session.grab(1)
+  session.grab(1, :digit)
   session.nudge(1, 1)
   session.play(2)
   expect session.life.touches == [holding(1, 1), holding(1, 1)]
@@ -62,7 +62,7 @@ test "rewinding plays the touches back, and a new one replaces those after it" {
 
 test "the outlook counts a touch that hasn't been played yet" {
   var session = Session(rivals(), [])
-  session.grab(1)
+  session.grab(1, :digit)
   session.slide(1, 6)
   expect session.outlook()?.mixes == [[0, 6, 0, 0, 0, 0, 0, 0]]
   expect session.life.song()?.mixes == [[7, 0, 0, 0, 0, 0, 0, 0]]
@@ -71,7 +71,7 @@ test "the outlook counts a touch that hasn't been played yet" {
 test "an adult's faders can't be held" {
   var session = Session(chase(), [])
   session.play(5)
-  session.grab(0)
+  session.grab(0, :digit)
   session.toggle_latch(1)
   expect session.is_adult() and not session.is_held()
 }
@@ -91,9 +91,9 @@ test "whatever the hands do, the tape replays just what was heard" (moves: List<
   var heard: List<Mix> = [session.mix()]
   for move in moves {
     match move {
-      :grab(gene) => session.grab(gene)
+      :grab(gene) => session.grab(gene, :digit)
       :slide(gene, level) => session.slide(gene, level)
-      :lift(gene) => session.lift(gene)
+      :lift(gene) => session.lift(gene, :digit)
       :latch(gene) => session.toggle_latch(gene)
       :play(beats) => for _ in 0..beats % 6 {
         // There's no beat to hear once the tape has run out.

@@ -2,8 +2,8 @@
 import ../rules/breeding { Egg }
 import ../rules/growth
 import ../rules/moments
-import ../rules/session { Session }
-import ../rules/wiring { Gene, Hands, Level, gene_count }
+import ../rules/session { Holder, Session }
+import ../rules/wiring { Gene, Hands, Level }
 import ./home
 
 pub var egg = home.eggs[0]
@@ -49,17 +49,15 @@ pub fn seek(beat: Size) { @session.seek(beat) }
 
 pub fn erase_touches() { @session = Session(@life.wiring, []) }
 
-pub fn grab(gene: Gene) { @session.grab(gene) }
+pub fn grab(gene: Gene, holder: Holder) { @session.grab(gene, holder) }
 
 pub fn slide(gene: Gene, level: Level) { @session.slide(gene, level) }
 
 pub fn nudge(gene: Gene, notches: i8) { @session.nudge(gene, notches) }
 
-pub fn lift(gene: Gene) { @session.lift(gene) }
+pub fn lift(gene: Gene, holder: Holder) { @session.lift(gene, holder) }
 
-pub fn lift_all() {
-  for gene in 0..gene_count { lift(gene) }
-}
+pub fn lift_all() { @session.lift_all() }
 
 pub fn toggle_latch(gene: Gene) { @session.toggle_latch(gene) }
 

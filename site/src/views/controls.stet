@@ -40,7 +40,7 @@ fn fader_of(key: KeyEvent) -> Gene? {
 pub fn key_down(key: KeyEvent) {
   is_at_desk = place.current == :desk
   if is_at_desk and fader_of(key) is some(gene) {
-    if not (key.repeat or key.ctrl or key.alt or key.meta) { desk.grab(gene) }
+    if not (key.repeat or key.ctrl or key.alt or key.meta) { desk.grab(gene, :digit) }
     return
   }
 
@@ -58,7 +58,7 @@ pub fn key_down(key: KeyEvent) {
 }
 
 pub fn key_up(key: KeyEvent) {
-  if fader_of(key) is some(gene) { desk.lift(gene) }
+  if fader_of(key) is some(gene) { desk.lift(gene, :digit) }
 }
 
 pub view Help() {

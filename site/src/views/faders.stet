@@ -58,7 +58,7 @@ view Fader(part: Part) {
   fn press(event: PointerEvent) {
     if event.button != 0 { return }
     @drag = Drag { pointer: event.id, y: event.client_y, level: @level }
-    desk.grab(@gene)
+    desk.grab(@gene, :pointer(event.id))
   }
 
   fn follow(event: PointerEvent) {
@@ -69,9 +69,8 @@ view Fader(part: Part) {
   }
 
   fn release(event: PointerEvent) {
-    if @drag?.pointer != event.id { return }
-    @drag = none
-    desk.lift(@gene)
+    if @drag?.pointer == event.id { @drag = none }
+    desk.lift(@gene, :pointer(event.id))
   }
 
   <div
