@@ -1,4 +1,4 @@
-import test_tabs { BrowserTab, css, open_tab, wait }
+import test_tabs { BrowserTab, css, open_tab, role, wait }
 
 import ../sound/speaker { Speaker }
 import ../steps { FakeSpeaker, fader, keep, levels, meters, step, tip_first_egg }
@@ -99,4 +99,13 @@ test "each parent's side shows its own connections" {
   tend_and_open(tab)
   expect tab.texts("Belly from the first parent").join("").replace(" ", "") == "+Feet−Tail−Crest"
   expect tab.texts("Belly from the second parent").join("").replace(" ", "") == "−Feet+Throat"
+}
+
+test "the keyboard can find out what a gene's plugs are, in a narrow window" {
+  tab = two_hatchlings(false)
+  tab.resize(620, 800)
+  tend_and_open(tab)
+  tab.press_in("Belly from the first parent", "tab")
+  wait(1s)
+  expect tab.texts(role(:tooltip)) == ["Belly: raised by Throat, suppressed by Feet."]
 }
