@@ -152,7 +152,7 @@ view Choice(part: Part, parent: Parent, wiring: Wiring, edit picks: Picks) {
   <button
     class="small"
     aria-label="{part.label} from the {parent.name} parent"
-    title={cables.describe(wiring, part)}
+    data-tip={cables.describe(wiring, part)}
     aria-pressed={@picks[part.gene()] == parent}
     on.click={@picks[part.gene()] = parent}
   >
