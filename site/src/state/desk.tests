@@ -1,7 +1,7 @@
-import test_tabs { css, open_tab }
+import test_tabs { BrowserTab, css, open_tab }
 
 import ../sound/speaker { Speaker }
-import ../steps { FakeSpeaker, beat, tip_first_egg }
+import ../steps { FakeSpeaker, beat, keep, tip_first_egg }
 
 with test_tabs, Speaker = FakeSpeaker {}
 
@@ -13,4 +13,46 @@ test "a growth that's half done can be had back after a look at another egg" {
   tab.click("Undo")
   expect tab.texts(css(".incubator h2")) == ["Miki"] and beat(tab) == "15"
   expect tab.is_visible("Heading for Rainy Waltz, a phrase of 9 beats")
+}
+
+// A link has the desk's wiring and all its touches.
+fn growth_on(tab: BrowserTab) -> Text? {
+  tab.click("Desk")
+  tab.click("Copy a link")
+  tab.copied()
+}
+
+// The labels of the plain buttons that can be pressed, which the screen writes as "[Play]".
+fn buttons_in(tab: BrowserTab) -> List<Text> {
+  labels: List<Text> = tab.screen().split('[').list()[1..].map(rest => "{rest.cut(']').0}")
+  labels.filter(label => not label.ends_with(", on") and not label.ends_with(", disabled"))
+}
+
+test "no button loses touches for good" {
+  set_time_limit(3m)
+  tab = open_tab("/")
+  keep(tab)
+  tab.click("Desk")
+  tip_first_egg(tab)
+  made = growth_on(tab)
+  tab.click(each("Desk", "Nest (1)"))
+  buttons = buttons_in(tab)
+  tab.click(buttons[each(0..buttons.size)])
+  if tab.count(css("dialog")) > 0 { tab.press("escape") }
+  if tab.is_visible("Undo") { tab.click("Undo") }
+  expect growth_on(tab) == made
+}
+
+test "nor does a key, and leaving the page asks first" {
+  tab = open_tab("/")
+  tip_first_egg(tab)
+  made = growth_on(tab)
+  for letter in "abcdefghijklmnopqrstuvwxyz".chars {
+    tab.press("{letter}")
+    if tab.is_visible("Undo") { tab.click("Undo") }
+  }
+
+  expect growth_on(tab) == made and tab.browser_messages().is_empty()
+  tab.reload()
+  expect tab.browser_messages() == ["Leave site?"]
 }
