@@ -1,10 +1,14 @@
 // The egg that's on the desk, and the listener's hands on it.
+import router
+import widgets/toasts
+
 import ../rules/breeding { Egg }
 import ../rules/growth
 import ../rules/moments
 import ../rules/session { Holder, Session }
 import ../rules/wiring { Gene, Hands, Level }
 import ./home
+import ./songbook
 
 pub var egg = home.eggs[0]
 pub var session = Session(home.eggs[0].wiring, [])
@@ -25,11 +29,31 @@ pub fn is_sensitive(gene: Gene) -> Bool {
   not @session.is_held() and @tips.any(tip => tip.beat == @session.beat and tip.gene == gene)
 }
 
+// Touches are saved only with a creature, or with a song that they were the first to find.
+live has_unsaved_touches = not @life.touches.is_empty()
+  and not songbook.entries.any(entry => entry.touches == @life.touches)
+  and not home.creatures.any(it => it.adult.wiring == @wiring and it.adult.touches == @life.touches)
+
 // Puts an egg on the desk, with any touches that are to be played back.
 pub fn load(egg: Egg, touches: [Hands]) {
+  start_over(egg, touches)
+  pause()
+}
+
+fn start_over(egg: Egg, touches: [Hands]) {
+  if @has_unsaved_touches { offer_undo(copy @egg, copy @session) }
   @egg = egg
   @session = Session(egg.wiring, touches)
-  pause()
+}
+
+// The egg goes back on the tray if it had been discarded.
+action offer_undo(egg: Egg, session: Session) {
+  overlap if running
+
+  if await toasts.show_with_button("Your touches on {egg.name} were taken off the desk.", "Undo") {
+    load(home.add_egg(egg.wiring, egg.lineage), session.life.touches)
+    seek(session.beat)
+  }
 }
 
 pub fn replay(egg: Egg, touches: [Hands]) {
@@ -47,7 +71,7 @@ pub fn advance() { @session.advance() }
 
 pub fn seek(beat: Size) { @session.seek(beat) }
 
-pub fn erase_touches() { @session = Session(@life.wiring, []) }
+pub fn erase_touches() { start_over(copy @egg, []) }
 
 pub fn grab(gene: Gene, holder: Holder) { @session.grab(gene, holder) }
 
@@ -73,4 +97,10 @@ task stop_at_end_of_tape {
   run while @session.is_out_of_tape()
 
   pause()
+}
+
+task guard_unsaved_touches {
+  run while @has_unsaved_touches
+
+  await router.ask_before_leaving("Leave, and lose the touches on the desk?")
 }

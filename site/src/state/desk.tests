@@ -22,10 +22,12 @@ fn growth_on(tab: BrowserTab) -> Text? {
   tab.copied()
 }
 
-// The labels of the plain buttons that can be pressed, which the screen writes as "[Play]".
+// The buttons that are off and can be pressed. The screen has "[Play]" or "[Hold Tail: Hold3]".
 fn buttons_in(tab: BrowserTab) -> List<Text> {
   labels: List<Text> = tab.screen().split('[').list()[1..].map(rest => "{rest.cut(']').0}")
-  labels.filter(label => not label.ends_with(", on") and not label.ends_with(", disabled"))
+  labels
+    .filter(label => not label.ends_with(", on") and not label.ends_with(", disabled"))
+    .map(label => "{label.cut(':').0}")
 }
 
 test "no button loses touches for good" {
@@ -55,4 +57,30 @@ test "nor does a key, and leaving the page asks first" {
   expect growth_on(tab) == made and tab.browser_messages().is_empty()
   tab.reload()
   expect tab.browser_messages() == ["Leave site?"]
+}
+
+test "nothing is asked or offered about touches that are saved, or when there are none" {
+  tab = open_tab("/")
+  if each(false, true) {
+    tip_first_egg(tab)
+    tab.type("Playhead", "37")
+  }
+
+  if each(false, true) { tab.click("Zubo's egg") }
+  expect not tab.is_visible("Undo")
+  tab.reload()
+  expect tab.browser_messages().is_empty()
+}
+
+test "an Undo brings back a discarded egg, and can itself be undone" {
+  tab = open_tab("/")
+  tip_first_egg(tab)
+  tab.click("Discard this egg")
+  tab.click("Discard")
+  tab.click("Hold Tail")
+  steps.step(tab, 2)
+  tab.click("Undo")
+  expect tab.count(css("rect.touch")) == 4 and tab.is_visible("Miki's egg")
+  tab.click("Undo")
+  expect tab.count(css("rect.touch")) == 2 and tab.texts(css(".incubator h2")) == ["Jumble"]
 }
