@@ -79,6 +79,11 @@ pub fn Nest.twin_of(self, adult: Adult) -> Creature? {
 // Returns the egg with this wiring, which is put on the tray unless it's there already.
 pub fn Nest.add_egg(edit self, wiring: Wiring, lineage: Lineage) -> Egg {
   claim result.wiring == wiring and @eggs.has(result)
+
+  // A new egg shares neither its wiring nor its name with one on the tray.
+  claim @eggs == old @eggs
+    or (@eggs == [result] + old @eggs
+      and every egg in old @eggs { egg.wiring != wiring and egg.name != result.name })
   claim identical(@creatures, old @creatures)
 
   if @egg(wiring) is some(egg) { return egg }
@@ -89,7 +94,10 @@ pub fn Nest.add_egg(edit self, wiring: Wiring, lineage: Lineage) -> Egg {
 }
 
 pub fn Nest.discard_egg(edit self, wiring: Wiring) {
-  claim every egg in old @eggs { egg.wiring == wiring or @eggs.has(egg) }
+  // That egg goes, unless it's the last, and no other comes or goes.
+  spec is_last = every egg in old @eggs { egg.wiring == wiring }
+  claim every egg in old @eggs { @eggs.has(egg) == (is_last or egg.wiring != wiring) }
+  claim every egg in @eggs { (old @eggs).has(egg) }
   claim identical(@creatures, old @creatures)
 
   others = @eggs.filter(egg => egg.wiring != wiring)
@@ -105,6 +113,8 @@ pub fn Nest.keep(edit self, egg: Egg, session: Session) -> Creature {
   claim if succeeds {
     result.adult.wiring == session.life.wiring and result.adult.touches == session.life.touches
   }
+
+  claim if succeeds { result.care == Care {} and result.lineage == egg.lineage }
 
   // Every adult can be kept, unless the nest has one with its wiring and its song.
   claim if session.is_adult() {

@@ -17,10 +17,12 @@ pub type Session {
 }
   // Only playing a beat changes the tape.
   claim every method except [advance] { identical(@life, old @life) }
+  // No hand on a fader moves the playhead.
+  claim every method except [advance, seek] { @beat == old @beat }
 
 pub fn Session.new(wiring: Wiring, touches: [Hands]) -> Session {
   claim result.life.wiring == wiring and result.life.touches == touches
-  claim result.mix() == silence and not result.is_held()
+  claim result.beat == 0 and result.mix() == silence and not result.is_held()
 
   Session { life: growth.grow(wiring, touches) }
 }
@@ -139,8 +141,13 @@ pub fn Session.advance(edit self) {
     beat > old @beat or @life.mix_at(beat) == (old @life).mix_at(beat)
   }
 
-  // An adult's song can't be changed by a hand.
-  claim if old @is_adult() { identical(@life, old @life) }
+  // An adult's song can't be changed by a hand, and playing touches back never erases them.
+  claim if old @is_adult() or not old @is_held() { identical(@life, old @life) }
+
+  // The tape gets just the touch that was made, even one that moved nothing, and none after it.
+  claim if old @is_growing() and old @is_held() {
+    @life.touches.size == @beat and hands_at(@life.touches, old @beat) == old @hands()
+  }
 
   if @is_out_of_tape() { return }
   if @is_growing() and @is_held() {
