@@ -6,6 +6,7 @@ import widgets/tabs
 import widgets/toasts
 import widgets/tooltips
 
+import ./rules/nest { Nest }
 import ./sound/speaker { Speaker, WebAudio }
 import ./state/choir
 import ./state/clock
@@ -24,8 +25,8 @@ import ./views/tray { Tray }
 with Speaker = WebAudio {}
 
 // Neither of these can be undone, so no button, key or task does them without asking.
-claim before home.release(_) { dialog.confirm returned true }
-claim before home.discard_egg(_) { dialog.confirm returned true }
+claim before Nest.release(_, _) { dialog.confirm returned true }
+claim before Nest.discard_egg(_, _) { dialog.confirm returned true }
 
 view Page() {
   <div
