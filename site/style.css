@@ -64,6 +64,9 @@ body {
 [role="tablist"] { border: 0; box-shadow: none; }
 [role="tabpanel"] { margin: 0; padding: 0; }
 
+/* A toast goes over the egg, where it's not in the way of a hand. */
+.toasts { --toasts-inset: 60px auto auto 1rem; }
+
 /* The desk has a wooden cheek at each side. */
 .console {
   display: grid;

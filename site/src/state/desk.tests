@@ -1,4 +1,4 @@
-import test_tabs { BrowserTab, css, open_tab }
+import test_tabs { BrowserTab, css, open_tab, wait }
 
 import ../sound/speaker { Speaker }
 import ../steps { FakeSpeaker, beat, keep, tip_first_egg }
@@ -83,4 +83,14 @@ test "an Undo brings back a discarded egg, and can itself be undone" {
   expect tab.count(css("rect.touch")) == 4 and tab.is_visible("Miki's egg")
   tab.click("Undo")
   expect tab.count(css("rect.touch")) == 2 and tab.texts(css(".incubator h2")) == ["Jumble"]
+}
+
+test "the offer doesn't cover the desk, the tray or the tabs" {
+  tab = open_tab("/")
+  tab.resize(each(390, 1280), 800)
+  tip_first_egg(tab)
+  tab.click("Erase touches")
+  wait(1s)
+  offer = tab.bounding_box(css("[data-kind]"))
+  expect not tab.bounding_boxes(css(".console, .bench, .top button")).any(it => it.overlaps(offer))
 }
