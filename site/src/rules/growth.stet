@@ -125,8 +125,9 @@ pub fn Song.of(phrase: [Mix]) -> Song {
   claim any first in 0..=phrase.size { result.mixes == phrase[first..] + phrase[..first] }
   claim every mix in phrase { result.mixes[0] <= mix }
 
-  lowest = phrase.find(phrase.min() else silence) else 0
-  Song { mixes: phrase[lowest..] + phrase[..lowest] }
+  lowest = phrase.min() else panic("a song has at least one mix")
+  start = phrase.find(lowest) else panic("its lowest mix is one of its own")
+  Song { mixes: phrase[start..] + phrase[..start] }
 }
 
 // Left alone, the wiring goes from each of these mixes to the next, and from the last to the first.

@@ -65,7 +65,7 @@ fn Fates.of(edit self, start: Mix) -> Fate? {
     }
   }
 
-  var fate = try @known.get(mix)
+  var fate = @known.get(mix) else panic("the walk ends at a known mix")
   for _, earlier in reverse path {
     fate.beats_left += 1
     @known[earlier] = fate

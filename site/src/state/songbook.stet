@@ -20,7 +20,8 @@ pub live entries = {
   var all = moments.repertoire(desk.wiring).map(song => Entry { song })
   for adult in @saved.value {
     if adult.wiring != desk.wiring { continue }
-    entry = Entry { song: adult.life().song() else continue, touches: adult.touches }
+    song = adult.life().song() else panic("an adult has a song")
+    entry = Entry { song, touches: adult.touches }
     if all.find_where(it => it.song == entry.song) is some(at) {
       all[at] = entry
     } else {
@@ -35,6 +36,6 @@ task note_each_adult {
   run while desk.session.is_adult()
   restart on desk.life
 
-  adult = Adult.of(desk.wiring, desk.life.touches) else return
+  adult = Adult.of(desk.wiring, desk.life.touches) else panic("it grows the same way again")
   @saved.change(book => if not book.any(other => other.is_same_as(adult)) { book.push(adult) })
 }

@@ -60,9 +60,11 @@ pub view Incubator() {
 fn keep() {
   desk.pause()
 
-  // The only refusal that can come is that another tab kept it first, and then it's in the nest
-  // too.
-  _ = home.keep(desk.egg, desk.session) catch _ {}
+  // If another tab kept it first, it's in the nest all the same.
+  _ = home.keep(desk.egg, desk.session) catch refusal {
+    if refusal != :already_kept { panic("only an adult has this button") }
+  }
+
   place.go(:nest)
 }
 
@@ -98,7 +100,7 @@ fn outlook_words() -> Text {
 fn advice() -> Text {
   session = desk.session
   if session.is_adult() {
-    start = desk.life.song_start else 0
+    start = desk.life.song_start else panic("an adult has a song")
     return "Adult, since beat {desk.life.last_beat()} repeated beat {start}. Rewind to try again."
   }
 

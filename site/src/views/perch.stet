@@ -75,7 +75,7 @@ pub view Perch(creature: Creature) {
     :weary
   }
 
-  song = @life.song() else return
+  song = @life.song() else panic("an adult has a song")
 
   <article
     class="perch"
