@@ -12,15 +12,30 @@ the faders up and down until the mix settles into a chord or a phrase, and then 
 4. **Cross.** Pick a parent for each of a child's genes, and grow its egg.
 
 A growth can be sent as a link or downloaded as a WAV file. The eggs, the nest and the songs found
-are saved in the browser, but a growth that's half done isn't. Press `?` for help.
+are saved in the browser. Any other touches aren't, so the page asks before it's left with some, and
+offers Undo for ten seconds when they're erased or another growth takes the desk. A hold after a
+rewind records over the touches that came later, with no Undo. Press `?` for help.
 
     stet run --watch       # serves it at http://127.0.0.1:8080
     stet prove             # proves the claims
     stet test              # runs the tests, some of them in Chromium
-    stet test --scripts    # also listens to the built page, which needs Python 3.10 or later
+    stet test --scripts    # also listens to the built page and crashes it, with Python 3.10 or later
     stet release           # writes the site to site/dist
 
 It's written in Stet, whose pages are experimental. It has been tried only in Chromium.
+
+## Questions for the owner
+
+- **Should a growth that's half done be saved?** It's lost if the browser closes the tab without
+  asking, as a phone may. If it were saved, an egg would open with its last touches.
+- **Should a link have a checksum?** One that's cut short between two touches still opens, and may
+  grow another song. A checksum would refuse it, but needs a new format.
+- **Should the rest of a damaged save be rescued?** One bad creature sets the whole nest aside, and
+  one bad song the whole list.
+- **Should an egg's songs always have different titles?** About one wild egg in twenty has two songs
+  of one title. A title comes from the song alone, so that would rename some.
+- **Are the voices in balance?** Nobody has listened. Measured alone at level 4, the bass is 16 dB
+  above the strings, and the other six are within 4 dB of each other, halfway between.
 
 ## The rules
 
@@ -59,7 +74,7 @@ exception, and rests on Stet's experimental model of a page.
   holding a fader can't change that.
 - The desk goes through that growth a beat at a time, with none skipped or repeated. Its next levels
   come from the faders that are held, or else from the recorded touches, and a new touch never
-  rewrites the beats before it.
+  rewrites the beats before it. Each touch is recorded, and playing touches back never changes them.
 - Each note of a beat has the pitch that the score lists for its own fader's level on that beat. A
   fader at 0 gives no note, and one that has just moved to any other level always gives one.
 
@@ -74,7 +89,8 @@ exception, and rests on Stet's experimental model of a page.
 - No two creatures share an id, and a released one's is never used again. Feeding and releasing
   reach only the creature with that id.
 - Only keeping adds a creature, only releasing removes one, and nothing changes more of one than its
-  meters. Only discarding removes an egg.
+  meters. Only discarding removes an egg, and it removes just that one, unless it's the last. A new
+  egg shares neither its name nor its wiring with another.
 - Each of a child's genes is that of the parent picked for it, and the child's wiring is the same
   whatever touches its parents had.
 - A crossing is accepted exactly when it has two different creatures whose meters are at least half
@@ -83,14 +99,20 @@ exception, and rests on Stet's experimental model of a page.
 - The meters move at the rates above, so time never feeds a creature and only quiet rests it. A
   minute of quiet and two meals make any creature ready to cross. Given when the sounds were and who
   sang, the time between them is quiet, and none is counted twice unless the clock is set back.
-- The page calls `home.release` or `home.discard_egg` only after a yes in a dialog. That the dialog
-  names the right one is only tested.
+- Noise is saved apart from the nest, as a tally. A tally changes nothing but the meters, and only
+  if they're still the ones that it began from. That it holds the right figures is only tested.
+- The page releases a creature or discards an egg only after a yes in a dialog. That the dialog names
+  the right one is only tested.
 
 ## What's checked at run time
 
 A saved nest is checked as it's read. It's refused if it has no egg, if a creature isn't adult when
 it's grown again, if two creatures share an id, or if the next id isn't above them all. The page then
-says so and starts a new nest, and sets the old text aside at the next save.
+says so and starts a new nest, and sets the old text aside at the next save. The songs found are
+treated in the same way. Two eggs of one name are let through, since both still work.
+
+Both saves are in the storage that outlasts a browser's crash. While that has none that can be read,
+one that an older version left in ordinary storage stands in.
 
 ## What's only tested
 
@@ -106,10 +128,14 @@ says so and starts a new nest, and sets the old text aside at the next save.
 - Downloads. Each fader is measured alone at three levels, for its pitch, its loudness and its
   instrument's character, and a whole tape is checked beat by beat.
 - The desk's sound. test/listen.py taps what the built page sends to the loudspeaker. Play has to be
-  heard, Mute has to silence it, and each voice has to match the same voice in a download.
-- Links, saving, damaged saves, and two tabs that share a nest.
+  heard, Mute has to silence it, and each voice has to match the same voice in a download. Beats
+  mustn't pile up while the sound is suspended.
+- That no button or key loses unsaved touches without offering Undo, and that leaving asks first.
+- Links, saving, damaged saves, and two tabs that share a nest. test/crash.py kills the browser, and
+  looks for the latest egg, song and creature afterward.
 
-Nobody has listened to it, so the voices' balance is unjudged.
+What a crash took comes back a moment after the page opens. If that visit came by a link, its egg
+may then be missing from the tray, until the link is opened again.
 
 If two tabs save within a few milliseconds of each other, the browser may lose one of the changes.
 Only a press saves the nest, so that can cost a beat's noise, or one of two songs that hatch at once.
