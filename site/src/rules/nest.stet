@@ -40,6 +40,13 @@ pub type Nest {
   claim every method except [discard_egg] {
     every egg in old @eggs { @eggs.has(egg) }
   }
+  // A new egg shares neither its wiring nor its name with one on the tray.
+  claim every method {
+    every egg in @eggs {
+      (old @eggs).has(egg)
+        or every other in old @eggs { other.wiring != egg.wiring and other.name != egg.name }
+    }
+  }
 
 pub Nest is Json
 
@@ -79,11 +86,8 @@ pub fn Nest.twin_of(self, adult: Adult) -> Creature? {
 // Returns the egg with this wiring, which is put on the tray unless it's there already.
 pub fn Nest.add_egg(edit self, wiring: Wiring, lineage: Lineage) -> Egg {
   claim result.wiring == wiring and @eggs.has(result)
-
-  // A new egg shares neither its wiring nor its name with one on the tray.
-  claim @eggs == old @eggs
-    or (@eggs == [result] + old @eggs
-      and every egg in old @eggs { egg.wiring != wiring and egg.name != result.name })
+  claim @eggs == old @eggs or @eggs == [result] + old @eggs
+  claim (@eggs == old @eggs) == any egg in old @eggs { egg.wiring == wiring }
   claim identical(@creatures, old @creatures)
 
   if @egg(wiring) is some(egg) { return egg }
@@ -263,6 +267,7 @@ pub fn Nest.catch_up(edit self, tally: Tally) {
   // A tally that another tab began before the latest meal, crossing or keeping can't undo that.
   spec fits = tally.from == old @meters() and tally.to.cares.size == tally.from.cares.size
   claim if fits { @meters() == tally.to } else { identical(self, old self) }
+  claim identical(@eggs, old @eggs)
 
   if tally.from != @meters() or tally.to.cares.size != @creatures.size { return }
   for at, edit creature in @creatures { creature.care = tally.to.cares[at] }

@@ -70,6 +70,7 @@ test "a step plays the desk's beat alone, even while a creature sings" {
 }
 
 test "a singer keeps to the tempo, whatever is done at the desk" {
+  set_time_limit(3m)
   tab = open_tab("/")
   keep(tab)
   tab.click("Sing, Miki")

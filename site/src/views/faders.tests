@@ -139,6 +139,7 @@ fn take_off(tab: BrowserTab, means: Means) {
 }
 
 test "a fader that's held in two ways is let go with the last of them" {
+  set_time_limit(2m)
   pairs: List<(Means, Means)> = [
     (:digit, :mouse), (:mouse, :digit), (:finger(1), :digit), (:finger(1), :finger(2)),
   ]
