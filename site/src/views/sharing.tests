@@ -1,5 +1,5 @@
 import math { tau }
-import test_tabs { becomes_true, css, open_tab, wait }
+import test_tabs { BrowserTab, becomes_true, css, open_tab, wait }
 
 import ../rules/growth
 import ../rules/samples
@@ -72,4 +72,20 @@ test "a damaged link says so, and leaves the desk working" {
   tab = open_tab("/?egg=AAAA")
   expect tab.is_visible("That link is damaged, so its egg couldn't be read.")
   expect tab.texts(css(".incubator h2")) == ["Miki"]
+}
+
+// The egg's text in a link to what's on the desk.
+fn copied_egg(tab: BrowserTab) -> Text {
+  tab.click("Copy a link")
+  (tab.copied() else "").cut_text("?egg=").1 else panic("no link was copied")
+}
+
+test "a link that has lost its end is refused, and leaves the desk and the tray alone" {
+  tab = open_tab("/")
+  tip_first_egg(tab)
+  whole = copied_egg(tab)
+  friend = open_tab("/?egg={whole[..whole.size - each(3, 5, 8, 11)]}", browser: "friend")
+  expect friend.texts(css(".outlook")) == ["Heading for Harbor Ballad, a phrase of 32 beats"]
+  expect friend.is_visible("That link is damaged, so its egg couldn't be read.")
+  expect friend.count(css("rect.touch")) == 0 and friend.count(css(".tray button")) == 3
 }
