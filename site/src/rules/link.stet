@@ -64,3 +64,14 @@ fn read_touches(bytes: [u8]) -> List<Hands>? {
 
   touches
 }
+
+pub proof fn a_cut_link_is_refused(life: Life, cut: Str) {
+  require write(life).starts_with(cut) and cut.size < write(life).size
+  claim read(cut) is none
+}
+
+pub proof fn a_changed_link_is_no_other_growth(life: Life, changed: Str, at: Int) {
+  require changed.size == write(life).size
+  require every other in 0..changed.size { other == at or changed[other] == write(life)[other] }
+  claim read(changed) is none or read(changed) == read(write(life))
+}

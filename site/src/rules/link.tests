@@ -1,3 +1,5 @@
+import sim
+
 import ./samples { chase, holding }
 
 test "a link grows just the same levels" (wiring: Wiring, touches: List<Hands>) {
@@ -27,4 +29,16 @@ test "no touches in a link can cause a panic" (wiring: Wiring, extra: List<u8>) 
   whole = codec.from_base64(write(growth.grow(wiring, []))) else panic("it isn't base64")
   life = read(codec.base64_url(whole + extra)) else return
   expect life.wiring == wiring
+}
+
+test "a link is refused wherever it's cut" (wiring: Wiring, touches: List<Hands>) {
+  whole = write(growth.grow(wiring, touches))
+  expect read(whole[..Sim.below(whole.size)]) is none
+}
+
+test "no changed character gives another growth" (wiring: Wiring, touches: List<Hands>, to: Char) {
+  whole = write(growth.grow(wiring, touches))
+  at = Sim.below(whole.size)
+  received = read("{whole[..at]}{to}{whole[at + 1..]}")
+  expect received is none or received == read(whole)
 }
