@@ -28,8 +28,6 @@ It's written in Stet, whose pages are experimental. It has been tried only in Ch
 
 - **Should a growth that's half done be saved?** It's lost if the browser closes the tab without
   asking, as a phone may. If it were saved, an egg would open with its last touches.
-- **Should a link have a checksum?** One that's cut short between two touches still opens, and may
-  grow another song. A checksum would refuse it, but needs a new format.
 - **Should the rest of a damaged save be rescued?** One bad creature sets the whole nest aside, and
   one bad song the whole list.
 - **Should an egg's songs always have different titles?** About one wild egg in twenty has two songs
@@ -60,6 +58,11 @@ meter. It's refused if the tray has that egg already. There's no mutation, so ne
 wild eggs and from links. An egg can be grown any number of times, and the nest keeps one creature
 for each of its songs.
 
+**Links** have the wiring and the touches, behind a seal with their size and checksum. One that's cut
+short or changed is refused as damaged, and leaves the desk and the tray alone. Older links have no
+seal, and still open. A cut or a change in one of those can't always be seen, so it may grow another
+song.
+
 ## What's proved
 
 The proofs are about the rules and the score. They stop where a view draws a value, where the page
@@ -82,6 +85,12 @@ exception, and rests on Stet's experimental model of a page.
 - A song is all of the part that repeats, once round and in order, however long it is.
 - Two creatures count as the same exactly when they have the same wiring, and one's song has the mix
   that the other became adult on.
+
+**Links**
+- A link that's copied now is refused if its egg's text is cut short, wherever the cut is. With one
+  character changed to any other ASCII one, it's refused or gives just what the whole link does. So
+  neither passes for an older link.
+- The seal never refuses a whole link. That the text behind it gives back the growth is only tested.
 
 **The nest**
 - Only an adult can be kept, and it's kept with its own wiring and touches. It's refused only if the
@@ -131,7 +140,7 @@ one that an older version left in ordinary storage stands in.
   heard, Mute has to silence it, and each voice has to match the same voice in a download. Beats
   mustn't pile up while the sound is suspended.
 - That no button or key loses unsaved touches without offering Undo, and that leaving asks first.
-- Links, saving, damaged saves, and two tabs that share a nest. test/crash.py kills the browser, and
+- Older links, saving, damaged saves, and two tabs that share a nest. test/crash.py kills the browser, and
   looks for the latest egg, song and creature afterward.
 
 What a crash took comes back a moment after the page opens. If that visit came by a link, its egg

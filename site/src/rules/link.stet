@@ -3,6 +3,7 @@
 import codec
 
 import ./growth { Life, tape_length }
+import ./seal
 import ./wiring { Hands, Inputs, Urge, Weight, Wiring, gene_count, hands_off }
 
 // A gene takes a byte for its urge and one for each weight, with this added so that none is
@@ -11,8 +12,20 @@ const offset = 100
 const gene_size = 9
 const wiring_size = gene_size * gene_count
 
-// Each held fader then takes two bytes, which have its beat, its gene and its level.
 pub fn write(life: Life) -> Text {
+  // The seal never refuses a link that's whole.
+  claim seal.is_marked(result) and seal.remove(result) == some(encode(life).bytes)
+
+  seal.add(encode(life))
+}
+
+// An older link has no seal, and is otherwise the same.
+pub fn read(link: Str) -> Life? {
+  decode(if seal.is_marked(link) { try seal.remove(link) } else { link.bytes })
+}
+
+// After the wiring, each held fader takes two bytes, which have its beat, its gene and its level.
+fn encode(life: Life) -> Text {
   var bytes = List<u8>()
   for inputs in life.wiring.genes {
     bytes.push(u8(inputs.urge + offset))
@@ -28,7 +41,7 @@ pub fn write(life: Life) -> Text {
   codec.base64_url(bytes)
 }
 
-pub fn read(text: Str) -> Life? {
+fn decode(text: [u8]) -> Life? {
   bytes = try codec.from_base64(text)
   if bytes.size < wiring_size { return none }
   wiring = try read_wiring(bytes[..wiring_size])
@@ -74,4 +87,6 @@ pub proof fn a_changed_link_is_no_other_growth(life: Life, changed: Str, at: Int
   require changed.size == write(life).size
   require every other in 0..changed.size { other == at or changed[other] == write(life)[other] }
   claim read(changed) is none or read(changed) == read(write(life))
+
+  seal.shows_change(encode(life), changed, at)
 }

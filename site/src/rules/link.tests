@@ -1,6 +1,7 @@
 import sim
 
-import ./samples { chase, holding }
+import ./samples { chase, holding, older_link, wired }
+import ./starters
 
 test "a link grows just the same levels" (wiring: Wiring, touches: List<Hands>) {
   life = growth.grow(wiring, touches)
@@ -9,12 +10,12 @@ test "a link grows just the same levels" (wiring: Wiring, touches: List<Hands>) 
 }
 
 test "so does one for a whole tape of touches" {
-  life = growth.grow(chase(), List.filled(tape_length, holding(7, 7)))
+  life = growth.grow(chase(), List.filled(tape_length, each(holding(7, 7), [7; 8])))
   expect read(write(life)) == life
 }
 
 test "a damaged link is refused" {
-  whole = codec.from_base64(write(growth.grow(chase(), []))) else panic("it isn't base64")
+  whole = codec.from_base64(encode(growth.grow(chase(), []))) else panic("it isn't base64")
   expect read("") is none and read("not a link!") is none
   expect read(codec.base64_url(whole[..71])) is none
   expect read(codec.base64_url(whole[..71] + [103])) is none
@@ -26,7 +27,7 @@ test "a damaged link is refused" {
 }
 
 test "no touches in a link can cause a panic" (wiring: Wiring, extra: List<u8>) {
-  whole = codec.from_base64(write(growth.grow(wiring, []))) else panic("it isn't base64")
+  whole = codec.from_base64(encode(growth.grow(wiring, []))) else panic("it isn't base64")
   life = read(codec.base64_url(whole + extra)) else return
   expect life.wiring == wiring
 }
@@ -41,4 +42,47 @@ test "no changed character gives another growth" (wiring: Wiring, touches: List<
   at = Sim.below(whole.size)
   received = read("{whole[..at]}{to}{whole[at + 1..]}")
   expect received is none or received == read(whole)
+}
+
+// Miki's Crest is held from beat 11 to beat 15.
+fn rainy_waltz() -> Life {
+  level = growth.grow(starters.first, []).mixes[11][6]
+  growth.grow(starters.first, List.filled(11, hands_off) + List.filled(4, holding(6, level)))
+}
+
+test "a link is refused at every length but its own, with touches or without" {
+  life = each(rainy_waltz(), growth.grow(samples.bora(), []))
+  whole = write(life)
+  expect read(whole) == life
+  for size in 0..whole.size { expect read(whole[..size]) is none }
+}
+
+test "a link with any one character changed to any other is refused" {
+  whole = write(rainy_waltz())
+  for at in 0..whole.size {
+    for to in 0..=255 {
+      changed = "{whole[..at]}{Char(u8(to))}{whole[at + 1..]}"
+      expect changed == whole or read(changed) is none
+    }
+  }
+}
+
+test "a link that's too long for any seal is refused" {
+  expect read(write(rainy_waltz()) + "A".repeat(65_536)) is none
+}
+
+// The seal was worked out apart from this program.
+test "a link that has been sent goes on opening, with a seal or from before there were any" {
+  expect read(older_link) == rainy_waltz()
+  expect read("zzAGsLnGtS{older_link}") == rainy_waltz()
+}
+
+// These two numbers are all that an older link's first two characters depend on.
+test "no older link is taken for one that needs a seal" {
+  for urge in -99..=99 {
+    for weight in -2..=2 {
+      life = growth.grow(wired([Urge(urge)], [(0, Weight(weight), 0)]), [])
+      expect read(encode(life)) == life
+    }
+  }
 }

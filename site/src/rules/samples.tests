@@ -1,4 +1,5 @@
-// Wirings that are small enough to work out by hand, and three that grow for a very long time.
+// Sample wirings. Some are small enough to work out by hand, and three grow for a very long time.
+import ./starters
 import ./wiring { Gene, Hands, Inputs, Level, Mix, Urge, Weight, Wiring, hands_off, silence }
 
 // Each link is (source, weight, the gene that it pushes).
@@ -21,6 +22,13 @@ pub fn chase() -> Wiring { wired([3, 0], [(0, 1, 1), (1, -2, 0)]) }
 // Two genes suppress each other. Left alone, gene 0 wins and they settle at 7 and 0. If gene 0 is
 // held down while gene 1 climbs, they settle at 0 and 6.
 pub fn rivals() -> Wiring { wired([7, 6], [(0, -2, 1), (1, -2, 0)]) }
+
+// The child that has Miki's Belly, Wings and Lantern, and Zubo's other five genes.
+pub fn bora() -> Wiring {
+  var child = copy starters.third
+  for gene in [0, 3, 7] { child.genes[gene] = starters.first.genes[gene] }
+  child
+}
 
 // Random wirings settle too soon to try the far end of the tape, so these came from a long search.
 // This one is adult at beat 374, which repeats beat 38, so its song is 336 beats long.
@@ -64,6 +72,10 @@ pub const wanderer = Wiring {
     Inputs { urge: 6, weights: [-2, 0, 0, 0, 0, 0, 1, 0] },
   ],
 }
+
+// Miki with its Crest held from beat 11 to beat 15, from before links had a seal.
+pub const older_link =
+  "amRlY2RkZGNkW2VkZGRmZWRkZWJkZGRkZWZkemRkYmRkYmRja2RkZGRkY2NlYGVlZGRkZGRkYWRkZmJkZmRkXmRkZGZmY2RkAvADMANwA7A"
 
 // The mixes from beat 0 to `last`, each worked out from the one before, with no use of a Life.
 pub fn plain_mixes(wiring: Wiring, touches: [Hands], last: Size) -> List<Mix> {

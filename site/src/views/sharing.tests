@@ -3,7 +3,8 @@ import test_tabs { BrowserTab, becomes_true, css, open_tab, wait }
 
 import ../rules/growth
 import ../rules/samples
-import ../steps { tip_first_egg }
+import ../sound/speaker { Speaker }
+import ../steps { FakeSpeaker, tip_first_egg }
 
 with test_tabs
 
@@ -80,7 +81,7 @@ fn copied_egg(tab: BrowserTab) -> Text {
   (tab.copied() else "").cut_text("?egg=").1 else panic("no link was copied")
 }
 
-test "a link that has lost its end is refused, and leaves the desk and the tray alone" {
+test "a cut link is refused, and leaves the desk and the tray alone" with Speaker = FakeSpeaker {} {
   tab = open_tab("/")
   tip_first_egg(tab)
   whole = copied_egg(tab)
@@ -88,4 +89,18 @@ test "a link that has lost its end is refused, and leaves the desk and the tray 
   expect friend.texts(css(".outlook")) == ["Heading for Harbor Ballad, a phrase of 32 beats"]
   expect friend.is_visible("That link is damaged, so its egg couldn't be read.")
   expect friend.count(css("rect.touch")) == 0 and friend.count(css(".tray button")) == 3
+}
+
+test "so is a cut link to a new egg that has no touches" {
+  whole = copied_egg(steps.open_egg(samples.bora(), []))
+  friend = open_tab("/?egg={whole[..each(1, 2, 10, 96, whole.size - 1)]}", browser: "friend")
+  expect friend.is_visible("That link is damaged, so its egg couldn't be read.")
+  expect friend.texts(css(".tray button")) == ["Miki", "Jumble", "Zubo"]
+  expect friend.texts(css(".incubator h2")) == ["Miki"]
+}
+
+test "an older link opens as it did" {
+  tab = open_tab("/?egg={samples.older_link}")
+  expect tab.texts(css(".incubator h2")) == ["Miki"]
+  expect tab.texts(css(".outlook")) == ["Heading for Rainy Waltz, a phrase of 9 beats"]
 }
