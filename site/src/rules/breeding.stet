@@ -1,7 +1,7 @@
 // Eggs, adults, and how two adults' wiring is combined.
 import json { Json }
 
-import ./growth { Life }
+import ./growth { Life, Song }
 import ./wiring { Hands, Wiring, gene_count }
 
 // A wild egg has no parents' names, and nor has a gift, which came in a link.
@@ -29,6 +29,8 @@ pub fn Adult.life(self) -> Life {
 
   growth.grow(@wiring, @touches)
 }
+
+pub fn Adult.song(self) -> Song { @life().song() else panic("an adult has a song") }
 
 // Two growths of one egg that came to the same song made the same creature.
 pub fn Adult.is_same_as(self, other: Adult) -> Bool {

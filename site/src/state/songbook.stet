@@ -3,8 +3,7 @@ import storage
 
 import ../rules/breeding { Adult }
 import ../rules/growth { Song }
-import ../rules/moments
-import ../rules/wiring { Hands }
+import ../rules/song_list { SongList }
 import ./desk
 
 // This is kept where the nest is, and in the same way.
@@ -12,25 +11,13 @@ live older = storage.slot("songbook", List<Adult>())
 live saved = storage.slot("songbook", @older.value, area: :unsent)
 pub live is_unreadable = @saved.is_unreadable or (@saved.found is none and @older.is_unreadable)
 
-// A song of the egg on the desk. Its touches are none until it's been found.
-pub data Entry { song: Song, touches: List<Hands>? = none }
+live desk_songs = SongList.of(desk.wiring, @saved.value)
+pub live entries = @desk_songs.entries
 
-// Sliding a fader, or holding several, can find songs that no single hold would. Those come last.
-pub live entries = {
-  var all = moments.repertoire(desk.wiring).map(song => Entry { song })
-  for adult in @saved.value {
-    if adult.wiring != desk.wiring { continue }
-    song = adult.life().song() else panic("an adult has a song")
-    entry = Entry { song, touches: adult.touches }
-    if all.find_where(it => it.song == entry.song) is some(at) {
-      all[at] = entry
-    } else {
-      all.push(entry)
-    }
-  }
+// The title of a song of the egg that's on the desk, whether it's been found or not.
+pub fn title_on_desk(song: Song) -> Text { @desk_songs.title(song) }
 
-  all
-}
+pub fn title_of(adult: Adult) -> Text { SongList.of(adult.wiring, @saved.value).title(adult.song()) }
 
 task note_each_adult {
   run while desk.session.is_adult()

@@ -5,6 +5,7 @@ import ../rules/names
 import ../state/desk
 import ../state/home
 import ../state/place
+import ../state/songbook
 import ./creature { Creature }
 
 // The shell is in two halves, which meet along a crack.
@@ -92,7 +93,7 @@ view Report() {
 
 fn outlook_words() -> Text {
   outlook = desk.outlook else return "No song before the tape runs out"
-  song = "{names.song_title(outlook)}, {names.song_shape(outlook)}"
+  song = "{songbook.title_on_desk(outlook)}, {names.song_shape(outlook)}"
   if desk.session.is_adult() { return "Sings {song}" }
   if desk.session.is_held() { "Let go now for {song}" } else { "Heading for {song}" }
 }

@@ -14,6 +14,7 @@ import ../state/clock
 import ../state/desk
 import ../state/home
 import ../state/place
+import ../state/songbook
 import ./creature as picture
 import ./plot
 
@@ -63,6 +64,7 @@ fn pose(take mix: Mix, is_eating: Bool) -> Mix {
 pub view Perch(creature: Creature) {
   live adult = creature.adult
   live life = @adult.life()
+  live title = songbook.title_of(@adult)
   live singing = choir.mix_of(creature.id)
   live is_eating = feed.running_for(creature.id)
   live face: picture.Face = if @singing is not none or @is_eating {
@@ -96,7 +98,7 @@ pub view Perch(creature: Creature) {
     <p class="muted">{names.descent(creature.lineage)}</p>
     <div class="song">
       <span><plot.Thumbnail song={song}/></span>
-      <p><b>{names.song_title(song)}</b><small>{names.song_shape(song)}</small></p>
+      <p><b>{@title}</b><small>{names.song_shape(song)}</small></p>
     </div>
     <Gauge label="Food" meter={creature.care.food}/>
     <Gauge label="Rest" meter={creature.care.rest}/>

@@ -1,5 +1,4 @@
 // The songs that are known to be in the egg on the desk, and which of them have been found.
-import ../rules/names
 import ../state/desk
 import ../state/songbook
 import ./plot
@@ -12,17 +11,16 @@ pub view Songs() {
     <h3 class="caps">"Songs found: {@found} of {songbook.entries.size}"</h3>
     <ul class="songs">
       for place, entry in songbook.entries key place {
-        title = names.song_title(entry.song)
         <li class.ahead={desk.outlook == entry.song}>
           if entry.touches is some(touches) {
             <button
               class="plain"
-              aria-label="Replay {title}"
-              data-tip="Replay the touches that found {title}"
+              aria-label="Replay {entry.title}"
+              data-tip="Replay the touches that found {entry.title}"
               on.click={desk.replay(copy desk.egg, touches)}
             >
               <span class="picture"><plot.Thumbnail song={entry.song}/></span>
-              <span class="title">{title}</span>
+              <span class="title">{entry.title}</span>
             </button>
           } else {
             <span class="picture unknown">"?"</span>
