@@ -30,8 +30,6 @@ It's written in Stet, whose pages are experimental. It has been tried only in Ch
   asking, as a phone may. If it were saved, an egg would open with its last touches.
 - **Should the rest of a damaged save be rescued?** One bad creature sets the whole nest aside, and
   one bad song the whole list.
-- **Should an egg's songs always have different titles?** About one wild egg in twenty has two songs
-  of one title. A title comes from the song alone, so that would rename some.
 - **Are the voices in balance?** Nobody has listened. Measured alone at level 4, the bass is 16 dB
   above the strings, and the other six are within 4 dB of each other, halfway between.
 
@@ -47,6 +45,12 @@ beats. A growth that hasn't repeated by then isn't adult, and can be rewound.
 
 **Sensitive moments** aren't written into an egg. They're the beats at which a hold of four beats
 turns out to lead to a different song.
+
+**Titles.** An egg's list has the song that it grows alone, and then those that one hold reaches,
+whether they're found yet or not. Any others come last, in the order that they were found. The first
+song in the list to have a title keeps it, and later ones get a number, as in "Marble Round 2". So a
+song that no single hold reaches may be numbered differently in another browser. Until it's found, it
+shows the title that finding it now would give. Different eggs may share a title.
 
 **Care.** Food lasts 20 minutes, or 5 of singing. Rest is used up in 5 minutes of the desk or of
 others' singing, even when muted, or in half that of a creature's own. It comes back in a minute of
@@ -85,6 +89,9 @@ exception, and rests on Stet's experimental model of a page.
 - A song is all of the part that repeats, once round and in order, however long it is.
 - Two creatures count as the same exactly when they have the same wiring, and one's song has the mix
   that the other became adult on.
+- No two songs in an egg's list have the same title. Adding a song to a list moves and renames no
+  other, and gives it the title that the list showed for it before. The page builds the list afresh
+  from the songs found, and its order and its numbers are only tested.
 
 **Links**
 - A link that's copied now is refused if its egg's text is cut short, wherever the cut is. With one
@@ -129,6 +136,7 @@ one that an older version left in ordinary storage stands in.
   that a child goes on the desk with none.
 - The sensitive moments and the list of songs found. The moments are compared with growing the egg
   again for every hold, and both are tried on a song of 297 beats.
+- That a song has one title above the advice, in the list, on its Replay button and in the nest.
 - What the page shows: the faders, the tape, the cables, the songs, the meters and the crossing. For
   a growth of 374 beats, every beat's faders, tape and notes are read back.
 - That the page tells the nest of each sound and its singers, starts and stops a singer when it

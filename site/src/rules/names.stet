@@ -40,6 +40,7 @@ table form(beats: Int) -> Str {
   else              => "Ballad"
 }
 
+// Two songs of one egg may come to the same title here, so a page shows the one in their SongList.
 pub fn song_title(song: Song) -> Text {
   number = stir(song.mixes.flat_map(mix => mix.map(level => Int(level))))
   "{moods[number % moods.size]} {form(song.mixes.size)}"

@@ -36,7 +36,8 @@ pub fn SongList.of(wiring: Wiring, found: [Adult]) -> SongList {
 pub fn SongList.title(self, song: Song) -> Text {
   claim every entry in @entries { (result == entry.title) == (song == entry.song) }
 
-  names.song_title(song)
+  if @entries.first_where(it => it.song == song) is some(entry) { return entry.title }
+  names.unused(names.song_title(song), @entries.map(entry => entry.title))
 }
 
 // Returns the song's place, which is at the end unless it's listed already.

@@ -17,7 +17,9 @@ pub live entries = @desk_songs.entries
 // The title of a song of the egg that's on the desk, whether it's been found or not.
 pub fn title_on_desk(song: Song) -> Text { @desk_songs.title(song) }
 
-pub fn title_of(adult: Adult) -> Text { SongList.of(adult.wiring, @saved.value).title(adult.song()) }
+pub fn title_of(adult: Adult) -> Text {
+  SongList.of(adult.wiring, @saved.value).title(adult.song())
+}
 
 task note_each_adult {
   run while desk.session.is_adult()

@@ -35,3 +35,61 @@ test "the later of two songs with one title has a number, wherever it's shown" {
   expect sung_in_nest(tab) == ["Marble Round 2", "Marble Round"]
   expect tab.texts(css(".perch small")) == ["a phrase of 13 beats", "a phrase of 19 beats"]
 }
+
+fn listed(tab: BrowserTab) -> List<Text> { tab.texts(css(".songs .title")) }
+
+// Holds one fader for four beats, with no other touches, and grows the egg to the end.
+fn hold_alone(tab: BrowserTab, part: Str, from: Int) {
+  if not tab.is_disabled("Erase touches") { tab.click("Erase touches") }
+  tab.type("Playhead", "{from}")
+  tab.click("Hold {part}")
+  steps.step(tab, 4)
+  tab.click("Hold {part}")
+  tab.type("Playhead", tab.attribute("Playhead", "max") else "")
+}
+
+test "a title that no other song has stays as it was" {
+  tab = open_tab("/")
+  tab.type("Playhead", "43")
+  hold_alone(tab, "Tail", 17)
+  hold_alone(tab, "Crest", 11)
+  expect listed(tab) == ["Harbor Ballad", "Rainy Waltz", "Foggy Round"]
+}
+
+const eight_songs =
+  "Z2RjZGRlZGRkVmRkZGVmZGZkZWJkZGRkZWZkamRkZGRjZGNla2RkZGRkY2NlamRiZGRkZGRlYWRkZmJkZmRkXmRkZGZmY2Rk"
+
+test "a song's number doesn't depend on which was found first" {
+  holds = [
+    ("Belly", 9, "Golden Trill 2"),
+    ("Belly", 7, "Paper Trill 2"),
+    ("Crest", 6, "Golden Trill"),
+    ("Crest", 2, "Paper Trill"),
+  ]
+
+  tab = open_tab("/?egg={eight_songs}")
+  for at in each([0, 1, 2, 3], [3, 2, 1, 0], [2, 0, 1, 3]) {
+    (part, beat, title) = holds[at]
+    hold_alone(tab, part, beat)
+    expect outlook(tab) == "Sings {title}, a phrase of 2 beats" and tab.is_visible("Replay {title}")
+  }
+
+  expect tab.is_visible("Songs found: 4 of 8")
+}
+
+// Its Belly is slid to 7 from beat 5 to beat 9.
+const slid_egg = "Z2RjZGRlZGRkWmVkZGRkZmVkYmVkZGRkZGVkamJmZGRkZGRjYmRlZGRkZWRkZGRkZWVkZGNkYmRkY2VkZmRkWmRlZmRkZWRkAUcBhwHHAgc"
+
+test "a song that no single hold reaches is numbered last, and keeps that without its egg" {
+  tab = open_tab("/?egg={slid_egg}")
+  expect outlook(tab) == "Heading for Lunar Jig 2, a phrase of 4 beats"
+  tab.type("Playhead", "25")
+  expect tab.is_visible("Songs found: 0 of 2")
+  steps.step(tab, 1)
+  expect listed(tab).size == 3 and listed(tab)[2] == "Lunar Jig 2"
+  keep(tab)
+  tab.click("Desk")
+  tab.click("Discard this egg")
+  tab.click("Discard")
+  expect tab.count(css(".tray button")) == 3 and sung_in_nest(tab) == ["Lunar Jig 2"]
+}
