@@ -23,6 +23,14 @@ pub fn chase() -> Wiring { wired([3, 0], [(0, 1, 1), (1, -2, 0)]) }
 // held down while gene 1 climbs, they settle at 0 and 6.
 pub fn rivals() -> Wiring { wired([7, 6], [(0, -2, 1), (1, -2, 0)]) }
 
+// Three genes keep themselves where they're put, so this egg has a chord for every first touch.
+pub fn memory() -> Wiring { wired([], [(0, 1, 0), (1, 1, 1), (2, 1, 2)]) }
+
+// Puts those three at the digits of a number, in base 8.
+pub fn chord_touch(number: Int) -> Hands {
+  [number % 8, number / 8 % 8, number / 64, none, none, none, none, none]
+}
+
 // The child that has Miki's Belly, Wings and Lantern, and Zubo's other five genes.
 pub fn bora() -> Wiring {
   var child = copy starters.third

@@ -1,11 +1,7 @@
-import ./samples { holding, wired }
-
-// Each gene keeps itself where it's put, so this egg has a chord for every first touch.
-fn memory() -> Wiring { wired([], [(0, 1, 0), (1, 1, 1), (2, 1, 2)]) }
+import ./samples { memory }
 
 fn chord(number: Int) -> Adult {
-  touch: Hands = [number % 8, number / 8 % 8, number / 64, none, none, none, none, none]
-  Adult.of(memory(), [touch]) else panic("it stays where it's put")
+  Adult.of(memory(), [samples.chord_touch(number)]) else panic("it stays where it's put")
 }
 
 // There are few of these, and fewer titles, so that drawn ones often clash.

@@ -1,5 +1,8 @@
 import test_tabs { BrowserTab, css, open_tab }
 
+import ../rules/growth
+import ../rules/link
+import ../rules/samples
 import ../sound/speaker { Speaker }
 import ../steps { FakeSpeaker, keep }
 
@@ -92,4 +95,33 @@ test "a song that no single hold reaches is numbered last, and keeps that withou
   tab.click("Discard this egg")
   tab.click("Discard")
   expect tab.count(css(".tray button")) == 3 and sung_in_nest(tab) == ["Lunar Jig 2"]
+}
+
+// Each of these would be Ember Chord by itself, and no single hold reaches any of them.
+const ember_chords = [1, 42, 72]
+
+fn head_for_chord(tab: BrowserTab, which: Int) {
+  life = growth.grow(samples.memory(), [samples.chord_touch(ember_chords[which])])
+  tab.visit("/?egg={link.write(life)}")
+}
+
+fn lose_list(tab: BrowserTab) {
+  tab.store(:unsent, "songbook", "[1]")
+  tab.reload()
+}
+
+test "creatures keep their songs' titles apart when the list of songs has been set aside" {
+  tab = open_tab("/")
+  for which in 0..2 {
+    head_for_chord(tab, which)
+    keep(tab)
+  }
+
+  lose_list(tab)
+  expect tab.is_visible("Songs found: 0 of 1")
+  expect sung_in_nest(tab) == ["Ember Chord", "Ember Chord 2"]
+  head_for_chord(tab, 2)
+  expect outlook(tab) == "Heading for Ember Chord 3, a held chord"
+  keep(tab)
+  expect sung_in_nest(tab) == ["Ember Chord", "Ember Chord 2", "Ember Chord 3"]
 }
