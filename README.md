@@ -52,6 +52,10 @@ song in the list to have a title keeps it, and later ones get a number, as in "M
 song that no single hold reaches may be numbered differently in another browser. Until it's found, it
 shows the title that finding it now would give. Different eggs may share a title.
 
+If the list of songs is set aside, a creature's song that's no longer on it still takes up a title,
+in the nest's order. It goes back on the list when a song that no single hold reaches is next found
+in that egg, so that the find renames nothing.
+
 **Care.** Food lasts 20 minutes, or 5 of singing. Rest is used up in 5 minutes of the desk or of
 others' singing, even when muted, or in half that of a creature's own. It comes back in a minute of
 quiet, and time with the page closed is quiet. A creature needs 10% of both to start singing, and
@@ -136,7 +140,8 @@ one that an older version left in ordinary storage stands in.
   that a child goes on the desk with none.
 - The sensitive moments and the list of songs found. The moments are compared with growing the egg
   again for every hold, and both are tried on a song of 297 beats.
-- That a song has one title above the advice, in the list, on its Replay button and in the nest.
+- That a song has one title above the advice, in the list, on its Replay button and in the nest,
+  and that titles stay apart when the list has been lost.
 - What the page shows: the faders, the tape, the cables, the songs, the meters and the crossing. For
   a growth of 374 beats, every beat's faders, tape and notes are read back.
 - That the page tells the nest of each sound and its singers, starts and stops a singer when it

@@ -32,8 +32,34 @@ pub fn SongList.of(wiring: Wiring, found: [Adult]) -> SongList {
   list
 }
 
-// A song that isn't listed has the title that finding it now would give.
-pub fn SongList.title(self, song: Song) -> Text {
+// If the saved list is lost, creatures may sing songs that it doesn't have. Those were found before
+// any that's still to come, so they're numbered next.
+pub fn SongList.title_among(self, song: Song, kept: [Adult]) -> Text {
+  claim every entry in @entries { (result == entry.title) == (song == entry.song) }
+
+  var known = copy self
+  for adult in kept { known.note(adult) }
+  known.title(song)
+}
+
+// Before a song joins the end of a list, any such creatures' songs go back on it, or it could take
+// one of their titles.
+pub fn add_find(edit found: List<Adult>, adult: Adult, kept: [Adult]) {
+  list = SongList.of(adult.wiring, found)
+  lost = if list.lacks(adult) { kept.filter(other => list.lacks(other)) } else { [] }
+  for finder in lost + [adult] {
+    if not found.any(other => other.is_same_as(finder)) { found.push(finder) }
+  }
+}
+
+fn SongList.lacks(self, adult: Adult) -> Bool {
+  if adult.wiring != @wiring { return false }
+  song = adult.song()
+  @entries.all(entry => entry.song != song)
+}
+
+// A song that isn't listed has the title that adding it now would give.
+fn SongList.title(self, song: Song) -> Text {
   claim every entry in @entries { (result == entry.title) == (song == entry.song) }
 
   if @entries.first_where(it => it.song == song) is some(entry) { return entry.title }

@@ -1,4 +1,4 @@
-import ./samples { memory }
+import ./samples { memory, wired }
 
 fn chord(number: Int) -> Adult {
   Adult.of(memory(), [samples.chord_touch(number)]) else panic("it stays where it's put")
@@ -32,4 +32,39 @@ test "songs are numbered in the order of the list, whatever is found" (finds: Li
   entries = SongList.of(memory(), found).entries
   expect entries.map(entry => entry.song) == songs
   expect entries.map(entry => entry.title) == plain_titles(songs)
+}
+
+type Step = find(u8) | find_and_keep(u8) | lose_list
+
+fn shown(adult: Adult, found: [Adult], kept: [Adult]) -> Text {
+  SongList.of(adult.wiring, found).title_among(adult.song(), kept)
+}
+
+test "whatever is found, kept or lost, titles differ and a find renames nothing" (
+  steps: List<Step>,
+) {
+  var found = List<Adult>(), kept = List<Adult>()
+  for step in steps {
+    (:find(number) | :find_and_keep(number)) = step else {
+      found.clear()
+      continue
+    }
+
+    adult = adults[number % adults.size]
+    known = found + kept + [adult]
+    before = known.map(it => shown(it, found, kept))
+    add_find(edit found, adult, kept)
+    if step is :find_and_keep(_) and not kept.has(adult) { kept.push(adult) }
+    expect found.has(adult) and known.map(it => shown(it, found, kept)) == before
+    expect Set.of(before).size == Set.of(known.map(it => it.song())).size
+  }
+}
+
+test "another egg's songs take no titles, and aren't put back on the list" {
+  stranger = Adult.of(wired([], [(0, 1, 0)]), [samples.chord_touch(1)]) else panic("it stays too")
+  expect stranger.song() == chord(1).song()
+  expect shown(chord(42), [stranger], [stranger]) == "Ember Chord"
+  var found = List<Adult>()
+  add_find(edit found, chord(42), [stranger])
+  expect found == [chord(42)]
 }

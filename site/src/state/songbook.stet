@@ -5,6 +5,7 @@ import ../rules/breeding { Adult }
 import ../rules/growth { Song }
 import ../rules/song_list { SongList }
 import ./desk
+import ./home
 
 // This is kept where the nest is, and in the same way.
 live older = storage.slot("songbook", List<Adult>())
@@ -15,10 +16,10 @@ live desk_songs = SongList.of(desk.wiring, @saved.value)
 pub live entries = @desk_songs.entries
 
 // The title of a song of the egg that's on the desk, whether it's been found or not.
-pub fn title_on_desk(song: Song) -> Text { @desk_songs.title(song) }
+pub fn title_on_desk(song: Song) -> Text { @desk_songs.title_among(song, home.adults) }
 
 pub fn title_of(adult: Adult) -> Text {
-  SongList.of(adult.wiring, @saved.value).title(adult.song())
+  SongList.of(adult.wiring, @saved.value).title_among(adult.song(), home.adults)
 }
 
 task note_each_adult {
@@ -26,5 +27,6 @@ task note_each_adult {
   restart on desk.life
 
   adult = Adult.of(desk.wiring, desk.life.touches) else panic("it grows the same way again")
-  @saved.change(book => if not book.any(other => other.is_same_as(adult)) { book.push(adult) })
+  kept = copy home.adults
+  @saved.change(book => song_list.add_find(edit book, adult, kept))
 }

@@ -126,32 +126,17 @@ test "creatures keep their songs' titles apart when the list of songs has been s
   expect sung_in_nest(tab) == ["Ember Chord", "Ember Chord 2", "Ember Chord 3"]
 }
 
-type Which = Int where 0 <= it < 3
-type Step = find(Which) | find_and_keep(Which) | lose_list
-type Steps = List<Step> where it.size <= 7
-
-test "whatever is found, kept or lost, titles differ and a find renames nothing" (taken: Steps) {
-  set_time_limit(3m)
+test "a creature's song that's found again after that has its title, and takes no other's" {
   tab = open_tab("/")
-  var kept = List<Which>()
-  for step in taken {
-    (:find(which) | :find_and_keep(which)) = step else {
-      lose_list(tab)
-      continue
-    }
-
-    before = sung_in_nest(tab)
+  for which in 0..2 {
     head_for_chord(tab, which)
-    title = outlook(tab).replace("Heading for ", "").replace(", a held chord", "")
-    steps.step(tab, 2)
-    expect outlook(tab) == "Sings {title}, a held chord" and tab.is_visible("Replay {title}")
-    if step is :find_and_keep(_) and not kept.has(which) {
-      tab.click("Keep in the nest")
-      kept.push(which)
-    }
-
-    after = sung_in_nest(tab)
-    expect after[..before.size] == before
-    for at, sung in after { expect (sung == title) == (kept[at] == which) }
+    keep(tab)
   }
+
+  lose_list(tab)
+  head_for_chord(tab, 1)
+  steps.step(tab, 2)
+  expect outlook(tab) == "Sings Ember Chord 2, a held chord"
+  expect listed(tab) == ["1 beat", "Ember Chord", "Ember Chord 2"]
+  expect sung_in_nest(tab) == ["Ember Chord", "Ember Chord 2"]
 }
