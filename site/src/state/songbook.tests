@@ -100,8 +100,8 @@ test "a song that no single hold reaches is numbered last, and keeps that withou
 // Each of these would be Ember Chord by itself, and no single hold reaches any of them.
 const ember_chords = [1, 42, 72]
 
-fn head_for_chord(tab: BrowserTab, which: Int) {
-  life = growth.grow(samples.memory(), [samples.chord_touch(ember_chords[which])])
+fn head_for_chord(tab: BrowserTab, number: Int) {
+  life = growth.grow(samples.memory(), [samples.chord_touch(number)])
   tab.visit("/?egg={link.write(life)}")
 }
 
@@ -112,15 +112,15 @@ fn lose_list(tab: BrowserTab) {
 
 test "creatures keep their songs' titles apart when the list of songs has been set aside" {
   tab = open_tab("/")
-  for which in 0..2 {
-    head_for_chord(tab, which)
+  for number in ember_chords[..2] {
+    head_for_chord(tab, number)
     keep(tab)
   }
 
   lose_list(tab)
   expect tab.is_visible("Songs found: 0 of 1")
   expect sung_in_nest(tab) == ["Ember Chord", "Ember Chord 2"]
-  head_for_chord(tab, 2)
+  head_for_chord(tab, ember_chords[2])
   expect outlook(tab) == "Heading for Ember Chord 3, a held chord"
   keep(tab)
   expect sung_in_nest(tab) == ["Ember Chord", "Ember Chord 2", "Ember Chord 3"]
@@ -128,15 +128,29 @@ test "creatures keep their songs' titles apart when the list of songs has been s
 
 test "a creature's song that's found again after that has its title, and takes no other's" {
   tab = open_tab("/")
-  for which in 0..2 {
-    head_for_chord(tab, which)
+  for number in ember_chords[..2] {
+    head_for_chord(tab, number)
     keep(tab)
   }
 
   lose_list(tab)
-  head_for_chord(tab, 1)
+  head_for_chord(tab, ember_chords[1])
   steps.step(tab, 2)
   expect outlook(tab) == "Sings Ember Chord 2, a held chord"
   expect listed(tab) == ["1 beat", "Ember Chord", "Ember Chord 2"]
   expect sung_in_nest(tab) == ["Ember Chord", "Ember Chord 2"]
+}
+
+test "a long title's number isn't cut off" {
+  tab = open_tab("/")
+  for number in [24, 31] {
+    head_for_chord(tab, number)
+    steps.step(tab, 2)
+  }
+
+  expect listed(tab)[1..] == ["Clockwork Chord", "Clockwork Chord 2"]
+  for width in [360, 390, 820, 1280] {
+    tab.resize(width, 800)
+    expect not tab.overflows_horizontally(css(".songs .title"))
+  }
 }

@@ -20,12 +20,10 @@ button { display: block; width: 100%; padding: 0; }
 .unknown { color: #8b8299; font: italic 26px/40px var(--font-heading); text-align: center; }
 .title {
   display: block;
-  overflow: hidden;
+  padding-block: 3px;
   color: var(--muted-foreground);
   font-size: 11px;
-  line-height: 20px;
+  line-height: 14px;
   text-align: center;
-  text-overflow: ellipsis;
-  white-space: nowrap;
 }
 button .title { color: var(--foreground); }
