@@ -1,6 +1,8 @@
 #!/usr/bin/env python3
 """Kills the browser soon after a creature is kept, and looks for it in the next visit."""
+import collections
 import contextlib
+import shutil
 import tempfile
 import time
 
@@ -9,10 +11,24 @@ from support.chromium import Chromium, Tab, serve_site, until
 # Chromium writes its local storage to disk 5 seconds after the first change, and then seldom.
 SETTLING_SECONDS = 7
 
+# Bora, with its Tail held from beat 2 to beat 6.
+LINK = ("?egg=amRlY2RkZGNkWmVkZGRkZmVkYmVkZGRkZGVkemRkYmRkYmRjYmRlZGRkZWRkZGRkZWVkZGNkYmRkY2VkZmRk"
+        "XmRkZGZmY2RkAJAA0AEQAVA")
+
+Before = collections.namedtuple("Before", "belongings tray")
+
 
 def belongings(tab):
     return tab.run("""[...document.querySelectorAll("[role=tab], .songs button, .tray button")]
       .map(it => it.textContent)""")
+
+
+def texts(tab, selector):
+    return tab.run(f"[...document.querySelectorAll('{selector}')].map(it => it.textContent)")
+
+
+def tray(tab):
+    return texts(tab, ".tray button")
 
 
 def raise_wild_egg(tab):
@@ -30,25 +46,61 @@ def raise_wild_egg(tab):
     until("the desk", lambda: tab.run("!!document.querySelector('.songs button')"))
 
 
+def crash(site, folder):
+    """Leaves a crashed browser's profile in the folder, and returns what it showed last."""
+    with contextlib.closing(Chromium(folder)) as browser:
+        tab = Tab(browser, site, "")
+        for _ in range(2):
+            raise_wild_egg(tab)
+            time.sleep(SETTLING_SECONDS)
+        before = Before(belongings(tab), tray(tab))
+        assert "Nest (2)" in before.belongings
+        browser.crash()
+    return before
+
+
+def wait_for_nest(tab):
+    until("both creatures after a crash", lambda: "Nest (2)" in belongings(tab))
+
+
+def everything_comes_back(browser, site, before):
+    tab = Tab(browser, site, "")
+
+    # What the crash took comes back a moment after the desk has been given an older egg.
+    wait_for_nest(tab)
+    tab.run("document.querySelector('.tray button').click()")
+    until(f"{before.belongings} after a crash", lambda: belongings(tab) == before.belongings)
+
+
+def a_links_egg_joins_the_tray(browser, site, before):
+    tab = Tab(browser, site + LINK, "")
+    wait_for_nest(tab)
+    until("the link's egg on the tray", lambda: tray(tab)[1:] == before.tray)
+    eggs = tray(tab)
+    assert eggs[0].startswith("Bora") and texts(tab, ".incubator h2") == eggs[:1]
+    assert texts(tab, ".outlook") == ["Heading for Marble Round 2, a phrase of 13 beats"]
+
+    tab.click("Erase touches")  # Or the browser would ask before reloading.
+    tab.reload()
+    assert tray(tab) == eggs and texts(tab, ".incubator h2") == eggs[:1]
+    tab.click("Discard this egg")
+    until("the question", lambda: texts(tab, "dialog"))
+    tab.click("Discard")
+    until("the egg to go", lambda: tray(tab) == before.tray)
+    tab.reload()
+    time.sleep(1)
+    assert tray(tab) == before.tray
+
+
 def main():
     site = serve_site()
     with tempfile.TemporaryDirectory(ignore_cleanup_errors=True) as folder:
-        with contextlib.closing(Chromium(folder)) as browser:
-            tab = Tab(browser, site, "")
-            for _ in range(2):
-                raise_wild_egg(tab)
-                time.sleep(SETTLING_SECONDS)
-            owned = belongings(tab)
-            assert "Nest (2)" in owned
-            browser.crash()
-
-        with contextlib.closing(Chromium(folder)) as browser:
-            tab = Tab(browser, site, "")
-
-            # What the crash took comes back a moment after the desk has been given an older egg.
-            until("both creatures after a crash", lambda: "Nest (2)" in belongings(tab))
-            tab.run("document.querySelector('.tray button').click()")
-            until(f"{owned} after a crash", lambda: belongings(tab) == owned)
+        before = crash(site, f"{folder}/crashed")
+        for check in [everything_comes_back, a_links_egg_joins_the_tray]:
+            own_folder = f"{folder}/{check.__name__}"
+            shutil.copytree(f"{folder}/crashed", own_folder, symlinks=True)
+            with contextlib.closing(Chromium(own_folder)) as browser:
+                check(browser, site, before)
 
 
 main()

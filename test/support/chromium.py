@@ -76,6 +76,12 @@ class Tab:
         browser.call("Page.navigate", self.session, url=address)
         until("the desk to show", lambda: self.run("!!document.querySelector('.counter b')"))
 
+    def reload(self):
+        self.run("window.isStale = true")
+        self.browser.call("Page.reload", self.session)
+        until("the desk to show again",
+              lambda: self.run("!window.isStale && !!document.querySelector('.counter b')"))
+
     def run(self, code, is_gesture=False):
         reply = self.browser.call("Runtime.evaluate", self.session, expression=code,
                                   returnByValue=True, awaitPromise=True, userGesture=is_gesture)
