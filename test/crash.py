@@ -1,7 +1,8 @@
 #!/usr/bin/env python3
-"""Kills the browser soon after a creature is kept, and looks for it in the next visit."""
+"""Kills the browser soon after a creature is kept, and tries each kind of next visit."""
 import collections
 import contextlib
+import functools
 import shutil
 import tempfile
 import time
@@ -15,7 +16,25 @@ SETTLING_SECONDS = 7
 LINK = ("?egg=amRlY2RkZGNkWmVkZGRkZmVkYmVkZGRkZGVkemRkYmRkYmRjYmRlZGRkZWRkZGRkZWVkZGNkYmRkY2VkZmRk"
         "XmRkZGZmY2RkAJAA0AEQAVA")
 
-Before = collections.namedtuple("Before", "belongings tray")
+CATCH_COPY = "navigator.clipboard.writeText = async text => { window.copied = text }"
+
+# The first database that the page opens has what the crash took. This holds it up until it's let go.
+HOLD_RECOVERY = """{
+  const open = IDBFactory.prototype.open;
+  const isLetGo = new Promise(resolve => { window.letGo = resolve });
+  IDBFactory.prototype.open = function (...names) {
+    IDBFactory.prototype.open = open;
+    const request = open.apply(this, names);
+    request.addEventListener("success", event => {
+      event.stopImmediatePropagation();
+      isLetGo.then(() => request.dispatchEvent(new Event("success")));
+    }, { once: true });
+    return request;
+  };
+}"""
+
+# What the page showed before the crash, and a link to the newest egg, which the crash takes.
+Before = collections.namedtuple("Before", "belongings tray link")
 
 
 def belongings(tab):
@@ -49,11 +68,13 @@ def raise_wild_egg(tab):
 def crash(site, folder):
     """Leaves a crashed browser's profile in the folder, and returns what it showed last."""
     with contextlib.closing(Chromium(folder)) as browser:
-        tab = Tab(browser, site, "")
+        tab = Tab(browser, site, CATCH_COPY)
         for _ in range(2):
             raise_wild_egg(tab)
             time.sleep(SETTLING_SECONDS)
-        before = Before(belongings(tab), tray(tab))
+        tab.click("Copy a link")
+        until("a link", lambda: tab.run("window.copied"))
+        before = Before(belongings(tab), tray(tab), tab.run("window.copied"))
         assert "Nest (2)" in before.belongings
         browser.crash()
     return before
@@ -92,12 +113,45 @@ def a_links_egg_joins_the_tray(browser, site, before):
     assert tray(tab) == before.tray
 
 
+def a_slow_recovery_loses_nothing(browser, site, before, is_new_egg, meanwhile):
+    link = site + LINK.removesuffix("AJAA0AEQAVA") if is_new_egg else before.link
+    tab = Tab(browser, link, HOLD_RECOVERY)
+    until("the link's egg on the desk", lambda: texts(tab, ".lineage") == ["A gift from a link"])
+    time.sleep(0.3)
+    assert "Nest (2)" not in belongings(tab), "the crash took nothing, or that came back too soon"
+    if meanwhile == "another egg":
+        tab.click("Miki's egg")
+    elif meanwhile == "a reload":
+        tab.reload()
+    elif meanwhile == "another tab":
+        wait_for_nest(Tab(browser, site, ""))
+
+    tab.run("letGo()")
+    wait_for_nest(tab)
+    until("the link to leave the address", lambda: not tab.run("location.search"))
+    until(f"every egg, once, after {meanwhile}",
+          lambda: tray(tab)[1 if is_new_egg else 0:] == before.tray)
+    if meanwhile == "another egg":
+        on_desk = ["Miki", "Found in the wild"]
+    else:
+        on_desk = [tray(tab)[0], "A gift from a link" if is_new_egg else "Found in the wild"]
+    until(f"{on_desk} on the desk", lambda: texts(tab, ".incubator h2, .lineage") == on_desk)
+
+    for egg in before.tray[:2]:
+        tab.click(f"{egg}'s egg")
+        until(f"{egg}'s song", lambda: len(texts(tab, ".songs button")) == 1)
+
+
 def main():
     site = serve_site()
     with tempfile.TemporaryDirectory(ignore_cleanup_errors=True) as folder:
         before = crash(site, f"{folder}/crashed")
-        for check in [everything_comes_back, a_links_egg_joins_the_tray]:
-            own_folder = f"{folder}/{check.__name__}"
+        checks = [everything_comes_back, a_links_egg_joins_the_tray] + [
+            functools.partial(a_slow_recovery_loses_nothing, is_new_egg=is_new, meanwhile=meanwhile)
+            for is_new in [True, False]
+            for meanwhile in ["a wait", "another egg", "a reload", "another tab"]]
+        for number, check in enumerate(checks):
+            own_folder = f"{folder}/{number}"
             shutil.copytree(f"{folder}/crashed", own_folder, symlinks=True)
             with contextlib.closing(Chromium(own_folder)) as browser:
                 check(browser, site, before)
