@@ -154,10 +154,13 @@ one that an older version left in ordinary storage stands in.
   mustn't pile up while the sound is suspended.
 - That no button or key loses unsaved touches without offering Undo, and that leaving asks first.
 - Older links, saving, damaged saves, and two tabs that share a nest. test/crash.py kills the browser, and
-  looks for the latest egg, song and creature afterward.
+  looks for the latest egg, song and creature afterward. It also comes back by a link, and picks
+  another egg, reloads or opens another tab while the recovery is held up.
 
-What a crash took comes back a moment after the page opens. If that visit came by a link, its egg
-may then be missing from the tray, until the link is opened again.
+What a crash took comes back a moment after the page opens, over anything saved in that moment. So a
+link's egg goes on the desk at once, but joins the tray only after that, and the link stays in the
+address until then. Stet has no signal for that moment. The page waits for a read of a stored file,
+which Stet queues behind it. Stet's guides don't promise that order, so test/crash.py checks it.
 
 If two tabs save within a few milliseconds of each other, the browser may lose one of the changes.
 Only a press saves the nest, so that can cost a beat's noise, or one of two songs that hatch at once.

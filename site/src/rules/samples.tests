@@ -82,8 +82,7 @@ pub const wanderer = Wiring {
 }
 
 // Miki with its Crest held from beat 11 to beat 15, from before links had a seal.
-pub const older_link =
-  "amRlY2RkZGNkW2VkZGRmZWRkZWJkZGRkZWZkemRkYmRkYmRja2RkZGRkY2NlYGVlZGRkZGRkYWRkZmJkZmRkXmRkZGZmY2RkAvADMANwA7A"
+pub const older_link = "amRlY2RkZGNkW2VkZGRmZWRkZWJkZGRkZWZkemRkYmRkYmRja2RkZGRkY2NlYGVlZGRkZGRkYWRkZmJkZmRkXmRkZGZmY2RkAvADMANwA7A"
 
 // The mixes from beat 0 to `last`, each worked out from the one before, with no use of a Life.
 pub fn plain_mixes(wiring: Wiring, touches: [Hands], last: Size) -> List<Mix> {

@@ -40,6 +40,11 @@ pub fn load(egg: Egg, touches: [Hands]) {
   pause()
 }
 
+// If this is the egg that's on the desk, it goes by this name and lineage from now on.
+pub fn relabel(egg: Egg) {
+  if egg.wiring == @wiring { @egg = egg }
+}
+
 fn start_over(egg: Egg, touches: [Hands]) {
   if @has_unsaved_touches { offer_undo(copy @egg, copy @session) }
   @egg = egg

@@ -60,8 +60,18 @@ fn change<R: Owned, E>(make_change: pure fn(edit Nest) -> R fails E) -> R fails 
   })
 }
 
+// What a crash took is put back a moment after the page opens, over anything that was saved before
+// then. Storage's files wait their turn behind that, so any one will do, even one that's missing.
+pub fn wait_for_recovery() { _ = await Storage.get_file("nest") }
+
 pub fn add_egg(wiring: Wiring, lineage: Lineage) -> Egg {
   change(home => home.add_egg(wiring, lineage))
+}
+
+// The egg that add_egg would return.
+pub fn preview_egg(wiring: Wiring, lineage: Lineage) -> Egg {
+  var trial = copy @saved.value
+  trial.add_egg(wiring, lineage)
 }
 
 pub fn discard_egg(wiring: Wiring) { change(home => home.discard_egg(wiring)) }

@@ -34,16 +34,22 @@ action copy_link() {
   }
 }
 
-// The link is then taken out of the address, so that a reload doesn't bring back a discarded egg.
+// The link stays in the address until its egg is saved, so that a reload can't lose that. It's then
+// taken out, so that a reload doesn't bring back a discarded egg.
 task receive_link {
   text = router.query("egg") else return
-  router.replace("?")
-  life = link.read(text) else {
+  if link.read(text) is some(life) {
+    gift = Lineage { is_gift: true }
+    desk.load(home.preview_egg(life.wiring, gift), life.touches)
+    await home.wait_for_recovery()
+
+    // What came back may have this egg already, or another of its name.
+    desk.relabel(home.add_egg(life.wiring, gift))
+  } else {
     toasts.show("That link is damaged, so its egg couldn't be read.", kind: :error)
-    return
   }
 
-  desk.load(home.add_egg(life.wiring, Lineage { is_gift: true }), life.touches)
+  router.replace("?")
 }
 
 pub view Sharing() {
