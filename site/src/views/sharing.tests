@@ -104,3 +104,14 @@ test "an older link opens as it did" {
   expect tab.texts(css(".incubator h2")) == ["Miki"]
   expect tab.texts(css(".outlook")) == ["Heading for Rainy Waltz, a phrase of 9 beats"]
 }
+
+test "two links that open at one moment both reach the tray" {
+  tab = steps.open_egg(samples.bora(), [])
+
+  // The other tab began from the nest as it was, and its save lands last.
+  other = open_tab("/?egg={link.write(growth.grow(samples.chase(), []))}", browser: "unaware")
+  tab.store(:unsent, "nest", other.stored(:unsent, "nest"))
+  wait(1s)
+  tab.reload()
+  expect tab.texts(css(".tray button")) == ["Bora"] + other.texts(css(".tray button"))
+}
