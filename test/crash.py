@@ -1,5 +1,6 @@
 #!/usr/bin/env python3
 """Kills the browser soon after a creature is kept, and tries each kind of next visit."""
+import base64
 import collections
 import contextlib
 import functools
@@ -142,11 +143,24 @@ def a_slow_recovery_loses_nothing(browser, site, before, is_new_egg, meanwhile):
         until(f"{egg}'s song", lambda: len(texts(tab, ".songs button")) == 1)
 
 
+def links_that_open_together_lose_nothing(browser, site, before):
+    links = 5
+    for urge in range(links):
+        egg = base64.urlsafe_b64encode(bytes([101 + urge] + [100] * 71)).decode()
+        browser.call("Target.createTarget", url=f"{site}?egg={egg}")
+
+    tab = Tab(browser, site, "")
+    wait_for_nest(tab)
+    until("every link's egg on the tray", lambda: tray(tab)[links:] == before.tray)
+
+
 def main():
     site = serve_site()
     with tempfile.TemporaryDirectory(ignore_cleanup_errors=True) as folder:
         before = crash(site, f"{folder}/crashed")
-        checks = [everything_comes_back, a_links_egg_joins_the_tray] + [
+        checks = [everything_comes_back, a_links_egg_joins_the_tray]
+        checks += [links_that_open_together_lose_nothing] * 3
+        checks += [
             functools.partial(a_slow_recovery_loses_nothing, is_new_egg=is_new, meanwhile=meanwhile)
             for is_new in [True, False]
             for meanwhile in ["a wait", "another egg", "a reload", "another tab"]]

@@ -115,3 +115,14 @@ test "two links that open at one moment both reach the tray" {
   tab.reload()
   expect tab.texts(css(".tray button")) == ["Bora"] + other.texts(css(".tray button"))
 }
+
+test "a link's egg that's discarded stays so, however soon that is and in whichever tab" {
+  tab = steps.open_egg(samples.bora(), [])
+  wait(each(0s, 150ms, 10s))
+  discarder = if each(false, true) { open_tab("/") } else { tab }
+  discarder.click("Discard this egg")
+  discarder.click("Discard")
+  wait(10s)
+  tab.reload()
+  expect tab.texts(css(".tray button")) == ["Miki", "Jumble", "Zubo"]
+}
