@@ -155,15 +155,20 @@ one that an older version left in ordinary storage stands in.
 - That no button or key loses unsaved touches without offering Undo, and that leaving asks first.
 - Older links, saving, damaged saves, and two tabs that share a nest. test/crash.py kills the browser, and
   looks for the latest egg, song and creature afterward. It also comes back by a link, and picks
-  another egg, reloads or opens another tab while the recovery is held up.
+  another egg, reloads or opens another tab while the recovery is held up. And it opens five links
+  at once.
 
 What a crash took comes back a moment after the page opens, over anything saved in that moment. So a
 link's egg goes on the desk at once, but joins the tray only after that, and the link stays in the
 address until then. Stet has no signal for that moment. The page waits for a read of a stored file,
 which Stet queues behind it. Stet's guides don't promise that order, so test/crash.py checks it.
+If the browser's database stalls for 20 seconds, Stet gives up on the recovery, and the next save,
+a link's too, builds on what the crash left.
 
 If two tabs save within a few milliseconds of each other, the browser may lose one of the changes.
-Only a press saves the nest, so that can cost a beat's noise, or one of two songs that hatch at once.
+Only a press or a link saves the nest. A link's egg is put back if it goes missing in its first two
+seconds, unless an egg has been discarded. So a clash can cost a beat's noise, one of two songs that
+hatch at once, or a press that's made just as a link opens in another tab.
 
 ## The code
 

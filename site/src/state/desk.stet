@@ -40,11 +40,6 @@ pub fn load(egg: Egg, touches: [Hands]) {
   pause()
 }
 
-// If this is the egg that's on the desk, it goes by this name and lineage from now on.
-pub fn relabel(egg: Egg) {
-  if egg.wiring == @wiring { @egg = egg }
-}
-
 fn start_over(egg: Egg, touches: [Hands]) {
   if @has_unsaved_touches { offer_undo(copy @egg, copy @session) }
   @egg = egg
@@ -89,6 +84,14 @@ pub fn lift(gene: Gene, holder: Holder) { @session.lift(gene, holder) }
 pub fn lift_all() { @session.lift_all() }
 
 pub fn toggle_latch(gene: Gene) { @session.toggle_latch(gene) }
+
+// A link's egg is here before it's on the tray, which by then may have it already, or another of its
+// name.
+task follow_the_tray {
+  run while home.egg(@wiring) is some(egg)
+
+  @egg = egg
+}
 
 // A key or a button that's let go in another window is never reported.
 task lift_fingers_on_leaving {

@@ -11,8 +11,11 @@ live older = storage.slot("nest", Nest())
 live saved = storage.slot("nest", @older.value, area: :unsent)
 
 // A browser has no lock on its storage, so of two tabs' saves at one moment, one is lost. Only a
-// press saves the nest, then, and what happens by itself goes in the tally.
+// press or a link saves the nest, then, and what happens by itself goes in the tally.
 live tally = storage.slot("tally", Tally {})
+
+// This tells an egg that was discarded, in any tab, from one whose save was lost.
+live discards = storage.slot("discards", 0)
 var now = time_now()
 
 live counted = caught_up(@saved.value, @tally.value)
@@ -74,7 +77,25 @@ pub fn preview_egg(wiring: Wiring, lineage: Lineage) -> Egg {
   trial.add_egg(wiring, lineage)
 }
 
-pub fn discard_egg(wiring: Wiring) { change(home => home.discard_egg(wiring)) }
+// Links can open in several tabs at one moment, and each saves the nest without the others' eggs. So
+// for two seconds, this one is put back if it goes missing.
+pub action add_linked_egg(wiring: Wiring, lineage: Lineage) {
+  overlap if running
+
+  discards_before = copy @discards.value
+  for _ in 0..20 {
+    if @discards.value != discards_before { return }
+    if egg(wiring) is none { _ = add_egg(wiring, lineage) }
+    await sleep(100ms)
+  }
+}
+
+pub fn egg(wiring: Wiring) -> Egg? { @saved.value.egg(wiring) }
+
+pub fn discard_egg(wiring: Wiring) {
+  @discards.set(@discards.value + 1)
+  change(home => home.discard_egg(wiring))
+}
 
 pub fn keep(egg: Egg, session: Session) -> Creature { change(home => home.keep(egg, session)) }
 

@@ -42,9 +42,7 @@ task receive_link {
     gift = Lineage { is_gift: true }
     desk.load(home.preview_egg(life.wiring, gift), life.touches)
     await home.wait_for_recovery()
-
-    // What came back may have this egg already, or another of its name.
-    desk.relabel(home.add_egg(life.wiring, gift))
+    home.add_linked_egg(life.wiring, gift)
   } else {
     toasts.show("That link is damaged, so its egg couldn't be read.", kind: :error)
   }
