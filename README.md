@@ -12,9 +12,10 @@ the faders up and down until the mix settles into a chord or a phrase, and then 
 4. **Cross.** Pick a parent for each of a child's genes, and grow its egg.
 
 A growth can be sent as a link or downloaded as a WAV file. The eggs, the nest and the songs found
-are saved in the browser. Any other touches aren't, so the page asks before it's left with some, and
-offers Undo for ten seconds when they're erased or another growth takes the desk. A hold after a
-rewind records over the touches that came later, with no Undo. Press `?` for help.
+are saved in the browser. A growth that's half done isn't, so the page asks before it's left with
+unsaved touches, and offers Undo for ten seconds when they're erased or another growth takes the
+desk. A phone may close the tab without asking, so copy a link to keep one. A hold after a rewind
+records over the touches that came later, with no Undo. Press `?` for help.
 
     stet run --watch       # serves it at http://127.0.0.1:8080
     stet prove             # proves the claims
@@ -24,14 +25,8 @@ rewind records over the touches that came later, with no Undo. Press `?` for hel
 
 It's written in Stet, whose pages are experimental. It has been tried only in Chromium.
 
-## Questions for the owner
-
-- **Should a growth that's half done be saved?** It's lost if the browser closes the tab without
-  asking, as a phone may. If it were saved, an egg would open with its last touches.
-- **Should the rest of a damaged save be rescued?** One bad creature sets the whole nest aside, and
-  one bad song the whole list.
-- **Are the voices in balance?** Nobody has listened. Measured alone at level 4, the bass is 16 dB
-  above the strings, and the other six are within 4 dB of each other, halfway between.
+The voices' balance has been measured, but nobody has listened to it. Weighted as the ear hears them
+(A-weighting), at level 4 the bass is 1 dB above the strings, and all eight are within 10 dB.
 
 ## The rules
 
@@ -128,8 +123,10 @@ exception, and rests on Stet's experimental model of a page.
 
 A saved nest is checked as it's read. It's refused if it has no egg, if a creature isn't adult when
 it's grown again, if two creatures share an id, or if the next id isn't above them all. The page then
-says so and starts a new nest, and sets the old text aside at the next save. The songs found are
-treated in the same way. Two eggs of one name are let through, since both still work.
+says so and starts a new nest, and sets the old text aside at the next save. It's set aside whole,
+and nothing is rescued from it. The songs found are treated in the same way. A save that's edited by
+hand gets no more checks than those: two eggs of one name are let through, since both still work, and
+so is an enormous next id, though the very largest makes Keep fail.
 
 Both saves are in the storage that outlasts a browser's crash. While that has none that can be read,
 one that an older version left in ordinary storage stands in.
