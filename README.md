@@ -89,8 +89,8 @@ exception, and rests on Stet's experimental model of a page.
 - Two creatures count as the same exactly when they have the same wiring, and one's song has the mix
   that the other became adult on.
 - No two songs in an egg's list have the same title. Adding a song to a list moves and renames no
-  other, and gives it the title that the list showed for it before. The page builds the list afresh
-  from the songs found, and its order and its numbers are only tested.
+  other. The page builds the list afresh from the songs found, and its order and its numbers are
+  only tested.
 
 **Links**
 - A link that's copied now is refused if its egg's text is cut short, wherever the cut is. With one
@@ -138,7 +138,7 @@ one that an older version left in ordinary storage stands in.
 - The sensitive moments and the list of songs found. The moments are compared with growing the egg
   again for every hold, and both are tried on a song of 297 beats.
 - That a song has one title above the advice, in the list, on its Replay button and in the nest,
-  and that titles stay apart when the list has been lost.
+  before it's found and after, and that titles stay apart when the list has been lost.
 - What the page shows: the faders, the tape, the cables, the songs, the meters and the crossing. For
   a growth of 374 beats, every beat's faders, tape and notes are read back.
 - That the page tells the nest of each sound and its singers, starts and stops a singer when it
@@ -150,10 +150,9 @@ one that an older version left in ordinary storage stands in.
   heard, Mute has to silence it, and each voice has to match the same voice in a download. Beats
   mustn't pile up while the sound is suspended.
 - That no button or key loses unsaved touches without offering Undo, and that leaving asks first.
-- Older links, saving, damaged saves, and two tabs that share a nest. test/crash.py kills the browser, and
-  looks for the latest egg, song and creature afterward. It also comes back by a link, and picks
-  another egg, reloads or opens another tab while the recovery is held up. And it opens five links
-  at once.
+- Copying and opening links, older ones too, and saving, damaged saves, and two tabs that share a
+  nest. test/crash.py kills the browser, and looks for the latest egg, song and creature afterward.
+  It also comes back by five links at once, or by one while the recovery is held up.
 
 What a crash took comes back a moment after the page opens, over anything saved in that moment. So a
 link's egg goes on the desk at once, but joins the tray only after that, and the link stays in the

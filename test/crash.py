@@ -13,9 +13,9 @@ from support.chromium import Chromium, Tab, serve_site, until
 # Chromium writes its local storage to disk 5 seconds after the first change, and then seldom.
 SETTLING_SECONDS = 7
 
-# Bora, with its Tail held from beat 2 to beat 6.
-LINK = ("?egg=amRlY2RkZGNkWmVkZGRkZmVkYmVkZGRkZGVkemRkYmRkYmRjYmRlZGRkZWRkZGRkZWVkZGNkYmRkY2VkZmRk"
-        "XmRkZGZmY2RkAJAA0AEQAVA")
+BORA = ("?egg=amRlY2RkZGNkWmVkZGRkZmVkYmVkZGRkZGVkemRkYmRkYmRjYmRlZGRkZWRkZGRkZWVkZGNkYmRkY2VkZmRk"
+        "XmRkZGZmY2Rk")
+TIPPED_BORA = BORA + "AJAA0AEQAVA"  # Its Tail is held from beat 2 to beat 6.
 
 CATCH_COPY = "navigator.clipboard.writeText = async text => { window.copied = text }"
 
@@ -95,7 +95,7 @@ def everything_comes_back(browser, site, before):
 
 
 def a_links_egg_joins_the_tray(browser, site, before):
-    tab = Tab(browser, site + LINK, "")
+    tab = Tab(browser, site + TIPPED_BORA, "")
     wait_for_nest(tab)
     until("the link's egg on the tray", lambda: tray(tab)[1:] == before.tray)
     eggs = tray(tab)
@@ -115,7 +115,7 @@ def a_links_egg_joins_the_tray(browser, site, before):
 
 
 def a_slow_recovery_loses_nothing(browser, site, before, is_new_egg, meanwhile):
-    link = site + LINK.removesuffix("AJAA0AEQAVA") if is_new_egg else before.link
+    link = site + BORA if is_new_egg else before.link
     tab = Tab(browser, link, HOLD_RECOVERY)
     until("the link's egg on the desk", lambda: texts(tab, ".lineage") == ["A gift from a link"])
     time.sleep(0.3)

@@ -32,8 +32,8 @@ pub fn SongList.of(wiring: Wiring, found: [Adult]) -> SongList {
   list
 }
 
-// If the saved list is lost, creatures may sing songs that it doesn't have. Those were found before
-// any that's still to come, so they're numbered next.
+// A song's title, or the one that finding it now would give. If the saved list was lost, the
+// creatures that are kept may sing songs that it lacks, and those are numbered before a new one.
 pub fn SongList.title_among(self, song: Song, kept: [Adult]) -> Text {
   claim every entry in @entries { (result == entry.title) == (song == entry.song) }
 
@@ -42,8 +42,8 @@ pub fn SongList.title_among(self, song: Song, kept: [Adult]) -> Text {
   known.title(song)
 }
 
-// Before a song joins the end of a list, any such creatures' songs go back on it, or it could take
-// one of their titles.
+// Adds an adult to those that first found each song. If its song joins the end of its egg's list,
+// any that the list has lost go back first, or it could take one of their titles.
 pub fn add_find(edit found: List<Adult>, adult: Adult, kept: [Adult]) {
   list = SongList.of(adult.wiring, found)
   lost = if list.lacks(adult) { kept.filter(other => list.lacks(other)) } else { [] }
