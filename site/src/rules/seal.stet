@@ -36,10 +36,9 @@ pub proof fn shows_change(text: Str, changed: Str, at: Int) {
   claim remove(changed) is none or remove(changed) == some(text.bytes)
 
   if seal_size <= at < changed.size {
-    prove changed.bytes[..seal_size] == add(text).bytes[..seal_size]
     prove changed.bytes[seal_size..] == text.bytes.with_item_at(at - seal_size, changed[at])
+
+    // This is why the checksum is a CRC, and not a hash, which could miss a change by chance.
     proof crc.crc32_shows_change(0, text.bytes, at - seal_size, changed[at])
-  } else {
-    prove changed.bytes[seal_size..] == text.bytes
   }
 }

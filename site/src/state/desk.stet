@@ -85,8 +85,8 @@ pub fn lift_all() { @session.lift_all() }
 
 pub fn toggle_latch(gene: Gene) { @session.toggle_latch(gene) }
 
-// A link's egg is here before it's on the tray, which by then may have it already, or another of its
-// name.
+// A link's egg is here before it's on the tray, which by then may have it already, or another of
+// its name.
 task follow_the_tray {
   run while home.egg(@wiring) is some(egg)
 

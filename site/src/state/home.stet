@@ -77,8 +77,8 @@ pub fn preview_egg(wiring: Wiring, lineage: Lineage) -> Egg {
   trial.add_egg(wiring, lineage)
 }
 
-// Links can open in several tabs at one moment, and each saves the nest without the others' eggs. So
-// for two seconds, this one is put back if it goes missing.
+// Links can open in several tabs at one moment, and each saves the nest without the others' eggs.
+// So for two seconds, this one is put back if it goes missing.
 pub action add_linked_egg(wiring: Wiring, lineage: Lineage) {
   overlap if running
 
