@@ -35,7 +35,7 @@ class Chromium:
             ["sh", "-c", 'exec "$@" 3<&0 4>&1 </dev/null >&2', "sh", program, *flags],
             stdin=subprocess.PIPE, stdout=subprocess.PIPE, stderr=subprocess.DEVNULL,
             start_new_session=True)
-        self.unread, self.calls = bytearray(), 0
+        self.unread, self.calls, self.events = bytearray(), 0, []
 
     def call(self, method, session=None, **params):
         self.calls += 1
@@ -54,6 +54,11 @@ class Chromium:
             if reply.get("id") == self.calls:
                 assert "error" not in reply, reply
                 return reply["result"]
+            self.events.append((reply.get("sessionId"), reply.get("method")))
+
+    def count_events(self, session, method):
+        self.call("Browser.getVersion")  # Events are read on the way to a reply.
+        return self.events.count((session, method))
 
     def close(self):
         self.process.stdin.close()  # It quits when its pipe does.
@@ -74,13 +79,20 @@ class Tab:
         browser.call("Page.enable", self.session)
         browser.call("Page.addScriptToEvaluateOnNewDocument", self.session, source=script)
         browser.call("Page.navigate", self.session, url=address)
-        until("the desk to show", lambda: self.run("!!document.querySelector('.counter b')"))
+        self.wait_for_desk()
 
     def reload(self):
-        self.run("window.isStale = true")
+        # Code that's run while the page is being replaced gets an error, so that's waited out.
+        earlier = self.count_visits()
         self.browser.call("Page.reload", self.session)
-        until("the desk to show again",
-              lambda: self.run("!window.isStale && !!document.querySelector('.counter b')"))
+        until("the page to reload", lambda: self.count_visits() > earlier)
+        self.wait_for_desk()
+
+    def count_visits(self):
+        return self.browser.count_events(self.session, "Page.frameNavigated")
+
+    def wait_for_desk(self):
+        until("the desk to show", lambda: self.run("!!document.querySelector('.counter b')"))
 
     def run(self, code, is_gesture=False):
         reply = self.browser.call("Runtime.evaluate", self.session, expression=code,
