@@ -10,6 +10,8 @@ the faders up and down until the mix settles into a chord or a phrase, and then 
    and rewind. Most eggs have several songs to find.
 3. **Tend.** Keep adults in the nest. Feed them, give them quiet, and have them sing together.
 4. **Cross.** Pick a parent for each of a child's genes, and grow its egg.
+5. **Compose.** On the Stage, make a piece and add a row for each singer. Switch its bars and voices
+   on and off, or drag across the bars. Then have it performed, or download it.
 
 A growth can be sent as a link or downloaded as a WAV file. The eggs, the nest and the songs found
 are saved in the browser. A growth that's half done isn't, so the page asks before it's left with
@@ -65,6 +67,44 @@ for each of its songs.
 short or changed is refused as damaged, and leaves the desk and the tray alone. Older links have no
 seal, and still open. A cut or a change in one of those can't always be seen, so it may grow another
 song.
+
+## The Stage
+
+These must always hold:
+- A beat of a piece always has the same notes, wherever Play began, and in its download.
+- A performance that starts, and is left alone, never runs a singer out.
+- The Stage changes no creature's wiring, touches or song, and a row never passes to another creature.
+
+**Pieces.** There can be 12. Each has a name that isn't blank, a tempo from 50 to 240, and up to six
+rows, each for a different creature. A row has 32 bars of eight beats, and eight voices, of which at
+least one stays on. Beats count from 1, and a piece ends with the last bar that's on in any row.
+Deleting a piece asks first. Removing a row offers Undo, which is refused if the creature or the piece
+has gone, the creature has a new row, or the piece is full again.
+
+**The music.** Each unbroken run of bars starts on the mix that the creature became adult on, and goes
+round its song, a mix a beat. A bar or a voice that's off is level 0, and isn't a touch. Levels become
+notes as on the desk, with each voice's rhythm starting on the bar. The rows whose bar is on blend as
+a choir does.
+
+**Performing.** Play begins with the playhead's beat, and hushes the desk and the choir. Stop leaves
+the playhead on the next beat. It returns to beat 1 at the end, on choosing another piece, or if an
+edit leaves it past the end, which also ends a performance. Hush, choosing another piece, playing or
+stepping the desk, starting a singer and laying an egg all stop a performance. Visiting another room
+doesn't. An empty piece can't be played or downloaded. A download is the whole piece, and is free.
+
+**Needs.** A creature is singing in its own bars, and hears the rest of a performance as noise, even
+when muted. A row needs the food and rest that would leave it 10% of each after its last bar, counting
+from the playhead, and nothing once that bar is over. Needs are shown rounded up. Play is refused if
+anyone has less than it needs, and says who lacks what.
+
+An edit during a performance is heard from the next beat, and so is a move of the playhead. If either
+leaves anyone short, it stays, and the performance stops and says why. It also stops as soon as a
+singer would run out before the end of its last bar. That takes another tab's wearing it down, or a
+long stall, as when a laptop sleeps.
+
+**Keeping.** Pieces are saved as the nest is, but apart from it. Releasing a creature removes its rows.
+A row knows its creature by its id, its wiring and the moment that it was kept. So one that's grown
+again gets none of the old rows, even in a nest that has started anew.
 
 ## What's proved
 
