@@ -15,6 +15,18 @@ pub data Creature is Json {
   adult: Adult,
   lineage: Lineage,
   care: Care = Care {},
+  // This is in milliseconds since 1970, or 0 for one that an older version kept.
+  kept_at: Size = 0,
+}
+
+// What a creature is known by in another save. Its id alone won't do, since a nest that starts anew
+// gives out the same ids again.
+pub data Tag is Json { id: Int, kept_at: Size, wiring: Wiring }
+
+pub fn Creature.tag(self) -> Tag {
+  claim result.id == @id and result.kept_at == @kept_at and result.wiring == @adult.wiring
+
+  Tag { id: @id, kept_at: @kept_at, wiring: @adult.wiring }
 }
 
 pub type Nest {
@@ -119,6 +131,9 @@ pub fn Nest.keep(edit self, egg: Egg, session: Session) -> Creature {
   }
 
   claim if succeeds { result.care == Care {} and result.lineage == egg.lineage }
+  claim if succeeds {
+    result.id == old @next_id and result.kept_at == @counted_until
+  }
 
   // Every adult can be kept, unless the nest has one with its wiring and its song.
   claim if session.is_adult() {
@@ -138,7 +153,7 @@ pub fn Nest.keep(edit self, egg: Egg, session: Session) -> Creature {
   adult = Adult.of(session.life.wiring, session.life.touches) else fail KeepRefusal.not_adult
   if @twin_of(adult) is not none { fail KeepRefusal.already_kept }
   name = names.unused(egg.name, @creatures.map(it => it.name))
-  creature = Creature { id: @next_id, name, adult, lineage: egg.lineage }
+  creature = Creature { id: @next_id, name, adult, lineage: egg.lineage, kept_at: @counted_until }
   @next_id += 1
   @creatures.push(creature)
   creature

@@ -112,3 +112,17 @@ test "a nest with gaps in its ids reads back, and a released id isn't used again
   var read = json.try_decode<Nest>(json.encode(nest)) else panic("it can't be read")
   expect read == nest and read.raise(starters.first, []).id == 3
 }
+
+test "a nest that starts anew gives out the same ids, but not the same tags" {
+  var lost = Nest(), anew = Nest()
+  lost.rest_until(1000)
+  anew.rest_until(2000)
+  (before, after) = (lost.raise(chase(), []), anew.raise(each(chase(), rivals()), []))
+  expect before.id == after.id and before.tag() != after.tag()
+}
+
+test "a nest that was saved before there was a stage still opens" {
+  saved = json.encode(ready_pair())
+  expect saved.contains(`,"kept_at":0`)
+  expect json.try_decode<Nest>(saved.replace(`,"kept_at":0`, "")) == ready_pair()
+}

@@ -1,17 +1,16 @@
 // The beat that everything in the room keeps to.
+import ../rules/tempo as pace { Tempo }
 import ../sound/score { Note }
 import ../sound/speaker { Speaker }
 import ./choir
 import ./desk
 import ./home
 
-pub type Tempo = Int where 50 <= it <= 240
-
 pub var tempo: Tempo = 120
 pub var is_muted = false
 
-pub live beat_length = 1m / @tempo
-pub live beat_seconds = 60.0 / F64(@tempo)
+pub live beat_length = pace.beat_length(@tempo)
+pub live beat_seconds = pace.beat_seconds(@tempo)
 pub live is_quiet = not desk.is_playing and choir.singers.is_empty()
 
 pub fn set_tempo(beats_a_minute: Tempo) { @tempo = beats_a_minute }

@@ -1,0 +1,8 @@
+// How fast the beats come, on the desk or in a piece.
+
+// This is in beats a minute.
+pub type Tempo = Int where 50 <= it <= 240
+
+pub fn beat_length(tempo: Tempo) -> Duration { 1m / tempo }
+
+pub fn beat_seconds(tempo: Tempo) -> F64 { 60.0 / F64(tempo) }
