@@ -7,10 +7,12 @@ import widgets/toasts
 import widgets/tooltips
 
 import ./rules/nest { Nest }
+import ./rules/playbill { Playbill }
 import ./sound/speaker { Speaker, WebAudio }
 import ./state/choir
 import ./state/clock
 import ./state/home
+import ./state/pieces
 import ./state/place { Place }
 import ./state/songbook
 import ./views/controls
@@ -18,15 +20,17 @@ import ./views/faders { Faders }
 import ./views/incubator { Incubator }
 import ./views/nest_room { NestRoom }
 import ./views/songs { Songs }
+import ./views/stage { Stage }
 import ./views/tape { Tape }
 import ./views/transport { Transport }
 import ./views/tray { Tray }
 
 with Speaker = WebAudio {}
 
-// Neither of these can be undone, so no button, key or task does them without asking.
+// None of these can be undone, so no button, key or task does them without asking.
 claim before Nest.release(_, _) { dialog.confirm returned true }
 claim before Nest.discard_egg(_, _) { dialog.confirm returned true }
+claim before Playbill.delete(_, _) { dialog.confirm returned true }
 
 view Page() {
   <div
@@ -47,10 +51,16 @@ view Page() {
           "The songs you had found couldn't be read, so that list starts again."
         </p>
       }
+      if pieces.is_unreadable {
+        <p class="alert warning" role="alert">
+          "Your saved pieces couldn't be read, so the stage starts afresh."
+        </p>
+      }
       <tabs.Panel id="places">
         match place.current {
           :desk => <Studio/>
           :nest => <NestRoom/>
+          :stage => <Stage/>
         }
       </tabs.Panel>
     </main>
@@ -76,6 +86,7 @@ view TopBar() {
         match tab {
           :desk => "Desk"
           :nest => "Nest ({home.creatures.size}){if choir.singers.is_empty() { "" } else { " ♪" }}"
+          :stage => "Stage"
         }
       }
     </tabs.Tabs>

@@ -73,3 +73,11 @@ pub fn saves(tab: BrowserTab) -> List<Save> {
 
   found
 }
+
+// Goes to the stage, and makes a piece there.
+pub fn make_piece(tab: BrowserTab, name: Str) {
+  tab.click("Stage")
+  tab.click("New piece")
+  tab.type("Name of the piece", name)
+  tab.focus("Tempo")
+}

@@ -1,7 +1,7 @@
-// Which of the page's two rooms is showing.
+// Which of the page's three rooms is showing.
 import ./desk
 
-pub type Place = desk | nest
+pub type Place = desk | nest | stage
 
 pub var current = Place.desk
 

@@ -1,0 +1,99 @@
+// The stage, where the listener's pieces are arranged and performed.
+import icons { Icon }
+import unicode
+import widgets/dialog
+
+import ../rules/piece { Piece }
+import ../rules/playbill { max_pieces }
+import ../state/pieces
+import ./stage_transport { StageTransport }
+
+action delete(id: Text, name: Text) {
+  skip if running
+
+  detail = "Its arrangement is gone for good. Its singers stay in the nest."
+  if await dialog.confirm(
+    "Delete {name}?",
+    detail: detail,
+    accept: "Delete",
+    is_destructive: true,
+  ) {
+    pieces.delete(id)
+  }
+}
+
+pub view Stage() {
+  <div class="stage" tabindex="-1">
+    if pieces.chosen_id is some(id) and pieces.chosen is some(piece) {
+      <PieceList/>
+      <Theater key={id} id={id} piece={piece}/>
+    } else {
+      <div class="empty">
+        <Icon name={icons.theater}/>
+        <h2>"The stage is dark"</h2>
+        <p>"Make a piece, and choose which of your creatures sing in each bar."</p>
+        <button class="primary" on.click={pieces.make()}>"New piece"</button>
+      </div>
+    }
+  </div>
+}
+
+view PieceList() {
+  <div class="playbill" role="group" aria-label="Pieces">
+    <h2 class="caps">"Pieces: {pieces.all.size} of {max_pieces}"</h2>
+    for id, piece in pieces.all key id {
+      <button
+        class="plain ticket"
+        aria-pressed={pieces.chosen_id == id}
+        on.click={pieces.choose(id)}
+      >
+        {piece.name}
+      </button>
+    }
+    <button class="ghost small" disabled={pieces.is_full} on.click={pieces.make()}>
+      <Icon name={icons.plus}/>"New piece"
+    </button>
+  </div>
+}
+
+view Theater(id: Text, piece: Piece) {
+  <section class="theater" aria-label="The stage">
+    <header class="curtain">
+      <Name id={id} name={piece.name}/>
+      <button
+        class="ghost icon"
+        aria-label="Delete this piece"
+        data-tip="Delete this piece"
+        on.click={delete(id, piece.name)}
+      >
+        <Icon name={icons.trash_2}/>
+      </button>
+    </header>
+    <StageTransport id={id} tempo={piece.tempo}/>
+  </section>
+}
+
+// What's in the field, and the name that the piece goes back to if that's left blank.
+data Draft { text: Text, earlier: Text }
+
+// The name is saved as it's typed, since a field that's removed never hears that it was left.
+view Name(id: Text, name: Text) {
+  var draft: Draft? = none
+
+  fn retype(text: Text) {
+    earlier: Text = @draft?.earlier else name
+    pieces.rename(id, if unicode.trim(text).is_empty() { earlier } else { text })
+    @draft = Draft { text, earlier }
+  }
+
+  <label class="name" data-tip="Rename this piece">
+    <input
+      aria-label="Name of the piece"
+      autocomplete="off"
+      value={@draft?.text else name}
+      on.input={retype(value)}
+      on.blur={@draft = none}
+    />
+    <Icon name={icons.pencil}/>
+  </label>
+}

@@ -1,0 +1,19 @@
+.transport {
+  display: flex;
+  flex-wrap: wrap;
+  align-items: center;
+  gap: 8px;
+  padding: 8px 14px;
+}
+
+.tempo, .tempo label { display: flex; align-items: center; gap: 10px; }
+.tempo label { flex: 1; color: var(--muted-foreground); font-size: 13px; }
+.tempo label input { width: 190px; }
+.tempo > input { width: 56px; padding-inline: 0; font-family: var(--font-mono); text-align: center; }
+
+@media (max-width: 640px) {
+  .transport { gap: 6px; padding: 8px; }
+  .tempo { flex: 1 1 55%; order: 2; }
+  .tempo, .tempo label { gap: 6px; }
+  .tempo label input { flex: 1; width: 0; }
+}
