@@ -1,7 +1,9 @@
 // Turns fader levels into notes. A fader's level sets both the pitch and the loudness of its voice.
+import ../rules/cast { Performer }
 import ../rules/growth { Life }
 import ../rules/parts { Part }
-import ../rules/wiring { Mix, top_level }
+import ../rules/piece { Beat }
+import ../rules/wiring { Mix, silence, top_level }
 
 // `pitch` is a MIDI number, `loudness` is up to 1, and `start` and `length` are in beats.
 pub data Note { part: Part, pitch: Int, loudness: F64, start: F64, length: F64 }
@@ -30,6 +32,21 @@ pub fn notes_at(life: Life, beat: Size) -> List<Note> {
   }
 
   notes(life.mix_at(max(beat, 1) - 1), life.mix_at(beat), beat)
+}
+
+// The notes of one beat of a piece. Nothing else goes into them, such as where Play began.
+pub fn piece_notes(performers: [Performer], beat: Beat) -> List<Note> {
+  together(cast.singing_on(performers, beat).map(performer => row_notes(performer, beat)))
+}
+
+// A rhythm is a bar long, and its first step is for the bar's first beat.
+fn row_notes(performer: Performer, beat: Beat) -> List<Note> {
+  claim every played in result {
+    is_pitched_by(played, performer.levels_at(beat)) and performer.row.voices[played.part.gene()]
+  }
+
+  before = if beat == 1 { silence } else { performer.levels_at(beat - 1) }
+  notes(before, performer.levels_at(beat), beat - 1)
 }
 
 pub fn notes(before: Mix, mix: Mix, beat: Size) -> List<Note> {
@@ -102,10 +119,10 @@ expect frequency(57) == 220.0
 
 test "a higher fader plays a higher and louder note" {
   level = each(1..top_level)
-  var lower = wiring.silence, higher = wiring.silence
+  var lower = silence, higher = silence
   lower.fill(level)
   higher.fill(level + 1)
-  (low, high) = (notes(wiring.silence, lower, 0), notes(wiring.silence, higher, 0))
+  (low, high) = (notes(silence, lower, 0), notes(silence, higher, 0))
   expect low.map(note => note.part) == Part.all
   for gene, note in high {
     expect note.pitch > low[gene].pitch and note.loudness > low[gene].loudness
@@ -120,8 +137,8 @@ test "a chord keeps sounding all its voices, though nothing moves" {
 }
 
 test "four creatures in unison sound like one, and two that differ are both heard" {
-  solo = notes(wiring.silence, [7, 0, 0, 0, 0, 0, 0, 0], 0)
-  other = notes(wiring.silence, [1, 0, 0, 0, 0, 0, 0, 0], 0)
+  solo = notes(silence, [7, 0, 0, 0, 0, 0, 0, 0], 0)
+  other = notes(silence, [1, 0, 0, 0, 0, 0, 0, 0], 0)
   [unison] = together([solo, solo, solo, solo]) else panic("there should be one note")
   expect unison.pitch == 50 and unison.loudness.to_fixed(6) == "1.000000"
   expect together([solo, other]).map(note => note.pitch) == [50, 38]
