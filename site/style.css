@@ -80,7 +80,7 @@ body {
   box-shadow: inset 0 1px #ffffff1a, inset 0 0 0 1px #0008, 0 18px 40px #0009;
 }
 
-.console button { box-shadow: inset 0 0 0 1px #ffffff1f, 0 1px 2px #0008; }
+.console button, .theater .transport button, .theater footer > button { box-shadow: inset 0 0 0 1px #ffffff1f, 0 1px 2px #0008; }
 button:enabled:hover { filter: brightness(1.15); }
 
 @media (max-width: 1080px) {

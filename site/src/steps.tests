@@ -1,5 +1,5 @@
 // Steps and questions that the page tests share.
-import test_tabs { BrowserTab, TabStorageArea, css, open_tab }
+import test_tabs { BrowserTab, TabStorageArea, css, open_tab, role, wait }
 
 import ./rules/growth
 import ./rules/link
@@ -80,4 +80,43 @@ pub fn make_piece(tab: BrowserTab, name: Str) {
   tab.click("New piece")
   tab.type("Name of the piece", name)
   tab.focus("Tempo")
+}
+
+// Keeps Miki, who sings Rainy Waltz, and then Jumble and Zubo, and leaves them fed and rested.
+pub fn open_with_three_creatures() -> BrowserTab {
+  tab = open_tab("/")
+  tip_first_egg(tab)
+  keep(tab)
+  for name in ["Jumble", "Zubo"] {
+    tab.click("Desk")
+    tab.click("{name}'s egg")
+    keep(tab)
+  }
+
+  wait(37s)
+  for _ in 0..3 {
+    if tab.is_enabled("Feed all") { tab.click("Feed all") }
+  }
+
+  tab
+}
+
+// Adds a row to the piece that's on the stage, and switches on these bars.
+pub fn add_row(tab: BrowserTab, name: Str, bars: [Int]) {
+  tab.click("Add a singer")
+  tab.click(role(:menuitem, name))
+  for bar in bars { tab.click("{name}, bar {bar}") }
+}
+
+pub fn bars(first: Int, last: Int) -> List<Int> { List.filled_by(last - first + 1, at => first + at) }
+
+// Each row's creature, and its bars and voices, as in "Miki 1 2 4 without Feet".
+pub fn rows(tab: BrowserTab) -> List<Text> {
+  tab.texts(css(".part h3")).map(name => {
+    row = ".part[aria-label=\"{name}'s row\"]"
+    off = tab.texts(css("{row} .cell[aria-pressed=false]"))
+    on = bars(1, 32).map(bar => "{bar}").filter(bar => not off.has(bar))
+    muted = tab.texts(css("{row} .voice[aria-pressed=false] .label"))
+    ([name] + on + (if muted.is_empty() { [] } else { ["without"] }) + muted).join(" ")
+  })
 }

@@ -2,6 +2,7 @@
 import json { Json }
 
 import ./names
+import ./nest { Tag }
 import ./piece { Piece }
 
 pub const max_pieces = 12
@@ -44,4 +45,20 @@ pub fn Playbill.replace(edit self, id: Text, take piece: Piece) {
   claim every other, was in old @pieces { other == id or @pieces.get(other) == was }
 
   if @pieces.has(id) { @pieces[id] = piece }
+}
+
+pub fn Playbill.count_pieces_with(self, singer: Tag) -> Size {
+  @pieces.count((_, piece) => piece.has_row_for(singer))
+}
+
+// A creature that's released leaves every piece, and the rest of each is as it was.
+pub fn Playbill.remove_rows_of(edit self, singer: Tag) {
+  claim every id, was in old @pieces {
+    @pieces.get(id) is some(piece)
+      and piece.rows == was.rows.filter(row => row.singer != singer)
+      and piece.name == was.name
+      and piece.tempo == was.tempo
+  }
+
+  for _, edit piece in @pieces { piece.remove_row(singer) }
 }

@@ -23,7 +23,10 @@ live counted = caught_up(@saved.value, @tally.value)
 // Quiet is worked out from the clock, so nothing has to be saved while the creatures rest.
 live present = rested(@counted, @now)
 pub live creatures = @present.creatures
-pub live adults = @saved.value.creatures.map(it => it.adult)
+
+// The same creatures with the meters of their last save, for what needn't follow every beat.
+pub live kept = @saved.value.creatures
+pub live adults = @kept.map(it => it.adult)
 pub live eggs = @saved.value.eggs
 pub live is_unreadable = @saved.is_unreadable or (@saved.found is none and @older.is_unreadable)
 

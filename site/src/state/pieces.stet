@@ -2,10 +2,15 @@
 import page
 import storage
 import unicode
+import widgets/toasts
 
-import ../rules/piece { Piece }
+import ../rules/cast { Performer }
+import ../rules/nest { Tag }
+import ../rules/piece { Bar, Piece, Row, RowRefusal, max_rows }
 import ../rules/playbill { Playbill }
 import ../rules/tempo { Tempo }
+import ../rules/wiring { Gene }
+import ./home
 
 // This is kept where the nest is, and only a press saves it. It's a save of its own, so that damage
 // to it costs nothing else.
@@ -19,6 +24,10 @@ var choice: Text? = none
 
 pub live chosen_id: Text? = if @choice is some(id) and @all.has(id) { id } else { @all.keys().first() }
 pub live chosen: Piece? = if @chosen_id is some(id) { @all.get(id) } else { none }
+
+// Rows whose creatures are missing are hidden and not removed, since after a crash the nest may only
+// be late in coming back.
+pub live performers = cast.of(@chosen?.rows else [], home.kept)
 
 pub fn choose(id: Text) { @choice = id }
 
@@ -41,3 +50,44 @@ fn revise<E>(id: Text, make_change: pure fn(edit Piece) fails E) fails E {
 pub fn rename(id: Text, name: Str) { revise(id, it => it.name = unicode.trim(name)) }
 
 pub fn set_tempo(id: Text, tempo: Tempo) { revise(id, it => it.tempo = tempo) }
+
+table explain(refusal: RowRefusal) -> Str {
+  :gone      => "That creature has left the nest."
+  :has_a_row => "That creature has a row in the piece already."
+  :full      => "The piece has six rows already."
+}
+
+pub fn add_row(id: Text, row: Row, place: Size = max_rows) {
+  if not @all.has(id) {
+    toasts.show("That piece has been deleted.", kind: :error)
+    return
+  }
+
+  kept = home.kept.map(it => it.tag())
+  revise(id, it => it.add_row(row, place, kept)) catch refusal {
+    toasts.show(explain(refusal), kind: :error)
+  }
+}
+
+pub action remove_row(id: Text, performer: Performer, place: Size) {
+  overlap if running
+
+  revise(id, it => it.remove_row(performer.row.singer))
+  if await toasts.show_with_button("{performer.name}'s row was removed.", "Undo") {
+    add_row(id, performer.row, place: place)
+  }
+}
+
+pub fn set_bars(id: Text, singer: Tag, one: Bar, other: Bar, is_on: Bool) {
+  revise(id, it => it.set_bars(singer, one, other, is_on))
+}
+
+pub fn switch_voice(id: Text, singer: Tag, gene: Gene) {
+  revise(id, it => it.switch_voice(singer, gene))
+}
+
+pub fn count_with(singer: Tag) -> Size { @saved.value.count_pieces_with(singer) }
+
+pub fn remove_rows_of(singer: Tag) {
+  if count_with(singer) > 0 { @saved.change(playbill => playbill.remove_rows_of(singer)) }
+}

@@ -13,6 +13,7 @@ import ../state/choir
 import ../state/clock
 import ../state/desk
 import ../state/home
+import ../state/pieces
 import ../state/place
 import ../state/songbook
 import ./creature as picture
@@ -35,17 +36,27 @@ action thank() {
   await sleep(200ms)
 }
 
-action release(id: Int, name: Text) {
+fn in_pieces(count: Size) -> Text {
+  match count {
+    0 => "It's in no pieces."
+    1 => "It's in 1 piece, and its row goes too."
+    else => "It's in {count} pieces, and its rows go too."
+  }
+}
+
+action release(creature: Creature) {
   skip if running
 
-  detail = "It leaves the nest for good. Its children stay."
+  parts = in_pieces(pieces.count_with(creature.tag()))
+  detail = "It leaves the nest for good. Its children stay. {parts}"
   if await dialog.confirm(
-    "Release {name}?",
+    "Release {creature.name}?",
     detail: detail,
     accept: "Release",
     is_destructive: true,
   ) {
-    home.release(id)
+    home.release(creature.id)
+    pieces.remove_rows_of(creature.tag())
   }
 }
 
@@ -56,7 +67,7 @@ fn replay(creature: Creature) {
 }
 
 // A creature that isn't singing holds a pose from its song, and opens its mouth only to eat.
-fn pose(take mix: Mix, is_eating: Bool) -> Mix {
+pub fn pose(take mix: Mix, is_eating: Bool) -> Mix {
   mix[Part.throat.gene()] = if is_eating { 7 } else { 1 }
   mix
 }
@@ -149,7 +160,7 @@ view Buttons(creature: Creature, is_singing: Bool) {
       class="ghost icon"
       aria-label="Release {creature.name}"
       data-tip="Release it"
-      on.click={release(creature.id, creature.name)}
+      on.click={release(creature)}
     >
       <Icon name={icons.door_open}/>
     </button>

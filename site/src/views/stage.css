@@ -1,4 +1,4 @@
-.stage { outline: none; }
+.stage, .parts { outline: none; }
 .empty { margin-top: 18vh; }
 
 .playbill { display: flex; flex-wrap: wrap; align-items: center; gap: 6px; margin-bottom: 10px; }
@@ -77,6 +77,17 @@
 }
 .name input:is(:hover, :focus) { background: #0005; }
 .name :global(svg) { flex: none; }
+
+footer {
+  display: flex;
+  flex-wrap: wrap;
+  align-items: center;
+  gap: 8px 14px;
+  padding: 12px 14px;
+  border-top: 1px solid #ffffff0d;
+  box-shadow: 0 -1px #0006;
+}
+.hint { margin: 0; color: var(--muted-foreground); font-size: 13px; }
 
 @media (max-width: 640px) {
   .playbill { padding: 0 4px; }

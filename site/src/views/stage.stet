@@ -2,10 +2,13 @@
 import icons { Icon }
 import unicode
 import widgets/dialog
+import widgets/menus
 
-import ../rules/piece { Piece }
+import ../rules/piece { Piece, Row, max_rows }
 import ../rules/playbill { max_pieces }
+import ../state/home
 import ../state/pieces
+import ./stage_row { StageRow }
 import ./stage_transport { StageTransport }
 
 action delete(id: Text, name: Text) {
@@ -70,7 +73,40 @@ view Theater(id: Text, piece: Piece) {
       </button>
     </header>
     <StageTransport id={id} tempo={piece.tempo}/>
+    <div class="parts" tabindex="-1">
+      for place, performer in pieces.performers key performer.row.singer.id {
+        <StageRow piece_id={id} performer={performer} place={place}/>
+      }
+      <Casting id={id} piece={piece}/>
+    </div>
   </section>
+}
+
+view Casting(id: Text, piece: Piece) {
+  live waiting = home.kept.filter(it => not piece.has_row_for(it.tag()))
+  live is_full = pieces.performers.size == max_rows
+
+  <footer>
+    <menus.Menu disabled={@is_full or @waiting.is_empty()}>
+      view label() { <Icon name={icons.plus}/>"Add a singer" }
+      for creature in @waiting {
+        <menus.MenuItem on.click={pieces.add_row(id, Row(creature.tag()))}>
+          {creature.name}
+        </menus.MenuItem>
+      }
+    </menus.Menu>
+    <p class="hint">
+      if home.kept.is_empty() {
+        "Grow an egg on the desk and keep it, and it can sing here."
+      } else if pieces.performers.is_empty() {
+        "Each singer gets a row of 32 bars."
+      } else if @is_full {
+        "A piece has room for six rows."
+      } else {
+        "Press a bar to switch it, or drag across several."
+      }
+    </p>
+  </footer>
 }
 
 // What's in the field, and the name that the piece goes back to if that's left blank.

@@ -1,0 +1,69 @@
+// One creature's row in a piece.
+import icons { Icon }
+
+import ../rules/cast { Performer }
+import ../rules/parts { Part }
+import ../state/pieces
+import ../state/songbook
+import ./bars { Bars }
+import ./creature as picture
+import ./perch
+
+pub view StageRow(piece_id: Text, performer: Performer, place: Size) {
+  live adult = performer.adult
+  live title = songbook.title_of(@adult)
+  live song = @adult.song()
+
+  <article
+    class="part"
+    aria-label="{performer.name}'s row"
+    style.--hue={picture.hue(@adult.wiring)}
+  >
+    <svg class="spot" viewBox="-105 -100 210 190" aria-hidden="true">
+      <ellipse class="boards" cy="70" rx="78" ry="14"/>
+      <picture.Creature
+        wiring={@adult.wiring}
+        mix={perch.pose(@song.mixes[0], false)}
+        face={:awake}
+      />
+    </svg>
+    <div class="about">
+      <header>
+        <h3>{performer.name}</h3>
+        <p class="title">{@title}</p>
+        <button
+          class="ghost small icon"
+          aria-label="Remove {performer.name}'s row"
+          data-tip="Remove this row"
+          on.click={pieces.remove_row(piece_id, performer, place)}
+        >
+          <Icon name={icons.x}/>
+        </button>
+      </header>
+    </div>
+    <div class="arrangement">
+      <Bars piece_id={piece_id} performer={performer}/>
+      <Voices piece_id={piece_id} performer={performer}/>
+    </div>
+  </article>
+}
+
+// The last voice keeps the focus, so it isn't disabled outright.
+view Voices(piece_id: Text, performer: Performer) {
+  <div class="voices" role="group" aria-label="{performer.name}'s voices">
+    for part in Part.all {
+      is_only = performer.row.is_only_voice(part.gene())
+      <button
+        class="plain voice"
+        style.color={part.color}
+        aria-label="{performer.name}'s {part.label}"
+        aria-pressed={performer.row.voices[part.gene()]}
+        aria-disabled={is_only}
+        data-tip={if is_only { "At least one voice stays on" } else { "The {part.voice}" }}
+        on.click={pieces.switch_voice(piece_id, performer.row.singer, part.gene())}
+      >
+        <span class="label">{part.label}</span>
+      </button>
+    }
+  </div>
+}
