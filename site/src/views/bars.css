@@ -20,6 +20,7 @@
   color: #8b8299;
   font: 10px var(--font-mono);
   text-align: center;
+  touch-action: pan-y pinch-zoom;
 }
 .cell:nth-child(4n + 1) { box-shadow: inset 1px 0 #ffffff30; }
 .cell:hover { background: #ffffff12; }

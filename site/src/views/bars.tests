@@ -1,0 +1,70 @@
+import test_tabs { BrowserTab, css, open_tab }
+
+import ../sound/speaker { Speaker }
+import ../steps { FakeSpeaker, add_row, keep, make_piece, rows }
+
+with test_tabs, Speaker = FakeSpeaker {}
+
+fn open_row(bars: [Int]) -> BrowserTab {
+  tab = open_tab("/")
+  keep(tab)
+  make_piece(tab, "Lullaby")
+  add_row(tab, "Miki", bars)
+  tab
+}
+
+fn drag_over(tab: BrowserTab, bars: [Int]) {
+  for at, bar in bars {
+    tab.point_at("Miki, bar {bar}", 10.0, 10.0)
+    if at == 0 { tab.pointer_down() }
+  }
+
+  tab.pointer_up()
+}
+
+test "a drag switches every bar that it passes, as it does the first, however fast it goes" {
+  set_time_limit(2m)
+  tab = open_row([5])
+  tab.resize(each(360, 1280), 900)
+  drag_over(tab, [3, 10])
+  expect rows(tab) == ["Miki 3 4 5 6 7 8 9 10"]
+  drag_over(tab, [7, 6, 5])
+  expect rows(tab) == ["Miki 3 4 8 9 10"]
+  drag_over(tab, [14, 15, 14])
+  expect rows(tab) == ["Miki 3 4 8 9 10 14 15"]
+
+  // A pointer that only hovers switches nothing, and a click or a key still switches one bar.
+  tab.point_at("Miki, bar 20", 10.0, 10.0)
+  tab.press_in("Miki, bar 14", "enter")
+  drag_over(tab, [1])
+  expect rows(tab) == ["Miki 1 3 4 8 9 10 15"]
+}
+
+test "a finger taps a bar or drags along them, and one that scrolls switches none" {
+  set_time_limit(2m)
+  tab = open_row([])
+  tab.resize(360, 900)
+  tab.finger_down("Miki, bar 2", 10.0, 10.0)
+  for bar in [3, 4] { tab.finger_move("Miki, bar {bar}", 10.0, 10.0) }
+  tab.finger_up()
+  tab.tap("Miki, bar 7")
+  tab.finger_down("Miki, bar 17", 10.0, 30.0)
+  tab.finger_move("Miki, bar 25", 10.0, 10.0)
+  tab.cancel_touch()
+  expect rows(tab) == ["Miki 2 3 4 7"]
+}
+
+test "the bars are one stop for Tab, the arrows move along them, and Shift fills as it goes" {
+  tab = open_row([])
+  tab.focus("Miki, bar 1")
+  for key in ["left", "right", "space", "shift+right", "shift+right", "end", "enter"] {
+    tab.press(key)
+  }
+
+  expect rows(tab) == ["Miki 2 3 4 32"] and tab.count(css(".cell[tabindex='0']")) == 1
+  tab.press("tab")
+  expect tab.is_focused("Miki's Belly")
+  tab.press("shift+tab")
+  tab.press("shift+home")
+  expect tab.count(css(".cell[aria-pressed=true]")) == 32 and tab.is_focused("Miki, bar 1")
+}
