@@ -2,7 +2,7 @@
 import ./breeding { Adult }
 import ./growth { Life }
 import ./nest { Creature }
-import ./piece { Bar, Beat, Row, bar_of, beats_in_a_bar, max_beats }
+import ./piece { Bar, Beat, Length, Row, bar_of, beats_in_a_bar }
 import ./wiring { Mix, gene_count, silence }
 
 pub data Performer { row: Row, name: Text, adult: Adult, life: Life }
@@ -34,8 +34,7 @@ fn performer(row: Row, creatures: [Creature]) -> Performer? {
 }
 
 // A piece ends with the last bar that's on in any row. An empty one has no beats.
-pub fn length(performers: [Performer]) -> Int {
-  claim 0 <= result <= max_beats
+pub fn length(performers: [Performer]) -> Length {
   claim result == 0 or any it in performers { it.row.sings_on(result) }
   claim every it in performers {
     every beat: Beat { beat <= result or not it.row.sings_on(beat) }

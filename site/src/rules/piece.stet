@@ -14,6 +14,9 @@ pub const max_beats = bar_count * beats_in_a_bar
 pub type Beat = Int where 1 <= it <= max_beats
 pub type Bar = Int where 0 <= it < bar_count
 
+// How many beats a row or a piece lasts.
+pub type Length = Int where 0 <= it <= max_beats
+
 pub fn bar_of(beat: Beat) -> Bar {
   claim result * 8 < beat <= result * 8 + 8
 
@@ -40,8 +43,8 @@ pub fn Row.new(singer: Tag) -> Row {
 pub fn Row.sings_on(self, beat: Beat) -> Bool { @bars[bar_of(beat)] }
 
 // The last beat of its last bar that's on, or 0 if none is.
-pub fn Row.last_beat(self) -> Int {
-  claim 0 <= result <= max_beats and (result == 0 or @sings_on(result))
+pub fn Row.last_beat(self) -> Length {
+  claim result == 0 or @sings_on(result)
   claim every beat: Beat { beat <= result or not @sings_on(beat) }
 
   bar = @bars.find_last_where(is_on => is_on) else return 0

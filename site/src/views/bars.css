@@ -30,6 +30,17 @@
   background: oklch(0.6 0.11 var(--hue) / 0.22);
 }
 
+/* This is the playhead. */
+.here::after {
+  content: "";
+  position: absolute;
+  inset: -4px auto -4px calc((var(--beat) + 0.5) * 100% / 8 - 1px);
+  z-index: 1;
+  width: 2px;
+  background: var(--lamp);
+  box-shadow: 0 0 6px var(--lamp);
+}
+
 svg { display: block; width: 100%; height: 100%; pointer-events: none; }
 
 /* The bars go onto more lines, so that each is wide enough for a finger. */

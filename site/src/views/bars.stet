@@ -3,7 +3,8 @@ import page
 import widgets/list_keys
 
 import ../rules/cast { Performer }
-import ../rules/piece { Bar, bar_count, beats_in_a_bar }
+import ../rules/piece { Bar, bar_count, bar_of, beats_in_a_bar }
+import ../state/performance
 import ../state/pieces
 import ./plot
 
@@ -32,6 +33,7 @@ pub view Bars(piece_id: Text, performer: Performer) {
   var current: Bar = 0
 
   live singer = performer.row.singer
+  live playhead_bar = bar_of(performance.playhead.beat)
 
   fn set(one: Bar, other: Bar, is_on: Bool) {
     pieces.set_bars(piece_id, @singer, one, other, is_on)
@@ -71,12 +73,18 @@ pub view Bars(piece_id: Text, performer: Performer) {
     Window.focus("bar-{@singer.id}-{next}")
   }
 
-  <div class="bars" role="toolbar" aria-label="{performer.name}'s bars">
+  <div
+    class="bars"
+    role="toolbar"
+    aria-label="{performer.name}'s bars"
+    style.--beat={(performance.playhead.beat - 1) % beats_in_a_bar}
+  >
     for bar in 0..bar_count {
       is_on = performer.row.bars[bar]
       <button
         id="bar-{@singer.id}-{bar}"
         class="plain cell"
+        class.here={bar == @playhead_bar}
         tabindex={if bar == @current { 0 } else { -1 }}
         aria-label="{performer.name}, bar {bar + 1}"
         aria-pressed={is_on}

@@ -8,6 +8,7 @@ import ../rules/piece { Piece, Row, max_rows }
 import ../rules/playbill { max_pieces }
 import ../state/home
 import ../state/pieces
+import ./ruler { Ruler }
 import ./stage_row { StageRow }
 import ./stage_transport { StageTransport }
 
@@ -73,6 +74,7 @@ view Theater(id: Text, piece: Piece) {
       </button>
     </header>
     <StageTransport id={id} tempo={piece.tempo}/>
+    <Ruler/>
     <div class="parts" tabindex="-1">
       for place, performer in pieces.performers key performer.row.singer.id {
         <StageRow piece_id={id} performer={performer} place={place}/>

@@ -9,7 +9,14 @@
 }
 
 .spot { display: block; width: 100%; overflow: visible; }
-.boards { fill: #0006; }
+.boards { fill: #0006; transition: fill 0.4s; }
+
+/* A creature is in the spotlight during its own bars. */
+.beam { fill: var(--lamp); opacity: 0; filter: blur(7px); transition: opacity 0.4s; }
+.lit .beam { opacity: 0.2; }
+.lit .boards { fill: #ffe9a055; }
+.spot :global(.creature) { opacity: 0.6; transition: opacity 0.4s; }
+.lit .spot :global(.creature) { opacity: 1; }
 
 header { display: flex; align-items: baseline; gap: 8px; }
 header button { align-self: center; margin-left: auto; color: var(--muted-foreground); }
@@ -20,6 +27,8 @@ h3 { margin: 0; font: italic 500 20px/1.2 var(--font-heading); }
 
 .voices { display: grid; grid-template-columns: repeat(8, minmax(0, 1fr)); gap: 4px; }
 .voice {
+  position: relative;
+  overflow: hidden;
   display: flex;
   align-items: center;
   justify-content: space-between;
@@ -34,6 +43,16 @@ h3 { margin: 0; font: italic 500 20px/1.2 var(--font-heading); }
 .voice[aria-pressed="true"] {
   border: 1px solid color-mix(in srgb, currentColor 45%, transparent);
   background: var(--screen);
+}
+.level { font: 700 15px var(--font-mono); }
+.voice::before {
+  content: "";
+  position: absolute;
+  inset: 0 auto 0 0;
+  width: calc(var(--level) * 100% / 7);
+  border-bottom: 2px solid;
+  background: color-mix(in srgb, currentColor 16%, transparent);
+  transition: width var(--glide) ease-out;
 }
 .voice[aria-pressed="false"] span { color: var(--muted-foreground); }
 .voice[aria-pressed="false"] .label { text-decoration: line-through; }

@@ -3,6 +3,8 @@ import icons { Icon }
 
 import ../rules/cast { Performer }
 import ../rules/parts { Part }
+import ../rules/wiring { Mix }
+import ../state/performance
 import ../state/pieces
 import ../state/songbook
 import ./bars { Bars }
@@ -13,17 +15,21 @@ pub view StageRow(piece_id: Text, performer: Performer, place: Size) {
   live adult = performer.adult
   live title = songbook.title_of(@adult)
   live song = @adult.song()
+  live is_on = performer.row.sings_on(performance.playhead.beat)
+  live levels = performer.levels_at(performance.playhead.beat)
 
   <article
     class="part"
+    class.lit={@is_on}
     aria-label="{performer.name}'s row"
     style.--hue={picture.hue(@adult.wiring)}
   >
     <svg class="spot" viewBox="-105 -100 210 190" aria-hidden="true">
+      <path class="beam" d="M-22-112H22L82 70H-82z"/>
       <ellipse class="boards" cy="70" rx="78" ry="14"/>
       <picture.Creature
         wiring={@adult.wiring}
-        mix={perch.pose(@song.mixes[0], false)}
+        mix={if @is_on { @levels } else { perch.pose(@song.mixes[0], false) }}
         face={:awake}
       />
     </svg>
@@ -43,26 +49,29 @@ pub view StageRow(piece_id: Text, performer: Performer, place: Size) {
     </div>
     <div class="arrangement">
       <Bars piece_id={piece_id} performer={performer}/>
-      <Voices piece_id={piece_id} performer={performer}/>
+      <Voices piece_id={piece_id} performer={performer} levels={@levels}/>
     </div>
   </article>
 }
 
 // The last voice keeps the focus, so it isn't disabled outright.
-view Voices(piece_id: Text, performer: Performer) {
+view Voices(piece_id: Text, performer: Performer, levels: Mix) {
   <div class="voices" role="group" aria-label="{performer.name}'s voices">
     for part in Part.all {
       is_only = performer.row.is_only_voice(part.gene())
       <button
         class="plain voice"
         style.color={part.color}
+        style.--level={levels[part.gene()]}
         aria-label="{performer.name}'s {part.label}"
+        aria-description="Level {levels[part.gene()]}"
         aria-pressed={performer.row.voices[part.gene()]}
         aria-disabled={is_only}
         data-tip={if is_only { "At least one voice stays on" } else { "The {part.voice}" }}
         on.click={pieces.switch_voice(piece_id, performer.row.singer, part.gene())}
       >
         <span class="label">{part.label}</span>
+        <span class="level">"{levels[part.gene()]}"</span>
       </button>
     }
   </div>

@@ -6,6 +6,9 @@
   padding: 8px 14px;
 }
 
+.counter { margin: 0 auto; color: var(--muted-foreground); font-size: 13px; }
+.counter b { display: inline-block; min-width: 3ch; color: var(--lamp); font: 700 18px var(--font-mono); }
+
 .tempo, .tempo label { display: flex; align-items: center; gap: 10px; }
 .tempo label { flex: 1; color: var(--muted-foreground); font-size: 13px; }
 .tempo label input { width: 190px; }
@@ -13,6 +16,7 @@
 
 @media (max-width: 640px) {
   .transport { gap: 6px; padding: 8px; }
+  .counter { order: 1; margin: 0; }
   .tempo { flex: 1 1 55%; order: 2; }
   .tempo, .tempo label { gap: 6px; }
   .tempo label input { flex: 1; width: 0; }

@@ -1,9 +1,42 @@
 // The buttons that run a piece.
+import icons { Icon }
+
 import ../rules/tempo { Tempo }
+import ../state/performance
 import ../state/pieces
 
 pub view StageTransport(id: Text, tempo: Tempo) {
+  live beat = performance.playhead.beat
+
   <div class="transport">
+    <button
+      class="icon"
+      aria-label="Rewind"
+      data-tip="Rewind"
+      disabled={@beat == 1}
+      on.click={performance.seek(1)}
+    >
+      <Icon name={icons.skip_back}/>
+    </button>
+    <button
+      class="icon"
+      aria-label="Back one beat"
+      data-tip="Back one beat"
+      disabled={@beat == 1}
+      on.click={performance.seek(@beat - 1)}
+    >
+      <Icon name={icons.chevron_left}/>
+    </button>
+    <button
+      class="icon"
+      aria-label="Forward one beat"
+      data-tip="Forward one beat"
+      disabled={@beat >= performance.length}
+      on.click={performance.seek(@beat + 1)}
+    >
+      <Icon name={icons.chevron_right}/>
+    </button>
+    <p class="counter">"Beat " <b>"{@beat}"</b></p>
     <div class="tempo">
       <label>
         "Tempo"
