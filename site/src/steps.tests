@@ -82,7 +82,8 @@ pub fn make_piece(tab: BrowserTab, name: Str) {
   tab.focus("Tempo")
 }
 
-// Keeps Miki, who sings Rainy Waltz, and then Jumble and Zubo, and leaves them fed and rested.
+// Keeps Miki, who sings Rainy Waltz, and then Jumble and Zubo, and leaves them with 96% food and
+// 100% rest.
 pub fn open_with_three_creatures() -> BrowserTab {
   tab = open_tab("/")
   tip_first_egg(tab)
@@ -94,10 +95,7 @@ pub fn open_with_three_creatures() -> BrowserTab {
   }
 
   wait(37s)
-  for _ in 0..3 {
-    if tab.is_enabled("Feed all") { tab.click("Feed all") }
-  }
-
+  for _ in 0..2 { tab.click("Feed all") }
   tab
 }
 

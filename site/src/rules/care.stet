@@ -6,7 +6,7 @@ pub const full = 1_200_000
 pub type Meter = Int where 0 <= it <= full
 
 const meal = full * 35 / 100
-const enough_to_sing = full / 10
+pub const enough_to_sing = full / 10
 pub const enough_to_cross = full / 2
 const cost_of_an_egg = full * 40 / 100
 

@@ -14,6 +14,9 @@ pub const max_beats = bar_count * beats_in_a_bar
 pub type Beat = Int where 1 <= it <= max_beats
 pub type Bar = Int where 0 <= it < bar_count
 
+// The first beat that's still to be heard, which may be just past the end.
+pub type Next = Int where 1 <= it <= max_beats + 1
+
 // How many beats a row or a piece lasts.
 pub type Length = Int where 0 <= it <= max_beats
 

@@ -1,5 +1,5 @@
 // Where a piece has got to. `length` is always how many beats the piece has now.
-import ./piece { Beat, Length }
+import ./piece { Beat, Length, Next }
 
 // A performance is cued until the playhead's beat has sounded.
 pub type Motion = stopped | cued | sounding
@@ -10,8 +10,7 @@ pub fn Playhead.new() -> Playhead { Playhead {} }
 
 pub fn Playhead.is_playing(self) -> Bool { @motion != :stopped }
 
-// The first beat that's still to be heard, which may be just past the end.
-pub fn Playhead.next(self) -> Size {
+pub fn Playhead.next(self) -> Next {
   if @motion == :sounding { @beat + 1 } else { @beat }
 }
 

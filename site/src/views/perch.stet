@@ -111,8 +111,8 @@ pub view Perch(creature: Creature) {
       <span><plot.Thumbnail song={song}/></span>
       <p><b>{@title}</b><small>{names.song_shape(song)}</small></p>
     </div>
-    <Gauge label="Food" meter={creature.care.food}/>
-    <Gauge label="Rest" meter={creature.care.rest}/>
+    <Gauge label="Food" meter={creature.care.food} wanted={care.enough_to_cross}/>
+    <Gauge label="Rest" meter={creature.care.rest} wanted={care.enough_to_cross}/>
     <p class="condition" class.ready={creature.care.can_cross()}>
       {names.condition(creature.care)}
     </p>
@@ -120,10 +120,10 @@ pub view Perch(creature: Creature) {
   </article>
 }
 
-view Gauge(label: Str, meter: Meter) {
+pub view Gauge(label: Str, meter: Meter, wanted: Int) {
   percent = care.percent(meter)
 
-  <div class="gauge" class.low={meter < care.enough_to_cross}>
+  <div class="gauge" class.low={meter < wanted} style.--wanted="{wanted * 100 / care.full}%">
     <span>{label}</span>
     <span class="bar"><span style.width="{percent}%"></span></span>
     <span class="figure">"{percent}%"</span>

@@ -77,7 +77,7 @@ view Theater(id: Text, piece: Piece) {
     <Ruler/>
     <div class="parts" tabindex="-1">
       for place, performer in pieces.performers key performer.row.singer.id {
-        <StageRow piece_id={id} performer={performer} place={place}/>
+        <StageRow piece_id={id} performer={performer} place={place} tempo={piece.tempo}/>
       }
       <Casting id={id} piece={piece}/>
     </div>

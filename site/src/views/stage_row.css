@@ -23,6 +23,14 @@ header button { align-self: center; margin-left: auto; color: var(--muted-foregr
 h3 { margin: 0; font: italic 500 20px/1.2 var(--font-heading); }
 .title { margin: 0; color: var(--muted-foreground); font-size: 12px; line-height: 1.2; }
 
+.meters { display: grid; grid-template-columns: minmax(0, 1fr) auto; align-items: center; gap: 10px; }
+.meters button { box-shadow: inset 0 0 0 1px #ffffff1f, 0 1px 2px #0008; }
+
+/* This keeps room for the advice, so that the bars stay still under a hand that's dragging. */
+.needs { min-height: 32px; color: #7fd6a4; font-size: 12px; line-height: 16px; }
+.needs.short { color: #ffb877; }
+.needs p { margin: 0; }
+
 .arrangement { display: grid; gap: 6px; }
 
 .voices { display: grid; grid-template-columns: repeat(8, minmax(0, 1fr)); gap: 4px; }

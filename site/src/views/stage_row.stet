@@ -2,20 +2,24 @@
 import icons { Icon }
 
 import ../rules/cast { Performer }
+import ../rules/needs
 import ../rules/parts { Part }
+import ../rules/tempo { Tempo }
 import ../rules/wiring { Mix }
+import ../state/home
 import ../state/performance
 import ../state/pieces
 import ../state/songbook
 import ./bars { Bars }
 import ./creature as picture
-import ./perch
+import ./perch { Gauge }
 
-pub view StageRow(piece_id: Text, performer: Performer, place: Size) {
+pub view StageRow(piece_id: Text, performer: Performer, place: Size, tempo: Tempo) {
   live adult = performer.adult
   live title = songbook.title_of(@adult)
   live song = @adult.song()
   live is_on = performer.row.sings_on(performance.playhead.beat)
+  live is_eating = perch.feed.running_for(performer.row.singer.id)
   live levels = performer.levels_at(performance.playhead.beat)
 
   <article
@@ -29,7 +33,7 @@ pub view StageRow(piece_id: Text, performer: Performer, place: Size) {
       <ellipse class="boards" cy="70" rx="78" ry="14"/>
       <picture.Creature
         wiring={@adult.wiring}
-        mix={if @is_on { @levels } else { perch.pose(@song.mixes[0], false) }}
+        mix={if @is_on { @levels } else { perch.pose(@song.mixes[0], @is_eating) }}
         face={:awake}
       />
     </svg>
@@ -46,12 +50,45 @@ pub view StageRow(piece_id: Text, performer: Performer, place: Size) {
           <Icon name={icons.x}/>
         </button>
       </header>
+      <Upkeep performer={performer} tempo={tempo}/>
     </div>
     <div class="arrangement">
       <Bars piece_id={piece_id} performer={performer}/>
       <Voices piece_id={piece_id} performer={performer} levels={@levels}/>
     </div>
   </article>
+}
+
+// A beat is paid for as it starts, so while it sounds, the need counts from the one after it.
+view Upkeep(performer: Performer, tempo: Tempo) {
+  live need = needs.of(performer.row, tempo, performance.playhead.next())
+
+  creature = home.creature(performer.row.singer.id) else return
+
+  <div class="meters">
+    <div>
+      <Gauge label="Food" meter={creature.care.food} wanted={@need.food}/>
+      <Gauge label="Rest" meter={creature.care.rest} wanted={@need.rest}/>
+    </div>
+    <button
+      class="small"
+      aria-label="Feed {creature.name}"
+      disabled={creature.care.is_full()}
+      on.click={perch.feed(creature.id)}
+    >
+      "Feed"
+    </button>
+  </div>
+  <div class="needs" class.short={not @need.is_met_by(creature.care)}>
+    <p class="need">
+      if @need == needs.Need {} {
+        "Needs nothing"
+      } else {
+        "Needs {needs.percent(@need.food)}% food and {needs.percent(@need.rest)}% rest"
+      }
+    </p>
+    if @need.is_beyond_anyone() { <p class="advice">{needs.advice}</p> }
+  </div>
 }
 
 // The last voice keeps the focus, so it isn't disabled outright.

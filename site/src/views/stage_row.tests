@@ -1,7 +1,9 @@
-import test_tabs { BrowserTab, css, open_tab, role }
+import test_tabs { BrowserTab, css, open_tab, role, wait }
 
 import ../sound/speaker { Speaker }
-import ../steps { FakeSpeaker, add_row, keep, make_piece, open_with_three_creatures, rows }
+import ../steps {
+  FakeSpeaker, add_row, bars, keep, make_piece, meters, open_with_three_creatures, rows,
+}
 
 with test_tabs, Speaker = FakeSpeaker {}
 
@@ -146,4 +148,30 @@ test "a piece says where singers come from, while the nest is empty" {
   make_piece(tab, "Lullaby")
   expect tab.is_disabled("Add a singer")
   expect tab.is_visible("Grow an egg on the desk and keep it, and it can sing here.")
+}
+
+test "each row shows what it needs from the playhead on, with advice if nobody could have that" {
+  tab = open_with_three_creatures()
+  make_piece(tab, "Lullaby")
+  add_row(tab, "Miki", bars(1, 15))
+  add_row(tab, "Jumble", bars(4, 9))
+  expect tab.texts(css(".needs p"))
+    == ["Needs 30% food and 50% rest", "Needs 19% food and 30% rest"]
+  tab.type("Playhead", "73")
+  expect tab.texts(css(".needs p")) == ["Needs 18% food and 26% rest", "Needs nothing"]
+  expect tab.count(css(".short")) == 0
+  tab.click("Rewind")
+  tab.type("Tempo", "50")
+  expect tab.texts(css(".short p"))
+    == ["Needs 58% food and 106% rest", "Shorten its part, or raise the tempo."]
+}
+
+test "a row shows its own creature's meters, and feeds just that one" {
+  tab = open_two_pieces()
+  wait(10m)
+  expect meters(tab) == "46% 100% 46% 100%"
+  tab.click("Feed Miki")
+  expect meters(tab) == "46% 100% 81% 100%"
+  tab.click("Nest (3)")
+  expect meters(tab) == "81% 100% 46% 100% 46% 100%"
 }
