@@ -8,10 +8,12 @@ import widgets/tooltips
 
 import ./rules/nest { Nest }
 import ./rules/playbill { Playbill }
+import ./rules/tempo
 import ./sound/speaker { Speaker, WebAudio }
 import ./state/choir
 import ./state/clock
 import ./state/home
+import ./state/performance
 import ./state/pieces
 import ./state/place { Place }
 import ./state/songbook
@@ -33,9 +35,15 @@ claim before Nest.discard_egg(_, _) { dialog.confirm returned true }
 claim before Playbill.delete(_, _) { dialog.confirm returned true }
 
 view Page() {
+  live beat_length = if performance.is_playing and pieces.chosen is some(piece) {
+    tempo.beat_length(piece.tempo)
+  } else {
+    clock.beat_length
+  }
+
   <div
     class="app dark"
-    style.--glide="{clock.beat_length.ms() * 3 / 5}ms"
+    style.--glide="{@beat_length.ms() * 3 / 5}ms"
     on.keydown={controls.key_down(event)}
     on.keyup={controls.key_up(event)}
   >
@@ -86,7 +94,7 @@ view TopBar() {
         match tab {
           :desk => "Desk"
           :nest => "Nest ({home.creatures.size}){if choir.singers.is_empty() { "" } else { " ♪" }}"
-          :stage => "Stage"
+          :stage => "Stage{if performance.is_playing { " ♪" } else { "" }}"
         }
       }
     </tabs.Tabs>

@@ -1,17 +1,20 @@
-// The beat that everything in the room keeps to.
+// The beat that the desk and the choir keep to. A performance has its own, and never shares the
+// room.
 import ../rules/tempo as pace { Tempo }
 import ../sound/score { Note }
 import ../sound/speaker { Speaker }
 import ./choir
 import ./desk
 import ./home
+import ./performance
 
 pub var tempo: Tempo = 120
 pub var is_muted = false
 
 pub live beat_length = pace.beat_length(@tempo)
 pub live beat_seconds = pace.beat_seconds(@tempo)
-pub live is_quiet = not desk.is_playing and choir.singers.is_empty()
+pub live is_running = desk.is_playing or not choir.singers.is_empty()
+pub live is_quiet = not @is_running and not performance.is_playing
 
 pub fn set_tempo(beats_a_minute: Tempo) { @tempo = beats_a_minute }
 
@@ -34,16 +37,19 @@ fn play_beat(voices: [List<Note>]) {
 // Plays one beat of the desk, and stops. Any singers keep to the tempo.
 pub fn step() {
   desk.pause()
-  if not desk.session.is_out_of_tape() { play_beat([next_desk_notes()]) }
+  if desk.session.is_out_of_tape() { return }
+  performance.stop()
+  play_beat([next_desk_notes()])
 }
 
 pub fn hush() {
   desk.pause()
   choir.stop_all()
+  performance.stop()
 }
 
 task keep_time {
-  run while not @is_quiet
+  run while @is_running
 
   var due = Clock.monotonic()
   loop {

@@ -42,10 +42,12 @@ fn rested(take home: Nest, time: Size) -> Nest {
   home
 }
 
+pub fn read_the_clock() { @now = time_now() }
+
 task watch_the_clock {
   loop {
     await sleep(500ms)
-    @now = time_now()
+    read_the_clock()
     if @counted.is_ahead_of(@now) { save_meters(@present) }
   }
 }
@@ -121,10 +123,11 @@ pub fn refusal_to_cross(first_id: Int, second_id: Int, picks: Picks) -> CrossRef
   none
 }
 
-pub fn hear(length: Duration, singers: [Int]) {
+// A beat that's late is counted from when it was due, so that the wait for it isn't taken for quiet.
+pub fn hear(length: Duration, singers: [Int], lateness: Duration = 0s) {
   if @creatures.is_empty() { return }
-  @now = time_now()
+  read_the_clock()
   var later = copy @counted
-  later.hear(@now, u16(length.ms()), singers)
+  later.hear(@now - lateness.ms(), u16(length.ms()), singers)
   save_meters(later)
 }

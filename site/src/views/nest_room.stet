@@ -5,6 +5,7 @@ import ../state/choir
 import ../state/clock
 import ../state/desk
 import ../state/home
+import ../state/performance
 import ../state/place
 import ./crossing { Crossing }
 import ./perch { Perch }
@@ -13,6 +14,7 @@ live with_appetite = home.creatures.filter(it => not it.care.is_full())
 live with_voice = home.creatures.filter(it => it.care.can_start_singing())
 
 fn noise() -> Text {
+  if performance.is_playing { return "A piece is being performed, so nobody can rest." }
   singers = choir.singers.size.with_noun("creature is", "creatures are")
   match (desk.is_playing, choir.singers.is_empty()) {
     (false, true) => "All is quiet, so everyone can rest."

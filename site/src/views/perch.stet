@@ -13,6 +13,7 @@ import ../state/choir
 import ../state/clock
 import ../state/desk
 import ../state/home
+import ../state/performance
 import ../state/pieces
 import ../state/place
 import ../state/songbook
@@ -76,7 +77,8 @@ pub view Perch(creature: Creature) {
   live adult = creature.adult
   live life = @adult.life()
   live title = songbook.title_of(@adult)
-  live singing = choir.mix_of(creature.id)
+  live in_choir = choir.mix_of(creature.id)
+  live singing: Mix? = if @in_choir is none { performance.mix_of(creature.id) } else { @in_choir }
   live is_eating = feed.running_for(creature.id)
   live face: picture.Face = if @singing is not none or @is_eating {
     :awake
@@ -116,7 +118,7 @@ pub view Perch(creature: Creature) {
     <p class="condition" class.ready={creature.care.can_cross()}>
       {names.condition(creature.care)}
     </p>
-    <Buttons creature={creature} is_singing={@singing is not none}/>
+    <Buttons creature={creature} is_singing={@in_choir is not none}/>
   </article>
 }
 

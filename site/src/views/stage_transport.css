@@ -5,6 +5,7 @@
   gap: 8px;
   padding: 8px 14px;
 }
+.play { min-width: 100px; }
 
 .counter { margin: 0 auto; color: var(--muted-foreground); font-size: 13px; }
 .counter b { display: inline-block; min-width: 3ch; color: var(--lamp); font: 700 18px var(--font-mono); }
@@ -16,6 +17,7 @@
 
 @media (max-width: 640px) {
   .transport { gap: 6px; padding: 8px; }
+  .play { min-width: 88px; }
   .counter { order: 1; margin: 0; }
   .tempo { flex: 1 1 55%; order: 2; }
   .tempo, .tempo label { gap: 6px; }

@@ -10,6 +10,17 @@ pub view StageTransport(id: Text, tempo: Tempo) {
 
   <div class="transport">
     <button
+      class="primary play"
+      disabled={performance.length == 0}
+      on.click={performance.toggle_playing()}
+    >
+      if performance.is_playing {
+        <Icon name={icons.square}/>"Stop"
+      } else {
+        <Icon name={icons.play}/>"Play"
+      }
+    </button>
+    <button
       class="icon"
       aria-label="Rewind"
       data-tip="Rewind"
