@@ -1,0 +1,152 @@
+// What a performance costs, and when it's refused or stopped for its singers' sake.
+import test_tabs { BrowserTab, css, open_tab, wait }
+
+import ../sound/speaker { Speaker }
+import ../steps {
+  FakeSpeaker, add_row, bars, beat, keep, make_piece, meters, open_with_three_creatures,
+}
+
+with test_tabs, Speaker = FakeSpeaker {}
+
+fn warnings(tab: BrowserTab) -> List<Text> {
+  tab.texts(css("[data-kind=warning]")).map(text => "{text.cut_text(" OK").0}")
+}
+
+fn open_solo(tempo: Int, first_bar: Int, last_bar: Int) -> BrowserTab {
+  tab = open_with_three_creatures()
+  make_piece(tab, "Solo")
+  tab.type("Tempo", "{tempo}")
+  add_row(tab, "Miki", bars(first_bar, last_bar))
+  tab
+}
+
+test "a creature sings in its own bars and listens to the rest, muted or not, and then rests" {
+  set_time_limit(2m)
+  tab = open_solo(120, 1, 15)
+  add_row(tab, "Jumble", bars(4, 9))
+  if each(false, true) { tab.click("Mute") }
+  tab.click("Play")
+  tab.click("Nest (3)")
+  wait(59_900ms)
+
+  // Each had 96.9% of its food.
+  expect meters(tab) == "76% 60% 85% 72% 91% 80%" and tab.is_visible("Stage ♪")
+  wait(200ms)
+  expect tab.is_visible("All is quiet, so everyone can rest.")
+  wait(25s)
+  expect meters(tab) == "74% 100% 83% 100% 89% 100%"
+  tab.click("Stage")
+  expect beat(tab) == "1"
+}
+
+test "a part that needs all of its singer's rest is sung to the end, whatever voices are switched" {
+  set_time_limit(2m)
+  tab = open_solo(80, 2, 23)
+  expect tab.is_visible("Needs 55% food and 100% rest")
+  sounds = Speaker.play.calls.size
+  tab.click("Play")
+  for _ in 0..3 {
+    wait(45_900ms)
+    tab.click("Miki's Feet")
+  }
+
+  expect beat(tab) == "184" and meters(tab) == "52% 10%" and tab.is_visible("Needs nothing")
+  wait(1s)
+  expect Speaker.play.calls.size == sounds + 184 and warnings(tab).is_empty()
+}
+
+test "a part that needs more is refused with advice, and the desk plays on" {
+  tab = open_solo(80, 3, 24)
+  expect tab.is_visible("Needs 55% food and 102% rest")
+  tab.click("Desk")
+  tab.click("Play")
+  tab.click("Stage")
+  for _ in 0..2 { tab.click("Play") }
+  expect warnings(tab) == [
+    "This can't be played yet. Miki lacks rest (has 99%, needs 102%). Shorten its part, or raise the tempo.",
+  ]
+  expect beat(tab) == "1" and not tab.is_visible("Stop")
+  tab.click("Desk")
+  tab.click("Pause")
+  tab.click("Stage")
+  tab.type("Playhead", "9")
+  wait(2s)
+  tab.click("Play")
+  expect tab.is_visible("Stop") and warnings(tab).is_empty()
+}
+
+test "a hatchling can't perform until it's cared for, and a tempo that leaves it short stops it" {
+  tab = open_tab("/")
+  steps.tip_first_egg(tab)
+  keep(tab)
+  make_piece(tab, "Solo")
+  add_row(tab, "Miki", bars(1, 32))
+  (saved, sounds) = (steps.saves(tab), Speaker.play.calls.size)
+  tab.click("Play")
+  expect warnings(tab) == [
+    "This can't be played yet. Miki lacks food (has 30%, needs 53%) and rest (has 40%, needs 96%).",
+  ]
+  expect steps.saves(tab) == saved and Speaker.play.calls.size == sounds
+  tab.click("Feed Miki")
+  wait(40s)
+  tab.click("Play")
+  wait(7700ms)
+  tab.type("Tempo", "140")
+  wait(500ms)
+  expect tab.is_visible("Stop") and warnings(tab).is_empty()
+  tab.type("Tempo", "100")
+  expect warnings(tab) == [
+    "The performance stopped. Miki lacks rest (has 94%, needs 106%). Shorten its part, or raise the tempo.",
+  ]
+  expect tab.is_visible("Play") and tab.value("Tempo") == "100" and beat(tab) == "18"
+  tab.click("Desk")
+  expect tab.value("Tempo") == "120"
+}
+
+test "so does one more bar, here or in another tab, and so does going back, but not a new name" {
+  tab = open_solo(80, 2, 23)
+  other = open_tab("/")
+  other.click("Stage")
+  tab.click("Play")
+  wait(7s)
+  tab.type("Name of the piece", "Marathon")
+  expect tab.is_visible("Stop")
+  match each(0..3) {
+    0 => tab.click("Miki, bar 24")
+    1 => other.click("Miki, bar 24")
+    else => tab.click("Rewind")
+  }
+
+  expect tab.is_visible("Play") and warnings(tab).size == 1
+  expect warnings(tab)[0].starts_with("The performance stopped. Miki lacks rest")
+  expect (steps.rows(tab)[0].ends_with("23 24")) == (beat(tab) == "11")
+}
+
+test "it stops when another tab leaves a singer too little to finish, and not for less" {
+  // The crossing leaves Miki 60% of its rest. The longer part takes 64, and the shorter one 56.
+  last_bar = each(24, 21)
+  tab = open_solo(120, 1, last_bar)
+  other = open_tab("/")
+  tab.click("Play")
+  tab.click("Desk")
+  for label in ["Nest (3)", "Cross two creatures", "Lay the egg"] { other.click(label) }
+  wait(600ms)
+  expect tab.is_visible("Stage ♪") == (last_bar == 21)
+  expect warnings(tab)
+    == if last_bar == 21 {
+      []
+    } else {
+      ["The performance stopped. Miki lacks rest (has 59%, needs 74%)."]
+    }
+}
+
+test "two tabs that perform at once count the noise once, and a release in one is heard in both" {
+  tab = open_solo(120, 1, 15)
+  other = open_tab("/")
+  other.click("Stage")
+  for it in [tab, other] { it.click("Play") }
+  wait(14_900ms)
+  expect meters(tab) == "91% 90%" and meters(other) == "91% 90%"
+  for label in ["Nest (3)", "Release Miki", "Release"] { other.click(label) }
+  expect steps.rows(tab).is_empty() and tab.is_disabled("Play") and other.is_visible("Stage")
+}
