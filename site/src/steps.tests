@@ -118,3 +118,8 @@ pub fn rows(tab: BrowserTab) -> List<Text> {
     ([name] + on + (if muted.is_empty() { [] } else { ["without"] }) + muted).join(" ")
   })
 }
+
+// Each row's eight levels.
+pub fn row_levels(tab: BrowserTab) -> List<Text> {
+  tab.texts(css(".level")).chunks(8).map(row => row.join(" "))
+}

@@ -1,6 +1,7 @@
-// Records a growth as a WAV file, with the same instruments that play it on the desk.
+// Records a growth or a piece as a WAV file, with the same instruments that play it on the page.
 import browser
 
+import ../rules/cast { Performer }
 import ../rules/growth { Life }
 import ./score { Note }
 import ./synth
@@ -10,20 +11,31 @@ const sample_rate = 32_000
 // The recording goes on for this many beats after the creature is adult.
 const encore_beats = 16
 
-// The browser works on every note that's scheduled, even before it sounds. So a long growth is
-// recorded in takes of this many beats, which are added together and then played into the room.
+// The browser works on every note that's scheduled, even before it sounds. So a long recording is
+// made in takes of this many beats, which are added together and then played into the room.
 const take_beats = 4
 
 fn samples_in(seconds: F64) -> Size { (seconds * F64(sample_rate)).to_int_clamped(0, 1 << 30) }
 
-pub fn record(life: Life, beat_seconds: F64) -> List<u8> {
+pub fn of_growth(life: Life) -> List<List<Note>> {
   beats = life.last_beat() + if life.song_start is none { 0 } else { encore_beats }
-  length = samples_in(F64(beats + 1) * beat_seconds + synth.echo_seconds)
+  List.filled_by(beats, at => score.notes_at(life, at + 1))
+}
+
+pub fn of_piece(performers: [Performer]) -> List<List<Note>> {
+  // It has every beat of the piece, with the notes that a performance plays.
+  claim result.size == cast.length(performers)
+  claim every at, notes in result { identical(notes, score.piece_notes(performers, at + 1)) }
+
+  List.filled_by(cast.length(performers), at => score.piece_notes(performers, at + 1))
+}
+
+// `beats` has each beat's notes.
+pub fn record(beats: [List<Note>], beat_seconds: F64) -> List<u8> {
+  length = samples_in(F64(beats.size + 1) * beat_seconds + synth.echo_seconds)
   var channels = List.filled(2, List.filled(length, F32(0.0)))
-  for first in 0..beats by take_beats {
-    notes =
-      List.filled_by(min(take_beats, beats - first), beat => score.notes_at(life, first + beat + 1))
-    sound = await record_take(notes, beat_seconds)
+  for first in 0..beats.size by take_beats {
+    sound = await record_take(beats[first..min(first + take_beats, beats.size)], beat_seconds)
     start = samples_in(F64(first) * beat_seconds)
     for channel, edit samples in channels {
       for index, sample in sound.get_channel_data(channel).list() {

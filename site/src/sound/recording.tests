@@ -1,12 +1,13 @@
 // These listen to downloads. test/listen.py checks that the desk sounds just like a download.
 import math { tau }
 import random
-import test_tabs { BrowserTab, becomes_true }
+import test_tabs { BrowserTab, becomes_true, wait }
 
+import ../rules/cast { given, jumble, miki }
 import ../rules/parts { Part }
 import ../rules/samples { holding, wired }
-import ../rules/wiring { Hands, Level }
-import ../steps { open_egg }
+import ../rules/wiring { Gene, Hands, Level }
+import ../steps { add_row, make_piece, open_egg, open_with_three_creatures }
 
 with test_tabs
 
@@ -131,5 +132,58 @@ test "a download has every beat of a whole tape, in order" {
     sound = excerpt(file, 0, start, start + 0.06)
     strengths = [329.6, 370.0, 440.0, 493.9].map(pitch => strength(sound, pitch))
     expect strengths.all(other => other <= strengths[rung]) and strengths[rung] > 0.01
+  }
+}
+
+fn leave_on(tab: BrowserTab, name: Str, voice: Part) {
+  for part in Part.all {
+    if part != voice { tab.click("{name}'s {part.label}") }
+  }
+}
+
+test "a piece downloads whole and under its name, for nothing, however hungry its singer is" {
+  set_time_limit(3m)
+  tab = open_with_three_creatures()
+  make_piece(tab, "Lullaby")
+  add_row(tab, "Zubo", [2, 3])
+  leave_on(tab, "Zubo", :lantern)
+  tab.type("Playhead", "20")
+  expect steps.row_levels(tab) == ["0 0 0 0 0 0 0 7"]
+  wait(20m)
+  expect steps.meters(tab) == "0% 100%"
+  saved = steps.saves(tab)
+  file = download(tab)
+  expect tab.downloads()[0].name == "Lullaby.wav" and steps.saves(tab) == saved
+  expect steps.meters(tab) == "0% 100%" and steps.beat(tab) == "20"
+
+  // The bell rings as it comes in, and then on the second and the sixth beat of each bar.
+  expect file[44..44 + samples_in(4.0) * 4].all(byte => byte == 0)
+  for beat in [9, 10, 14, 18, 22] {
+    start = F64(beat - 1) * 0.5 + voice(:lantern).delay
+    sound = excerpt(file, 0, start, start + 0.3)
+    others = Part.all.flat_map(part => voice(part).pitches).filter(pitch => pitch != 1174.7)
+    expect others.all(pitch => strength(sound, pitch) * 20.0 < strength(sound, 1174.7))
+  }
+}
+
+test "a piece's download has each row's notes on their beats, at the piece's own tempo" {
+  set_time_limit(3m)
+  tab = open_with_three_creatures()
+  make_piece(tab, "Duet")
+  tab.type("Tempo", "60")
+  add_row(tab, "Miki", [1, 3])
+  add_row(tab, "Jumble", [2])
+  for name in ["Miki", "Jumble"] { leave_on(tab, name, :belly) }
+  file = download(tab)
+  expect file.size == 44 + samples_in(25.0 + synth.echo_seconds) * 4
+  others: List<Gene> = [1, 2, 3, 4, 5, 6, 7]
+  performers = [given(miki(), [1, 3], without: others), given(jumble(), [2], without: others)]
+  for at in 0..24 {
+    sound = excerpt(file, 0, F64(at), F64(at) + 0.4)
+    loudest = [38, 40, 42, 43, 45, 47, 50].max_by(
+      pitch => (strength(sound, score.frequency(pitch)) * 1e6).to_int() else 0
+    )
+    heard = if loudness(sound) > 0.03 { loudest } else { none }
+    expect (at, heard) == (at, score.piece_notes(performers, at + 1).first()?.pitch)
   }
 }

@@ -110,6 +110,7 @@ task perform {
     // As on the desk, a beat is counted from when it was due, unless there's been a long stall.
     now = Clock.monotonic()
     start = max(due, now - beat_length(tempo) / 2)
+
     // allow(stops-itself): once the performance is over, there's no next beat to wait for.
     play_beat(tempo, now - start)
     due = start + beat_length(tempo)

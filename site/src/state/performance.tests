@@ -3,14 +3,11 @@ import test_tabs { BrowserTab, css, open_tab, wait }
 import ../rules/cast { given, jumble, miki }
 import ../sound/score { Note }
 import ../sound/speaker { Speaker }
-import ../steps { FakeSpeaker, add_row, bars, beat, make_piece, open_with_three_creatures }
+import ../steps {
+  FakeSpeaker, add_row, bars, beat, make_piece, open_with_three_creatures, row_levels,
+}
 
 with test_tabs, Speaker = FakeSpeaker {}
-
-// Each row's eight levels.
-fn row_levels(tab: BrowserTab) -> List<Text> {
-  tab.texts(css(".level")).chunks(8).map(row => row.join(" "))
-}
 
 fn open_duet() -> BrowserTab {
   tab = open_with_three_creatures()
@@ -136,7 +133,7 @@ test "an edit, a new tempo and a move of the playhead are heard from the next be
     == [0.5, 0.25, 0.25, 0.25, 0.25]
 }
 
-test "an edit that strands a performance ends it, and an empty piece can't be played" {
+test "an edit that strands a performance ends it, and an empty piece can't be played or saved" {
   tab = open_duet()
   tab.type("Playhead", "26")
   tab.click("Play")
@@ -145,7 +142,7 @@ test "an edit that strands a performance ends it, and an empty piece can't be pl
   tab.click("Jumble, bar 4")
   expect tab.is_enabled("Play") and beat(tab) == "1"
   for bar in [2, 3] { tab.click("Jumble, bar {bar}") }
-  expect tab.is_disabled("Play")
+  expect tab.is_disabled("Play") and tab.is_disabled("Download as sound")
 }
 
 test "Play hushes the desk and the choir, and a visit to another room doesn't stop it" {

@@ -7,20 +7,24 @@ import widgets/toasts
 import ../rules/breeding { Lineage }
 import ../rules/link
 import ../sound/recording
+import ../sound/score { Note }
 import ../state/clock
 import ../state/desk
 import ../state/home
 
-action download() {
-  skip if running
-
-  name = copy desk.egg.name
-  sound = await recording.record(copy desk.life, clock.beat_seconds) catch _ {
+pub fn save_sound(name: Text, beats: List<List<Note>>, beat_seconds: F64) {
+  sound = await recording.record(beats, beat_seconds) catch _ {
     toasts.show("This browser couldn't make the recording.", kind: :error)
     return
   }
 
   Files.download(File([Uint8Array(sound)], "{name}.wav", type: "audio/wav"))
+}
+
+action download() {
+  skip if running
+
+  await save_sound(copy desk.egg.name, recording.of_growth(desk.life), clock.beat_seconds)
 }
 
 action copy_link() {

@@ -18,6 +18,7 @@
 @media (max-width: 640px) {
   .transport { gap: 6px; padding: 8px; }
   .play { min-width: 88px; }
+  .download { margin-left: auto; }
   .counter { order: 1; margin: 0; }
   .tempo { flex: 1 1 55%; order: 2; }
   .tempo, .tempo label { gap: 6px; }

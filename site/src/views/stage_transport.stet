@@ -1,9 +1,20 @@
 // The buttons that run a piece.
 import icons { Icon }
 
-import ../rules/tempo { Tempo }
+import ../rules/tempo { Tempo, beat_seconds }
+import ../sound/recording
 import ../state/performance
 import ../state/pieces
+import ./sharing
+
+// It's of the piece as it is now, whatever is done while it's being recorded.
+action download(id: Text) {
+  skip if running for id
+
+  piece = copy pieces.chosen else return
+  beats = recording.of_piece(pieces.performers)
+  await sharing.save_sound(piece.name, beats, beat_seconds(piece.tempo))
+}
 
 pub view StageTransport(id: Text, tempo: Tempo) {
   live beat = performance.playhead.beat
@@ -60,5 +71,15 @@ pub view StageTransport(id: Text, tempo: Tempo) {
         on.change={pieces.set_tempo(id, value)}
       />
     </div>
+    <button
+      class="icon download"
+      aria-label="Download as sound"
+      data-tip="Download this piece as a WAV file"
+      aria-busy={download.running_for(id)}
+      disabled={performance.length == 0}
+      on.click={download(id)}
+    >
+      <Icon name={icons.download}/>
+    </button>
   </div>
 }
