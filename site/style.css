@@ -67,6 +67,12 @@ body {
 /* A toast goes over the egg, where it's not in the way of a hand. */
 .toasts { --toasts-inset: 60px auto auto 1rem; }
 
+/* On the stage, that would hide the pieces and Play. */
+.app:has(.stage) .toasts { --toasts-inset: auto 1rem 1rem auto; }
+
+/* The stage's buttons stay at the top of the window, so the focus is kept clear of them. */
+html:has(.theater) { scroll-padding-top: 100px; }
+
 /* The desk has a wooden cheek at each side. */
 .console {
   display: grid;
@@ -96,6 +102,8 @@ button:enabled:hover { filter: brightness(1.15); }
   .top { gap: 0 8px; padding: 6px 4px; }
   .top h1 { flex: 1; font-size: 16px; line-height: 1.1; }
   .tools { margin: 0; }
+  [role="tablist"] { gap: 10px; }
+  [role="tab"] { padding-inline: 0; font-size: 13px; }
   .console { border-inline-width: 4px; }
   .bench { padding: 0 6px; }
 }

@@ -17,6 +17,24 @@ test "the desk, the nest and the crossing fit a phone and a tablet" {
   expect not tab.overflows_horizontally(css("dialog"))
 }
 
+test "so does the stage, with a long name, and its bars stay still under the finger" {
+  set_time_limit(2m)
+  tab = steps.open_with_three_creatures()
+  tab.resize(each(360, 820, 1280), 800)
+  steps.make_piece(tab, "Lullaby".repeat(30))
+  steps.add_row(tab, "Miki", [1])
+  steps.add_row(tab, "Jumble", [1])
+  before = tab.bounding_box("Jumble, bar 1").y - tab.bounding_box(css(".top")).y
+  tab.type("Tempo", "50")
+  tab.click("Play")
+  expect tab.bounding_box("Jumble, bar 1").y - tab.bounding_box(css(".top")).y == before
+  tab.click("Miki, bar 32")
+  expect tab.is_visible("Shorten its part, or raise the tempo.")
+  expect tab.bounding_box("Jumble, bar 1").y - tab.bounding_box(css(".top")).y == before
+  expect not tab.overflows_horizontally(css("html"))
+  expect tab.bounding_boxes(css(".cell, .voice")).all(box => min(box.width, box.height) >= 24.0)
+}
+
 test "the faders stay under the finger as the page's words change" {
   tab = open_tab("/")
   tab.resize(each(360, 1280), 800)
@@ -82,5 +100,14 @@ test "nothing that's pressed at random breaks the page" {
   tab.click("Jumble's egg")
   keep(tab)
   tab.click(each("Desk", "Cross two creatures"))
+  tab.run_random_steps(60)
+}
+
+test "nor on the stage, during a performance" {
+  set_time_limit(3m)
+  tab = steps.open_with_three_creatures()
+  steps.make_piece(tab, "Lullaby")
+  steps.add_row(tab, "Miki", [1, 2, 9])
+  tab.click("Play")
   tab.run_random_steps(60)
 }

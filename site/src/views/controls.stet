@@ -5,9 +5,10 @@ import widgets/shortcuts { Command }
 import ../rules/wiring { Gene }
 import ../state/clock
 import ../state/desk
+import ../state/performance
 import ../state/place
 
-type Shortcut = play | step | rewind | erase | mute | help
+type Shortcut = play | step | rewind | erase | perform | first_beat | mute | help
 
 const anywhere: List<Command<Shortcut>> = [
   Command { id: :mute, label: "Mute", keys: "m" },
@@ -21,7 +22,13 @@ const desk_only: List<Command<Shortcut>> = [
   Command { id: :erase, label: "Erase touches", keys: "e" },
 ]
 
+const stage_only: List<Command<Shortcut>> = [
+  Command { id: :perform, label: "Play or stop the piece", keys: "p" },
+  Command { id: :first_beat, label: "Rewind the piece", keys: "r" },
+]
+
 const at_the_desk = desk_only + anywhere
+const on_the_stage = stage_only + anywhere
 
 var listener = shortcuts.Listener()
 pub var shows_help = false
@@ -44,7 +51,12 @@ pub fn key_down(key: KeyEvent) {
     return
   }
 
-  commands = if is_at_desk { at_the_desk } else { anywhere }
+  commands = match place.current {
+    :desk => at_the_desk
+    :nest => anywhere
+    :stage => on_the_stage
+  }
+
   shortcut = @listener.press(key, commands) else return
   if key.repeat and shortcut != :step { return }
   match shortcut {
@@ -52,6 +64,8 @@ pub fn key_down(key: KeyEvent) {
     :step => clock.step()
     :rewind => desk.seek(0)
     :erase => desk.erase_touches()
+    :perform => performance.toggle_playing()
+    :first_beat => performance.seek(1)
     :mute => clock.toggle_mute()
     :help => open_help()
   }
@@ -84,6 +98,18 @@ pub view Help() {
         <b>"Cross. "</b>
         "Two fed and rested adults can lay an egg. It inherits their cables, and none of your touches."
       </li>
+      <li>
+        <b>"Compose. "</b>
+        "On the Stage, make a piece and give up to six creatures a row each. Switch bars and voices "
+        "on and off, or drag across the bars. A creature starts its song afresh with each run of "
+        "bars. Pieces are saved as you go, and download as sound for free."
+      </li>
+      <li>
+        <b>"Perform. "</b>
+        "Play starts from the playhead, if every singer has the food and rest that its row needs. "
+        "That's enough to leave it 10% of each after its last bar. You can edit as it plays, but it "
+        "stops if that leaves anyone short. A shorter part or a faster tempo needs less."
+      </li>
     </ol>
     <h3 class="caps">"Keys"</h3>
     <p>
@@ -91,6 +117,12 @@ pub view Help() {
       <kbd>"↑"</kbd> " and " <kbd>"↓"</kbd> " move the one that has the focus."
     </p>
     <shortcuts.Sheet commands={at_the_desk}/>
+    <h3 class="caps">"Keys on the Stage"</h3>
+    <p>
+      <kbd>"←"</kbd> " and " <kbd>"→"</kbd> " go along a row's bars, and " <kbd>"Space"</kbd>
+      " switches one. Hold " <kbd>"Shift"</kbd> " as you go, to make the next bars like it."
+    </p>
+    <shortcuts.Sheet commands={stage_only}/>
     <footer><button class="primary" on.click={@shows_help = false}>"Close"</button></footer>
   </dialog.Dialog>
 }

@@ -75,3 +75,32 @@ test "only stepping happens again while its key is held" {
   tab.key_repeat(command.keys)
   expect (tab.screen() != pressed) == (command.id == :step)
 }
+
+test "on the stage, the keys run the piece and leave the desk alone" {
+  tab = steps.open_with_three_creatures()
+  steps.make_piece(tab, "Lullaby")
+  tab.press("p")
+  steps.add_row(tab, "Miki", [1])
+  expect tab.is_visible("Play")
+  tab.key_down("p")
+  tab.key_repeat("p")
+  tab.key_up("p")
+  wait(1200ms)
+  for key in ["s", "e", "1", "p"] { tab.press(key) }
+  expect beat(tab) == "4" and tab.is_visible("Play")
+  tab.press("r")
+  expect beat(tab) == "1"
+  tab.press("?")
+  expect tab.has_text(css("dialog"), "Play or stop the piece")
+  tab.click("Close")
+  tab.click("Desk")
+  expect beat(tab) == "30"
+}
+
+test "a singer can be picked by typing its name, which runs no shortcut" {
+  tab = steps.open_with_three_creatures()
+  steps.make_piece(tab, "Lullaby")
+  tab.press_in("Add a singer", "enter")
+  for key in ["end", "m", "enter"] { tab.press(key) }
+  expect steps.rows(tab) == ["Miki"] and Speaker.set_volume.calls.is_empty()
+}

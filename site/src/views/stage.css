@@ -1,4 +1,7 @@
 .stage, .parts { outline: none; }
+
+/* This leaves room to scroll the last row clear of a toast. */
+.stage { padding-bottom: 90px; }
 .empty { margin-top: 18vh; }
 
 .playbill { display: flex; flex-wrap: wrap; align-items: center; gap: 6px; margin-bottom: 10px; }

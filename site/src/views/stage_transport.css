@@ -1,9 +1,14 @@
+/* Stop stays within reach, however far down the rows go. */
 .transport {
+  position: sticky;
+  top: 0;
+  z-index: 2;
   display: flex;
   flex-wrap: wrap;
   align-items: center;
   gap: 8px;
   padding: 8px 14px;
+  background: #2e2938f2;
 }
 .play { min-width: 100px; }
 
