@@ -106,7 +106,9 @@ pub fn add_row(tab: BrowserTab, name: Str, bars: [Int]) {
   for bar in bars { tab.click("{name}, bar {bar}") }
 }
 
-pub fn bars(first: Int, last: Int) -> List<Int> { List.filled_by(last - first + 1, at => first + at) }
+pub fn bars(first: Int, last: Int) -> List<Int> {
+  List.filled_by(last - first + 1, at => first + at)
+}
 
 // Each row's creature, and its bars and voices, as in "Miki 1 2 4 without Feet".
 pub fn rows(tab: BrowserTab) -> List<Text> {

@@ -31,16 +31,14 @@ fn activity_on(row: Row, beat: Beat) -> Activity {
   if row.sings_on(beat) { :singing } else { :listening }
 }
 
-// What the beats from `from` to the end of the row's last bar cost its creature.
-fn cost(row: Row, tempo: Tempo, from: Next) -> Need {
-  // A minute of singing takes a fifth of its food and two fifths of its rest, and a minute of
-  // listening takes a twentieth and a fifth. The cost is that, rounded up.
+// What the beats from `from` to the end of the row's last bar would cost if each lasted a minute.
+fn drain(row: Row, from: Next) -> Need {
+  // A minute of singing takes a fifth of a creature's food and two fifths of its rest, and a minute
+  // of listening takes a twentieth and a fifth.
   spec sung = beats_to_sing(row, from)
   spec heard = max(row.last_beat() - from + 1, 0) - sung
-  claim (result.food - 1) * tempo < sung * (full / 5) + heard * (full / 20) <= result.food * tempo
-  claim (result.rest - 1) * tempo
-    < sung * (full * 2 / 5) + heard * (full / 5)
-    <= result.rest * tempo
+  claim result.food == sung * (full / 5) + heard * (full / 20)
+  claim result.rest == sung * (full * 2 / 5) + heard * (full / 5)
 
   var food = 0, rest = 0
   for beat in reverse from..=row.last_beat() {
@@ -48,7 +46,16 @@ fn cost(row: Row, tempo: Tempo, from: Next) -> Need {
     rest -= activity_on(row, beat).rest_rate
   }
 
-  Need { food: (food * 60_000).ceil_div(tempo), rest: (rest * 60_000).ceil_div(tempo) }
+  Need { food: food * 60_000, rest: rest * 60_000 }
+}
+
+// What those beats cost at a tempo, rounded up.
+fn cost(row: Row, tempo: Tempo, from: Next) -> Need {
+  claim (result.food - 1) * tempo < drain(row, from).food <= result.food * tempo
+  claim (result.rest - 1) * tempo < drain(row, from).rest <= result.rest * tempo
+
+  whole = drain(row, from)
+  Need { food: whole.food.ceil_div(tempo), rest: whole.rest.ceil_div(tempo) }
 }
 
 // The food and rest that would leave a row's creature 10% of each after its last bar.
@@ -95,7 +102,11 @@ pub fn shortages(
 fn shortage(row: Row, creature: Creature, tempo: Tempo, from: Next) -> Shortage? {
   claim (result is none) == of(row, tempo, from).is_met_by(creature.care)
   claim if result is some(it) {
-    it.name == creature.name and it.has == creature.care and it.need == of(row, tempo, from)
+    spent = cost(row, tempo, from)
+    it.would_run_out == (it.has.food <= spent.food or it.has.rest <= spent.rest)
+      and it.name == creature.name
+      and it.has == creature.care
+      and it.need == of(row, tempo, from)
   }
 
   (has, need) = (creature.care, of(row, tempo, from))
@@ -103,6 +114,82 @@ fn shortage(row: Row, creature: Creature, tempo: Tempo, from: Next) -> Shortage?
   spent = cost(row, tempo, from)
   would_run_out = has.food <= spent.food or has.rest <= spent.rest
   Shortage { name: creature.name, has, need, would_run_out }
+}
+
+// A creature's meters once the beats from `from` to `last` have been performed, each of them
+// counted as this many milliseconds.
+spec fn after_beats(has: Care, row: Row, from: Int, last: Int, milliseconds: Size) -> Care {
+  if from < 1 or last < from or last > row.last_beat() { return has }
+  after_beats(has, row, from, last - 1, milliseconds).after(activity_on(row, last), milliseconds)
+}
+
+// A performance that starts, and is left alone, never runs a singer out. After each beat up to the
+// end of its last bar, the singer has 10% of both meters, and all that the rest of its part needs.
+pub proof fn nobody_runs_out(
+  has: Care,
+  row: Row,
+  tempo: Tempo,
+  from: Beat,
+  last: Beat,
+  milliseconds: Size,
+) {
+  require of(row, tempo, from).is_met_by(has) and from <= last <= row.last_beat()
+  require milliseconds * tempo <= 60_000
+
+  spec left = after_beats(has, row, from, last, milliseconds)
+  claim left.food * 10 >= full and left.rest * 10 >= full
+  claim of(row, tempo, last + 1).is_met_by(left)
+
+  if last > from {
+    nobody_runs_out(has, row, tempo, from, last - 1, milliseconds)
+  }
+
+  a_beat_is_paid_for(row, tempo, last, milliseconds)
+}
+
+// No beat takes more from a meter than it takes off the cost of the part.
+proof fn a_beat_is_paid_for(row: Row, tempo: Tempo, beat: Beat, milliseconds: Size) {
+  require beat <= row.last_beat() and milliseconds * tempo <= 60_000
+
+  spec before = cost(row, tempo, beat)
+  spec after = cost(row, tempo, beat + 1)
+  spec activity = activity_on(row, beat)
+  claim 0 <= after.food <= before.food + activity.food_rate * milliseconds
+  claim 0 <= after.rest <= before.rest + activity.rest_rate * milliseconds
+
+  prove drain(row, beat + 1).food == drain(row, beat).food + activity.food_rate * 60_000
+  prove drain(row, beat + 1).rest == drain(row, beat).rest + activity.rest_rate * 60_000
+  rounds_safely(
+    before.food,
+    after.food,
+    drain(row, beat).food,
+    -activity.food_rate,
+    tempo,
+    milliseconds,
+  )
+  rounds_safely(
+    before.rest,
+    after.rest,
+    drain(row, beat).rest,
+    -activity.rest_rate,
+    tempo,
+    milliseconds,
+  )
+}
+
+proof fn rounds_safely(
+  before: Int,
+  after: Int,
+  whole: Int,
+  rate: Int,
+  tempo: Tempo,
+  milliseconds: Size,
+) {
+  require rate >= 0 and milliseconds * tempo <= 60_000 and whole <= before * tempo
+  require (after - 1) * tempo < whole - rate * 60_000
+  claim after <= before - rate * milliseconds
+
+  prove (after - 1) * tempo < (before - rate * milliseconds) * tempo
 }
 
 pub const advice = "Shorten its part, or raise the tempo."

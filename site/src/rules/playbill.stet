@@ -24,7 +24,10 @@ pub fn Playbill.is_full(self) -> Bool { @pieces.size == max_pieces }
 pub fn Playbill.add(edit self, id: Text) -> Bool {
   claim result == (old @pieces.size < 12 and not (old @pieces).has(id))
   claim @pieces.size == old @pieces.size + if result { 1 } else { 0 }
-  claim if result { @pieces.get(id) is some(made) and made.tempo == 120 and made.rows.is_empty() }
+  claim if result {
+    @pieces.get(id) is some(made) and made.tempo == 120 and made.rows.is_empty()
+  }
+
   claim every other, piece in old @pieces { @pieces.get(other) == piece }
 
   if @is_full() or @pieces.has(id) { return false }

@@ -3,6 +3,11 @@
 // This is in beats a minute.
 pub type Tempo = Int where 50 <= it <= 240
 
-pub fn beat_length(tempo: Tempo) -> Duration { 1m / tempo }
+pub fn beat_length(tempo: Tempo) -> Duration {
+  // Noise is counted in whole milliseconds, and never for more than the beat lasts.
+  claim result.ms() * tempo <= 60_000 < (result.ms() + 1) * tempo
+
+  1m / tempo
+}
 
 pub fn beat_seconds(tempo: Tempo) -> F64 { 60.0 / F64(tempo) }

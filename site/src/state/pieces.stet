@@ -19,14 +19,20 @@ pub live is_unreadable = @saved.is_unreadable
 pub live all = @saved.value.pieces
 pub live is_full = @saved.value.is_full()
 
-// Each tab has its own choice. Until it makes one, or once that's deleted, it shows the first piece.
+// Each tab has its own choice. Until it makes one, or once that's deleted, it shows the first
+// piece.
 var choice: Text? = none
 
-pub live chosen_id: Text? = if @choice is some(id) and @all.has(id) { id } else { @all.keys().first() }
+pub live chosen_id: Text? = if @choice is some(id) and @all.has(id) {
+  id
+} else {
+  @all.keys().first()
+}
+
 pub live chosen: Piece? = if @chosen_id is some(id) { @all.get(id) } else { none }
 
-// Rows whose creatures are missing are hidden and not removed, since after a crash the nest may only
-// be late in coming back.
+// Rows whose creatures are missing are hidden and not removed, since after a crash the nest may
+// only be late in coming back.
 pub live performers = cast.of(@chosen?.rows else [], home.kept)
 
 pub fn choose(id: Text) { @choice = id }

@@ -7,11 +7,7 @@ pub view Ruler() {
 
   <div class="ruler">
     <p>
-      if performance.length == 0 {
-        "No bar is on yet"
-      } else {
-        "{performance.length} beats"
-      }
+      if performance.length == 0 { "No bar is on yet" } else { "{performance.length} beats" }
     </p>
     <div class="track">
       <input

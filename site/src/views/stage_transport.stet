@@ -62,7 +62,13 @@ pub view StageTransport(id: Text, tempo: Tempo) {
     <div class="tempo">
       <label>
         "Tempo"
-        <input type="range" min="50" max="240" value={tempo} on.input={pieces.set_tempo(id, value)}/>
+        <input
+          type="range"
+          min="50"
+          max="240"
+          value={tempo}
+          on.input={pieces.set_tempo(id, value)}
+        />
       </label>
       <input
         inputmode="numeric"
