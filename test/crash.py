@@ -1,5 +1,5 @@
 #!/usr/bin/env python3
-"""Kills the browser soon after a creature is kept, and tries each kind of next visit."""
+"""Kills the browser soon after a creature is kept and given rows, and tries each kind of next visit."""
 import base64
 import collections
 import contextlib
@@ -35,7 +35,7 @@ HOLD_RECOVERY = """{
 }"""
 
 # What the page showed before the crash, and a link to the newest egg, which the crash takes.
-Before = collections.namedtuple("Before", "belongings tray link")
+Before = collections.namedtuple("Before", "belongings tray link pieces")
 
 
 def belongings(tab):
@@ -43,39 +43,56 @@ def belongings(tab):
       .map(it => it.textContent)""")
 
 
-def texts(tab, selector):
-    return tab.run(f"[...document.querySelectorAll('{selector}')].map(it => it.textContent)")
-
-
 def tray(tab):
-    return texts(tab, ".tray button")
+    return tab.texts(".tray button")
 
 
 def raise_wild_egg(tab):
     tab.click("Find a wild egg")
     until("a new egg", lambda: tab.beat() == 0)
-    tab.run("""{
-      const playhead = document.querySelector("[aria-label=Playhead]");
-      playhead.value = playhead.max;
-      playhead.dispatchEvent(new Event("input", { bubbles: true }));
-    }""")
-    until("it to hatch", lambda: tab.run("!!document.querySelector('.hatched')"))
-    tab.click("Keep in the nest")
-    until("the nest", lambda: tab.run("!!document.querySelector('.perch')"))
+    tab.keep()
     tab.click("Desk")
     until("the desk", lambda: tab.run("!!document.querySelector('.songs button')"))
+
+
+def pieces(tab):
+    """Each piece's name and tempo, and the bars and voices that are on."""
+    tab.click("Stage")
+    until("both pieces", lambda: tab.texts(".ticket") == ["Lullaby", "March"])
+    found = []
+    for name in tab.texts(".ticket"):
+        tab.click(name)
+        until(name, lambda: tab.texts(".ticket[aria-pressed=true]") == [name])
+        found.append(tab.run("""[...document.querySelectorAll(".theater :is(input, [aria-pressed=true])")]
+          .map(it => it.ariaLabel + it.value)"""))
+    return found
+
+
+def compose(tab):
+    tab.click("Nest (2)")
+    until("the nest", lambda: tab.texts(".perch"))
+    first, second = tab.texts(".perch h2")
+    tab.make_piece("Lullaby", 60, {first: [1, 2, 4], second: [2, 3]})
+    tab.click(f"{first}'s Feet")
+    tab.make_piece("March", 200, {second: [32], first: [5]})
+    made = pieces(tab)
+    assert f"{second}, bar 32" in made[1] and f"{first}'s Feet" not in made[0]
+    tab.click("Desk")
+    return made
 
 
 def crash(site, folder):
     """Leaves a crashed browser's profile in the folder, and returns what it showed last."""
     with contextlib.closing(Chromium(folder)) as browser:
         tab = Tab(browser, site, CATCH_COPY)
-        for _ in range(2):
-            raise_wild_egg(tab)
-            time.sleep(SETTLING_SECONDS)
+        raise_wild_egg(tab)
+        time.sleep(SETTLING_SECONDS)
+        raise_wild_egg(tab)
+        made = compose(tab)
+        time.sleep(SETTLING_SECONDS)
         tab.click("Copy a link")
         until("a link", lambda: tab.run("window.copied"))
-        before = Before(belongings(tab), tray(tab), tab.run("window.copied"))
+        before = Before(belongings(tab), tray(tab), tab.run("window.copied"), made)
         assert "Nest (2)" in before.belongings
         browser.crash()
     return before
@@ -92,6 +109,7 @@ def everything_comes_back(browser, site, before):
     wait_for_nest(tab)
     tab.run("document.querySelector('.tray button').click()")
     until(f"{before.belongings} after a crash", lambda: belongings(tab) == before.belongings)
+    assert pieces(tab) == before.pieces
 
 
 def a_links_egg_joins_the_tray(browser, site, before):
@@ -99,14 +117,14 @@ def a_links_egg_joins_the_tray(browser, site, before):
     wait_for_nest(tab)
     until("the link's egg on the tray", lambda: tray(tab)[1:] == before.tray)
     eggs = tray(tab)
-    assert eggs[0].startswith("Bora") and texts(tab, ".incubator h2") == eggs[:1]
-    assert texts(tab, ".outlook") == ["Heading for Marble Round 2, a phrase of 13 beats"]
+    assert eggs[0].startswith("Bora") and tab.texts(".incubator h2") == eggs[:1]
+    assert tab.texts(".outlook") == ["Heading for Marble Round 2, a phrase of 13 beats"]
 
     tab.click("Erase touches")  # Or the browser would ask before reloading.
     tab.reload()
-    assert tray(tab) == eggs and texts(tab, ".incubator h2") == eggs[:1]
+    assert tray(tab) == eggs and tab.texts(".incubator h2") == eggs[:1]
     tab.click("Discard this egg")
-    until("the question", lambda: texts(tab, "dialog"))
+    until("the question", lambda: tab.texts("dialog"))
     tab.click("Discard")
     until("the egg to go", lambda: tray(tab) == before.tray)
     tab.reload()
@@ -117,7 +135,7 @@ def a_links_egg_joins_the_tray(browser, site, before):
 def a_slow_recovery_loses_nothing(browser, site, before, is_new_egg, meanwhile):
     link = site + BORA if is_new_egg else before.link
     tab = Tab(browser, link, HOLD_RECOVERY)
-    until("the link's egg on the desk", lambda: texts(tab, ".lineage") == ["A gift from a link"])
+    until("the link's egg on the desk", lambda: tab.texts(".lineage") == ["A gift from a link"])
     time.sleep(0.3)
     assert "Nest (2)" not in belongings(tab), "the crash took nothing, or that came back too soon"
     if meanwhile == "another egg":
@@ -136,11 +154,11 @@ def a_slow_recovery_loses_nothing(browser, site, before, is_new_egg, meanwhile):
         on_desk = ["Miki", "Found in the wild"]
     else:
         on_desk = [tray(tab)[0], "A gift from a link" if is_new_egg else "Found in the wild"]
-    until(f"{on_desk} on the desk", lambda: texts(tab, ".incubator h2, .lineage") == on_desk)
+    until(f"{on_desk} on the desk", lambda: tab.texts(".incubator h2, .lineage") == on_desk)
 
     for egg in before.tray[:2]:
         tab.click(f"{egg}'s egg")
-        until(f"{egg}'s song", lambda: len(texts(tab, ".songs button")) == 1)
+        until(f"{egg}'s song", lambda: len(tab.texts(".songs button")) == 1)
 
 
 def links_that_open_together_lose_nothing(browser, site, before):

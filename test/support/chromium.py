@@ -10,8 +10,8 @@ import threading
 import time
 
 
-def until(what, condition):
-    deadline = time.monotonic() + 30
+def until(what, condition, seconds=30):
+    deadline = time.monotonic() + seconds
     while not condition():
         assert time.monotonic() < deadline, f"expected {what}"
         time.sleep(0.05)
@@ -103,6 +103,39 @@ class Tab:
     def click(self, label):
         self.run(f"""[...document.querySelectorAll("button")]
           .find(it => (it.ariaLabel ?? it.textContent.trim()) == "{label}").click()""", True)
+
+    def type(self, selector, text):
+        self.run(f"""{{
+          const field = document.querySelector({json.dumps(selector)});
+          field.value = {json.dumps(text)};
+          field.dispatchEvent(new Event("input", {{ bubbles: true }}));
+        }}""")
+
+    def texts(self, selector):
+        return self.run(f"[...document.querySelectorAll('{selector}')].map(it => it.textContent)")
+
+    def keep(self):
+        """Skips to the end of the growth that's on the desk, and keeps the creature."""
+        self.type("[aria-label=Playhead]", "400")
+        until("it to hatch", lambda: self.texts(".hatched"))
+        self.click("Keep in the nest")
+        until("the nest", lambda: self.texts(".perch"))
+
+    def make_piece(self, name, tempo, parts):
+        """`parts` has each singer's bars."""
+        self.click("Stage")
+        until("the stage", lambda: self.texts(".stage"))
+        self.click("New piece")
+        until("a new piece", lambda: self.texts(".ticket[aria-pressed=true]") == ["Untitled"])
+        self.type(".name input", name)
+        self.type(".tempo input", str(tempo))
+        for singer, bars in parts.items():
+            self.click("Add a singer")
+            until("the singers", lambda: self.texts("[role=menuitem]"))
+            self.click(singer)
+            until(f"{singer}'s row", lambda: singer in self.texts(".part h3"))
+            for bar in bars:
+                self.click(f"{singer}, bar {bar}")
 
     def beat(self):
         return int(self.run("document.querySelector('.counter b').textContent"))

@@ -1,0 +1,103 @@
+#!/usr/bin/env python3
+"""Performs on the built page with late timers and then a long stall, and downloads the largest
+piece. A page test's timers are never late."""
+import contextlib
+import os
+import tempfile
+import time
+import wave
+
+from support.chromium import Chromium, Tab, serve_site, until
+
+# The page's clock is moved by hand, so a busy machine can't change a meter. `pass` lets time go by,
+# with the timers of every other half second 100 ms late. `stall` runs none until it's over.
+CLOCK = """{
+  const [setTimer, clearTimer, opened] = [setTimeout, clearTimeout, Date.now()];
+  let time = 0, count = 0, timers = [];
+  Date.now = () => opened + time;
+  performance.now = () => time;
+  window.setTimeout = (run, wait, ...rest) => {
+    if (!(wait > 50)) return setTimer(run, wait, ...rest);
+    const due = time + wait;
+    timers.push({ id: --count, run, at: due + Math.floor(due / 500) % 2 * 100 });
+    return count;
+  };
+  window.clearTimeout = id => { timers = timers.filter(it => it.id != id); clearTimer(id); };
+  window.pass = async length => {
+    const end = time + length;
+    while (timers.sort((one, other) => one.at - other.at)[0]?.at <= end) {
+      const timer = timers.shift();
+      time = Math.max(time, timer.at);
+      timer.run();
+      await new Promise(resolve => setTimer(resolve));
+    }
+    time = end;
+  };
+  window.stall = length => { time += length; return pass(0); };
+}"""
+
+
+def meters(tab):
+    return [int(text.rstrip("%")) for text in tab.texts(".figure")]
+
+
+def keep_six(tab):
+    """Returns their names, once they're fed and rested."""
+    for _ in range(6):
+        tab.click("Desk")
+        until("the desk", lambda: tab.texts(".tray"))
+        tab.click("Find a wild egg")
+        until("a new egg", lambda: tab.beat() == 0)
+        tab.keep()
+
+    tab.run("stall(40_000)")
+    for _ in range(2):
+        tab.click("Feed all")
+    until("everyone to be rested", lambda: min(meters(tab)) > 90)
+    return tab.texts(".perch h2")
+
+
+def a_late_beat_is_no_rest(tab, singer):
+    # These 32 beats take 10.7 points of rest. Taking the waits for quiet would save 3.7.
+    tab.make_piece("Late", 120, {singer: range(1, 6)})
+    tab.click("Play")
+    tab.run("pass(15_800)")
+    assert (tab.beat(), meters(tab)[1]) == (32, 89), f"{meters(tab)} on beat {tab.beat()}"
+    tab.click("Stop")
+
+
+def a_stall_stops_a_singer_that_it_has_starved(tab, singer):
+    tab.make_piece("Stalled", 120, {singer: range(1, 33)})
+    tab.run("pass(10_000)")
+    tab.click("Play")
+    tab.run("pass(1000)")
+    tab.run("stall(12 * 60_000)")
+    until("it to stop", lambda: "stopped" in "".join(tab.texts(".toast")))
+    assert f"{singer} lacks food" in tab.texts(".toast")[0] and meters(tab)[0] > 30
+
+
+def the_largest_piece_downloads(tab, singers, folder):
+    tab.browser.call("Browser.setDownloadBehavior", behavior="allow", downloadPath=folder)
+    tab.make_piece("Largest", 50, {singer: range(1, 33) for singer in singers})
+    began = time.monotonic()
+    tab.click("Download as sound")
+    until("a download", lambda: os.path.exists(f"{folder}/Largest.wav"), seconds=300)
+    print(f"The largest piece took {time.monotonic() - began:.0f} s to record.")
+    with wave.open(f"{folder}/Largest.wav") as file:
+        assert round(file.getnframes() / file.getframerate(), 1) == 310.4
+        file.setpos(306 * file.getframerate())
+        assert any(file.readframes(file.getframerate())), "expected to hear its last beat"
+
+
+def main():
+    site = serve_site()
+    with tempfile.TemporaryDirectory(ignore_cleanup_errors=True) as folder:
+        with contextlib.closing(Chromium(folder)) as browser:
+            tab = Tab(browser, site, CLOCK)
+            singers = keep_six(tab)
+            a_late_beat_is_no_rest(tab, singers[0])
+            a_stall_stops_a_singer_that_it_has_starved(tab, singers[1])
+            the_largest_piece_downloads(tab, singers, folder)
+
+
+main()
