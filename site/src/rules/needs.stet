@@ -157,8 +157,6 @@ proof fn a_beat_is_paid_for(row: Row, tempo: Tempo, beat: Beat, milliseconds: Si
   claim 0 <= after.food <= before.food + activity.food_rate * milliseconds
   claim 0 <= after.rest <= before.rest + activity.rest_rate * milliseconds
 
-  prove drain(row, beat + 1).food == drain(row, beat).food + activity.food_rate * 60_000
-  prove drain(row, beat + 1).rest == drain(row, beat).rest + activity.rest_rate * 60_000
   rounds_safely(
     before.food,
     after.food,
@@ -189,6 +187,7 @@ proof fn rounds_safely(
   require (after - 1) * tempo < whole - rate * 60_000
   claim after <= before - rate * milliseconds
 
+  // Both sides are whole numbers, so dividing this by the tempo gives the claim.
   prove (after - 1) * tempo < (before - rate * milliseconds) * tempo
 }
 
