@@ -13,11 +13,11 @@ the faders up and down until the mix settles into a chord or a phrase, and then 
 5. **Compose.** On the Stage, make a piece and add a row for each singer. Switch its bars and voices
    on and off, or drag across the bars. Then have it performed, or download it.
 
-A growth can be sent as a link or downloaded as a WAV file. The eggs, the nest and the songs found
-are saved in the browser. A growth that's half done isn't, so the page asks before it's left with
-unsaved touches, and offers Undo for ten seconds when they're erased or another growth takes the
-desk. A phone may close the tab without asking, so copy a link to keep one. A hold after a rewind
-records over the touches that came later, with no Undo. Press `?` for help.
+A growth can be sent as a link or downloaded as a WAV file. The eggs, the nest, the songs found and
+the pieces are saved in the browser. A growth that's half done isn't, so the page asks before it's
+left with unsaved touches, and offers Undo for ten seconds when they're erased or another growth
+takes the desk. A phone may close the tab without asking, so copy a link to keep one. A hold after a
+rewind records over the touches that came later, with no Undo. Press `?` for help.
 
     stet run --watch       # serves it at http://127.0.0.1:8080
     stet prove             # proves the claims
@@ -29,6 +29,15 @@ It's written in Stet, whose pages are experimental. It has been tried only in Ch
 
 The voices' balance has been measured, but nobody has listened to it. Weighted as the ear hears them
 (A-weighting), at level 4 the bass is 1 dB above the strings, and all eight are within 10 dB.
+
+## Questions for the owner
+
+- **Does a row that's waiting for its bar count in the blend?** Here it doesn't, as a creature that
+  isn't singing doesn't in a choir. So a solo bar is as loud in a piece of six rows as in one of one.
+- **When has another tab worn a singer out?** Here it's once the singer hasn't enough left to finish
+  its part, which is before a meter reaches 0. One that would only end below 10% sings on.
+- **Should moving the playhead stop a performance?** Here it jumps, unless that leaves anyone short.
+- **May a creature run out after its last bar?** Here it may, as it's only listening by then.
 
 ## The rules
 
@@ -94,7 +103,8 @@ doesn't. An empty piece can't be played or downloaded. A download is the whole p
 
 **Needs.** A creature is singing in its own bars, and hears the rest of a performance as noise, even
 when muted. A row needs the food and rest that would leave it 10% of each after its last bar, counting
-from the playhead, and nothing once that bar is over. Needs are shown rounded up. Play is refused if
+from the playhead, and nothing once that bar is over. A beat is paid for as it starts, so while one
+sounds, needs count from the next. Needs are shown rounded up. Play is refused if
 anyone has less than it needs, and says who lacks what.
 
 An edit during a performance is heard from the next beat, and so is a move of the playhead. If either
@@ -104,13 +114,18 @@ long stall, as when a laptop sleeps.
 
 **Keeping.** Pieces are saved as the nest is, but apart from it. Releasing a creature removes its rows.
 A row knows its creature by its id, its wiring and the moment that it was kept. So one that's grown
-again gets none of the old rows, even in a nest that has started anew.
+again gets none of the old rows, even in a nest that has started anew. A version of the page from
+before the Stage drops that moment when it saves the nest, and so hides the rows of creatures that
+were kept since. Which piece is chosen, and its playhead, aren't saved.
+
+**Keys.** P plays and stops, and R rewinds. The arrows, Home and End go along a row's bars, Space
+switches one, and Shift makes those that are passed like the one before.
 
 ## What's proved
 
 The proofs are about the rules and the score. They stop where a view draws a value, where the page
-passes a rule its arguments, and where a note is handed to the speaker. The last one below is the
-exception, and rests on Stet's experimental model of a page.
+passes a rule its arguments, and where a note is handed to the speaker. The questions before a release,
+a discard and a deletion are the exception, and rest on Stet's experimental model of a page.
 
 **Growth**
 - Each beat's levels follow from the last beat's, the wiring and the touches, by the rule above. So
@@ -159,6 +174,25 @@ exception, and rests on Stet's experimental model of a page.
 - The page releases a creature or discards an egg only after a yes in a dialog. That the dialog names
   the right one is only tested.
 
+**The Stage**
+- There are at most 12 pieces, and a new one is refused only then, or if its random id is taken. A
+  piece has at most six rows, each for a different creature, and a row always has a voice on.
+- No edit of a row changes its creature, or another row. A row is sung only by a creature with its
+  id, its wiring and its moment of keeping, in that creature's own song. That a new nest's creatures
+  are kept at other moments rests on the clock, and is only tested.
+- A row's levels on each beat are those of the rule above, and a piece ends with its last bar that's
+  on. Each of a row's notes has the pitch of its level there, and a voice that's off gives none. The
+  rhythms and the blend are only tested.
+- A beat's notes are worked out from the rows and the beat alone, and a download is made from those
+  notes, for every beat. The playhead skips and repeats none, and Stop leaves it on the next, or on
+  beat 1 after the last. That a performance plays the notes of the playhead's beat is only tested.
+- A row's need is just what the rest of its part costs at the rates above, and 10% more. A creature
+  is found to be short exactly when it has less. One that starts with its need has at least 10% of
+  both meters after every beat of its part, if each is counted once and no time passes between them.
+  That the page refuses Play, counts the beats so, and stops when it should, is only tested.
+- Taking a creature out of the pieces removes all its rows, and changes nothing else in them. That a
+  release does so is only tested. The page deletes a piece only after a yes in a dialog.
+
 ## What's checked at run time
 
 A saved nest is checked as it's read. It's refused if it has no egg, if a creature isn't adult when
@@ -168,8 +202,11 @@ and nothing is rescued from it. The songs found are treated in the same way. A s
 hand gets no more checks than those: two eggs of one name are let through, since both still work, and
 so is an enormous next id, though the very largest makes Keep fail.
 
-Both saves are in the storage that outlasts a browser's crash. While that has none that can be read,
-one that an older version left in ordinary storage stands in.
+The pieces are refused and set aside in the same way, if they're too many, or if one has a tempo out
+of range, too many rows, two rows for a creature, or a row with no voice on.
+
+All three saves are in the storage that outlasts a browser's crash. While that has no nest or list of
+songs that can be read, one that an older version left in ordinary storage stands in.
 
 ## What's only tested
 
@@ -189,10 +226,13 @@ one that an older version left in ordinary storage stands in.
 - The desk's sound. test/listen.py taps what the built page sends to the loudspeaker. Play has to be
   heard, Mute has to silence it, and each voice has to match the same voice in a download. Beats
   mustn't pile up while the sound is suspended.
+- The Stage's page: its levels, needs and warnings, the drags and the keys, Undo, each way of stopping
+  a performance, two tabs at once, and a piece's download. test/stage.py tries late timers, a long
+  stall and the largest download, which takes about 25 seconds to record.
 - That no button or key loses unsaved touches without offering Undo, and that leaving asks first.
 - Copying and opening links, older ones too, and saving, damaged saves, and two tabs that share a
-  nest. test/crash.py kills the browser, and looks for the latest egg, song and creature afterward.
-  It also comes back by five links at once, or by one while the recovery is held up.
+  nest. test/crash.py kills the browser, and looks for the latest egg, song, creature and pieces
+  afterward. It also comes back by five links at once, or by one while the recovery is held up.
 
 What a crash took comes back a moment after the page opens, over anything saved in that moment. So a
 link's egg goes on the desk at once, but joins the tray only after that, and the link stays in the
@@ -202,9 +242,10 @@ If the browser's database stalls for 20 seconds, Stet gives up on the recovery, 
 a link's too, builds on what the crash left.
 
 If two tabs save within a few milliseconds of each other, the browser may lose one of the changes.
-Only a press or a link saves the nest. A link's egg is put back if it goes missing in its first two
-seconds, unless an egg has been discarded. So a clash can cost a beat's noise, one of two songs that
-hatch at once, or a press that's made just as a link opens in another tab.
+Only a press saves the pieces, and only a press or a link the nest. A link's egg is put back if it
+goes missing in its first two seconds, unless an egg has been discarded. So a clash can cost a beat's
+noise, one of two songs that hatch at once, or a press that's made just as a link opens in another
+tab.
 
 ## The code
 
@@ -212,7 +253,9 @@ In site/src, rules/ has the pure rules and their claims, starting from wiring.st
 state/ has what the page remembers, views/ has what it shows, and sound/ has the score and the
 instruments.
 
-It uses Stet's look, icons, tabs, dialogs, toasts, tooltips and shortcuts. The keys 1 to 8 are handled
-by hand, since widgets/shortcuts doesn't report a key's release. The faders aren't range inputs, since
-a press has to hold one where it is. The crossing's genes aren't an extra/data_table, since they're
-eight pairs of buttons, with nothing to sort or filter.
+It uses Stet's look, icons, tabs, dialogs, menus, toasts, tooltips, shortcuts and list keys. The keys
+1 to 8 are handled by hand, since widgets/shortcuts doesn't report a key's release. The faders aren't
+range inputs, since a press has to hold one where it is. The crossing's genes aren't an
+extra/data_table, since they're eight pairs of buttons, with nothing to sort or filter. Nor are a
+piece's rows, which are switches to drag across. Removing one is undone from a toast and not by
+extra/undo, whose whole earlier copy would erase the edits made since, or another tab's.
