@@ -30,15 +30,6 @@ It's written in Stet, whose pages are experimental. It has been tried only in Ch
 The voices' balance has been measured, but nobody has listened to it. Weighted as the ear hears them
 (A-weighting), at level 4 the bass is 1 dB above the strings, and all eight are within 10 dB.
 
-## Questions for the owner
-
-- **Does a row that's waiting for its bar count in the blend?** Here it doesn't, as a creature that
-  isn't singing doesn't in a choir. So a solo bar is as loud in a piece of six rows as in one of one.
-- **When has another tab worn a singer out?** Here it's once the singer hasn't enough left to finish
-  its part, which is before a meter reaches 0. One that would only end below 10% sings on.
-- **Should moving the playhead stop a performance?** Here it jumps, unless that leaves anyone short.
-- **May a creature run out after its last bar?** Here it may, as it's only listening by then.
-
 ## The rules
 
 **Growth.** Levels are whole numbers from 0 to 7, and every egg starts with them all at 0. A gene's
@@ -93,7 +84,8 @@ has gone, the creature has a new row, or the piece is full again.
 **The music.** Each unbroken run of bars starts on the mix that the creature became adult on, and goes
 round its song, a mix a beat. A bar or a voice that's off is level 0, and isn't a touch. Levels become
 notes as on the desk, with each voice's rhythm starting on the bar. The rows whose bar is on blend as
-a choir does.
+a choir does. One that's waiting for its bar doesn't count, so a solo bar is as loud in a piece of
+six rows as in one of one.
 
 **Performing.** Play begins with the playhead's beat, and hushes the desk and the choir. Stop leaves
 the playhead on the next beat. It returns to beat 1 at the end, on choosing another piece, or if an
@@ -103,20 +95,21 @@ doesn't. An empty piece can't be played or downloaded. A download is the whole p
 
 **Needs.** A creature is singing in its own bars, and hears the rest of a performance as noise, even
 when muted. A row needs the food and rest that would leave it 10% of each after its last bar, counting
-from the playhead, and nothing once that bar is over. A beat is paid for as it starts, so while one
-sounds, needs count from the next. Needs are shown rounded up. Play is refused if
-anyone has less than it needs, and says who lacks what.
+from the playhead, and nothing once that bar is over. By then its creature is only listening, and may
+run out. A beat is paid for as it starts, so while one sounds, needs count from the next. Needs are
+shown rounded up. Play is refused if anyone has less than it needs, and says who lacks what.
 
-An edit during a performance is heard from the next beat, and so is a move of the playhead. If either
-leaves anyone short, it stays, and the performance stops and says why. It also stops as soon as a
-singer would run out before the end of its last bar. That takes another tab's wearing it down, or a
-long stall, as when a laptop sleeps.
+An edit during a performance is heard from the next beat, and a move of the playhead makes it jump
+there. If either leaves anyone short, it stays, and the performance stops and says why. It also stops
+as soon as a singer would run out before the end of its last bar, which is before a meter reaches 0.
+That takes another tab's wearing it down, or a long stall, as when a laptop sleeps. A singer that
+would only end below 10% sings on.
 
 **Keeping.** Pieces are saved as the nest is, but apart from it. Releasing a creature removes its rows.
 A row knows its creature by its id, its wiring and the moment that it was kept. So one that's grown
 again gets none of the old rows, even in a nest that has started anew. A version of the page from
 before the Stage drops that moment when it saves the nest, and so hides the rows of creatures that
-were kept since. Which piece is chosen, and its playhead, aren't saved.
+were kept since. The owner accepts that. Which piece is chosen, and its playhead, aren't saved.
 
 **Keys.** P plays and stops, and R rewinds. The arrows, Home and End go along a row's bars, Space
 switches one, and Shift makes those that are passed like the one before.
