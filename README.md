@@ -11,7 +11,8 @@ the faders up and down until the mix settles into a chord or a phrase, and then 
 3. **Tend.** Keep adults in the nest. Feed them, give them quiet, and have them sing together.
 4. **Cross.** Pick a parent for each of a child's genes, and grow its egg.
 5. **Compose.** On the Stage, make a piece and add a row for each singer. Switch its bars and voices
-   on and off, or drag across the bars. Then have it performed, or download it.
+   on and off, or drag across the bars. Then have it performed, or download it. Switch Loop on to
+   hear it go round while you edit.
 
 A growth can be sent as a link or downloaded as a WAV file. The eggs, the nest, the songs found and
 the pieces are saved in the browser. A growth that's half done isn't, so the page asks before it's
@@ -29,6 +30,13 @@ It's written in Stet, whose pages are experimental. It has been tried only in Ch
 
 The voices' balance has been measured, but nobody has listened to it. Weighted as the ear hears them
 (A-weighting), at level 4 the bass is 1 dB above the strings, and all eight are within 10 dB.
+
+## A question for the owner
+
+- **Should a loop stop when a singer is too tired or hungry to go round again?** Here it does, since
+  a performance that's left alone must never run a singer out. Each time round needs what Play would
+  need from beat 1, with its 10% to spare. So a rested creature that sings in every bar lasts for
+  2¼ minutes at most. To go on for ever, a loop would have to cost its singers nothing.
 
 ## The rules
 
@@ -72,7 +80,9 @@ song.
 
 These must always hold:
 - A beat of a piece always has the same notes, wherever Play began, and in its download.
-- A performance that starts, and is left alone, never runs a singer out.
+- A performance that starts, and is left alone, never runs a singer out, even with Loop on.
+- A loop's join is in time: beat 1 comes one beat after the last, with none skipped or played twice.
+- Loop changes no saved piece and no download, and nothing at all while it's off.
 - The Stage changes no creature's wiring, touches or song, and a row never passes to another creature.
 
 **Pieces.** There can be 12. Each has a name that isn't blank, a tempo from 50 to 240, and up to six
@@ -88,10 +98,17 @@ a choir does. One that's waiting for its bar doesn't count, so a solo bar is as 
 six rows as in one of one.
 
 **Performing.** Play begins with the playhead's beat, and hushes the desk and the choir. Stop leaves
-the playhead on the next beat. It returns to beat 1 at the end, on choosing another piece, or if an
-edit leaves it past the end, which also ends a performance. Hush, choosing another piece, playing or
-stepping the desk, starting a singer and laying an egg all stop a performance. Visiting another room
-doesn't. An empty piece can't be played or downloaded. A download is the whole piece, and is free.
+the playhead on the next beat. It returns to beat 1 at the end, or if an edit leaves it past the end,
+and with Loop off, either ends a performance. It also returns there on choosing another piece. Hush,
+choosing another piece, playing or stepping the desk, starting a singer and laying an egg all stop a
+performance. Visiting another room doesn't. An empty piece can't be played or downloaded. A download
+is the whole piece, once through, and is free.
+
+**Loop.** With Loop on, beat 1 follows the last beat, wherever Play began. Empty bars at the start are
+played as silence, and each time round sounds like the first, so a song starts afresh on beat 1. If an
+edit leaves the playhead past the end, the performance carries on from beat 1, unless the piece is now
+empty. Loop can be switched at any time, which makes no sound and doesn't move the playhead. It belongs
+to the tab, so it's off when the page opens, and stays as it is in another piece or room.
 
 **Needs.** A creature is singing in its own bars, and hears the rest of a performance as noise, even
 when muted. A row needs the food and rest that would leave it 10% of each after its last bar, counting
@@ -105,14 +122,18 @@ as soon as a singer would run out before the end of its last bar, which is befor
 That takes another tab's wearing it down, or a long stall, as when a laptop sleeps. A singer that
 would only end below 10% sings on.
 
+Needs count one time round, and a loop goes round again only if everyone has what it needs from
+beat 1. Otherwise it stops there and says who lacks what, with Loop still on. While a loop's last beat
+sounds, the next is beat 1, so the needs are those of the next time round.
+
 **Keeping.** Pieces are saved as the nest is, but apart from it. Releasing a creature removes its rows.
 A row knows its creature by its id, its wiring and the moment that it was kept. So one that's grown
 again gets none of the old rows, even in a nest that has started anew. A version of the page from
 before the Stage drops that moment when it saves the nest, and so hides the rows of creatures that
 were kept since. The owner accepts that. Which piece is chosen, and its playhead, aren't saved.
 
-**Keys.** P plays and stops, and R rewinds. The arrows, Home and End go along a row's bars, Space
-switches one, and Shift makes those that are passed like the one before.
+**Keys.** P plays and stops, L switches Loop, and R rewinds. The arrows, Home and End go along a row's
+bars, Space switches one, and Shift makes those that are passed like the one before.
 
 ## What's proved
 
