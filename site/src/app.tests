@@ -35,6 +35,19 @@ test "so does the stage, with a long name, and its bars stay still under the fin
   expect tab.bounding_boxes(css(".cell, .voice")).all(box => min(box.width, box.height) >= 24.0)
 }
 
+test "Loop is a switch beside Play, and the buttons stay on one line of a touch screen" {
+  tab = test_tabs.open_blank_tab()
+  tab.add_touch_screen()
+  tab.visit("/")
+  tab.resize(each(360, 768), 800)
+  steps.make_piece(tab, "Lullaby")
+  tab.tap(css(".loop"))
+  expect tab.is_checked(test_tabs.role(:switch, "Loop"))
+  (play, switch) = (tab.bounding_box("Play"), tab.bounding_box(css(".loop")))
+  expect switch.y == play.y and tab.bounding_box("Download as sound").y == play.y
+  expect min(switch.width, switch.height) >= 24.0 and not tab.overflows_horizontally(css("html"))
+}
+
 test "the faders stay under the finger as the page's words change" {
   tab = open_tab("/")
   tab.resize(each(360, 1280), 800)

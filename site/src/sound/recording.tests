@@ -12,11 +12,12 @@ import ../steps { add_row, make_piece, open_egg, open_with_three_creatures }
 with test_tabs
 
 fn download(tab: BrowserTab) -> List<u8> {
+  earlier = tab.downloads().size
   tab.click("Download as sound")
 
   // The test's clock runs far ahead of the real time that the browser needs for this.
-  expect becomes_true(6h, () => tab.downloads().size == 1)
-  tab.downloads()[0].body
+  expect becomes_true(6h, () => tab.downloads().size == earlier + 1)
+  tab.downloads()[earlier].body
 }
 
 // A stretch of one channel of a WAV file, from -1 to 1. The times are in seconds.
@@ -164,6 +165,22 @@ test "a piece downloads whole and under its name, for nothing, however hungry it
     others = Part.all.flat_map(part => voice(part).pitches).filter(pitch => pitch != 1174.7)
     expect others.all(pitch => strength(sound, pitch) * 20.0 < strength(sound, 1174.7))
   }
+}
+
+test "a download is the piece once through, with Loop on as with it off" {
+  set_time_limit(3m)
+  tab = open_with_three_creatures()
+  make_piece(tab, "Solo")
+  add_row(tab, "Zubo", [2])
+  plain = download(tab)
+  tab.click("Loop")
+  looped = download(tab)
+  expect looped.size == plain.size and plain.size == 44 + samples_in(8.5 + synth.echo_seconds) * 4
+
+  // The browser adds up voices in no fixed order, so a sample may be rounded the other way.
+  (one, other) = (excerpt(plain, 0, 0.0, 9.0), excerpt(looped, 0, 0.0, 9.0))
+  expect loudness(one) > 0.01
+  for at, sample in one { expect (sample - other[at]).abs() * 32767.0 < 1.5 }
 }
 
 test "a piece's download has each row's notes on their beats, at the piece's own tempo" {

@@ -14,11 +14,15 @@ import ./pieces
 
 pub var playhead = Playhead()
 
+// This belongs to the tab, and not to a piece.
+pub var is_looping = false
+
 // The piece that the playhead is in.
 var piece_id: Text? = none
 
 pub live length = cast.length(pieces.performers)
 pub live is_playing = @playhead.is_playing()
+pub live next_beat = @playhead.next(@length, @is_looping)
 live singers = cast.singing_on(pieces.performers, @playhead.beat)
 
 // What a creature is singing now, or none if it isn't.
@@ -31,6 +35,8 @@ pub fn mix_of(id: Int) -> Mix? {
 pub fn toggle_playing() {
   if @is_playing { stop() } else { play() }
 }
+
+pub fn toggle_looping() { @is_looping = not @is_looping }
 
 fn play() {
   if @length == 0 { return }
@@ -56,7 +62,7 @@ pub fn seek(beat: Int) {
 fn shortages() -> List<Shortage> {
   piece = pieces.chosen else return []
   home.read_the_clock()
-  needs.shortages(pieces.performers, home.creatures, piece.tempo, @playhead.next())
+  needs.shortages(pieces.performers, home.creatures, piece.tempo, @next_beat)
 }
 
 fn stop_for(short: [Shortage]) {
@@ -97,7 +103,7 @@ task give_way {
 fn play_beat(tempo: Tempo, lateness: Duration) {
   // Another tab may have worn a singer down since the last beat.
   stop_for(shortages().filter(it => it.would_run_out))
-  beat = @playhead.advance(@length) else return
+  beat = @playhead.advance(@length, @is_looping) else return
   Speaker.play(score.piece_notes(pieces.performers, beat), beat_seconds(tempo))
   home.hear(beat_length(tempo), @singers.map(it => it.row.singer.id), lateness: lateness)
 }

@@ -61,7 +61,7 @@ pub view StageRow(piece_id: Text, performer: Performer, place: Size, tempo: Temp
 
 // A beat is paid for as it starts, so while it sounds, the need counts from the one after it.
 view Upkeep(performer: Performer, tempo: Tempo) {
-  live need = needs.of(performer.row, tempo, performance.playhead.next())
+  live need = needs.of(performer.row, tempo, performance.next_beat)
 
   creature = home.creature(performer.row.singer.id) else return
 

@@ -11,6 +11,7 @@
   background: #2e2938f2;
 }
 .play { min-width: 100px; }
+.loop { display: flex; align-items: center; gap: 6px; align-self: stretch; padding-inline: 4px; font-size: 13px; }
 
 .counter { margin: 0 auto; color: var(--muted-foreground); font-size: 13px; }
 .counter b { display: inline-block; min-width: 3ch; color: var(--lamp); font: 700 18px var(--font-mono); }
@@ -20,8 +21,12 @@
 .tempo label input { width: 190px; }
 .tempo > input { width: 56px; padding-inline: 0; font-family: var(--font-mono); text-align: center; }
 
+@media (max-width: 820px) {
+  .loop { flex-direction: column; justify-content: center; gap: 2px; min-width: 36px; padding: 0; font-size: 11px; line-height: 1; }
+  .tempo label input { width: 110px; }
+}
 @media (max-width: 640px) {
-  .transport { gap: 6px; padding: 8px; }
+  .transport { gap: 6px 4px; padding: 8px; }
   .play { min-width: 88px; }
   .download { margin-left: auto; }
   .counter { order: 1; margin: 0; }

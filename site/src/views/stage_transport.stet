@@ -31,6 +31,15 @@ pub view StageTransport(id: Text, tempo: Tempo) {
         <Icon name={icons.play}/>"Play"
       }
     </button>
+    <label class="loop">
+      <input
+        type="checkbox"
+        role="switch"
+        checked={performance.is_looping}
+        on.change={performance.toggle_looping()}
+      />
+      "Loop"
+    </label>
     <button
       class="icon"
       aria-label="Rewind"
