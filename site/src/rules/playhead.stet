@@ -70,15 +70,16 @@ pub fn Playhead.advance(edit self, length: Length, is_looping: Bool) -> Beat? {
   @beat
 }
 
-// An edit that leaves the playhead past the end sends it back to the start.
-pub fn Playhead.fit(edit self, length: Length) {
+// An edit that leaves the playhead past the end sends it back to the start. Only a loop goes on.
+pub fn Playhead.fit(edit self, length: Length, is_looping: Bool) {
   claim if old @beat <= length {
     identical(self, old self)
   } else {
-    @beat == 1 and not @is_playing()
+    @beat == 1 and @ahead() == 1 and @is_playing() == (old @is_playing() and is_looping and length > 0)
   }
 
-  if @beat > length { @stop(length) }
+  if @beat <= length { return }
+  if @is_at_join(length, is_looping) { @seek(1) } else { @stop(length) }
 }
 
 test "Play begins with the playhead's beat, and Stop leaves it on the next, or else the first" {

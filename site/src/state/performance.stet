@@ -89,7 +89,7 @@ task follow_the_piece {
   }
 
   @piece_id = pieces.chosen_id
-  @playhead.fit(@length)
+  @playhead.fit(@length, @is_looping)
   if @is_playing { stop_for(shortages()) }
 }
 

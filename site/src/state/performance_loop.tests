@@ -108,6 +108,37 @@ test "switching it off during the last beat is soon enough" {
   expect Speaker.play.calls.size == sounds + 1 and beat(tab) == "1" and tab.is_visible("Play")
 }
 
+test "a loop follows its piece's length, and starts over if it's stranded, until the piece is empty" {
+  tab = open_duet()
+  other = open_tab("/")
+  other.click("Stage")
+  editor = if each(false, true) { other } else { tab }
+  start_loop(tab)
+  follow(tab, bars(2, 12))
+  editor.click("Jumble, bar 3")
+  follow(tab, bars(13, 24))
+  expect row_levels(tab)[1] == "3 0 2 5 0 6 1 0"
+  follow(tab, bars(1, 20))
+  sounds = Speaker.play.calls.size
+  editor.click("Jumble, bar 3")
+  follow(tab, [1, 2])
+  expect heard_since(sounds) == notes_of(duet(), [1, 2])
+  for bar in ["Miki, bar 1", "Miki, bar 2", "Jumble, bar 2"] { editor.click(bar) }
+  expect tab.is_disabled("Play") and tab.is_checked("Loop") and beat(tab) == "1"
+  editor.click("Miki, bar 1")
+  wait(2s)
+  expect Speaker.play.calls.size == sounds + 2
+}
+
+test "an edit that strands a stopped playhead doesn't start a loop" {
+  tab = open_duet()
+  tab.click("Jumble, bar 3")
+  tab.type("Playhead", "20")
+  for label in ["Loop", "Jumble, bar 3"] { tab.click(label) }
+  wait(2s)
+  expect beat(tab) == "1" and tab.is_visible("Play")
+}
+
 test "empty bars at the start are played as silence each time round" {
   tab = open_with_three_creatures()
   make_piece(tab, "Solo")
