@@ -3,6 +3,7 @@ import ./care { Activity, Care, enough_to_sing, full }
 import ./cast { Performer }
 import ./nest { Creature }
 import ./piece { Beat, Next, Row }
+import ./playhead { Playhead }
 import ./tempo { Tempo }
 
 // These are on the meters' scale, but may be more than a meter holds.
@@ -99,6 +100,24 @@ pub fn shortages(
   found
 }
 
+// The shortages that stop a performance before its next beat. Going round again takes all that Play
+// would from beat 1. Any other beat only takes enough to get to the end.
+pub fn before_next_beat(
+  performers: [Performer],
+  creatures: [Creature],
+  tempo: Tempo,
+  playhead: Playhead,
+  is_looping: Bool,
+) -> List<Shortage> {
+  claim if playhead.is_at_join(cast.length(performers), is_looping) {
+    result.is_empty() == shortages(performers, creatures, tempo, 1).is_empty()
+  }
+
+  length = cast.length(performers)
+  short = shortages(performers, creatures, tempo, playhead.next(length, is_looping))
+  if playhead.is_at_join(length, is_looping) { short } else { short.filter(it => it.would_run_out) }
+}
+
 fn shortage(row: Row, creature: Creature, tempo: Tempo, from: Next) -> Shortage? {
   claim (result is none) == of(row, tempo, from).is_met_by(creature.care)
   claim if result is some(it) {
@@ -145,6 +164,31 @@ pub proof fn nobody_runs_out(
   }
 
   a_beat_is_paid_for(row, tempo, last, milliseconds)
+}
+
+// Nor does a loop, however often it has gone round. Whenever it's let go past its last beat, each
+// singer has 10% of both meters after every beat of its part in the time round that follows.
+pub proof fn nobody_runs_out_in_a_loop(
+  performers: [Performer],
+  creatures: [Creature],
+  tempo: Tempo,
+  playhead: Playhead,
+  row: Row,
+  singer: Creature,
+  last: Beat,
+  milliseconds: Size,
+) {
+  require playhead.motion == :sounding and playhead.beat >= cast.length(performers)
+  require before_next_beat(performers, creatures, tempo, playhead, true).is_empty()
+  require performers.any(it => it.row == row)
+    and creatures.has(singer)
+    and singer.tag() == row.singer
+  require last <= row.last_beat() and milliseconds * tempo <= 60_000
+
+  spec left = after_beats(singer.care, row, 1, last, milliseconds)
+  claim left.food * 10 >= full and left.rest * 10 >= full
+
+  nobody_runs_out(singer.care, row, tempo, 1, last, milliseconds)
 }
 
 // No beat takes more from a meter than it takes off the cost of the part.

@@ -75,7 +75,9 @@ pub fn Playhead.fit(edit self, length: Length, is_looping: Bool) {
   claim if old @beat <= length {
     identical(self, old self)
   } else {
-    @beat == 1 and @ahead() == 1 and @is_playing() == (old @is_playing() and is_looping and length > 0)
+    @beat == 1
+      and @ahead() == 1
+      and @is_playing() == (old @is_playing() and is_looping and length > 0)
   }
 
   if @beat <= length { return }

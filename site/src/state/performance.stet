@@ -101,8 +101,9 @@ task give_way {
 }
 
 fn play_beat(tempo: Tempo, lateness: Duration) {
-  // Another tab may have worn a singer down since the last beat.
-  stop_for(shortages().filter(it => it.would_run_out))
+  // Another tab may have worn a singer down since the last beat, and a loop does so in the end.
+  home.read_the_clock()
+  stop_for(needs.before_next_beat(pieces.performers, home.creatures, tempo, @playhead, @is_looping))
   beat = @playhead.advance(@length, @is_looping) else return
   Speaker.play(score.piece_notes(pieces.performers, beat), beat_seconds(tempo))
   home.hear(beat_length(tempo), @singers.map(it => it.row.singer.id), lateness: lateness)

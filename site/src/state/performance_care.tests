@@ -150,3 +150,56 @@ test "two tabs that perform at once count the noise once, and a release in one i
   for label in ["Nest (3)", "Release Miki", "Release"] { other.click(label) }
   expect steps.rows(tab).is_empty() and tab.is_disabled("Play") and other.is_visible("Stage")
 }
+
+test "a loop that's left alone stops at the join, once a singer lacks what another time round needs" {
+  set_time_limit(2m)
+
+  // Each time round takes 32 points of rest. The 36 that two leave would do for a third, but not
+  // with 10 to spare.
+  tab = open_solo(60, 1, 6)
+  sounds = Speaker.play.calls.size
+  for label in ["Loop", "Play"] { tab.click(label) }
+  wait(95_900ms)
+  expect beat(tab) == "48" and meters(tab) == "64% 36%" and warnings(tab).is_empty()
+  expect tab.is_visible("Needs 26% food and 42% rest")
+  wait(200ms)
+  expect warnings(tab) == ["The performance stopped. Miki lacks rest (has 36%, needs 42%)."]
+  expect beat(tab) == "1" and tab.is_visible("Play") and tab.is_checked("Loop")
+  wait(5s)
+  expect Speaker.play.calls.size == sounds + 96
+}
+
+test "a singer whose bars Play began after has to be fed before the loop goes round" {
+  tab = open_solo(120, 1, 1)
+  add_row(tab, "Jumble", [2])
+  tab.click("Desk")
+  wait(18m)
+  for label in ["Stage", "Feed Jumble"] { tab.click(label) }
+  tab.type("Playhead", "16")
+  for label in ["Play", "Loop"] { tab.click(label) }
+  expect tab.is_visible("Stop") and warnings(tab).is_empty()
+  is_fed = each(false, true)
+  if is_fed { tab.click("Feed Miki") }
+  wait(600ms)
+  expect beat(tab) == "1" and tab.is_visible("Stop") == is_fed
+  expect warnings(tab)
+    == if is_fed {
+      []
+    } else {
+      ["The performance stopped. Miki lacks food (has 6%, needs 12%)."]
+    }
+}
+
+test "a loop that's stranded stops if beat 1 leaves a singer short" {
+  tab = open_solo(50, 1, 16)
+  add_row(tab, "Jumble", [17])
+  tab.type("Playhead", "130")
+  for label in ["Loop", "Play"] { tab.click(label) }
+  sounds = Speaker.play.calls.size
+  tab.click("Jumble, bar 17")
+  wait(2s)
+  expect warnings(tab) == [
+    "The performance stopped. Miki lacks rest (has 99%, needs 113%). Shorten its part, or raise the tempo.",
+  ]
+  expect beat(tab) == "1" and Speaker.play.calls.size == sounds
+}
