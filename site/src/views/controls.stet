@@ -8,7 +8,7 @@ import ../state/desk
 import ../state/performance
 import ../state/place
 
-type Shortcut = play | step | rewind | erase | perform | first_beat | mute | help
+type Shortcut = play | step | rewind | erase | perform | repeat | first_beat | mute | help
 
 const anywhere: List<Command<Shortcut>> = [
   Command { id: :mute, label: "Mute", keys: "m" },
@@ -24,6 +24,7 @@ const desk_only: List<Command<Shortcut>> = [
 
 const stage_only: List<Command<Shortcut>> = [
   Command { id: :perform, label: "Play or stop the piece", keys: "p" },
+  Command { id: :repeat, label: "Switch Loop on or off", keys: "l" },
   Command { id: :first_beat, label: "Rewind the piece", keys: "r" },
 ]
 
@@ -65,6 +66,7 @@ pub fn key_down(key: KeyEvent) {
     :rewind => desk.seek(0)
     :erase => desk.erase_touches()
     :perform => performance.toggle_playing()
+    :repeat => performance.toggle_looping()
     :first_beat => performance.seek(1)
     :mute => clock.toggle_mute()
     :help => open_help()
@@ -109,6 +111,11 @@ pub view Help() {
         "Play starts from the playhead, if every singer has the food and rest that its row needs. "
         "That's enough to leave it 10% of each after its last bar. You can edit as it plays, but it "
         "stops if that leaves anyone short. A shorter part or a faster tempo needs less."
+      </li>
+      <li>
+        <b>"Loop. "</b>
+        "With Loop on, a piece goes back to beat 1 after its last beat, and plays on until you stop "
+        "it, or a singer lacks what another time round needs. A download is still once through."
       </li>
     </ol>
     <h3 class="caps">"Keys"</h3>

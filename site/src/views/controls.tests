@@ -97,6 +97,33 @@ test "on the stage, the keys run the piece and leave the desk alone" {
   expect beat(tab) == "30"
 }
 
+test "L switches Loop on the stage, but not in another room or while a name is typed" {
+  tab = open_tab("/")
+  steps.make_piece(tab, "")
+  for key in ["L", "u", "l"] { tab.press_in("Name of the piece", key) }
+  expect not tab.is_checked("Loop")
+  for room in ["Desk", "Nest (0)"] {
+    tab.click(room)
+    tab.press("l")
+    tab.click("Stage")
+    expect not tab.is_checked("Loop")
+  }
+
+  tab.key_down("l")
+  tab.key_repeat("l")
+  tab.key_up("l")
+  expect tab.is_checked("Loop")
+  tab.press("l")
+  expect not tab.is_checked("Loop")
+
+  // The keys still work while the switch has the focus.
+  tab.click("Loop")
+  tab.press_in("Loop", "l")
+  expect not tab.is_checked("Loop")
+  tab.press("?")
+  expect tab.has_text(css("dialog"), "Switch Loop on or off")
+}
+
 test "a singer can be picked by typing its name, which runs no shortcut" {
   tab = steps.open_with_three_creatures()
   steps.make_piece(tab, "Lullaby")
