@@ -123,8 +123,9 @@ That takes another tab's wearing it down, or a long stall, as when a laptop slee
 would only end below 10% sings on.
 
 Needs count one time round, and a loop goes round again only if everyone has what it needs from
-beat 1. Otherwise it stops there and says who lacks what, with Loop still on. While a loop's last beat
-sounds, the next is beat 1, so the needs are those of the next time round.
+beat 1. Otherwise it stops there and says who lacks what, with Loop still on. So a creature can run
+out only after its last bar of the last time round. While a loop's last beat sounds, the next is
+beat 1, so the needs are those of the next time round.
 
 **Keeping.** Pieces are saved as the nest is, but apart from it. Releasing a creature removes its rows.
 A row knows its creature by its id, its wiring and the moment that it was kept. So one that's grown
@@ -204,6 +205,12 @@ a discard and a deletion are the exception, and rest on Stet's experimental mode
   is found to be short exactly when it has less. One that starts with its need has at least 10% of
   both meters after every beat of its part, if each is counted once and no time passes between them.
   That the page refuses Play, counts the beats so, and stops when it should, is only tested.
+- With Loop on, beat 1 is the next after the last, with none skipped or repeated, and a performance
+  that's stranded goes on from beat 1 unless the piece is empty. With it off, both end a performance.
+  That beat 1 comes on time, and that Loop changes no save or download, is only tested.
+- The check at a loop's join passes exactly when everyone has its need from beat 1. Each singer then
+  has 10% of both meters after every beat of its part in that time round, counted as above. That the
+  page makes the check, and stops if it fails, is only tested.
 - Taking a creature out of the pieces removes all its rows, and changes nothing else in them. That a
   release does so is only tested. The page deletes a piece only after a yes in a dialog.
 
@@ -243,6 +250,8 @@ songs that can be read, one that an older version left in ordinary storage stand
 - The Stage's page: its levels, needs and warnings, the drags and the keys, Undo, each way of stopping
   a performance, two tabs at once, and a piece's download. test/stage.py tries late timers, a long
   stall and the largest download, which takes about 25 seconds to record.
+- The Loop switch, its key and its place on a phone, and that it belongs to the tab. test/loop.py
+  loops the largest piece with late timers, until its singers tire.
 - That no button or key loses unsaved touches without offering Undo, and that leaving asks first.
 - Copying and opening links, older ones too, and saving, damaged saves, and two tabs that share a
   nest. test/crash.py kills the browser, and looks for the latest egg, song, creature and pieces
