@@ -138,9 +138,11 @@ bars, Space switches one, and Shift makes those that are passed like the one bef
 
 ## What's proved
 
-The proofs are about the rules and the score. They stop where a view draws a value, where the page
-passes a rule its arguments, and where a note is handed to the speaker. The questions before a release,
-a discard and a deletion are the exception, and rest on Stet's experimental model of a page.
+The proofs cover the rules, and the notes that each creature's levels give. These gaps apply to
+everything below, and are only tested:
+- **The page:** that it gives each rule the right values, obeys the answer, and shows it.
+- **The sound:** that those notes are blended, played and recorded properly, even for one singer.
+- **Time:** that a beat comes when it's due. In a hidden tab it may not, as REVIEWS.md reports.
 
 **Growth**
 - Each beat's levels follow from the last beat's, the wiring and the touches, by the rule above. So
@@ -149,70 +151,71 @@ a discard and a deletion are the exception, and rest on Stet's experimental mode
   earlier repeat is missed. From then on, what it plays is what its wiring would go on to do, and
   holding a fader can't change that.
 - The desk goes through that growth a beat at a time, with none skipped or repeated. Its next levels
-  come from the faders that are held, or else from the recorded touches, and a new touch never
-  rewrites the beats before it. Each touch is recorded, and playing touches back never changes them.
-- Each note of a beat has the pitch that the score lists for its own fader's level on that beat. A
-  fader at 0 gives no note, and one that has just moved to any other level always gives one.
+  come from the faders that are held, or else from the recorded touches. A fader that's held on a beat
+  is recorded, without changing the beats before it. Playing touches back never changes them.
+- Each note has the pitch for its own fader's level on that beat. A fader at 0 gives no note, and one
+  that has just moved to any other level always gives one.
 
 **Songs**
 - A song is all of the part that repeats, once round and in order, however long it is.
-- Two creatures count as the same exactly when they have the same wiring, and one's song has the mix
-  that the other became adult on.
-- No two songs in an egg's list have the same title. Adding a song to a list moves and renames no
-  other. The page builds the list afresh from the songs found, and its order and its numbers are
-  only tested.
+- Two creatures count as the same exactly when they have the same wiring and the same song.
+- No two songs in an egg's list have the same title. Adding a song to the end of a list moves and
+  renames no other. That a song keeps its place and number from one visit to the next is only tested.
 
 **Links**
-- A link that's copied now is refused if its egg's text is cut short, wherever the cut is. With one
-  character changed to any other ASCII one, it's refused or gives just what the whole link does. So
-  neither passes for an older link.
-- The seal never refuses a whole link. That the text behind it gives back the growth is only tested.
+- A link that's copied now is refused if the text after `?egg=` is cut short, wherever the cut is. If
+  one character of it is changed to another ASCII one, it's refused or opens the same growth as before.
+- A whole link always passes that check. That it then opens the growth that was copied is only tested.
 
 **The nest**
-- Only an adult can be kept, and it's kept with its own wiring and touches. It's refused only if the
-  nest has the same creature already, and then always.
-- No two creatures share an id, and a released one's is never used again. Feeding and releasing
-  reach only the creature with that id.
-- Only keeping adds a creature, only releasing removes one, and nothing changes more of one than its
-  meters. Only discarding removes an egg, and it removes just that one, unless it's the last. A new
-  egg shares neither its name nor its wiring with another.
+- Only an adult can be kept, and it's kept with its own wiring and touches. An adult is refused exactly
+  when the nest has the same creature already.
+- No two creatures in a nest share an id, and that nest never uses a released one's again. Feeding and
+  releasing reach only the creature with that id.
+- Only keeping adds a creature, and only releasing removes one. In between, only its meters change.
+- Only discarding removes an egg. It removes just that one, and never the last on the tray. A new egg
+  shares neither its name nor its wiring with another.
 - Each of a child's genes is that of the parent picked for it, and the child's wiring is the same
   whatever touches its parents had.
 - A crossing is accepted exactly when it has two different creatures whose meters are at least half
   full, and its egg isn't on the tray. Each parent then pays 40 points from each meter, nobody else
   pays, and a refusal changes nothing.
 - The meters move at the rates above, so time never feeds a creature and only quiet rests it. A
-  minute of quiet and two meals make any creature ready to cross. Given when the sounds were and who
-  sang, the time between them is quiet, and none is counted twice unless the clock is set back.
-- Noise is saved apart from the nest, as a tally. A tally changes nothing but the meters, and only
-  if they're still the ones that it began from. That it holds the right figures is only tested.
-- The page releases a creature or discards an egg only after a yes in a dialog. That the dialog names
-  the right one is only tested.
+  minute of quiet and two meals make any creature ready to cross.
+- Any time between two beats' sounds counts as quiet, and no time is counted twice unless the clock is
+  set back. Where two tabs' sounds overlap, only the first counts, so a singer may pay as a listener.
+- What noise has done to the meters is saved apart from the nest. Reading it back changes only the
+  meters, and only if nothing else has changed them since. That its figures are right is only tested.
 
 **The Stage**
 - There are at most 12 pieces, and a new one is refused only then, or if its random id is taken. A
   piece has at most six rows, each for a different creature, and a row always has a voice on.
-- No edit of a row changes its creature, or another row. A row is sung only by a creature with its
-  id, its wiring and its moment of keeping, in that creature's own song. That a new nest's creatures
-  are kept at other moments rests on the clock, and is only tested.
+- Switching a row's bars or voices never changes its creature, or another row. Adding a row keeps
+  those that are showing, and deletes any that are hidden because their creatures are missing.
+- A row is sung only by a creature with its id, its wiring and its moment of keeping, in that
+  creature's own song. That this keeps a new nest's creatures out of old rows is only tested.
 - A row's levels on each beat are those of the rule above, and a piece ends with its last bar that's
-  on. Each of a row's notes has the pitch of its level there, and a voice that's off gives none. The
-  rhythms and the blend are only tested.
-- A beat's notes are worked out from the rows and the beat alone, and a download is made from those
-  notes, for every beat. The playhead skips and repeats none, and Stop leaves it on the next, or on
-  beat 1 after the last. That a performance plays the notes of the playhead's beat is only tested.
-- A row's need is just what the rest of its part costs at the rates above, and 10% more. A creature
-  is found to be short exactly when it has less. One that starts with its need has at least 10% of
-  both meters after every beat of its part, if each is counted once and no time passes between them.
-  That the page refuses Play, counts the beats so, and stops when it should, is only tested.
-- With Loop on, beat 1 is the next after the last, with none skipped or repeated, and a performance
-  that's stranded goes on from beat 1 unless the piece is empty. With it off, both end a performance.
-  That beat 1 comes on time, and that Loop changes no save or download, is only tested.
-- The check at a loop's join passes exactly when everyone has its need from beat 1. Each singer then
-  has 10% of both meters after every beat of its part in that time round, counted as above. That the
-  page makes the check, and stops if it fails, is only tested.
+  on. Any note that a row gives has the pitch for its level there, and a voice that's off gives none.
+  That no row or note is left out, and the rhythms, are only tested.
+- A beat's notes depend only on the rows and the beat. A download starts from those same notes, for
+  every beat of the piece.
+- The playhead skips and repeats no beat. Stop leaves it on the next, or on beat 1 after the last.
+- With Loop on, beat 1 comes next after the last. If an edit leaves the playhead past the end, it goes
+  on from beat 1, unless the piece is empty. With Loop off, either one ends the performance. That Loop
+  changes no save or download is only tested.
+- A row's need is just what the rest of its part costs at the rates above, and 10% more. A creature is
+  found to be short exactly when it has less. The check before a loop goes round again passes exactly
+  when nobody is short, counting from beat 1.
+- A singer that has its need, at Play or as a loop goes round, keeps at least 10% of both meters to the
+  end of its last bar in that time round. This assumes that each beat is paid for once, with no delay
+  between beats, no edit and no other tab. Stopping for a singer's sake is only tested.
 - Taking a creature out of the pieces removes all its rows, and changes nothing else in them. That a
-  release does so is only tested. The page deletes a piece only after a yes in a dialog.
+  release does this is only tested.
+
+**Asking first**
+- The page releases a creature, discards an egg or deletes a piece only after a yes in a dialog. This
+  is the one proof about the page itself, and it rests on Stet's experimental model of a page. That the
+  dialog names the right one is only tested.
 
 ## What's checked at run time
 
