@@ -61,3 +61,62 @@ Chromium 156. Nobody listened: times are those of the notes that the page schedu
   It wasn't at the join, and was seen only once in some 1,000 beats.
 
 An older link that's cut short still opens with fewer touches and no warning, as README.md says.
+
+## 2027-01-09, a second review, at 0b53260
+
+This one looked mostly at the Desk, the Nest and crossing. Two small bugs were found, and neither loses
+saved work. No code has changed since the review above, so its bugs and questions still stand. All of
+this was on the built page, in headless Chromium 156, with simulated input. Nobody listened.
+
+### What was tried
+
+- A separate model of the desk, against 4,000 random steps in 16 growths: held keys, latches, arrows,
+  mouse drags, rewinds, Erase and Undo. The levels, the beat, the lamps and hatching agreed at every
+  step, and so did 111 copied links.
+- Double clicks and taps at five screen sizes, two fingers at once, presses on the tape, keys in menus
+  and dialogs, and a Russian keyboard.
+- The longest link, and downloads of up to eight minutes, with every fader high or with six singers.
+  None clipped. The desk played for 16 minutes at tempo 240 with no drift, and no growth in memory.
+- Choirs of 3 to 100, and one of 12 on a processor slowed fourfold. After 30 seconds the meters were
+  within two points of the rule.
+- A parent released in another tab during a crossing, a frozen tab, Back after another tab's edits,
+  a clock set back and forward, blocked storage, a browser with no sound, and a site without HTTPS.
+
+### Bugs
+
+**1. A double click on "Lay the egg" or on a creature's Replay touches a fader, and can change the song.**
+
+- **Input:** In a window of 1280 by 900, keep Miki, Jumble and Zubo with no touches, and feed and rest
+  them. Cross Miki and Jumble, with Lantern from Miki and the other seven genes from Jumble.
+  Double-click "Lay the egg", and then press Play.
+- **Right answer:** The child sings Silver Round, a phrase of 15 beats, as it does after a single click.
+  README.md says that a child goes on the desk with no touches. The page's buttons ignore such a second
+  click, as when a bar comes under the pointer after Delete.
+- **What it did:** The child arrived with its Ears held, and "Tipped!". It grew Sunday Chord, with one
+  touch on its tape. The second click landed on a fader at all five sizes, and so did a double tap at
+  390 px. Erase touches puts it right.
+- **With Replay:** Keep Jumble, and then Miki with its Crest held from beat 11 to 15. Double-click
+  "Replay Miki's growth". It should grow Rainy Waltz again. Instead a tap on Feet replaced its four
+  touches on the desk, with no Undo. It grew Harbor Ballad, and was offered for keeping as a new
+  creature. The Miki in the nest was unharmed.
+
+**2. With a Russian keyboard, `?` on the Desk touches a fader, and doesn't open the help.**
+
+- **Input:** Open a link to that Miki, press Play, and type `?` during beat 3. On that layout it's Shift
+  and 7, so the event has the key `?` and the code `Digit7`.
+- **Right answer:** The help opens, as it does for the same key in the Nest. README.md says "Press `?`
+  for help."
+- **What it did:** No help opened. A tap on Crest replaced the link's four touches, with no Undo, and
+  the growth headed for Harbor Ballad in place of Rainy Waltz.
+
+### For the owner to decide
+
+- **Should recording over touches offer Undo?** README.md says that it doesn't. Open a link to that
+  Miki, click any fader once, and press Play. The sender's touches are gone, and the link has left the
+  address. Erasing the same touches does offer Undo. This is also what makes both bugs above cost more.
+- **Should Play and Step work while another finger holds a fader?** On a touch screen, hold one while
+  paused. The page says "Play or step, to record this hold", but a second finger on either does
+  nothing, since Chromium sends it no click. Latching with Hold gets round it.
+- **Should a damaged nest be given back?** With one id repeated in the save, all three creatures went.
+  The old text is set aside, as README.md says, but the page never mentions that, and has no way to
+  fetch it. The warning goes at the next save.
