@@ -10,10 +10,9 @@ import contextlib
 import itertools
 import math
 import os
-import tempfile
 import wave
 
-from support.chromium import Chromium, Tab, serve_site, until
+from support.chromium import Tab, new_browser, serve_site, until
 
 VOICES = ["bass", "drum", "marimba", "strings", "choir", "harp", "flute", "bell"]
 RATE = 32_000  # A download's samples a second
@@ -184,13 +183,6 @@ def beats_never_pile_up(browser, site):
             tab.run(f"soundState = 'running'; now += {BEAT_SECONDS}")
             step(tab, 1)
             assert tab.run("tones") > queued, f"expected notes once it's no longer {state}"
-
-
-@contextlib.contextmanager
-def new_browser():
-    with tempfile.TemporaryDirectory(ignore_cleanup_errors=True) as folder:
-        with contextlib.closing(Chromium(folder)) as browser:
-            yield browser, folder
 
 
 def main():

@@ -1,4 +1,5 @@
 """Serves the built page, and drives it in Chromium, for the scripts in test/."""
+import contextlib
 import functools
 import http.server
 import json
@@ -6,6 +7,7 @@ import os
 import shutil
 import signal
 import subprocess
+import tempfile
 import threading
 import time
 
@@ -137,11 +139,23 @@ class Tab:
             for bar in bars:
                 self.click(f"{singer}, bar {bar}")
 
+    def hide(self):
+        """Goes to a new tab."""
+        self.browser.call("Target.createTarget", url="about:blank")
+        until("the tab to be hidden", lambda: self.run("document.hidden"))
+
     def beat(self):
         return int(self.run("document.querySelector('.counter b').textContent"))
 
     def close(self):
         self.browser.call("Target.closeTarget", targetId=self.target)
+
+
+@contextlib.contextmanager
+def new_browser():
+    with tempfile.TemporaryDirectory(ignore_cleanup_errors=True) as folder:
+        with contextlib.closing(Chromium(folder)) as browser:
+            yield browser, folder
 
 
 class QuietFiles(http.server.SimpleHTTPRequestHandler):
