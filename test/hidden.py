@@ -1,10 +1,20 @@
 #!/usr/bin/env python3
 """Plays music in a hidden tab, in real time. The browser slows such a tab's timers once it's silent,
 which a page test's browser never does."""
+import contextlib
+import statistics
 import time
 
-from support.chromium import Tab, new_browser, serve_site
-from support.trio import CALENDAR, keep_three, zubo
+from support.chromium import Tab, new_browser, serve_site, until
+from support.trio import CALENDAR, STOPWATCH, keep_three, refresh, zubo
+
+# However far a browser slows a hidden tab's timers and frames, it can do no worse than this.
+NO_TIMERS = """
+  for (const name of ["setTimeout", "setInterval", "requestAnimationFrame"]) {
+    const set = window[name];
+    window[name] = (run, ...rest) => set((...given) => document.hidden || run(...given), ...rest);
+  }
+"""
 
 
 def a_muted_piece_keeps_time_and_is_paid_for(site):
@@ -22,8 +32,51 @@ def a_muted_piece_keeps_time_and_is_paid_for(site):
         assert abs(100 - rest - seconds * 2 / 3) <= 2, f"{rest}% rest after {seconds:.1f} s"
 
 
+def start_desk(tab):
+    tab.click("Desk")
+    tab.click("Miki's egg")
+    tab.click("Play")
+
+
+def start_choir(tab):
+    tab.click("All sing")
+
+
+def start_empty_bars(tab):
+    tab.make_piece("Late", 120, {"Zubo": [9]})
+    tab.click("Play")
+
+
+def start_loop(tab):
+    tab.make_piece("Round", 120, {"Zubo": [1]})
+    tab.run("document.querySelector('.loop').click()", is_gesture=True)
+    tab.click("Play")
+
+
+def no_music_needs_the_tabs_timers(site):
+    # Each has what its beats are seen by, and the points of rest that a minute of it costs Zubo.
+    kinds = [(start_desk, "beats", 20), (start_choir, "sounds", 40),
+             (start_empty_bars, "beats", 20), (start_loop, "sounds", 40)]
+    with new_browser() as (browser, _):
+        with contextlib.closing(Tab(browser, site, CALENDAR)) as tab:
+            keep_three(tab)
+
+        for start, signs, cost in kinds:
+            with contextlib.closing(Tab(browser, site, CALENDAR + STOPWATCH + NO_TIMERS)) as tab:
+                refresh(tab)
+                start(tab)
+                tab.hide()
+                until(f"13 beats after {start.__name__}", lambda: len(tab.run(signs)) >= 13, 15)
+                times = [it["at"] for it in tab.run(signs)]
+                gaps = [later - earlier for earlier, later in zip(times, times[1:])]
+                assert abs(statistics.median(gaps) - 0.5) < 0.02, f"{start.__name__}: {gaps}"
+                tab.click("Nest (3)")
+                assert abs(100 - zubo(tab)[1] - cost * len(times) / 120) <= 1, start.__name__
+
+
 def main():
     site = serve_site()
+    no_music_needs_the_tabs_timers(site)
     a_muted_piece_keeps_time_and_is_paid_for(site)
 
 

@@ -22,13 +22,15 @@ def until(what, condition, seconds=30):
 class Chromium:
     """Speaks the DevTools protocol over a pair of pipes."""
 
-    def __init__(self, folder):
+    def __init__(self, folder, is_audible=False):
         names = [os.environ.get("CHROME_PATH"), os.environ.get("CHROME"), "chromium",
                  "chromium-browser", "google-chrome", "chrome-headless-shell"]
         program = next((name for name in names if name and shutil.which(name)), None)
         assert program, "Chromium isn't on PATH, and CHROME_PATH doesn't name it"
-        flags = ["--headless", "--remote-debugging-pipe", "--mute-audio", "--no-first-run",
+        flags = ["--headless", "--remote-debugging-pipe", "--no-first-run",
                  "--disable-background-networking", f"--user-data-dir={folder}/profile"]
+        if not is_audible:
+            flags.append("--mute-audio")
         if os.environ.get("STET_NO_BROWSER_SANDBOX"):  # As for the page tests
             flags.append("--no-sandbox")
 
@@ -152,9 +154,9 @@ class Tab:
 
 
 @contextlib.contextmanager
-def new_browser():
+def new_browser(is_audible=False):
     with tempfile.TemporaryDirectory(ignore_cleanup_errors=True) as folder:
-        with contextlib.closing(Chromium(folder)) as browser:
+        with contextlib.closing(Chromium(folder, is_audible)) as browser:
             yield browser, folder
 
 
