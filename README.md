@@ -40,6 +40,9 @@ The voices' balance has been measured, but nobody has listened to it. Weighted a
 
 ## The rules
 
+These must always hold:
+- Music keeps time whether or not anyone is looking at it.
+
 **Growth.** Levels are whole numbers from 0 to 7, and every egg starts with them all at 0. A gene's
 target is its own urge, plus each incoming cable's weight times the level that feeds it. On each
 beat, a free fader moves one notch toward its target, and a held one is where the hand has it.
@@ -65,6 +68,11 @@ in that egg, so that the find renames nothing.
 others' singing, even when muted, or in half that of a creature's own. It comes back in a minute of
 quiet, and time with the page closed is quiet. A creature needs 10% of both to start singing, and
 stops when either runs out. It never dies.
+
+**Time.** A piece, the choir and the desk keep time and cost the same in a hidden tab, through empty
+bars and Mute. The limit is a page that's frozen outright, as a phone or a battery saver may do to a
+hidden tab, and a laptop does when it sleeps. That's a long stall. Nothing plays, the time counts as
+quiet, and the music then carries on from its next beat, with no rush to catch up.
 
 **Crossing** needs two creatures with both meters at least half full, and takes 40 points from each
 meter. It's refused if the tray has that egg already. There's no mutation, so new wiring comes from
@@ -142,7 +150,7 @@ The proofs cover the rules, and the notes that each creature's levels give. Thes
 everything below, and are only tested:
 - **The page:** that it gives each rule the right values, obeys the answer, and shows it.
 - **The sound:** that those notes are blended, played and recorded properly, even for one singer.
-- **Time:** that a beat comes when it's due. In a hidden tab it may not, as REVIEWS.md reports.
+- **Time:** that a beat comes when it's due.
 
 **Growth**
 - Each beat's levels follow from the last beat's, the wiring and the touches, by the rule above. So
@@ -255,6 +263,9 @@ songs that can be read, one that an older version left in ordinary storage stand
   stall and the largest download, which takes about 25 seconds to record.
 - The Loop switch, its key and its place on a phone, and that it belongs to the tab. test/loop.py
   loops the largest piece with late timers, until its singers tire.
+- Time in a hidden tab. test/hidden.py plays each kind of music in one whose timers never run, and
+  slow/hidden_for_long.py plays whole pieces with the browser's own timers and sound. That takes over
+  two minutes, so it's run by hand, as its first lines say.
 - That no button or key loses unsaved touches without offering Undo, and that leaving asks first.
 - Copying and opening links, older ones too, and saving, damaged saves, and two tabs that share a
   nest. test/crash.py kills the browser, and looks for the latest egg, song, creature and pieces
@@ -277,7 +288,7 @@ tab.
 
 In site/src, rules/ has the pure rules and their claims, starting from wiring.stet and growth.stet.
 state/ has what the page remembers, views/ has what it shows, and sound/ has the score and the
-instruments.
+instruments. A browser slows a hidden tab's timers, so beats wait on a worker, in state/metronome.stet.
 
 It uses Stet's look, icons, tabs, dialogs, menus, toasts, tooltips, shortcuts and list keys. The keys
 1 to 8 are handled by hand, since widgets/shortcuts doesn't report a key's release. The faders aren't

@@ -6,7 +6,8 @@ import statistics
 import time
 
 from support.chromium import Tab, new_browser, serve_site, until
-from support.trio import CALENDAR, STOPWATCH, keep_three, refresh, zubo
+from support.probes import STOPWATCH
+from support.trio import CALENDAR, keep_three, refresh, visit_nest, zubo
 
 # However far a browser slows a hidden tab's timers and frames, it can do no worse than this.
 NO_TIMERS = """
@@ -70,7 +71,7 @@ def no_music_needs_the_tabs_timers(site):
                 times = [it["at"] for it in tab.run(signs)]
                 gaps = [later - earlier for earlier, later in zip(times, times[1:])]
                 assert abs(statistics.median(gaps) - 0.5) < 0.02, f"{start.__name__}: {gaps}"
-                tab.click("Nest (3)")
+                visit_nest(tab)
                 assert abs(100 - zubo(tab)[1] - cost * len(times) / 120) <= 1, start.__name__
 
 

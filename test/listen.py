@@ -13,6 +13,7 @@ import os
 import wave
 
 from support.chromium import Tab, new_browser, serve_site, until
+from support.probes import TAP
 
 VOICES = ["bass", "drum", "marimba", "strings", "choir", "harp", "flute", "bell"]
 RATE = 32_000  # A download's samples a second
@@ -22,23 +23,6 @@ BEAT_SECONDS = 0.5
 # starts. With the speaker's lead, this puts the desk's beats a whole number of blocks late.
 BLOCK = 128
 CLOCK_START = 0.002
-
-# The page keeps its real context, and whatever it connects to the destination is also measured.
-TAP = """
-  const connect = AudioNode.prototype.connect;
-  AudioNode.prototype.connect = function (target, ...rest) {
-    if (target instanceof AudioDestinationNode) {
-      window.tap ??= new AnalyserNode(this.context, { fftSize: 16384 });
-      connect.call(this, tap);
-    }
-    return connect.call(this, target, ...rest);
-  };
-  window.peak = () => {
-    const samples = new Float32Array(16384);
-    window.tap?.getFloatTimeDomainData(samples);
-    return Math.max(...samples.map(Math.abs));
-  };
-"""
 
 # The page's context is one that records, on a clock that's set by hand, so a busy machine can't
 # change a sample.

@@ -13,6 +13,7 @@ import ./sound/speaker { Speaker, WebAudio }
 import ./state/choir
 import ./state/clock
 import ./state/home
+import ./state/metronome { Timekeeper, WebWorker }
 import ./state/performance
 import ./state/pieces
 import ./state/place { Place }
@@ -27,7 +28,7 @@ import ./views/tape { Tape }
 import ./views/transport { Transport }
 import ./views/tray { Tray }
 
-with Speaker = WebAudio {}
+with Speaker = WebAudio {}, Timekeeper = WebWorker {}
 
 // None of these can be undone, so no button, key or task does them without asking.
 claim before Nest.release(_, _) { dialog.confirm returned true }

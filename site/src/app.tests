@@ -1,8 +1,8 @@
 import test_tabs { css, open_tab, wait }
 
-import ./steps { FakeSpeaker, belongings, keep, raise_wild_egg, saves }
+import ./steps { FakeSpeaker, NoWorker, belongings, keep, raise_wild_egg, saves }
 
-with test_tabs, Speaker = FakeSpeaker {}
+with test_tabs, Speaker = FakeSpeaker {}, Timekeeper = NoWorker {}
 
 test "the desk, the nest and the crossing fit a phone and a tablet" {
   tab = open_tab("/")

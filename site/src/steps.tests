@@ -6,6 +6,7 @@ import ./rules/link
 import ./rules/wiring { Hands, Wiring }
 import ./sound/score { Note }
 import ./sound/speaker { Speaker }
+import ./state/metronome { Timekeeper }
 
 // A test reads what this was given from the port's calls.
 pub data FakeSpeaker {}
@@ -13,6 +14,13 @@ pub data FakeSpeaker {}
 pub FakeSpeaker is Speaker {
   fn play(self, _notes: List<Note>, _beat_seconds: F64) {}
   fn set_volume(self, _volume: F64) {}
+}
+
+// The page's own timers keep the beat. test/hidden.py tries the worker.
+pub data NoWorker {}
+
+pub NoWorker is Timekeeper {
+  fn start(self) {}
 }
 
 // Opens the page with this egg on the desk, and these touches on the tape.

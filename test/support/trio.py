@@ -9,26 +9,6 @@ CALENDAR = """{
   window.skip = length => { localStorage.skipped = Number(localStorage.skipped ?? 0) + length; };
 }"""
 
-# `beats` has each beat that the counter has shown, and `sounds` each time that notes were scheduled,
-# with when the first of them is to be heard. The times are in seconds.
-STOPWATCH = """{
-  [window.beats, window.sounds] = [[], []];
-  const seconds = () => performance.now() / 1000;
-  new MutationObserver(() => {
-    const beat = Number(document.querySelector(".counter b")?.textContent);
-    if (beat && beat != beats.at(-1)?.beat) beats.push({ beat, at: seconds() });
-  }).observe(document, { subtree: true, childList: true, characterData: true });
-
-  const start = OscillatorNode.prototype.start;
-  let isSameBeat = false;
-  OscillatorNode.prototype.start = function (time) {
-    if (!isSameBeat) sounds.push({ at: seconds(), heard: time });
-    isSameBeat = true;
-    queueMicrotask(() => { isSameBeat = false; });
-    start.call(this, time);
-  };
-}"""
-
 
 def keep_three(tab):
     """Miki has its Crest held from beat 11 to 15. This leaves the tab in the nest."""
@@ -46,9 +26,13 @@ def keep_three(tab):
     refresh(tab)
 
 
+def visit_nest(tab):
+    tab.run("document.querySelectorAll('[role=tab]')[1].click()")
+
+
 def refresh(tab):
     """Leaves the tab in the nest, where everyone has over 90% food and all of their rest."""
-    tab.click("Nest (3)")
+    visit_nest(tab)
     tab.run("skip(62_000)")
     until("everyone to be rested", lambda: meters(tab)[1::2] == [100] * 3)
     for _ in range(3):

@@ -7,9 +7,10 @@ import ../rules/cast { given, jumble, miki }
 import ../rules/parts { Part }
 import ../rules/samples { holding, wired }
 import ../rules/wiring { Gene, Hands, Level }
-import ../steps { add_row, make_piece, open_egg, open_with_three_creatures }
+import ../state/metronome { Timekeeper }
+import ../steps { NoWorker, add_row, make_piece, open_egg, open_with_three_creatures }
 
-with test_tabs
+with test_tabs, Timekeeper = NoWorker {}
 
 fn download(tab: BrowserTab) -> List<u8> {
   earlier = tab.downloads().size

@@ -4,9 +4,10 @@ import ../rules/samples { plain_mixes }
 import ../rules/starters
 import ../rules/wiring { Wiring }
 import ../sound/speaker { Speaker }
-import ../steps { FakeSpeaker, keep, meters }
+import ./metronome { Timekeeper }
+import ../steps { FakeSpeaker, NoWorker, keep, meters }
 
-with test_tabs, Speaker = FakeSpeaker {}
+with test_tabs, Speaker = FakeSpeaker {}, Timekeeper = NoWorker {}
 
 // The notes of an untouched egg on one beat, which may be long after it's adult.
 fn plain_notes(wiring: Wiring, at: Size) -> List<Note> {

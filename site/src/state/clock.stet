@@ -6,6 +6,7 @@ import ../sound/speaker { Speaker }
 import ./choir
 import ./desk
 import ./home
+import ./metronome
 import ./performance
 
 pub var tempo: Tempo = 120
@@ -61,6 +62,6 @@ task keep_time {
     // after a long stall, the missed beats aren't played in a rush.
     now = Clock.monotonic()
     due = max(due + @beat_length, now + @beat_length / 2)
-    await sleep(due - now)
+    await metronome.wait_until(due)
   }
 }

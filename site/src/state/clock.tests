@@ -1,9 +1,10 @@
 import test_tabs { css, open_tab, wait }
 
 import ../rules/samples { epic, plain_mixes, wanderer }
-import ../steps { FakeSpeaker, beat, keep, levels, meters, open_egg }
+import ./metronome { Timekeeper }
+import ../steps { FakeSpeaker, NoWorker, beat, keep, levels, meters, open_egg }
 
-with test_tabs, Speaker = FakeSpeaker {}
+with test_tabs, Speaker = FakeSpeaker {}, Timekeeper = NoWorker {}
 
 fn heard(call: Size) -> Text {
   Speaker.play.calls[call].args.notes.map(note => "{note.part.voice} {note.pitch}").join(", ")

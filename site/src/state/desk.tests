@@ -1,9 +1,10 @@
 import test_tabs { BrowserTab, css, open_tab, wait }
 
 import ../sound/speaker { Speaker }
-import ../steps { FakeSpeaker, beat, keep, tip_first_egg }
+import ./metronome { Timekeeper }
+import ../steps { FakeSpeaker, NoWorker, beat, keep, tip_first_egg }
 
-with test_tabs, Speaker = FakeSpeaker {}
+with test_tabs, Speaker = FakeSpeaker {}, Timekeeper = NoWorker {}
 
 test "a growth that's half done can be had back after a look at another egg" {
   tab = open_tab("/")

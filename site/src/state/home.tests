@@ -1,9 +1,10 @@
 import test_tabs { css, open_tab, wait }
 
 import ../sound/speaker { Speaker }
-import ../steps { FakeSpeaker, belongings, meters, raise_wild_egg, saves }
+import ./metronome { Timekeeper }
+import ../steps { FakeSpeaker, NoWorker, belongings, meters, raise_wild_egg, saves }
 
-with test_tabs, Speaker = FakeSpeaker {}
+with test_tabs, Speaker = FakeSpeaker {}, Timekeeper = NoWorker {}
 
 test "a beat that's saved late doesn't undo what was done in another tab" {
   playing = open_tab("/")

@@ -10,6 +10,7 @@ import ../sound/score
 import ../sound/speaker { Speaker }
 import ./clock
 import ./home
+import ./metronome
 import ./pieces
 
 pub var playhead = Playhead()
@@ -121,6 +122,6 @@ task perform {
     // allow(stops-itself): once the performance is over, there's no next beat to wait for.
     play_beat(tempo, now - start)
     due = start + beat_length(tempo)
-    await sleep(due - Clock.monotonic())
+    await metronome.wait_until(due)
   }
 }

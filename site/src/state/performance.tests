@@ -3,11 +3,12 @@ import test_tabs { BrowserTab, css, open_tab, wait }
 import ../rules/cast { given, jumble, miki }
 import ../sound/score { Note }
 import ../sound/speaker { Speaker }
+import ./metronome { Timekeeper }
 import ../steps {
-  FakeSpeaker, add_row, bars, beat, make_piece, open_with_three_creatures, row_levels,
+  FakeSpeaker, NoWorker, add_row, bars, beat, make_piece, open_with_three_creatures, row_levels,
 }
 
-with test_tabs, Speaker = FakeSpeaker {}
+with test_tabs, Speaker = FakeSpeaker {}, Timekeeper = NoWorker {}
 
 fn open_duet() -> BrowserTab {
   tab = open_with_three_creatures()

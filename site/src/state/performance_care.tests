@@ -2,11 +2,12 @@
 import test_tabs { BrowserTab, css, open_tab, wait }
 
 import ../sound/speaker { Speaker }
+import ./metronome { Timekeeper }
 import ../steps {
-  FakeSpeaker, add_row, bars, beat, keep, make_piece, meters, open_with_three_creatures,
+  FakeSpeaker, NoWorker, add_row, bars, beat, keep, make_piece, meters, open_with_three_creatures,
 }
 
-with test_tabs, Speaker = FakeSpeaker {}
+with test_tabs, Speaker = FakeSpeaker {}, Timekeeper = NoWorker {}
 
 fn warnings(tab: BrowserTab) -> List<Text> {
   tab.texts(css("[data-kind=warning]")).map(text => "{text.cut_text(" OK").0}")

@@ -4,9 +4,10 @@ import ../rules/growth
 import ../rules/link
 import ../rules/samples
 import ../sound/speaker { Speaker }
-import ../steps { FakeSpeaker, keep }
+import ./metronome { Timekeeper }
+import ../steps { FakeSpeaker, NoWorker, keep }
 
-with test_tabs, Speaker = FakeSpeaker {}
+with test_tabs, Speaker = FakeSpeaker {}, Timekeeper = NoWorker {}
 
 // Bora, with its Tail held from beat 2 to beat 6.
 const tipped_bora = "amRlY2RkZGNkWmVkZGRkZmVkYmVkZGRkZGVkemRkYmRkYmRjYmRlZGRkZWRkZGRkZWVkZGNkYmRkY2VkZmRkXmRkZGZmY2RkAJAA0AEQAVA"

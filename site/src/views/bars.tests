@@ -1,9 +1,10 @@
 import test_tabs { BrowserTab, css, open_tab }
 
 import ../sound/speaker { Speaker }
-import ../steps { FakeSpeaker, add_row, keep, make_piece, rows }
+import ../state/metronome { Timekeeper }
+import ../steps { FakeSpeaker, NoWorker, add_row, keep, make_piece, rows }
 
-with test_tabs, Speaker = FakeSpeaker {}
+with test_tabs, Speaker = FakeSpeaker {}, Timekeeper = NoWorker {}
 
 fn open_row(bars: [Int]) -> BrowserTab {
   tab = open_tab("/")

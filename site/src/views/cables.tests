@@ -1,14 +1,15 @@
 import test_tabs { css, open_tab }
 
 import ../rules/samples { wired }
-import ../steps { fader }
+import ../state/metronome { Timekeeper }
+import ../steps { NoWorker, fader }
 
 test "a cable runs from the pushing gene's outlet to a plug on the one that it pushes" {
   [cable] = cables(wired([], [(2, -1, 0)])) else panic("there should be one cable")
   expect cable.path().starts_with("M218 66C") and cable.path().ends_with(" 42 66")
 }
 
-test "pointing at a channel says what pushes it" with test_tabs {
+test "pointing at a channel says what pushes it" with test_tabs, Timekeeper = NoWorker {} {
   tab = open_tab("/")
   expect tab.count(css(".cable")) == 23 and tab.count(css(".cable.suppresses")) == 10
   tab.hover(fader("Belly"))
@@ -18,7 +19,7 @@ test "pointing at a channel says what pushes it" with test_tabs {
   expect tab.texts(css(".cable.chosen")) == ["+", "+", "+"]
 }
 
-test "a cable is as bright as the gene that feeds it" with test_tabs {
+test "a cable is as bright as the gene that feeds it" with test_tabs, Timekeeper = NoWorker {} {
   tab = open_tab("/")
   tab.type("Playhead", "9")
   tab.hover(fader("Tail"))

@@ -1,9 +1,10 @@
 import test_tabs { css, open_tab, wait }
 
 import ../sound/speaker { Speaker }
-import ../steps { FakeSpeaker, beat, levels }
+import ../state/metronome { Timekeeper }
+import ../steps { FakeSpeaker, NoWorker, beat, levels }
 
-with test_tabs, Speaker = FakeSpeaker {}
+with test_tabs, Speaker = FakeSpeaker {}, Timekeeper = NoWorker {}
 
 test "a digit holds its fader for as long as it's down, however it repeats" {
   tab = open_tab("/")

@@ -1,9 +1,10 @@
 import test_tabs { BrowserTab, css, open_tab, role, wait }
 
 import ../sound/speaker { Speaker }
-import ../steps { FakeSpeaker, fader, keep, levels, meters, step, tip_first_egg }
+import ../state/metronome { Timekeeper }
+import ../steps { FakeSpeaker, NoWorker, fader, keep, levels, meters, step, tip_first_egg }
 
-with test_tabs, Speaker = FakeSpeaker {}
+with test_tabs, Speaker = FakeSpeaker {}, Timekeeper = NoWorker {}
 
 // Opens a nest that has the first two eggs' creatures, which were either both touched or left
 // alone.

@@ -1,8 +1,9 @@
 import test_tabs { BrowserTab, css, open_tab, wait }
 
-import ../steps { beat, fader, levels, step }
+import ../state/metronome { Timekeeper }
+import ../steps { NoWorker, beat, fader, levels, step }
 
-with test_tabs
+with test_tabs, Timekeeper = NoWorker {}
 
 // The levels in these tests were worked out apart from the page, from the first egg's wiring.
 test "the faders follow the genes, two beats a second, until they're paused" {

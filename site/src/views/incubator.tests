@@ -1,9 +1,10 @@
 import test_tabs { BrowserTab, css, open_tab, wait }
 
 import ../sound/speaker { Speaker }
-import ../steps { FakeSpeaker, beat, step }
+import ../state/metronome { Timekeeper }
+import ../steps { FakeSpeaker, NoWorker, beat, step }
 
-with test_tabs, Speaker = FakeSpeaker {}
+with test_tabs, Speaker = FakeSpeaker {}, Timekeeper = NoWorker {}
 
 fn outlook(tab: BrowserTab) -> Text { tab.texts(css(".outlook")).join("") }
 

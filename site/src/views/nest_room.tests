@@ -1,9 +1,10 @@
 import test_tabs { css, open_tab, wait }
 
 import ../sound/speaker { Speaker }
-import ../steps { FakeSpeaker, keep, meters, tip_first_egg }
+import ../state/metronome { Timekeeper }
+import ../steps { FakeSpeaker, NoWorker, keep, meters, tip_first_egg }
 
-with test_tabs, Speaker = FakeSpeaker {}
+with test_tabs, Speaker = FakeSpeaker {}, Timekeeper = NoWorker {}
 
 test "the empty nest says how to fill it, and an embryo can't be kept" {
   tab = open_tab("/")

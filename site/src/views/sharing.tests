@@ -4,9 +4,10 @@ import test_tabs { BrowserTab, becomes_true, css, open_tab, wait }
 import ../rules/growth
 import ../rules/samples
 import ../sound/speaker { Speaker }
-import ../steps { FakeSpeaker, tip_first_egg }
+import ../state/metronome { Timekeeper }
+import ../steps { FakeSpeaker, NoWorker, tip_first_egg }
 
-with test_tabs
+with test_tabs, Timekeeper = NoWorker {}
 
 const rate = 32_000
 

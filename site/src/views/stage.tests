@@ -1,9 +1,10 @@
 import test_tabs { BrowserTab, css, open_tab }
 
 import ../sound/speaker { Speaker }
-import ../steps { FakeSpeaker, belongings, make_piece, raise_wild_egg }
+import ../state/metronome { Timekeeper }
+import ../steps { FakeSpeaker, NoWorker, belongings, make_piece, raise_wild_egg }
 
-with test_tabs, Speaker = FakeSpeaker {}
+with test_tabs, Speaker = FakeSpeaker {}, Timekeeper = NoWorker {}
 
 fn listed(tab: BrowserTab) -> List<Text> { tab.texts(css(".ticket")) }
 

@@ -1,11 +1,12 @@
 import test_tabs { BrowserTab, css, open_tab, role, wait }
 
 import ../sound/speaker { Speaker }
+import ../state/metronome { Timekeeper }
 import ../steps {
-  FakeSpeaker, add_row, bars, keep, make_piece, meters, open_with_three_creatures, rows,
+  FakeSpeaker, NoWorker, add_row, bars, keep, make_piece, meters, open_with_three_creatures, rows,
 }
 
-with test_tabs, Speaker = FakeSpeaker {}
+with test_tabs, Speaker = FakeSpeaker {}, Timekeeper = NoWorker {}
 
 fn open_two_pieces() -> BrowserTab {
   tab = open_with_three_creatures()

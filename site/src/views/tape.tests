@@ -2,9 +2,10 @@ import test_tabs { BrowserTab, css, open_tab }
 
 import ../rules/samples { epic, plain_mixes }
 import ../sound/speaker { Speaker }
-import ../steps { FakeSpeaker, beat, levels, open_egg, step }
+import ../state/metronome { Timekeeper }
+import ../steps { FakeSpeaker, NoWorker, beat, levels, open_egg, step }
 
-with test_tabs, Speaker = FakeSpeaker {}
+with test_tabs, Speaker = FakeSpeaker {}, Timekeeper = NoWorker {}
 
 fn has_moment(tab: BrowserTab, at: Int, gene: Int) -> Bool {
   tab.count(css("rect.moment[x='{at}'][y='{gene * 9 + 1}']")) == 1

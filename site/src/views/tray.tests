@@ -2,9 +2,10 @@ import test_tabs { BrowserTab, css, open_tab, wait }
 
 import ../rules/samples { saga }
 import ../sound/speaker { Speaker }
-import ../steps { FakeSpeaker, beat, levels, step }
+import ../state/metronome { Timekeeper }
+import ../steps { FakeSpeaker, NoWorker, beat, levels, step }
 
-with test_tabs, Speaker = FakeSpeaker {}
+with test_tabs, Speaker = FakeSpeaker {}, Timekeeper = NoWorker {}
 
 fn eggs(tab: BrowserTab) -> List<Text> { tab.texts(css(".tray button")) }
 
