@@ -20,6 +20,15 @@ def a_late_beat_is_no_rest(tab, singer):
     tab.click("Stop")
 
 
+def nor_is_it_in_the_choir(tab, singer):
+    tab.run("pass(10_000)")
+    tab.click("Nest (6)")
+    tab.click(f"Sing, {singer}")
+    tab.run("pass(15_800)")
+    assert meters(tab)[1::2] == [89] + [94] * 5, meters(tab)
+    tab.click("Hush")
+
+
 def a_stall_stops_a_singer_that_it_has_starved(tab, singer):
     tab.make_piece("Stalled", 120, {singer: range(1, 33)})
     tab.run("pass(10_000)")
@@ -50,6 +59,7 @@ def main():
             tab = Tab(browser, site, CLOCK)
             singers = keep_six(tab)
             a_late_beat_is_no_rest(tab, singers[0])
+            nor_is_it_in_the_choir(tab, singers[0])
             a_stall_stops_a_singer_that_it_has_starved(tab, singers[1])
             the_largest_piece_downloads(tab, singers, folder)
 
