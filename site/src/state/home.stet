@@ -125,7 +125,7 @@ pub fn refusal_to_cross(first_id: Int, second_id: Int, picks: Picks) -> CrossRef
 
 // A beat that's late is counted from when it was due, so that the wait for it isn't taken for
 // quiet.
-pub fn hear(length: Duration, singers: [Int], lateness: Duration = 0s) {
+pub fn hear(length: Duration, singers: [Int], lateness: Duration) {
   if @creatures.is_empty() { return }
   read_the_clock()
   var later = copy @counted

@@ -107,7 +107,7 @@ fn play_beat(tempo: Tempo, lateness: Duration) {
   stop_for(needs.before_next_beat(pieces.performers, home.creatures, tempo, @playhead, @is_looping))
   beat = @playhead.advance(@length, @is_looping) else return
   Speaker.play(score.piece_notes(pieces.performers, beat), beat_seconds(tempo))
-  home.hear(beat_length(tempo), @singers.map(it => it.row.singer.id), lateness: lateness)
+  home.hear(beat_length(tempo), @singers.map(it => it.row.singer.id), lateness)
 }
 
 task perform {
