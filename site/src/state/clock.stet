@@ -30,9 +30,9 @@ fn next_desk_notes() -> List<Note> {
 }
 
 // The creatures hear the desk and each other even when the listener has muted the page.
-fn play_beat(voices: [List<Note>]) {
+fn play_beat(voices: [List<Note>], lateness: Duration) {
   Speaker.play(score.together(voices), @beat_seconds)
-  home.hear(@beat_length, choir.singers.map(singer => singer.id))
+  home.hear(@beat_length, choir.singers.map(singer => singer.id), lateness)
 }
 
 // Plays one beat of the desk, and stops. Any singers keep to the tempo.
@@ -40,7 +40,7 @@ pub fn step() {
   desk.pause()
   if desk.session.is_out_of_tape() { return }
   performance.stop()
-  play_beat([next_desk_notes()])
+  play_beat([next_desk_notes()], 0s)
 }
 
 pub fn hush() {
@@ -54,14 +54,15 @@ task keep_time {
 
   var due = Clock.monotonic()
   loop {
-    var voices = choir.next_notes()
-    if desk.is_playing { voices.push(next_desk_notes()) }
-    play_beat(voices)
-
     // Beats are counted from when they were due, so that a late timer doesn't drag the tempo. But
     // after a long stall, the missed beats aren't played in a rush.
     now = Clock.monotonic()
-    due = max(due + @beat_length, now + @beat_length / 2)
+    start = max(due, now - @beat_length / 2)
+
+    var voices = choir.next_notes()
+    if desk.is_playing { voices.push(next_desk_notes()) }
+    play_beat(voices, now - start)
+    due = start + @beat_length
     await metronome.wait_until(due)
   }
 }
