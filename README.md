@@ -42,6 +42,7 @@ The voices' balance has been measured, but nobody has listened to it. Weighted a
 
 These must always hold:
 - Music keeps time whether or not anyone is looking at it.
+- A press or a key that's meant for something else never touches a growth.
 
 **Growth.** Levels are whole numbers from 0 to 7, and every egg starts with them all at 0. A gene's
 target is its own urge, plus each incoming cable's weight times the level that feeds it. On each
@@ -50,6 +51,11 @@ beat, a free fader moves one notch toward its target, and a held one is where th
 **Adulthood.** The eight levels are an embryo's full state. It's adult on the first beat that they
 repeat with no touch in between, since a mix that's only held still isn't a song. The tape has 400
 beats. A growth that hasn't repeated by then isn't adult, and can be rewound.
+
+**Stray presses.** A double click or tap that brings up the desk, or closes a dialog over it, does just
+what a single one does. So the faders and sliders ignore a press that comes within half a second of
+one on something else, if it's within 10 px of it, or 48 for a finger. Quick presses on the faders
+themselves all count.
 
 **Sensitive moments** aren't written into an egg. They're the beats at which a hold of four beats
 turns out to lead to a different song.
@@ -243,7 +249,8 @@ songs that can be read, one that an older version left in ordinary storage stand
 ## What's only tested
 
 - That presses, drags and keys become the right touches, including ones that are interrupted, and
-  that a child goes on the desk with none.
+  that a child goes on the desk with none. test/presses.py aims the second half of a double click and
+  of a double tap at each kind of control on the desk.
 - The sensitive moments and the list of songs found. The moments are compared with growing the egg
   again for every hold, and both are tried on a song of 297 beats.
 - That a song has one title above the advice, in the list, on its Replay button and in the nest,

@@ -10,7 +10,7 @@ from support.chromium import Tab, new_browser, serve_site, until
 DESK = """[
   ...[...document.querySelectorAll(".studio input")].map(it => it.value),
   ...[".held", "rect.touch", ".studio :focus"].map(it => document.querySelectorAll(it).length),
-  document.querySelector(".studio").textContent,
+  ...[".incubator", ".transport"].map(it => document.querySelector(it).textContent),
 ]"""
 
 CONTROLS = [".fader[aria-label=Belly]", ".fader[aria-label=Lantern]", "[aria-label='Hold Tail']",

@@ -19,6 +19,7 @@ import ./state/pieces
 import ./state/place { Place }
 import ./state/songbook
 import ./views/controls
+import ./views/double_press
 import ./views/faders { Faders }
 import ./views/incubator { Incubator }
 import ./views/nest_room { NestRoom }
@@ -45,6 +46,7 @@ view Page() {
   <div
     class="app dark"
     style.--glide="{@beat_length.ms() * 3 / 5}ms"
+    on.pointerup={double_press.note_release(event)}
     on.keydown={controls.key_down(event)}
     on.keyup={controls.key_up(event)}
   >
@@ -124,7 +126,13 @@ view TopBar() {
 view Studio() {
   <div class="studio">
     <Incubator/>
-    <section class="console" aria-label="The desk">
+    <section
+      class="console"
+      aria-label="The desk"
+      on.pointerdown={double_press.screen_press(event)}
+      on.touchstart={if double_press.is_dropping { event.prevent_default() }}
+      on.mousedown={double_press.keep_focus(event)}
+    >
       <Transport/>
       <Tape/>
       <Faders/>

@@ -38,7 +38,7 @@ test "a double click or tap on Lay the egg leaves the child untouched" {
   tab.click("Play")
   wait(11s)
   expect tab.is_visible("Sings Silver Round, a phrase of 15 beats")
-  expect tab.has_text(css(".advice"), "since beat 21 ") and tab.count(css("rect.touch")) == 0
+  expect tab.attribute("Playhead", "max") == "21" and tab.count(css("rect.touch")) == 0
 }
 
 test "a double click on a creature's Replay grows its own song" {

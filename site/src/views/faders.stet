@@ -3,6 +3,7 @@ import ../rules/parts { Part }
 import ../rules/wiring { Level, top_level }
 import ../state/desk
 import ./cables { Cables }
+import ./double_press
 
 pub view Faders() {
   var chosen: Part? = none
@@ -56,7 +57,7 @@ view Fader(part: Part) {
   live level = desk.session.level(@gene)
 
   fn press(event: PointerEvent) {
-    if event.button != 0 { return }
+    if event.button != 0 or double_press.is_stray(event) { return }
     @drag = Drag { pointer: event.id, y: event.client_y, level: @level }
     desk.grab(@gene, :pointer(event.id))
   }
