@@ -55,6 +55,26 @@ test "a finger taps a bar or drags along them, and one that scrolls switches non
   expect rows(tab) == ["Miki 2 3 4 7"]
 }
 
+test "a finger that dips into the next line and comes back leaves that line as it was" {
+  set_time_limit(2m)
+  tab = open_row([2, 3, 4, 5, 7, 8, 9])
+  tab.resize(390, 900)
+  tab.finger_down("Miki, bar 2", 20.0, 19.0)
+  for (bar, y) in [(3, 19.0), (4, 49.0), (5, 19.0)] { tab.finger_move("Miki, bar {bar}", 20.0, y) }
+  tab.finger_up()
+  expect rows(tab) == ["Miki 7 8 9"]
+  tab.reload()
+  tab.click("Stage")
+  expect rows(tab) == ["Miki 7 8 9"]
+}
+
+test "a mouse that comes back restores the bars that it leaves" {
+  set_time_limit(2m)
+  tab = open_row([8])
+  drag_over(tab, [3, 10, 6])
+  expect rows(tab) == ["Miki 3 4 5 6 8"]
+}
+
 test "the bars are one stop for Tab, the arrows move along them, and Shift fills as it goes" {
   tab = open_row([])
   tab.focus("Miki, bar 1")
