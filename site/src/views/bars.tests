@@ -1,3 +1,4 @@
+import random
 import test_tabs { BrowserTab, css, open_tab }
 
 import ../sound/speaker { Speaker }
@@ -73,6 +74,33 @@ test "a mouse that comes back restores the bars that it leaves" {
   tab = open_row([8])
   drag_over(tab, [3, 10, 6])
   expect rows(tab) == ["Miki 3 4 5 6 8"]
+}
+
+test "wherever a drag has been, it leaves switched only the bars from its start to where it is" {
+  set_time_limit(3m)
+  width = each(390, 1280)
+  var rng = random.new(width), on: List<Int> = [2, 3, 8, 9, 17, 20, 21, 32]
+  tab = open_row(on)
+  tab.resize(width, 900)
+  for _ in 0..5 {
+    (before, start) = (copy on, 1 + rng.below(32))
+    tab.point_at("Miki, bar {start}", 10.0, 10.0)
+    tab.pointer_down()
+    for now in [1 + start % 32] + List.filled_by(4, _ => 1 + rng.below(32)) {
+      tab.point_at("Miki, bar {now}", 10.0, 10.0)
+      on = steps.bars(1, 32).filter(bar => {
+        if min(start, now) <= bar <= max(start, now) {
+          not before.has(start)
+        } else {
+          before.has(bar)
+        }
+      })
+
+      expect rows(tab) == [(["Miki"] + on.map(bar => "{bar}")).join(" ")]
+    }
+
+    tab.pointer_up()
+  }
 }
 
 test "the bars are one stop for Tab, the arrows move along them, and Shift fills as it goes" {
