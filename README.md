@@ -105,6 +105,9 @@ least one stays on. Beats count from 1, and a piece ends with the last bar that'
 Deleting a piece asks first. Removing a row offers Undo, which is refused if the creature or the piece
 has gone, the creature has a new row, or the piece is full again.
 
+**Dragging** leaves switched only the bars from where the drag began to where it is now, and switches
+them all as it does the first. Coming back restores any others as they were.
+
 **The music.** Each unbroken run of bars starts on the mix that the creature became adult on, and goes
 round its song, a mix a beat. A bar or a voice that's off is level 0, and isn't a touch. Levels become
 notes as on the desk, with each voice's rhythm starting on the bar. The rows whose bar is on blend as
@@ -206,6 +209,8 @@ everything below, and are only tested:
   piece has at most six rows, each for a different creature, and a row always has a voice on.
 - Switching a row's bars or voices never changes its creature, or another row. Adding a row keeps
   those that are showing, and deletes any that are hidden because their creatures are missing.
+- Each move of a drag switches the bars from its start to there, restores those that it has left, and
+  changes no others. Finding the bar that's under the pointer is only tested.
 - A row is sung only by a creature with its id, its wiring and its moment of keeping, in that
   creature's own song. That this keeps a new nest's creatures out of old rows is only tested.
 - A row's levels on each beat are those of the rule above, and a piece ends with its last bar that's

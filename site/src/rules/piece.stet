@@ -26,6 +26,9 @@ pub fn bar_of(beat: Beat) -> Bar {
   (beat - 1) / beats_in_a_bar
 }
 
+// A drag along a row: the bar that it began on, the one that it has got to, and the row before it.
+pub data Drag { first: Bar, last: Bar, before: [Bool; 32] }
+
 pub type Row {
   pub readonly singer: Tag,
   pub readonly bars: [Bool; 32],
@@ -72,6 +75,29 @@ pub fn Row.set_bars(edit self, one: Bar, other: Bar, is_on: Bool) {
   }
 
   for bar in min(one, other)..=max(one, other) { @bars[bar] = is_on }
+}
+
+// Takes a drag on, or back, to this bar.
+pub fn Row.drag_to(edit self, drag: Drag, to: Bar) {
+  // The bars from its start to here are switched as the first is, and those that it has left are
+  // as they were before it.
+  claim @voices == old @voices
+  claim every bar in 0..bar_count {
+    @bars[bar]
+      == if drag.first <= bar <= to or to <= bar <= drag.first {
+        not drag.before[drag.first]
+      } else if drag.first <= bar <= drag.last or drag.last <= bar <= drag.first {
+        drag.before[bar]
+      } else {
+        old @bars[bar]
+      }
+  }
+
+  for bar in min(drag.first, drag.last)..=max(drag.first, drag.last) {
+    @bars[bar] = drag.before[bar]
+  }
+
+  @set_bars(drag.first, to, not drag.before[drag.first])
 }
 
 pub fn Row.switch_voice(edit self, gene: Gene) {
@@ -135,6 +161,14 @@ pub fn Piece.set_bars(edit self, singer: Tag, one: Bar, other: Bar, is_on: Bool)
 
   for edit row in @rows {
     if row.singer == singer { row.set_bars(one, other, is_on) }
+  }
+}
+
+pub fn Piece.drag_to(edit self, singer: Tag, drag: Drag, to: Bar) {
+  claim changes_only(singer, old @rows, @rows)
+
+  for edit row in @rows {
+    if row.singer == singer { row.drag_to(drag, to) }
   }
 }
 

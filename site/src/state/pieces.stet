@@ -6,7 +6,7 @@ import widgets/toasts
 
 import ../rules/cast { Performer }
 import ../rules/nest { Tag }
-import ../rules/piece { Bar, Piece, Row, RowRefusal, max_rows }
+import ../rules/piece { Bar, Drag, Piece, Row, RowRefusal, max_rows }
 import ../rules/playbill { Playbill }
 import ../rules/tempo { Tempo }
 import ../rules/wiring { Gene }
@@ -86,6 +86,10 @@ pub action remove_row(id: Text, performer: Performer, place: Size) {
 
 pub fn set_bars(id: Text, singer: Tag, one: Bar, other: Bar, is_on: Bool) {
   revise(id, it => it.set_bars(singer, one, other, is_on))
+}
+
+pub fn drag_to(id: Text, singer: Tag, drag: Drag, to: Bar) {
+  revise(id, it => it.drag_to(singer, drag, to))
 }
 
 pub fn switch_voice(id: Text, singer: Tag, gene: Gene) {

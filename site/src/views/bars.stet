@@ -3,14 +3,13 @@ import page
 import widgets/list_keys
 
 import ../rules/cast { Performer }
-import ../rules/piece { Bar, bar_count, bar_of, beats_in_a_bar }
+import ../rules/piece { Bar, Drag, bar_count, bar_of, beats_in_a_bar }
 import ../state/performance
 import ../state/pieces
 import ./plot
 
-// A pointer that's down on the bars: where it was pressed, the bar that it has got to, and whether
-// it switches them on or off.
-data Stroke { pointer: Int, x: F64, y: F64, bar: Bar, is_on: Bool }
+// A pointer that's down on the bars: where it was pressed, and how far it has been dragged.
+data Stroke { pointer: Int, x: F64, y: F64, drag: Drag }
 
 // The bars are on several lines of a narrow screen, and a pointer may stray off them.
 fn nearest_bar(singer: Int, event: PointerEvent) -> Bar? {
@@ -42,8 +41,8 @@ pub view Bars(piece_id: Text, performer: Performer) {
   // Nothing is switched yet, since a finger may be about to scroll the page.
   fn press(bar: Bar, event: PointerEvent) {
     if event.button != 0 { return }
-    is_on = not performer.row.bars[bar]
-    @stroke = Stroke { pointer: event.id, x: event.client_x, y: event.client_y, bar, is_on }
+    drag = Drag { first: bar, last: bar, before: performer.row.bars }
+    @stroke = Stroke { pointer: event.id, x: event.client_x, y: event.client_y, drag }
     @has_dragged = false
   }
 
@@ -52,9 +51,9 @@ pub view Bars(piece_id: Text, performer: Performer) {
     is_upright = (event.client_y - from.y).abs() > (event.client_x - from.x).abs()
     if from.pointer != event.id or (event.touch and is_upright and not @has_dragged) { return }
     bar = nearest_bar(@singer.id, event) else return
-    if bar == from.bar { return }
-    set(from.bar, bar, from.is_on)
-    @stroke = Stroke { ..from, bar }
+    if bar == from.drag.last { return }
+    pieces.drag_to(piece_id, @singer, from.drag, bar)
+    @stroke = Stroke { ..from, drag: Drag { ..from.drag, last: bar } }
     @has_dragged = true
   }
 
