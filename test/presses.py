@@ -5,6 +5,7 @@ import itertools
 import time
 
 from support.chromium import Tab, new_browser, serve_site, until
+from support.trio import CALENDAR, keep_three
 
 # All that a press on the desk can change
 DESK = """[
@@ -128,6 +129,28 @@ def presses_that_are_meant_all_count(tab, is_touch):
     assert held(tab) == ["Belly", "Lantern"]
 
 
+def send_key(tab, event, key, digit, has_shift):
+    """`key` is what the layout types with the key that's in this digit's place."""
+    send(tab, "Input.dispatchKeyEvent", type=event, key=key, code=f"Digit{digit}",
+         modifiers=8 if has_shift else 0)
+
+
+def a_russian_question_mark_opens_the_help(tab):
+    keep_three(tab)
+    tab.click("Replay Miki's growth")
+    until("beat 3", lambda: tab.beat() >= 3)
+    for event in ["keyDown", "keyUp"]:
+        send_key(tab, event, "?", 7, has_shift=True)
+    assert tab.texts("dialog h2") == ["How it works"], "expected the help"
+    until("beat 5", lambda: tab.beat() >= 5)
+    assert "Heading for Rainy Waltz" in tab.texts(".outlook")[0] and len(tab.texts("rect.touch")) == 4
+
+    # A French keyboard types 7 with those keys.
+    tab.click("Close")
+    send_key(tab, "keyDown", "7", 7, has_shift=True)
+    assert held(tab) == ["Crest"]
+
+
 def main():
     site = serve_site()
     with new_browser() as (browser, _):
@@ -136,6 +159,9 @@ def main():
                 presses_that_are_meant_all_count(tab, is_touch)
             with open_desk(browser, site, is_touch) as tab:
                 the_rest_of_a_double_press_does_nothing(tab, is_touch)
+
+        with contextlib.closing(Tab(browser, site, CALENDAR)) as tab:
+            a_russian_question_mark_opens_the_help(tab)
 
 
 main()
