@@ -12,6 +12,7 @@ import ./rules/tempo
 import ./sound/speaker { Speaker, WebAudio }
 import ./state/choir
 import ./state/clock
+import ./state/desk
 import ./state/home
 import ./state/metronome { Timekeeper, WebWorker }
 import ./state/performance
@@ -35,6 +36,9 @@ with Speaker = WebAudio {}, Timekeeper = WebWorker {}
 claim before Nest.release(_, _) { dialog.confirm returned true }
 claim before Nest.discard_egg(_, _) { dialog.confirm returned true }
 claim before Playbill.delete(_, _) { dialog.confirm returned true }
+
+// Whatever the keyboard's layout, a key that types a shortcut never holds a fader.
+claim before desk.grab(_, holder) { holder != :digit or controls.shortcut_of returned none }
 
 view Page() {
   live beat_length = if performance.is_playing and pieces.chosen is some(piece) {

@@ -8,7 +8,7 @@ import ../state/desk
 import ../state/performance
 import ../state/place
 
-type Shortcut = play | step | rewind | erase | perform | repeat | first_beat | mute | help
+pub type Shortcut = play | step | rewind | erase | perform | repeat | first_beat | mute | help
 
 const anywhere: List<Command<Shortcut>> = [
   Command { id: :mute, label: "Mute", keys: "m" },
@@ -45,6 +45,16 @@ fn fader_of(key: KeyEvent) -> Gene? {
   Gene.of(Int(digit) - 1)
 }
 
+pub fn shortcut_of(key: KeyEvent) -> Shortcut? {
+  commands = match place.current {
+    :desk => at_the_desk
+    :nest => anywhere
+    :stage => on_the_stage
+  }
+
+  @listener.press(key, commands)
+}
+
 pub fn key_down(key: KeyEvent) {
   is_at_desk = place.current == :desk
   if is_at_desk and fader_of(key) is some(gene) {
@@ -52,13 +62,7 @@ pub fn key_down(key: KeyEvent) {
     return
   }
 
-  commands = match place.current {
-    :desk => at_the_desk
-    :nest => anywhere
-    :stage => on_the_stage
-  }
-
-  shortcut = @listener.press(key, commands) else return
+  shortcut = shortcut_of(key) else return
   if key.repeat and shortcut != :step { return }
   match shortcut {
     :play => desk.toggle_playing()
