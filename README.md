@@ -55,7 +55,8 @@ beats. A growth that hasn't repeated by then isn't adult, and can be rewound.
 **Stray presses.** A double click or tap that brings up the desk, or closes a dialog over it, does just
 what a single one does. So the faders and sliders ignore a press that comes within half a second of
 one on something else, if it's within 10 px of it, or 48 for a finger. Quick presses on the faders
-themselves all count.
+themselves all count. The keys 1 to 8 go by their place on the keyboard, with Shift or without, but one
+that types `?` opens the help and touches nothing.
 
 **Sensitive moments** aren't written into an egg. They're the beats at which a hold of four beats
 turns out to lead to a different song.
@@ -231,10 +232,10 @@ everything below, and are only tested:
 - Taking a creature out of the pieces removes all its rows, and changes nothing else in them. That a
   release does this is only tested.
 
-**Asking first**
-- The page releases a creature, discards an egg or deletes a piece only after a yes in a dialog. This
-  is the one proof about the page itself, and it rests on Stet's experimental model of a page. That the
-  dialog names the right one is only tested.
+**The page itself.** These two proofs rest on Stet's experimental model of a page.
+- The page releases a creature, discards an egg or deletes a piece only after a yes in a dialog. That
+  the dialog names the right one is only tested.
+- A key holds a fader only once it's been found to be no shortcut. Finding that out is only tested.
 
 ## What's checked at run time
 

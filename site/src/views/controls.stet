@@ -52,17 +52,23 @@ pub fn shortcut_of(key: KeyEvent) -> Shortcut? {
     :stage => on_the_stage
   }
 
+  // Some layouts type ? with AltGr, which Windows may report as Ctrl and Alt.
+  if key.key == "?" and key.ctrl and key.alt and not key.in_text_field { return :help }
   @listener.press(key, commands)
 }
 
+fn hold_fader(key: KeyEvent) {
+  if place.current != :desk or key.repeat or key.ctrl or key.alt or key.meta { return }
+  if fader_of(key) is some(gene) { desk.grab(gene, :digit) }
+}
+
+// A shortcut comes first, since some layouts type ? with a digit's key.
 pub fn key_down(key: KeyEvent) {
-  is_at_desk = place.current == :desk
-  if is_at_desk and fader_of(key) is some(gene) {
-    if not (key.repeat or key.ctrl or key.alt or key.meta) { desk.grab(gene, :digit) }
+  shortcut = shortcut_of(key) else {
+    hold_fader(key)
     return
   }
 
-  shortcut = shortcut_of(key) else return
   if key.repeat and shortcut != :step { return }
   match shortcut {
     :play => desk.toggle_playing()

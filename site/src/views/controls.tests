@@ -48,6 +48,12 @@ test "a key that's down when the help opens doesn't stay held" {
   expect tab.count(css(".held, dialog")) == 0
 }
 
+test "a ? that's typed with AltGr opens the help too" {
+  tab = open_tab("/")
+  tab.press("ctrl+alt+?")
+  expect tab.has_text(css("dialog"), "Play or pause") and tab.count(css(".held")) == 0
+}
+
 test "a key that's down when the window is left doesn't stay held, but a latch does" {
   tab = open_tab("/")
   tab.click("Hold Ears")
