@@ -152,6 +152,25 @@ test "two tabs that perform at once count the noise once, and a release in one i
   expect steps.rows(tab).is_empty() and tab.is_disabled("Play") and other.is_visible("Stage")
 }
 
+test "singing costs the same while another tab plays the desk, whichever starts first" {
+  set_time_limit(3m)
+  (desk_tempo, is_desk_first) = each((50, true), (50, false), (240, true), (240, false))
+  tab = open_with_three_creatures()
+  make_piece(tab, "Solo")
+  add_row(tab, "Zubo", bars(1, 16))
+  other = open_tab("/")
+  other.type("Tempo", "{desk_tempo}")
+  (first, second) = if is_desk_first { (other, tab) } else { (tab, other) }
+  first.click("Play")
+  wait(100ms)
+  second.click("Play")
+  wait(30_300ms)
+  tab.click("Nest (3)")
+
+  // Each had 96.9% of its food. A listener loses 2.5 and 10 points, and Zubo 10 and 20.
+  expect meters(tab) == "94% 89% 94% 89% 86% 79%"
+}
+
 test "a loop that's left alone stops at the join, once a singer lacks what another time round needs" {
   set_time_limit(2m)
 
