@@ -271,6 +271,34 @@ pub fn Nest.hear(edit self, now: Size, milliseconds: u16, singers: [Int]) {
   @counted_until += noise
 }
 
+// One beat of sound, from any tab.
+pub data Sound { start: Size, milliseconds: u16, singers: List<Int> }
+
+fn after_hearing(take nest: Nest, sound: Sound) -> Nest {
+  nest.hear(sound.start, sound.milliseconds, sound.singers)
+  nest
+}
+
+// Another tab's sound never makes singing cheaper, and no time is paid for twice. So a creature
+// pays at least what either sound alone would cost it, and at most what singing throughout both
+// would.
+pub proof fn two_sounds_cost_fairly(nest: Nest, first: Sound, second: Sound, at: Size) {
+  require nest.counted_until <= first.start <= second.start <= first.start + first.milliseconds
+  require first.milliseconds <= 1200 and second.start < 1 << 50 and at < nest.creatures.size
+
+  spec both = after_hearing(after_hearing(nest, first), second).creatures[at].care
+  spec rested = nest.creatures[at].care.after(:resting, first.start - nest.counted_until)
+  claim every sound in [first, second] {
+    is_singer = sound.singers.has(nest.creatures[at].id)
+    alone = rested.after(if is_singer { :singing } else { :listening }, sound.milliseconds)
+    both.food <= alone.food and both.rest <= alone.rest
+  }
+
+  spec end = max(first.start + first.milliseconds, second.start + second.milliseconds)
+  spec most = rested.after(:singing, end - first.start)
+  claim both.food >= most.food and both.rest >= most.rest
+}
+
 pub fn Nest.meters(self) -> Meters {
   claim result.counted_until == @counted_until and result.cares.size == @creatures.size
   claim every at, creature in @creatures { result.cares[at] == creature.care }

@@ -78,6 +78,41 @@ test "two sounds at once, as from two tabs, are counted as one" {
   expect once == twice
 }
 
+// A beat that starts this many twentieths of a second after the last one did, in whichever tab.
+data Cue { wait: u8, length: u8, sings: [Bool; 2] }
+
+test "each moment is paid for once, and as singing if the creature sings in any tab" (
+  cues: List<Cue>,
+) {
+  var nest = ready_pair(), model = nest.creatures.map(it => it.care)
+  var sounds = List<Sound>(), start = 6000
+  for cue in cues {
+    start += Int(cue.wait % 30) * 50
+    singers = [1, 2].filter(id => cue.sings[id - 1])
+    sounds.push(Sound { start, milliseconds: u16(cue.length % 20 + 5) * 50, singers })
+  }
+
+  for sound in sounds { nest = after_hearing(nest, sound) }
+  nest.rest_until(start + 1200)
+  for now in 6000..start + 1200 by 50 {
+    heard = sounds.filter(it => it.start <= now < it.start + it.milliseconds)
+    for at, edit care in model {
+      is_singing = heard.any(it => it.singers.has(at + 1))
+      activity: Activity = if is_singing {
+        :singing
+      } else if heard.is_empty() {
+        :resting
+      } else {
+        :listening
+      }
+
+      care = care.after(activity, 50)
+    }
+  }
+
+  expect nest.creatures.map(it => it.care) == model
+}
+
 test "creatures still rest after the clock is set back" {
   var nest = Nest()
   nest.rest_until(9_000_000_000_000)
