@@ -43,6 +43,7 @@ The voices' balance has been measured, but nobody has listened to it. Weighted a
 These must always hold:
 - Music keeps time whether or not anyone is looking at it.
 - A press or a key that's meant for something else never touches a growth.
+- Another tab's sound never makes singing cheaper, and no time is paid for twice.
 
 **Growth.** Levels are whole numbers from 0 to 7, and every egg starts with them all at 0. A gene's
 target is its own urge, plus each incoming cable's weight times the level that feeds it. On each
@@ -74,7 +75,7 @@ in that egg, so that the find renames nothing.
 **Care.** Food lasts 20 minutes, or 5 of singing. Rest is used up in 5 minutes of the desk or of
 others' singing, even when muted, or in half that of a creature's own. It comes back in a minute of
 quiet, and time with the page closed is quiet. A creature needs 10% of both to start singing, and
-stops when either runs out. It never dies.
+stops when either runs out. It never dies. One that's singing in any tab pays as a singer for that time.
 
 **Time.** A piece, the choir and the desk keep time and cost the same in a hidden tab, through empty
 bars and Mute. The limit is a page that's frozen outright, as a phone or a battery saver may do to a
@@ -201,7 +202,11 @@ everything below, and are only tested:
 - The meters move at the rates above, so time never feeds a creature and only quiet rests it. A
   minute of quiet and two meals make any creature ready to cross.
 - Any time between two beats' sounds counts as quiet, and no time is counted twice unless the clock is
-  set back. Where two tabs' sounds overlap, only the first counts, so a singer may pay as a listener.
+  set back. Where a beat overlaps time that's been counted, its singers pay the difference between
+  listening and singing, from when their own singing was last paid for.
+- Of two overlapping beats that follow a quiet, each creature pays at least what either would cost it
+  alone, and no more than singing throughout both. That any longer run of beats comes to just the right
+  figure is only tested, against a model that takes them in the order that they start.
 - What noise has done to the meters is saved apart from the nest. Reading it back changes only the
   meters, and only if nothing else has changed them since. That its figures are right is only tested.
 
@@ -240,8 +245,8 @@ everything below, and are only tested:
 ## What's checked at run time
 
 A saved nest is checked as it's read. It's refused if it has no egg, if a creature isn't adult when
-it's grown again, if two creatures share an id, or if the next id isn't above them all. The page then
-says so and starts a new nest, and sets the old text aside at the next save. It's set aside whole,
+it's grown again, if two creatures share an id, if the next id isn't above them all, or if singing has
+been paid for beyond the time that's been counted. The page then says so and starts a new nest, and sets the old text aside at the next save. It's set aside whole,
 and nothing is rescued from it. The songs found are treated in the same way. A save that's edited by
 hand gets no more checks than those: two eggs of one name are let through, since both still work, and
 so is an enormous next id, though the very largest makes Keep fail.

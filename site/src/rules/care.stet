@@ -43,6 +43,21 @@ pub fn Care.after(self, activity: Activity, milliseconds: Size) -> Care {
   }
 }
 
+// Pays what's still owed for time that was counted as listening, but was spent singing.
+pub fn Care.after_joining_in(self, milliseconds: Size) -> Care {
+  (sung, heard) = (Activity.singing, Activity.listening)
+  Care {
+    food: max(@food + (sung.food_rate - heard.food_rate) * milliseconds, 0),
+    rest: max(@rest + (sung.rest_rate - heard.rest_rate) * milliseconds, 0),
+  }
+}
+
+// The two payments come to just what the singing costs.
+pub proof fn joining_in_costs_as_singing(care: Care, milliseconds: Size) {
+  spec listened = care.after(:listening, milliseconds)
+  claim listened.after_joining_in(milliseconds) == care.after(:singing, milliseconds)
+}
+
 pub fn Care.is_full(self) -> Bool { @food > full * 95 / 100 }
 
 pub fn Care.fed(self) -> Care {

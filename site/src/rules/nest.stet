@@ -36,6 +36,8 @@ pub type Nest {
   next_id: Int = 1,
   // The creatures' care is counted up to this time, in milliseconds since 1970.
   counted_until: Size = 0,
+  // By a creature's id, the time up to which its singing has been paid for.
+  sung_until: Map<Int, Size> = Map(),
 }
   claim @eggs.size > 0
   // Creatures are fed, released and crossed by id, so no two have the same one, now or later.
@@ -44,6 +46,7 @@ pub type Nest {
     every earlier in 0..later { @creatures[earlier].id != @creatures[later].id }
   }
   claim every creature in @creatures { creature.id < @next_id }
+  claim every _, time in @sung_until { time <= @counted_until }
   // A released creature's id is never given to another.
   claim every method { @next_id >= old @next_id }
   // Nothing else, not even neglect, adds or removes a creature, or changes more than its meters.
@@ -69,7 +72,11 @@ spec fn differ_only_in_care(before: [Creature], after: [Creature]) -> Bool {
 
 // All that time and noise can change, which is each creature's care and how far that's been
 // counted.
-pub data Meters is Json { cares: List<Care> = [], counted_until: Size = 0 }
+pub data Meters is Json {
+  cares: List<Care> = [],
+  counted_until: Size = 0,
+  sung_until: Map<Int, Size> = Map(),
+} where sung_until.all((_, time) => time <= counted_until)
 
 // What time and noise have done to a nest since it was saved with the meters `from`.
 pub data Tally is Json { from: Meters = Meters {}, to: Meters = Meters {} }
@@ -164,6 +171,7 @@ pub fn Nest.release(edit self, id: Int) {
   claim every creature in @creatures { (old @creatures).has(creature) }
 
   @creatures.retain(it => it.id != id)
+  @sung_until.retain((singer, _) => singer != id)
 }
 
 pub fn Nest.feed(edit self, id: Int) {
@@ -234,7 +242,9 @@ pub fn Nest.rest_until(edit self, now: Size) {
 
   // No time is counted twice, unless the clock was set back.
   claim @counted_until == if old @is_ahead_of(now) { now } else { max(now, old @counted_until) }
+  claim if not old @is_ahead_of(now) { identical(@sung_until, old @sung_until) }
 
+  if @is_ahead_of(now) { @sung_until.clear() }
   quiet = max(now - @counted_until, 0)
   for edit creature in @creatures { creature.care = creature.care.after(:resting, quiet) }
   if quiet > 0 or @is_ahead_of(now) { @counted_until = now }
@@ -249,32 +259,55 @@ pub fn Nest.is_ahead_of(self, now: Size) -> Bool {
   @counted_until - now > 2000
 }
 
+fn Nest.paid_until(self, singer: Int) -> Size { @sung_until.get(singer) else 0 }
+
 // Counts a sound that starts now. The singers make it, and the others have to listen.
 pub fn Nest.hear(edit self, now: Size, milliseconds: u16, singers: [Int]) {
   // The time before the sound was quiet, and none of it is counted twice where sounds overlap.
+  // There a singer pays what it still owes, unless it was singing in the other sound too.
   claim if not old @is_ahead_of(now) {
     (start, end) = (max(now, old @counted_until), max(now + milliseconds, old @counted_until))
     @counted_until == end and every at, was in old @creatures {
-      activity: Activity = if singers.has(was.id) { :singing } else { :listening }
       rested = was.care.after(:resting, start - old @counted_until)
-      @creatures[at].care == rested.after(activity, end - start)
+      owed = max(min(now + milliseconds, start) - max(now, (old self).paid_until(was.id)), 0)
+      if singers.has(was.id) {
+        @creatures[at].care == rested.after_joining_in(owed).after(:singing, end - start)
+      } else {
+        @creatures[at].care == rested.after(:listening, end - start)
+      }
+    }
+  }
+
+  claim if not old @is_ahead_of(now) {
+    every id: Int {
+      paid = (old self).paid_until(id)
+      @paid_until(id) == if singers.has(id) { max(paid, now + milliseconds) } else { paid }
     }
   }
 
   @rest_until(now)
-  noise = max(now + milliseconds - @counted_until, 0)
+  end: Size = now + milliseconds
+  noise = max(end - @counted_until, 0)
   for edit creature in @creatures {
-    activity: Activity = if singers.has(creature.id) { :singing } else { :listening }
-    creature.care = creature.care.after(activity, noise)
+    creature.care = if singers.has(creature.id) {
+      owed = max(min(end, @counted_until) - max(now, @sung_until.get(creature.id) else 0), 0)
+      creature.care.after_joining_in(owed).after(:singing, noise)
+    } else {
+      creature.care.after(:listening, noise)
+    }
   }
 
-  @counted_until += noise
+  @counted_until = max(@counted_until, end)
+  for id in singers { @sung_until[id] = max(@paid_until(id), end) }
 }
 
 // One beat of sound, from any tab.
 pub data Sound { start: Size, milliseconds: u16, singers: List<Int> }
 
 fn after_hearing(take nest: Nest, sound: Sound) -> Nest {
+  require sound.start < 1 << 50
+  claim never panics
+
   nest.hear(sound.start, sound.milliseconds, sound.singers)
   nest
 }
@@ -301,9 +334,11 @@ pub proof fn two_sounds_cost_fairly(nest: Nest, first: Sound, second: Sound, at:
 
 pub fn Nest.meters(self) -> Meters {
   claim result.counted_until == @counted_until and result.cares.size == @creatures.size
+  claim result.sung_until == @sung_until
   claim every at, creature in @creatures { result.cares[at] == creature.care }
 
-  Meters { cares: @creatures.map(it => it.care), counted_until: @counted_until }
+  cares = @creatures.map(it => it.care)
+  Meters { cares, counted_until: @counted_until, sung_until: @sung_until }
 }
 
 pub fn Nest.catch_up(edit self, tally: Tally) {
@@ -315,4 +350,5 @@ pub fn Nest.catch_up(edit self, tally: Tally) {
   if tally.from != @meters() or tally.to.cares.size != @creatures.size { return }
   for at, edit creature in @creatures { creature.care = tally.to.cares[at] }
   @counted_until = tally.to.counted_until
+  @sung_until = tally.to.sung_until
 }

@@ -122,6 +122,18 @@ test "creatures still rest after the clock is set back" {
   expect meters(nest) == [(29, 50)]
 }
 
+test "a singer still pays in full beside another sound after the clock is set back" {
+  var nest = ready_pair()
+  nest.hear(9000, 500, [2])
+  for beat in 0..6 {
+    nest.hear(1000 + beat * 500, 500, [])
+    nest.hear(1000 + beat * 500, 500, [2])
+  }
+
+  (listener, singer) = (nest.creatures[0].care, nest.creatures[1].care)
+  expect listener.rest - singer.rest == 3500 * 4 and listener.food - singer.food == 3500 * 3
+}
+
 test "the last egg can't be discarded" {
   var nest = Nest()
   for egg in copy nest.eggs { nest.discard_egg(egg.wiring) }
@@ -160,4 +172,18 @@ test "a nest that was saved before there was a stage still opens" {
   saved = json.encode(ready_pair())
   expect saved.contains(`,"kept_at":0`)
   expect json.try_decode<Nest>(saved.replace(`,"kept_at":0`, "")) == ready_pair()
+}
+
+test "a nest and a tally that were saved before singing had its own count still open" {
+  var nest = ready_pair(), later = ready_pair()
+  later.hear(6000, 500, [])
+  tally = Tally { from: nest.meters(), to: later.meters() }
+  [old_nest, old_tally] = [json.encode(nest), json.encode(tally)].map(saved => {
+    expect saved.contains(`,"sung_until":[]`)
+    saved.replace(`,"sung_until":[]`, "")
+  }) else panic("there are two")
+
+  nest = try json.try_decode<Nest>(old_nest)
+  nest.catch_up(try json.try_decode<Tally>(old_tally))
+  expect nest == later
 }
