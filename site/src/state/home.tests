@@ -26,6 +26,30 @@ test "a beat that's saved late doesn't undo what was done in another tab" {
   expect other.texts(css(".perch h2")) == ["Miki", "Zubo"] and meters(other) == "64% 39% 30% 40%"
 }
 
+test "any sound costs the same if another tab saves over each of its beats" {
+  set_time_limit(2m)
+  tab = open_tab("/")
+  steps.keep(tab)
+  tab.click("Feed Miki")
+  steps.make_piece(tab, "Solo")
+  steps.add_row(tab, "Miki", [1, 2, 3])
+  (room, start, expected) = each(
+    ("Stage", "Play", "61% 32%"),
+    ("Nest (1)", "Sing, Miki", "61% 32%"),
+    ("Desk", "Play", "64% 36%"),
+  )
+  var earlier = tab.stored(:local, "tally")
+  for label in [room, start] { tab.click(label) }
+  tab.click(css("[role=tab]", showing: "Nest"))
+  for beat in 0..23 {
+    wait(if beat == 0 { 10ms } else { 500ms })
+    tab.store(:local, "tally", earlier)
+    earlier = tab.stored(:local, "tally")
+  }
+
+  expect meters(tab) == expected
+}
+
 // A person can't press in two tabs at once, so then no two saves of the nest can clash.
 test "a tab that's left alone never saves an egg or a creature, whatever it's doing" {
   tab = open_tab("/")
