@@ -207,6 +207,7 @@ everything below, and are only tested:
 - Of two overlapping beats that follow a quiet, each creature pays at least what either would cost it
   alone, and no more than singing throughout both. That any longer run of beats comes to just the right
   figure is only tested, against a model that takes them in the order that they start.
+- Counting a beat a second time costs nothing.
 - What noise has done to the meters is saved apart from the nest. Reading it back changes only the
   meters, and only if nothing else has changed them since. That its figures are right is only tested.
 
@@ -298,9 +299,10 @@ a link's too, builds on what the crash left.
 
 If two tabs save within a few milliseconds of each other, the browser may lose one of the changes.
 Only a press saves the pieces, and only a press or a link the nest. A link's egg is put back if it
-goes missing in its first two seconds, unless an egg has been discarded. So a clash can cost a beat's
-noise, one of two songs that hatch at once, or a press that's made just as a link opens in another
-tab.
+goes missing in its first two seconds, unless an egg has been discarded. A beat is counted again if another
+tab's beat is saved over it, which test/two_tabs.py tries with two tabs in step. So a clash can cost
+the noise of a beat that meets a press, one of two songs that hatch at once, or a press that's made
+just as a link opens in another tab.
 
 ## The code
 

@@ -38,9 +38,10 @@ def main():
                 until("the piece to end", lambda: stage.texts(".play") == ["Play"])
                 visit_nest(stage)
 
-                # Twelve seconds of singing take four more points of rest than listening does.
+                # Twelve seconds of singing take four more points of rest than listening does. The
+                # first beat is counted once the sound has started, and the meters round down.
                 extra = meters(stage)[1] - zubo(stage)[1]
-                assert extra == 4, f"with a lag of {lag} ms, singing cost {extra} more"
+                assert extra in [3, 4], f"with a lag of {lag} ms, singing cost {extra} more"
 
 
 main()

@@ -304,8 +304,8 @@ pub fn Nest.hear(edit self, now: Size, milliseconds: u16, singers: [Int]) {
 // One beat of sound, from any tab.
 pub data Sound { start: Size, milliseconds: u16, singers: List<Int> }
 
-fn after_hearing(take nest: Nest, sound: Sound) -> Nest {
-  require sound.start < 1 << 50
+pub fn after_hearing(take nest: Nest, sound: Sound) -> Nest {
+  require sound.start <= 1 << 50
   claim never panics
 
   nest.hear(sound.start, sound.milliseconds, sound.singers)
@@ -330,6 +330,16 @@ pub proof fn two_sounds_cost_fairly(nest: Nest, first: Sound, second: Sound, at:
   spec end = max(first.start + first.milliseconds, second.start + second.milliseconds)
   spec most = rested.after(:singing, end - first.start)
   claim both.food >= most.food and both.rest >= most.rest
+}
+
+// A beat that's been paid for costs nothing more if it's counted again.
+pub proof fn a_sound_is_paid_for_once(nest: Nest, sound: Sound) {
+  require not nest.is_ahead_of(sound.start) and sound.milliseconds <= 1200 and sound.start < 1 << 50
+
+  spec once = after_hearing(nest, sound)
+  claim every at, again in after_hearing(once, sound).creatures {
+    again.care == once.creatures[at].care
+  }
 }
 
 pub fn Nest.meters(self) -> Meters {

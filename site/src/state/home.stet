@@ -2,7 +2,7 @@
 import storage
 
 import ../rules/breeding { Adult, Egg, Lineage, Picks }
-import ../rules/nest { Creature, CrossRefusal, Nest, Tally }
+import ../rules/nest { Creature, CrossRefusal, Nest, Sound, Tally }
 import ../rules/session { Session }
 import ../rules/wiring { Wiring }
 
@@ -12,7 +12,10 @@ live saved = storage.slot("nest", @older.value, area: :unsent)
 
 // A browser has no lock on its storage, so of two tabs' saves at one moment, one is lost. Only a
 // press or a link saves the nest, then, and what happens by itself goes in the tally.
-live tally = storage.slot("tally", Tally {})
+live tally = storage.slot("tally", Tally {}, on.outside_change: count_again())
+
+// This tab's latest beat.
+var sounding: Sound? = none
 
 // This tells an egg that was discarded, in any tab, from one whose save was lost.
 live discards = storage.slot("discards", 0)
@@ -128,7 +131,17 @@ pub fn refusal_to_cross(first_id: Int, second_id: Int, picks: Picks) -> CrossRef
 pub fn hear(length: Duration, singers: [Int], lateness: Duration) {
   if @creatures.is_empty() { return }
   read_the_clock()
-  var later = copy @counted
-  later.hear(@now - lateness.ms(), u16(length.ms()), singers)
-  save_meters(later)
+  sound = Sound { start: @now - lateness.ms(), milliseconds: u16(length.ms()), singers }
+  @sounding = sound
+  save_meters(nest.after_hearing(@counted, sound))
+}
+
+// Two tabs that play in step save at the same moments, so one may lose every beat. Counting a beat
+// again changes nothing unless it was lost.
+fn count_again() {
+  sound = @sounding else return
+  is_sounding = sound.start <= time_now() < sound.start + sound.milliseconds
+  if not is_sounding or @counted.is_ahead_of(sound.start) { return }
+  later = nest.after_hearing(@counted, sound)
+  if later.meters() != @counted.meters() { save_meters(later) }
 }
