@@ -1,7 +1,7 @@
 // These listen to downloads. test/listen.py checks that the desk sounds just like a download.
 import math { tau }
 import random
-import test_tabs { BrowserTab, becomes_true, wait }
+import test_tabs { BrowserTab, becomes_true, css, wait }
 
 import ../rules/cast { given, jumble, miki }
 import ../rules/parts { Part }
@@ -165,6 +165,24 @@ test "a piece downloads whole and under its name, for nothing, however hungry it
     sound = excerpt(file, 0, start, start + 0.3)
     others = Part.all.flat_map(part => voice(part).pitches).filter(pitch => pitch != 1174.7)
     expect others.all(pitch => strength(sound, pitch) * 20.0 < strength(sound, 1174.7))
+  }
+}
+
+test "a piece downloads under its name, or the start of it, or as Untitled, and keeps its own" {
+  set_time_limit(3m)
+  tab = open_with_three_creatures()
+  make_piece(tab, "Duet")
+  add_row(tab, "Zubo", [1])
+  names: List<(Text, Text)> = [
+    ("Duet", "Duet"),
+    ("...", "Untitled"),
+    ("歌".repeat(90), "歌".repeat(66)),
+    ("x".repeat(300), "x".repeat(200)),
+  ]
+  for (name, stem) in names {
+    tab.type("Name of the piece", name)
+    _ = download(tab)
+    expect tab.downloads().last()?.name == "{stem}.wav" and tab.texts(css(".ticket")) == [name]
   }
 }
 
