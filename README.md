@@ -123,6 +123,10 @@ choosing another piece, playing or stepping the desk, starting a singer and layi
 performance. Visiting another room doesn't. An empty piece can't be played or downloaded. A download
 is the whole piece, once through, and is free.
 
+**A download's name** is the piece's, without any dots and spaces at its start, and then ".wav". It's cut
+to 200 bytes first, which is 200 plain letters or 66 Chinese characters. A name that's only dots and
+spaces gives "Untitled.wav". The piece keeps its own name.
+
 **Loop.** With Loop on, beat 1 follows the last beat, wherever Play began. Empty bars at the start are
 played as silence, and each time round sounds like the first, so a song starts afresh on beat 1. If an
 edit leaves the playhead past the end, the performance carries on from beat 1, unless the piece is now
@@ -225,6 +229,8 @@ everything below, and are only tested:
   That no row or note is left out, and the rhythms, are only tested.
 - A beat's notes depend only on the rows and the beat. A download starts from those same notes, for
   every beat of the piece.
+- The name that's made for a download ends in ".wav", doesn't start with a dot, and has at most 204
+  bytes. That it's the piece's own, and that the browser saves it, are only tested.
 - The playhead skips and repeats no beat. Stop leaves it on the next, or on beat 1 after the last.
 - With Loop on, beat 1 comes next after the last. If an edit leaves the playhead past the end, it goes
   on from beat 1, unless the piece is empty. With Loop off, either one ends the performance. That Loop

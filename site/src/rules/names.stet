@@ -1,4 +1,6 @@
 // Names and descriptions of songs and creatures. The same song or wiring always gets the same name.
+import unicode
+
 import ./breeding { Lineage }
 import ./care { Care }
 import ./growth { Song }
@@ -84,3 +86,18 @@ pub fn unused(name: Str, taken: [Text]) -> Text {
 }
 
 expect unused("Miki", ["Bolo"]) == "Miki" and unused("Miki", ["Miki 2", "Miki"]) == "Miki 3"
+
+// A disk allows 255 bytes, and a browser needs some of those for endings such as " (1).crdownload".
+const longest_file_stem = 200
+
+// A browser drops the dots and spaces that a file's name starts with, even the dot of ".wav".
+pub fn sound_file(name: Str) -> Text {
+  claim result.ends_with(".wav") and result.size <= 204 and not result.starts_with(".")
+
+  var stem = unicode.trim(name)
+  while stem.strip_prefix(".") is some(rest) { stem = unicode.trim(rest) }
+  "{if stem.is_empty() { "Untitled" } else { stem.first_bytes(longest_file_stem) }}.wav"
+}
+
+expect sound_file("Op. 1.") == "Op. 1..wav" and sound_file(". .\u{3000}.") == "Untitled.wav"
+expect sound_file(".".repeat(300) + " and so on") == "and so on.wav"

@@ -6,6 +6,7 @@ import widgets/toasts
 
 import ../rules/breeding { Lineage }
 import ../rules/link
+import ../rules/names
 import ../sound/recording
 import ../sound/score { Note }
 import ../state/clock
@@ -18,7 +19,7 @@ pub fn save_sound(name: Text, beats: List<List<Note>>, beat_seconds: F64) {
     return
   }
 
-  Files.download(File([Uint8Array(sound)], "{name}.wav", type: "audio/wav"))
+  Files.download(File([Uint8Array(sound)], names.sound_file(name), type: "audio/wav"))
 }
 
 action download() {
