@@ -1,10 +1,15 @@
 import test_tabs { BrowserTab, css, open_tab, wait }
 
+import ../rules/samples
+import ../rules/starters
 import ../sound/speaker { Speaker }
 import ../state/metronome { Timekeeper }
 import ../steps { FakeSpeaker, NoWorker, beat, step }
 
 with test_tabs, Speaker = FakeSpeaker {}, Timekeeper = NoWorker {}
+
+const out_of_tape =
+  "The tape ran out before a mix repeated with no touch in between. Rewind and try another touch."
 
 fn outlook(tab: BrowserTab) -> Text { tab.texts(css(".outlook")).join("") }
 
@@ -57,4 +62,13 @@ test "a latch that's left on runs the tape out, and a rewind recovers" {
   expect Speaker.play.calls.size == 400
   tab.click("Erase touches")
   expect tab.is_visible("Press Play, and listen to it grow.")
+}
+
+test "a tape that runs out after mixes have repeated under a hand doesn't say that none did" {
+  touches = List.filled(370, samples.holding(0, 3))
+  mixes = samples.plain_mixes(starters.first, touches, 400)
+  expect mixes[36] == mixes[9]
+  tab = steps.open_egg(starters.first, touches)
+  tab.type("Playhead", "400")
+  expect tab.count(css(".hatched")) == 0 and tab.is_visible(out_of_tape)
 }
