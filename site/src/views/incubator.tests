@@ -2,6 +2,7 @@ import test_tabs { BrowserTab, css, open_tab, wait }
 
 import ../rules/samples
 import ../rules/starters
+import ../rules/wiring { Hands }
 import ../sound/speaker { Speaker }
 import ../state/metronome { Timekeeper }
 import ../steps { FakeSpeaker, NoWorker, beat, step }
@@ -71,4 +72,22 @@ test "a tape that runs out after mixes have repeated under a hand doesn't say th
   tab = steps.open_egg(starters.first, touches)
   tab.type("Playhead", "400")
   expect tab.count(css(".hatched")) == 0 and tab.is_visible(out_of_tape)
+}
+
+test "however the tape runs out, the page says so in the same words, and they're true" {
+  set_time_limit(2m)
+  (wiring, touches) = match each(0..3) {
+    0 => (samples.wanderer, List<Hands>())
+    1 => (starters.second, List.filled(400, samples.holding(each(0, 4, 7), each(0, 7))))
+    else => (starters.third, List.filled_by(400, at => samples.holding(at % 8, at / 8 % 8)))
+  }
+
+  tab = steps.open_egg(wiring, touches)
+  tab.resize(360, 800)
+  tab.type("Playhead", "400")
+  expect tab.is_visible(out_of_tape)
+  untouched = samples.plain_mixes(wiring, touches, 400)[touches.size..]
+  expect Set.of(untouched).size == untouched.size
+  words = tab.bounding_box(css(".advice"))
+  expect not words.overlaps(tab.bounding_box(css(".console")))
 }
