@@ -59,6 +59,11 @@ h2 { margin: 4px 0 0; font: italic 500 28px/1.2 var(--font-heading); }
   .words:has(button) .advice { display: none; }
 }
 
+/* The tape's last message says as much, and needs the room. */
+@media (max-width: 359px) {
+  .ran-out .outlook { display: none; }
+}
+
 @media (prefers-reduced-motion: reduce) {
   .embryo, .shell { transition: none; }
 }

@@ -1,6 +1,5 @@
 // The egg that's on the desk, held up to the light, and a few words on how it's doing.
 import ../rules/breeding { Adult }
-import ../rules/growth
 import ../rules/names
 import ../state/desk
 import ../state/home
@@ -85,7 +84,12 @@ view Keep() {
 }
 
 view Report() {
-  <div class="report" class.tipped={desk.is_tipped} role="status">
+  <div
+    class="report"
+    class.tipped={desk.is_tipped}
+    class.ran-out={desk.session.is_out_of_tape()}
+    role="status"
+  >
     <p class="outlook">{outlook_words()}</p>
     <p class="advice">{advice()}</p>
   </div>
@@ -106,7 +110,7 @@ fn advice() -> Text {
   }
 
   if session.is_out_of_tape() {
-    return "No mix repeated in {growth.tape_length} beats. Rewind and try another touch."
+    return "The tape ran out before a mix repeated with no touch in between. Rewind and try another touch."
   }
 
   if session.is_held() and not (desk.is_playing or desk.is_tipped) {

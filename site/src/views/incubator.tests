@@ -58,7 +58,7 @@ test "a latch that's left on runs the tape out, and a rewind recovers" {
   tab.click("Play")
   wait(210s)
   expect beat(tab) == "400" and tab.is_disabled("Play")
-  expect tab.is_visible("No mix repeated in 400 beats. Rewind and try another touch.")
+  expect tab.is_visible(out_of_tape)
   tab.press("s")
   expect Speaker.play.calls.size == 400
   tab.click("Erase touches")
@@ -83,11 +83,12 @@ test "however the tape runs out, the page says so in the same words, and they're
   }
 
   tab = steps.open_egg(wiring, touches)
-  tab.resize(360, 800)
   tab.type("Playhead", "400")
   expect tab.is_visible(out_of_tape)
   untouched = samples.plain_mixes(wiring, touches, 400)[touches.size..]
   expect Set.of(untouched).size == untouched.size
-  words = tab.bounding_box(css(".advice"))
-  expect not words.overlaps(tab.bounding_box(css(".console")))
+  for width in [320, 360] {
+    tab.resize(width, 800)
+    expect not tab.bounding_box(css(".advice")).overlaps(tab.bounding_box(css(".console")))
+  }
 }
