@@ -7,7 +7,8 @@ the faders up and down until the mix settles into a chord or a phrase, and then 
 1. **Listen.** Press Play. The tape shows where the growth is heading.
 2. **Touch.** When a fader's lamp lights, hold it for four beats to tip the creature into another
    song. Press it, latch it with Hold, or use the keys 1 to 8. You can drag it too, and pause, step
-   and rewind. Most eggs have several songs to find.
+   and rewind. Most eggs have several songs to find. While one finger holds a fader, a second may
+   not work Play or Step, so use Hold for that.
 3. **Tend.** Keep adults in the nest. Feed them, give them quiet, and have them sing together.
 4. **Cross.** Pick a parent for each of a child's genes, and grow its egg.
 5. **Compose.** On the Stage, make a piece and add a row for each singer. Switch its bars and voices
@@ -30,13 +31,6 @@ It's written in Stet, whose pages are experimental. It has been tried only in Ch
 
 The voices' balance has been measured, but nobody has listened to it. Weighted as the ear hears them
 (A-weighting), at level 4 the bass is 1 dB above the strings, and all eight are within 10 dB.
-
-## A question for the owner
-
-- **Should a loop stop when a singer is too tired or hungry to go round again?** Here it does, since
-  a performance that's left alone must never run a singer out. Each time round needs what Play would
-  need from beat 1, with its 10% to spare. So a rested creature that sings in every bar lasts for
-  2¼ minutes at most. To go on for ever, a loop would have to cost its singers nothing.
 
 ## The rules
 
@@ -75,7 +69,8 @@ in that egg, so that the find renames nothing.
 **Care.** Food lasts 20 minutes, or 5 of singing. Rest is used up in 5 minutes of the desk or of
 others' singing, even when muted, or in half that of a creature's own. It comes back in a minute of
 quiet, and time with the page closed is quiet. A creature needs 10% of both to start singing, and
-stops when either runs out. It never dies. One that's singing in any tab pays as a singer for that time.
+stops when either runs out. It never dies. One that's singing in any tab pays as a singer for that
+time, and only once.
 
 **Time.** A piece, the choir and the desk keep time and cost the same in a hidden tab, through empty
 bars and Mute. The limit is a page that's frozen outright, as a phone or a battery saver may do to a
@@ -105,7 +100,8 @@ These must always hold:
 rows, each for a different creature. A row has 32 bars of eight beats, and eight voices, of which at
 least one stays on. Beats count from 1, and a piece ends with the last bar that's on in any row.
 Deleting a piece asks first. Removing a row offers Undo, which is refused if the creature or the piece
-has gone, the creature has a new row, or the piece is full again.
+has gone, the creature has a new row, or the piece is full again. Undo may bring rows back in another
+order.
 
 **Dragging** leaves switched only the bars from where the drag began to where it is now, and switches
 them all as it does the first. Coming back restores any others as they were.
@@ -121,11 +117,11 @@ the playhead on the next beat. It returns to beat 1 at the end, or if an edit le
 and with Loop off, either ends a performance. It also returns there on choosing another piece. Hush,
 choosing another piece, playing or stepping the desk, starting a singer and laying an egg all stop a
 performance. Visiting another room doesn't. An empty piece can't be played or downloaded. A download
-is the whole piece, once through, and is free.
+is the whole piece, once through, and is free. The largest takes 25 to 45 seconds to record.
 
-**A download's name** is the piece's, without any dots and spaces at its start, and then ".wav". It's cut
-to 200 bytes first, which is 200 plain letters or 66 Chinese characters. A name that's only dots and
-spaces gives "Untitled.wav". The piece keeps its own name.
+**A download's name** is the piece's, without any dots and spaces at its start, and then ".wav". It's
+cut to 200 bytes first, which is 200 plain letters or 66 Chinese characters. A name that's only dots
+and spaces gives "Untitled.wav". The piece keeps its own name.
 
 **Loop.** With Loop on, beat 1 follows the last beat, wherever Play began. Empty bars at the start are
 played as silence, and each time round sounds like the first, so a song starts afresh on beat 1. If an
@@ -148,7 +144,8 @@ would only end below 10% sings on.
 Needs count one time round, and a loop goes round again only if everyone has what it needs from
 beat 1. Otherwise it stops there and says who lacks what, with Loop still on. So a creature can run
 out only after its last bar of the last time round. While a loop's last beat sounds, the next is
-beat 1, so the needs are those of the next time round.
+beat 1, so the needs are those of the next time round. A rested creature that sings in every bar of a
+loop lasts for 2¼ minutes at most.
 
 **Keeping.** Pieces are saved as the nest is, but apart from it. Releasing a creature removes its rows.
 A row knows its creature by its id, its wiring and the moment that it was kept. So one that's grown
@@ -221,7 +218,7 @@ everything below, and are only tested:
 - Switching a row's bars or voices never changes its creature, or another row. Adding a row keeps
   those that are showing, and deletes any that are hidden because their creatures are missing.
 - Each move of a drag switches the bars from its start to there, restores those that it has left, and
-  changes no others. Finding the bar that's under the pointer is only tested.
+  changes no others. Finding the bar under the pointer, and its row in the piece, is only tested.
 - A row is sung only by a creature with its id, its wiring and its moment of keeping, in that
   creature's own song. That this keeps a new nest's creatures out of old rows is only tested.
 - A row's levels on each beat are those of the rule above, and a piece ends with its last bar that's
@@ -253,10 +250,11 @@ everything below, and are only tested:
 
 A saved nest is checked as it's read. It's refused if it has no egg, if a creature isn't adult when
 it's grown again, if two creatures share an id, if the next id isn't above them all, or if singing has
-been paid for beyond the time that's been counted. The page then says so and starts a new nest, and sets the old text aside at the next save. It's set aside whole,
-and nothing is rescued from it. The songs found are treated in the same way. A save that's edited by
-hand gets no more checks than those: two eggs of one name are let through, since both still work, and
-so is an enormous next id, though the very largest makes Keep fail.
+been paid for beyond the time that's been counted. The page then says so and starts a new nest, and
+sets the old text aside at the next save. It's set aside whole, and nothing is rescued from it. The
+songs found are treated in the same way. A save that's edited by hand gets no more checks than those:
+two eggs of one name are let through, since both still work, and so is an enormous next id, though the
+very largest makes Keep fail.
 
 The pieces are refused and set aside in the same way, if they're too many, or if one has a tempo out
 of range, too many rows, two rows for a creature, or a row with no voice on.
@@ -285,7 +283,7 @@ songs that can be read, one that an older version left in ordinary storage stand
   mustn't pile up while the sound is suspended.
 - The Stage's page: its levels, needs and warnings, the drags and the keys, Undo, each way of stopping
   a performance, two tabs at once, and a piece's download. test/stage.py tries late timers, a long
-  stall and the largest download, which takes about 25 seconds to record.
+  stall and the largest download. test/downloads.py looks for the files of pieces with odd names.
 - The Loop switch, its key and its place on a phone, and that it belongs to the tab. test/loop.py
   loops the largest piece with late timers, until its singers tire.
 - Time in a hidden tab. test/hidden.py plays each kind of music in one whose timers never run, and
@@ -305,10 +303,10 @@ a link's too, builds on what the crash left.
 
 If two tabs save within a few milliseconds of each other, the browser may lose one of the changes.
 Only a press saves the pieces, and only a press or a link the nest. A link's egg is put back if it
-goes missing in its first two seconds, unless an egg has been discarded. A beat is counted again if another
-tab's beat is saved over it, which test/two_tabs.py tries with two tabs in step. So a clash can cost
-the noise of a beat that meets a press, one of two songs that hatch at once, or a press that's made
-just as a link opens in another tab.
+goes missing in its first two seconds, unless an egg has been discarded. A beat is counted again if
+another tab's beat is saved over it, which test/two_tabs.py tries with two tabs in step. So a clash
+can cost the noise of a beat that meets a press, one of two songs that hatch at once, or a press
+that's made just as a link opens in another tab.
 
 ## The code
 
