@@ -88,12 +88,14 @@ def open_desk(browser, site, is_touch):
 
 
 def the_rest_of_a_double_press_does_nothing(tab, is_touch):
-    """Whatever uncovers the desk, and whichever control is then under the pointer."""
+    """Whatever uncovers the desk, and whichever control is then under the pointer. A finger may slip
+    between its two taps."""
     untouched = tab.run(DESK)
-    for cover, control in itertools.product([by_another_room, by_a_dialog, by_a_shift], CONTROLS):
+    covers = [by_another_room, by_a_dialog, by_a_shift]
+    for slip, cover, control in itertools.product([8, 45] if is_touch else [0], covers, CONTROLS):
         x, y = spot(tab, control)
-        cover(tab, (x, y))
-        press(tab, is_touch, (x, y), (x, y + (8 if is_touch else 0)))
+        cover(tab, (x, y - slip))
+        press(tab, is_touch, (x, y - slip), (x, y))
         tab.run("document.querySelector('.tray :focus')?.blur()")
         assert tab.run(DESK) == untouched, f"{cover.__name__} pressed {control}: {tab.run(DESK)[:5]}"
 
