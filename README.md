@@ -48,8 +48,8 @@ repeat with no touch in between, since a mix that's only held still isn't a song
 beats. A growth that hasn't repeated by then isn't adult, and can be rewound.
 
 **Stray presses.** A double click or tap that brings up the desk, or closes a dialog over it, does just
-what a single one does. So the faders and sliders ignore a press that comes within half a second of
-one on something else, if it's within 10 px of it, or 48 for a finger. Quick presses on the faders
+what a single one does. So the desk's controls ignore a press that comes within half a second of
+one off the desk, if it's within 10 px of it, or 48 for a finger. Quick presses on the faders
 themselves all count. The keys 1 to 8 go by their place on the keyboard, with Shift or without, but one
 that types `?` opens the help and touches nothing.
 

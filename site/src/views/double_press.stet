@@ -1,7 +1,6 @@
 // The first half of a double click or tap may put the desk's console under the pointer, and the
-// rest isn't meant for it. Stet drops that click, but a fader or a slider acts once it's pressed.
-//
-// A pointer's position is read only for those, since that moves a page test to Chromium.
+// rest isn't meant for it. Stet drops a second click on a button, but a fader or a slider acts once
+// it's pressed, and a finger may land too far off for Stet.
 import browser
 
 // This is in milliseconds, from the end of one press to the start of the next.
@@ -41,7 +40,8 @@ pub fn is_stray(event: PointerEvent) -> Bool {
 // This keeps a stray press from the browser's own sliders, and from moving the focus. A finger's
 // has to be stopped again as its touch starts.
 pub fn screen_press(event: PointerEvent) {
-  @is_dropping = not is_on(event, "button") and is_stray(event)
+  // A click on a button is left to Stet, since reading its position moves a page test to Chromium.
+  @is_dropping = (event.touch or not is_on(event, "button")) and is_stray(event)
   if @is_dropping { event.prevent_default() }
 }
 
