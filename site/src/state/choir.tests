@@ -60,6 +60,19 @@ test "a singer stops when its food runs out, though it has rest to spare" {
   expect tab.count(css(".singing")) == 0 and meters(tab) == "0% 70%"
 }
 
+test "singers in two tabs each pay as a singer, at any tempo, and a listener pays once" {
+  tab = steps.open_with_three_creatures()
+  other = open_tab("/")
+  other.type("Tempo", "50")
+  other.click("Nest (3)")
+  tab.click("Sing, Miki")
+  other.click("Sing, Zubo")
+  wait(29_900ms)
+
+  // Each had 96.9% of its food. Jumble loses 2.5 and 10 points, and the singers 10 and 20.
+  for it in [tab, other] { expect meters(it) == "86% 80% 94% 90% 86% 80%" }
+}
+
 test "a step plays the desk's beat alone, even while a creature sings" {
   tab = open_tab("/")
   keep(tab)

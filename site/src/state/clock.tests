@@ -50,6 +50,21 @@ test "the tempo sets how long the notes last, and a minute of any tempo is a min
   expect Speaker.play.calls.all(call => call.args.beat_seconds == seconds)
 }
 
+test "a new tempo leaves the beat that's sounding as long as it was" {
+  tab = open_tab("/")
+  tab.type("Tempo", "50")
+  tab.click("Play")
+  wait(1300ms)
+  tab.type("Tempo", "240")
+  wait(1090ms)
+  for at in 2..6 {
+    expect beat(tab) == "{at}"
+    wait(20ms)
+    expect beat(tab) == "{at + 1}"
+    wait(230ms)
+  }
+}
+
 test "stepping through the beats is noise too" {
   tab = open_tab("/")
   keep(tab)

@@ -119,3 +119,29 @@ test "an older version's save that's damaged is reported, and left as it is" {
   raise_wild_egg(tab)
   expect tab.count(css(".alert")) == 0 and tab.stored(:local, name) == "[1]"
 }
+
+// The page saved these in January 2027, 67 seconds into a test. It had made Duet, and then Zubo had
+// sung in the nest for 30 seconds.
+const earlier_nest: Str = embed "earlier_saves/nest.json"
+const earlier_songbook: Str = embed "earlier_saves/songbook.json"
+const earlier_pieces: Str = embed "earlier_saves/pieces.json"
+const earlier_tally: Str = embed "earlier_saves/tally.json"
+
+test "an earlier build's saves open with the same songs, meters and piece" {
+  tab = open_tab("/")
+  wait(67s)
+  tab.store(:unsent, "nest", earlier_nest)
+  tab.store(:unsent, "songbook", earlier_songbook)
+  tab.store(:unsent, "pieces", earlier_pieces)
+  tab.store(:local, "tally", earlier_tally)
+  tab.reload()
+  expect tab.count(css(".alert")) == 0 and tab.is_visible("Replay Rainy Waltz")
+  tab.click("Nest (3)")
+  expect tab.texts(css(".perch .song b")) == ["Rainy Waltz", "Pebble Round", "Thistle Chord"]
+  expect meters(tab) == "94% 89% 94% 89% 86% 79%"
+  wait(3500ms)
+  expect meters(tab) == "94% 94% 94% 94% 86% 84%"
+  tab.click("Stage")
+  expect tab.value("Name of the piece") == "Duet" and tab.value("Tempo") == "90"
+  expect steps.rows(tab) == ["Miki 1 2 4", "Jumble 2 3 without Feet"]
+}

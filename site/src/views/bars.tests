@@ -76,6 +76,25 @@ test "a mouse that comes back restores the bars that it leaves" {
   expect rows(tab) == ["Miki 3 4 5 6 8"]
 }
 
+test "a drag keeps what another tab switches meanwhile, and leaves other rows alone" {
+  set_time_limit(2m)
+  tab = steps.open_with_three_creatures()
+  make_piece(tab, "Duet")
+  add_row(tab, "Miki", [])
+  add_row(tab, "Zubo", [4])
+  other = open_tab("/")
+  other.click("Stage")
+  tab.point_at("Miki, bar 3", 10.0, 10.0)
+  tab.pointer_down()
+  tab.point_at("Miki, bar 10", 10.0, 10.0)
+  for label in ["Miki, bar 20", "Miki's Feet"] { other.click(label) }
+  tab.point_at("Miki, bar 6", 10.0, 10.0)
+  tab.pointer_up()
+  for it in [tab, other] {
+    expect rows(it) == ["Miki 3 4 5 6 20 without Feet", "Zubo 4"]
+  }
+}
+
 test "wherever a drag has been, it leaves switched only the bars from its start to where it is" {
   set_time_limit(3m)
   width = each(390, 1280)

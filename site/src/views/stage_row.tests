@@ -176,3 +176,22 @@ test "a row shows its own creature's meters, and feeds just that one" {
   tab.click("Nest (3)")
   expect meters(tab) == "81% 100% 46% 100% 46% 100%"
 }
+
+test "a creature that's fed on its row gives thanks, unless a piece is playing" {
+  tab = open_with_three_creatures()
+  make_piece(tab, "Solo")
+  add_row(tab, "Zubo", [9])
+  wait(15m)
+  sounds = Speaker.play.calls.size
+  expect meters(tab) == "21% 100%"
+  tab.click("Feed Zubo")
+  expect meters(tab) == "56% 100%" and Speaker.play.calls.size == sounds + 1
+  expect Speaker.play.calls[sounds].args.notes.map(note => note.part.voice)
+    == ["marimba", "marimba", "marimba"]
+  tab.click("Play")
+  wait(1200ms)
+  tab.click("Feed Zubo")
+  wait(1s)
+  expect meters(tab) == "91% 99%" and steps.beat(tab) == "5" and tab.is_visible("Stop")
+  expect Speaker.play.calls[sounds + 1..].all(call => call.args.notes.is_empty())
+}
