@@ -8,8 +8,9 @@ import concurrent.futures
 import time
 
 from support.chromium import Tab, new_browser, serve_site, until
+from support.clocks import CALENDAR
+from support.creatures import keep_starters, meters_of
 from support.probes import STOPWATCH, TAP
-from support.trio import CALENDAR, keep_three, zubo
 
 
 def expect_near(found, expected, margin):
@@ -51,7 +52,7 @@ def empty_bars(tab):
     time.sleep(78)
     wait_for_the_end(tab, began, 80)
     expect_bars_at(tab, began, [0, 76])
-    expect_near(zubo(tab)[1:], [71], 2)
+    expect_near(meters_of(tab, "Zubo")[1:], [71], 2)
 
 
 def a_loop(tab):
@@ -65,21 +66,21 @@ def a_loop(tab):
 def a_muted_piece(tab):
     tab.click("Mute")
     tab.make_piece("Muted", 120, {"Zubo": range(1, 25)})
-    food, rest = zubo(tab)
+    food, rest = meters_of(tab, "Zubo")
     began = start_hidden(tab, "Play")
     for _ in range(19):
         time.sleep(5)
         assert tab.run("peak()") == 0, "expected silence"
     wait_for_the_end(tab, began, 96)
-    expect_near(zubo(tab), [food - 32, rest - 64], 2)
+    expect_near(meters_of(tab, "Zubo"), [food - 32, rest - 64], 2)
 
 
 def a_muted_singer(tab):
     tab.click("Mute")
-    food, rest = zubo(tab)
+    food, rest = meters_of(tab, "Zubo")
     start_hidden(tab, "Sing, Zubo")
     time.sleep(90)
-    expect_near(zubo(tab), [food - 30, rest - 60], 2)
+    expect_near(meters_of(tab, "Zubo"), [food - 30, rest - 60], 2)
 
 
 def a_muted_desk(tab):
@@ -96,7 +97,7 @@ def a_muted_desk(tab):
 def run(site, case):
     with new_browser(is_audible=True) as (browser, _):
         tab = Tab(browser, site, CALENDAR + STOPWATCH + TAP)
-        keep_three(tab)
+        keep_starters(tab)
         time.sleep(5)  # The other cases' browsers are still starting.
         case(tab)
     print(f"{case.__name__} passed")

@@ -6,8 +6,9 @@ import statistics
 import time
 
 from support.chromium import Tab, new_browser, serve_site, until
+from support.clocks import CALENDAR
+from support.creatures import keep_starters, meters_of, refresh
 from support.probes import STOPWATCH
-from support.trio import CALENDAR, keep_three, refresh, visit_nest, zubo
 
 # However far a browser slows a hidden tab's timers and frames, it can do no worse than this.
 NO_TIMERS = """
@@ -21,14 +22,14 @@ NO_TIMERS = """
 def a_muted_piece_keeps_time_and_is_paid_for(site):
     with new_browser() as (browser, _):
         tab = Tab(browser, site, CALENDAR)
-        keep_three(tab)
+        keep_starters(tab)
         tab.make_piece("Solo", 120, {"Zubo": range(1, 25)})
         tab.click("Mute")
         tab.click("Play")
         began = time.monotonic()
         tab.hide()
         time.sleep(24)
-        (beat, rest), seconds = (tab.beat(), zubo(tab)[1]), time.monotonic() - began
+        beat, (_, rest), seconds = tab.beat(), meters_of(tab, "Zubo"), time.monotonic() - began
         assert abs(beat - 1 - seconds * 2) <= 2, f"it's on beat {beat} after {seconds:.1f} s"
         assert abs(100 - rest - seconds * 2 / 3) <= 2, f"{rest}% rest after {seconds:.1f} s"
 
@@ -60,7 +61,7 @@ def no_music_needs_the_tabs_timers(site):
              (start_empty_bars, "beats", 20), (start_loop, "sounds", 40)]
     with new_browser() as (browser, _):
         with contextlib.closing(Tab(browser, site, CALENDAR)) as tab:
-            keep_three(tab)
+            keep_starters(tab)
 
         for start, signs, cost in kinds:
             with contextlib.closing(Tab(browser, site, CALENDAR + STOPWATCH + NO_TIMERS)) as tab:
@@ -71,8 +72,9 @@ def no_music_needs_the_tabs_timers(site):
                 times = [it["at"] for it in tab.run(signs)]
                 gaps = [later - earlier for earlier, later in zip(times, times[1:])]
                 assert abs(statistics.median(gaps) - 0.5) < 0.02, f"{start.__name__}: {gaps}"
-                visit_nest(tab)
-                assert abs(100 - zubo(tab)[1] - cost * len(times) / 120) <= 1, start.__name__
+                tab.visit_nest()
+                _, rest = meters_of(tab, "Zubo")
+                assert abs(100 - rest - cost * len(times) / 120) <= 1, start.__name__
 
 
 def main():

@@ -4,15 +4,16 @@ import contextlib
 import tempfile
 
 from support.chromium import Chromium, Tab, serve_site, until
-from support.troupe import CLOCK, keep_six, meters
+from support.clocks import HAND_CLOCK
+from support.creatures import keep_full_cast, meters
 
 
 def main():
     site = serve_site()
     with tempfile.TemporaryDirectory(ignore_cleanup_errors=True) as folder:
         with contextlib.closing(Chromium(folder)) as browser:
-            tab = Tab(browser, site, CLOCK)
-            tab.make_piece("Largest", 240, {singer: range(1, 33) for singer in keep_six(tab)})
+            tab = Tab(browser, site, HAND_CLOCK)
+            tab.make_piece("Largest", 240, {singer: range(1, 33) for singer in keep_full_cast(tab)})
             tab.run("document.querySelector('.loop').click()", is_gesture=True)
             tab.click("Play")
 

@@ -5,7 +5,8 @@ import itertools
 import time
 
 from support.chromium import Tab, new_browser, serve_site, until
-from support.trio import CALENDAR, keep_three
+from support.clocks import CALENDAR
+from support.creatures import keep_starters
 
 # All that a press on the desk can change
 DESK = """[
@@ -138,7 +139,7 @@ def send_key(tab, event, key, digit, has_shift):
 
 
 def a_russian_question_mark_opens_the_help(tab):
-    keep_three(tab)
+    keep_starters(tab)
     tab.click("Replay Miki's growth")
     until("beat 3", lambda: tab.beat() >= 3)
     for event in ["keyDown", "keyUp"]:

@@ -8,7 +8,8 @@ import time
 import wave
 
 from support.chromium import Chromium, Tab, serve_site, until
-from support.troupe import CLOCK, keep_six, meters
+from support.clocks import HAND_CLOCK
+from support.creatures import keep_full_cast, meters
 
 
 def a_late_beat_is_no_rest(tab, singer):
@@ -56,8 +57,8 @@ def main():
     site = serve_site()
     with tempfile.TemporaryDirectory(ignore_cleanup_errors=True) as folder:
         with contextlib.closing(Chromium(folder)) as browser:
-            tab = Tab(browser, site, CLOCK)
-            singers = keep_six(tab)
+            tab = Tab(browser, site, HAND_CLOCK)
+            singers = keep_full_cast(tab)
             a_late_beat_is_no_rest(tab, singers[0])
             nor_is_it_in_the_choir(tab, singers[0])
             a_stall_stops_a_singer_that_it_has_starved(tab, singers[1])

@@ -5,8 +5,8 @@ import contextlib
 import time
 
 from support.chromium import Tab, new_browser, serve_site, until
-from support.trio import CALENDAR, keep_three, refresh, visit_nest, zubo
-from support.troupe import meters
+from support.clocks import CALENDAR
+from support.creatures import keep_starters, meters_of, refresh
 
 
 def play_at(tab, moment):
@@ -25,7 +25,7 @@ def main():
     site = serve_site()
     with new_browser() as (browser, _):
         stage = Tab(browser, site, CALENDAR)
-        keep_three(stage)
+        keep_starters(stage)
         stage.make_piece("Solo", 120, {"Zubo": [1, 2, 3]})
         for lag in [0, 1, 2]:
             refresh(stage)
@@ -36,11 +36,11 @@ def main():
                 play_at(desk, moment + lag)
                 time.sleep(12)
                 until("the piece to end", lambda: stage.texts(".play") == ["Play"])
-                visit_nest(stage)
+                stage.visit_nest()
 
                 # Twelve seconds of singing take four more points of rest than listening does. The
                 # first beat is counted once the sound has started, and the meters round down.
-                extra = meters(stage)[1] - zubo(stage)[1]
+                extra = meters_of(stage, "Miki")[1] - meters_of(stage, "Zubo")[1]
                 assert extra in [3, 4], f"with a lag of {lag} ms, singing cost {extra} more"
 
 

@@ -125,6 +125,9 @@ class Tab:
         self.click("Keep in the nest")
         until("the nest", lambda: self.texts(".perch"))
 
+    def visit_nest(self):
+        self.run("document.querySelectorAll('[role=tab]')[1].click()")
+
     def make_piece(self, name, tempo, parts):
         """`parts` has each singer's bars."""
         self.click("Stage")

@@ -1,9 +1,15 @@
-"""Six creatures, and a clock to perform by, for the Stage's scripts."""
-from support.chromium import until
+"""Scripts that go in the page, to move its time on."""
+
+# The timers are the browser's own. `skip` puts the date forward in every tab, to rest the creatures.
+CALENDAR = """{
+  const now = Date.now;
+  Date.now = () => now() + Number(localStorage.skipped ?? 0);
+  window.skip = length => { localStorage.skipped = Number(localStorage.skipped ?? 0) + length; };
+}"""
 
 # The page's clock is moved by hand, so a busy machine can't change a meter. `pass` lets time go by,
 # with the timers of every other half second 100 ms late. `stall` runs none until it's over.
-CLOCK = """{
+HAND_CLOCK = """{
   const [setTimer, clearTimer, opened] = [setTimeout, clearTimeout, Date.now()];
   let time = 0, count = 0, timers = [];
   Date.now = () => opened + time;
@@ -27,23 +33,3 @@ CLOCK = """{
   };
   window.stall = length => { time += length; return pass(0); };
 }"""
-
-
-def meters(tab):
-    return [int(text.rstrip("%")) for text in tab.texts(".figure")]
-
-
-def keep_six(tab):
-    """Returns their names, once they're fed and rested."""
-    for _ in range(6):
-        tab.click("Desk")
-        until("the desk", lambda: tab.texts(".tray"))
-        tab.click("Find a wild egg")
-        until("a new egg", lambda: tab.beat() == 0)
-        tab.keep()
-
-    tab.run("stall(40_000)")
-    for _ in range(2):
-        tab.click("Feed all")
-    until("everyone to be rested", lambda: min(meters(tab)) > 90)
-    return tab.texts(".perch h2")
