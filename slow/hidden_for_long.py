@@ -57,7 +57,7 @@ def empty_bars(tab):
 
 def a_loop(tab):
     tab.make_piece("Round", 120, {"Zubo": [10]})
-    tab.run("document.querySelector('.loop').click()", is_gesture=True)
+    tab.switch_loop()
     began = start_hidden(tab, "Play")
     time.sleep(122)
     expect_bars_at(tab, began, [36, 76, 116])
@@ -95,7 +95,7 @@ def a_muted_desk(tab):
 
 
 def run(site, case):
-    with new_browser(is_audible=True) as (browser, _):
+    with new_browser(is_audible=True) as browser:
         tab = Tab(browser, site, CALENDAR + STOPWATCH + TAP)
         keep_starters(tab)
         time.sleep(5)  # The other cases' browsers are still starting.

@@ -1,10 +1,9 @@
 #!/usr/bin/env python3
 """Downloads a piece under odd names, and looks for the files. A page test sees only the name that
 the page asks for, and not what the browser and the disk make of it."""
-import os
 import random
 
-from support.chromium import Tab, new_browser, serve_site, until
+from support.chromium import Tab, new_browser, serve_site
 
 # Characters of one to four bytes, and those that a browser or a disk treats specially
 ALPHABETS = ["x", "é", "歌", "🎵", ".", ". ", ".\u00a0\u3000", "./\\", "~-", ":*?\"<>|%", "\u200b\u202e."]
@@ -21,23 +20,14 @@ def names():
 
 
 def main():
-    with new_browser() as (browser, folder):
+    with new_browser() as browser:
         tab = Tab(browser, serve_site(), "")
         tab.keep()
         tab.make_piece("Short", 240, {"Miki": [1]})
-        for count, name in enumerate(names()):
-            place = f"{folder}/{count}"
-            os.mkdir(place)
-            browser.call("Browser.setDownloadBehavior", behavior="allow", downloadPath=place)
+        for name in names():
             tab.type(".name input", name)
-            tab.click("Download as sound")
-            until(f"a WAV file for {name!r}", lambda: any(map(is_sound, os.listdir(place))), 20)
+            tab.download(seconds=20)
             assert tab.texts(".ticket") == [name.strip()], f"expected it to be called {name!r} still"
-
-
-def is_sound(file):
-    """A file whose name starts with a dot is hidden."""
-    return file.endswith(".wav") and not file.startswith(".")
 
 
 main()

@@ -20,7 +20,7 @@ NO_TIMERS = """
 
 
 def a_muted_piece_keeps_time_and_is_paid_for(site):
-    with new_browser() as (browser, _):
+    with new_browser() as browser:
         tab = Tab(browser, site, CALENDAR)
         keep_starters(tab)
         tab.make_piece("Solo", 120, {"Zubo": range(1, 25)})
@@ -51,7 +51,7 @@ def start_empty_bars(tab):
 
 def start_loop(tab):
     tab.make_piece("Round", 120, {"Zubo": [1]})
-    tab.run("document.querySelector('.loop').click()", is_gesture=True)
+    tab.switch_loop()
     tab.click("Play")
 
 
@@ -59,7 +59,7 @@ def no_music_needs_the_tabs_timers(site):
     # Each has what its beats are seen by, and the points of rest that a minute of it costs Zubo.
     kinds = [(start_desk, "beats", 20), (start_choir, "sounds", 40),
              (start_empty_bars, "beats", 20), (start_loop, "sounds", 40)]
-    with new_browser() as (browser, _):
+    with new_browser() as browser:
         with contextlib.closing(Tab(browser, site, CALENDAR)) as tab:
             keep_starters(tab)
 

@@ -111,9 +111,8 @@ def onset(samples):
     return next((at for at, sample in enumerate(samples) if abs(sample) > 300), 0)
 
 
-def each_voice_is_as_in_a_download(browser, site, folder):
+def each_voice_is_as_in_a_download(browser, site):
     """sound/recording.tests checks that a download has the right voice for each fader."""
-    browser.call("Browser.setDownloadBehavior", behavior="allow", downloadPath=folder)
     with contextlib.closing(Tab(browser, site + solos_link(), RECORDER)) as tab:
         until("the link's egg", lambda: tab.run("document.querySelectorAll('rect.touch').length"))
         for beat in range(49):
@@ -121,10 +120,8 @@ def each_voice_is_as_in_a_download(browser, site, folder):
             step(tab, 1)
 
         desk = tab.run("recorded()")
-        tab.click("Download as sound")
-        name = tab.run("document.querySelector('.incubator h2').textContent")
-        path = f"{folder}/{name}.wav"
-        until("a download", lambda: os.path.exists(path))
+        path = tab.download()
+        assert os.path.basename(path) == tab.texts(".incubator h2")[0] + ".wav"
 
     with wave.open(path) as file:
         frames = array.array("h", file.readframes(file.getnframes()))
@@ -171,15 +168,15 @@ def beats_never_pile_up(browser, site):
 
 def main():
     site = serve_site()
-    with new_browser() as (browser, _):
+    with new_browser() as browser:
         play_is_heard_unless_muted(browser, site)
         mute_holds_from_the_first_note(browser, site)
         beats_never_pile_up(browser, site)
         a_call_ends_without_a_blast(browser, site)
 
     # This one leaves another egg on the desk.
-    with new_browser() as (browser, folder):
-        each_voice_is_as_in_a_download(browser, site, folder)
+    with new_browser() as browser:
+        each_voice_is_as_in_a_download(browser, site)
 
 
 main()

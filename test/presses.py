@@ -156,7 +156,7 @@ def a_russian_question_mark_opens_the_help(tab):
 
 def main():
     site = serve_site()
-    with new_browser() as (browser, _):
+    with new_browser() as browser:
         for is_touch in [False, True]:
             with open_desk(browser, site, is_touch) as tab:
                 presses_that_are_meant_all_count(tab, is_touch)

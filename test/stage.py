@@ -1,13 +1,11 @@
 #!/usr/bin/env python3
 """Performs on the built page with late timers and then a long stall, and downloads the largest
 piece. A page test's timers are never late."""
-import contextlib
 import os
-import tempfile
 import time
 import wave
 
-from support.chromium import Chromium, Tab, serve_site, until
+from support.chromium import Tab, new_browser, serve_site, until
 from support.clocks import HAND_CLOCK
 from support.creatures import keep_full_cast, meters
 
@@ -40,14 +38,13 @@ def a_stall_stops_a_singer_that_it_has_starved(tab, singer):
     assert f"{singer} lacks food" in tab.texts(".toast")[0] and meters(tab)[0] > 30
 
 
-def the_largest_piece_downloads(tab, singers, folder):
-    tab.browser.call("Browser.setDownloadBehavior", behavior="allow", downloadPath=folder)
+def the_largest_piece_downloads(tab, singers):
     tab.make_piece("Largest", 50, {singer: range(1, 33) for singer in singers})
     began = time.monotonic()
-    tab.click("Download as sound")
-    until("a download", lambda: os.path.exists(f"{folder}/Largest.wav"), seconds=300)
+    path = tab.download(seconds=300)
     print(f"The largest piece took {time.monotonic() - began:.0f} s to record.")
-    with wave.open(f"{folder}/Largest.wav") as file:
+    assert os.path.basename(path) == "Largest.wav"
+    with wave.open(path) as file:
         assert round(file.getnframes() / file.getframerate(), 1) == 310.4
         file.setpos(306 * file.getframerate())
         assert any(file.readframes(file.getframerate())), "expected to hear its last beat"
@@ -55,14 +52,13 @@ def the_largest_piece_downloads(tab, singers, folder):
 
 def main():
     site = serve_site()
-    with tempfile.TemporaryDirectory(ignore_cleanup_errors=True) as folder:
-        with contextlib.closing(Chromium(folder)) as browser:
-            tab = Tab(browser, site, HAND_CLOCK)
-            singers = keep_full_cast(tab)
-            a_late_beat_is_no_rest(tab, singers[0])
-            nor_is_it_in_the_choir(tab, singers[0])
-            a_stall_stops_a_singer_that_it_has_starved(tab, singers[1])
-            the_largest_piece_downloads(tab, singers, folder)
+    with new_browser() as browser:
+        tab = Tab(browser, site, HAND_CLOCK)
+        singers = keep_full_cast(tab)
+        a_late_beat_is_no_rest(tab, singers[0])
+        nor_is_it_in_the_choir(tab, singers[0])
+        a_stall_stops_a_singer_that_it_has_starved(tab, singers[1])
+        the_largest_piece_downloads(tab, singers)
 
 
 main()

@@ -23,7 +23,7 @@ def play_at(tab, moment):
 
 def main():
     site = serve_site()
-    with new_browser() as (browser, _):
+    with new_browser() as browser:
         stage = Tab(browser, site, CALENDAR)
         keep_starters(stage)
         stage.make_piece("Solo", 120, {"Zubo": [1, 2, 3]})

@@ -1,6 +1,7 @@
 """Serves the built page, and drives it in Chromium, for the scripts in test/."""
 import contextlib
 import functools
+import glob
 import http.server
 import json
 import os
@@ -39,6 +40,7 @@ class Chromium:
             ["sh", "-c", 'exec "$@" 3<&0 4>&1 </dev/null >&2', "sh", program, *flags],
             stdin=subprocess.PIPE, stdout=subprocess.PIPE, stderr=subprocess.DEVNULL,
             start_new_session=True)
+        self.folder = folder
         self.unread, self.calls, self.events = bytearray(), 0, []
 
     def call(self, method, session=None, **params):
@@ -144,6 +146,20 @@ class Tab:
             for bar in bars:
                 self.click(f"{singer}, bar {bar}")
 
+    def switch_loop(self):
+        self.run("document.querySelector('.loop').click()", is_gesture=True)
+
+    def download(self, seconds=30):
+        """Downloads the growth or the piece that's showing, and returns the WAV file's path."""
+        [name] = self.texts(".incubator h2, .ticket[aria-pressed=true]")
+        place = tempfile.mkdtemp(dir=self.browser.folder)
+        self.browser.call("Browser.setDownloadBehavior", behavior="allow", downloadPath=place)
+        self.click("Download as sound")
+
+        # This leaves out a hidden file, whose name starts with a dot.
+        until(f"a WAV file for {name!r}", lambda: glob.glob("*.wav", root_dir=place), seconds)
+        return os.path.join(place, *glob.glob("*.wav", root_dir=place))
+
     def hide(self):
         """Goes to a new tab."""
         self.browser.call("Target.createTarget", url="about:blank")
@@ -160,7 +176,7 @@ class Tab:
 def new_browser(is_audible=False):
     with tempfile.TemporaryDirectory(ignore_cleanup_errors=True) as folder:
         with contextlib.closing(Chromium(folder, is_audible)) as browser:
-            yield browser, folder
+            yield browser
 
 
 class QuietFiles(http.server.SimpleHTTPRequestHandler):
