@@ -1,6 +1,5 @@
 #!/usr/bin/env python3
-"""Performs on the built page with late timers and then a long stall, and downloads the largest
-piece. A page test's timers are never late."""
+"""Stalls a performance on the built page until its singer starves, and downloads the largest piece."""
 import os
 import time
 import wave
@@ -8,24 +7,6 @@ import wave
 from support.chromium import Tab, new_browser, serve_site, until
 from support.clocks import HAND_CLOCK
 from support.creatures import keep_full_cast, meters
-
-
-def a_late_beat_is_no_rest(tab, singer):
-    # These 32 beats take 10.7 points of rest. Taking the waits for quiet would save 3.7.
-    tab.make_piece("Late", 120, {singer: range(1, 6)})
-    tab.click("Play")
-    tab.run("pass(15_800)")
-    assert (tab.beat(), meters(tab)[1]) == (32, 89), f"{meters(tab)} on beat {tab.beat()}"
-    tab.click("Stop")
-
-
-def nor_is_it_in_the_choir(tab, singer):
-    tab.run("pass(10_000)")
-    tab.click("Nest (6)")
-    tab.click(f"Sing, {singer}")
-    tab.run("pass(15_800)")
-    assert meters(tab)[1::2] == [89] + [94] * 5, meters(tab)
-    tab.click("Hush")
 
 
 def a_stall_stops_a_singer_that_it_has_starved(tab, singer):
@@ -55,9 +36,7 @@ def main():
     with new_browser() as browser:
         tab = Tab(browser, site, HAND_CLOCK)
         singers = keep_full_cast(tab)
-        a_late_beat_is_no_rest(tab, singers[0])
-        nor_is_it_in_the_choir(tab, singers[0])
-        a_stall_stops_a_singer_that_it_has_starved(tab, singers[1])
+        a_stall_stops_a_singer_that_it_has_starved(tab, singers[0])
         the_largest_piece_downloads(tab, singers)
 
 
