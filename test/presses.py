@@ -29,13 +29,13 @@ def spot(tab, selector):
     return box["x"] + box["width"] * 0.7, box["y"] + box["height"] / 2
 
 
-def press(tab, is_touch, *points):
-    """Presses each point, a fifth of a second apart. Each is dragged a little, as by a real hand.
+def press(tab, is_touch, *points, seconds_apart=0.2):
+    """Presses each point in turn. Each is dragged a little, as by a real hand.
     The events carry their own times, so a busy machine can't slow them."""
     began = time.time()
     for count, (x, y) in enumerate(points):
         for phase in range(3):
-            stamp = began + count * 0.2 + phase * 0.02
+            stamp = began + count * seconds_apart + phase * 0.02
             time.sleep(max(stamp - time.time(), 0))
             point = {"x": x + min(phase, 1) * 2, "y": y}
             if is_touch:
@@ -132,6 +132,25 @@ def presses_that_are_meant_all_count(tab, is_touch):
     assert held(tab) == ["Belly", "Lantern"]
 
 
+def a_third_click_is_dropped_too_but_not_a_later_one(tab):
+    send(tab, "Emulation.setDeviceMetricsOverride", width=1280, height=900, deviceScaleFactor=1,
+         mobile=False)
+    keep_starters(tab)
+    tab.click("Cross two creatures")
+    tab.run("document.querySelector('dialog').getAnimations().forEach(it => it.finish())")
+    for part in ["Belly", "Feet", "Tail", "Wings", "Throat", "Ears", "Crest"]:
+        tab.click(f"{part} from the second parent")
+    tab.click("Lantern from the first parent")
+
+    lay = spot(tab, "dialog .primary")
+    press(tab, False, lay, lay, lay, seconds_apart=0.3)
+    assert held(tab) == [] and "Heading for Silver Round" in tab.texts(".outlook")[0]
+    time.sleep(1)
+    press(tab, False, lay)
+    assert held(tab) == ["Ears"], held(tab)
+    assert tab.texts(".outlook") == ["Let go now for Sunday Chord, a held chord"]
+
+
 def send_key(tab, event, key, digit, has_shift):
     """`key` is what the layout types with the key that's in this digit's place."""
     send(tab, "Input.dispatchKeyEvent", type=event, key=key, code=f"Digit{digit}",
@@ -165,6 +184,9 @@ def main():
 
         with contextlib.closing(Tab(browser, site, CALENDAR)) as tab:
             a_russian_question_mark_opens_the_help(tab)
+
+    with new_browser() as browser:
+        a_third_click_is_dropped_too_but_not_a_later_one(Tab(browser, site, CALENDAR))
 
 
 main()

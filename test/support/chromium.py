@@ -184,9 +184,9 @@ class QuietFiles(http.server.SimpleHTTPRequestHandler):
         pass
 
 
-def serve_site():
+def serve_site(folder=None):
     """Returns the page's address. It's served until the script ends."""
-    files = functools.partial(QuietFiles, directory=os.environ["SITE"])
+    files = functools.partial(QuietFiles, directory=folder or os.environ["SITE"])
     server = http.server.ThreadingHTTPServer(("127.0.0.1", 0), files)
     threading.Thread(target=server.serve_forever, daemon=True).start()
     return f"http://127.0.0.1:{server.server_port}/"
