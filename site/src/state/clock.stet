@@ -49,20 +49,14 @@ pub fn hush() {
   performance.stop()
 }
 
-task keep_time {
+fn play_everyone(lateness: Duration) {
+  var voices = choir.next_notes()
+  if desk.is_playing { voices.push(next_desk_notes()) }
+  play_beat(voices, lateness)
+}
+
+task run_the_beat {
   run while @is_running
 
-  var due = Clock.monotonic()
-  loop {
-    // Beats are counted from when they were due, so that a late timer doesn't drag the tempo. But
-    // after a long stall, the missed beats aren't played in a rush.
-    now = Clock.monotonic()
-    start = max(due, now - @beat_length / 2)
-
-    var voices = choir.next_notes()
-    if desk.is_playing { voices.push(next_desk_notes()) }
-    play_beat(voices, now - start)
-    due = start + @beat_length
-    await metronome.wait_until(due)
-  }
+  await metronome.keep_time(() => @tempo, (_, lateness) => play_everyone(lateness))
 }

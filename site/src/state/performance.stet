@@ -113,15 +113,5 @@ fn play_beat(tempo: Tempo, lateness: Duration) {
 task perform {
   run while @is_playing
 
-  var due = Clock.monotonic()
-  while pieces.chosen?.tempo is some(tempo) {
-    // As on the desk, a beat is counted from when it was due, unless there's been a long stall.
-    now = Clock.monotonic()
-    start = max(due, now - beat_length(tempo) / 2)
-
-    // allow(stops-itself): once the performance is over, there's no next beat to wait for.
-    play_beat(tempo, now - start)
-    due = start + beat_length(tempo)
-    await metronome.wait_until(due)
-  }
+  await metronome.keep_time(() => pieces.chosen?.tempo, play_beat)
 }
