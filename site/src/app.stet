@@ -8,13 +8,12 @@ import widgets/tooltips
 
 import ./rules/nest { Nest }
 import ./rules/playbill { Playbill }
-import ./rules/tempo
 import ./sound/speaker { Speaker, WebAudio }
 import ./state/choir
-import ./state/clock
 import ./state/desk
 import ./state/home
 import ./state/metronome { Timekeeper, WebWorker }
+import ./state/music
 import ./state/performance
 import ./state/pieces
 import ./state/place { Place }
@@ -41,15 +40,9 @@ claim before Playbill.delete(_, _) { dialog.confirm returned true }
 claim before desk.grab(_, holder) { holder != :digit or controls.shortcut_of returned none }
 
 view Page() {
-  live beat_length = if performance.is_playing and pieces.chosen is some(piece) {
-    tempo.beat_length(piece.tempo)
-  } else {
-    clock.beat_length
-  }
-
   <div
     class="app dark"
-    style.--glide="{@beat_length.ms() * 3 / 5}ms"
+    style.--glide="{music.beat_length.ms() * 3 / 5}ms"
     on.pointerup={double_press.note_release(event)}
     on.keydown={controls.key_down(event)}
     on.keyup={controls.key_up(event)}
@@ -110,10 +103,10 @@ view TopBar() {
         class="ghost icon"
         aria-label="Mute"
         data-tip="Mute"
-        aria-pressed={clock.is_muted}
-        on.click={clock.toggle_mute()}
+        aria-pressed={music.is_muted}
+        on.click={music.toggle_mute()}
       >
-        <Icon name={if clock.is_muted { icons.volume_x } else { icons.volume_2 }}/>
+        <Icon name={if music.is_muted { icons.volume_x } else { icons.volume_2 }}/>
       </button>
       <button
         class="ghost icon"

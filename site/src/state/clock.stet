@@ -1,5 +1,4 @@
-// The beat that the desk and the choir keep to. A performance has its own, and never shares the
-// room.
+// The beat that the desk and the choir share. A performance has a tempo of its own.
 import ../rules/tempo as pace { Tempo }
 import ../sound/score { Note }
 import ../sound/speaker { Speaker }
@@ -7,21 +6,18 @@ import ./choir
 import ./desk
 import ./home
 import ./metronome
-import ./performance
 
 pub var tempo: Tempo = 120
-pub var is_muted = false
 
 pub live beat_length = pace.beat_length(@tempo)
 pub live beat_seconds = pace.beat_seconds(@tempo)
 pub live is_running = desk.is_playing or not choir.singers.is_empty()
-pub live is_quiet = not @is_running and not performance.is_playing
 
 pub fn set_tempo(beats_a_minute: Tempo) { @tempo = beats_a_minute }
 
-pub fn toggle_mute() {
-  @is_muted = not @is_muted
-  Speaker.set_volume(if @is_muted { 0.0 } else { 1.0 })
+pub fn stop() {
+  desk.pause()
+  choir.stop_all()
 }
 
 fn next_desk_notes() -> List<Note> {
@@ -30,33 +26,22 @@ fn next_desk_notes() -> List<Note> {
 }
 
 // The creatures hear the desk and each other even when the listener has muted the page.
-fn play_beat(voices: [List<Note>], lateness: Duration) {
+fn play(voices: [List<Note>], lateness: Duration) {
   Speaker.play(score.together(voices), @beat_seconds)
   home.hear(@beat_length, choir.singers.map(singer => singer.id), lateness)
 }
 
-// Plays one beat of the desk, and stops. Any singers keep to the tempo.
-pub fn step() {
-  desk.pause()
-  if desk.session.is_out_of_tape() { return }
-  performance.stop()
-  play_beat([next_desk_notes()], 0s)
-}
+// Plays one beat of the desk at once. Any singers keep to the tempo.
+pub fn play_desk_beat() { play([next_desk_notes()], 0s) }
 
-pub fn hush() {
-  desk.pause()
-  choir.stop_all()
-  performance.stop()
-}
-
-fn play_everyone(lateness: Duration) {
+fn play_shared_beat(lateness: Duration) {
   var voices = choir.next_notes()
   if desk.is_playing { voices.push(next_desk_notes()) }
-  play_beat(voices, lateness)
+  play(voices, lateness)
 }
 
-task run_the_beat {
+task play_desk_and_choir {
   run while @is_running
 
-  await metronome.keep_time(() => @tempo, (_, lateness) => play_everyone(lateness))
+  await metronome.keep_time(() => @tempo, (_, lateness) => play_shared_beat(lateness))
 }

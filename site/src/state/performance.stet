@@ -44,7 +44,7 @@ fn play() {
   short = shortages()
   if short.is_empty() {
     explain.stop()
-    clock.hush()
+    clock.stop()
     @playhead.start(@length)
   } else {
     explain("This can't be played yet.", short)

@@ -3,8 +3,8 @@ import widgets/dialog
 import widgets/shortcuts { Command }
 
 import ../rules/wiring { Gene }
-import ../state/clock
 import ../state/desk
+import ../state/music
 import ../state/performance
 import ../state/place
 
@@ -72,13 +72,13 @@ pub fn key_down(key: KeyEvent) {
   if key.repeat and shortcut != :step { return }
   match shortcut {
     :play => desk.toggle_playing()
-    :step => clock.step()
+    :step => music.step_desk()
     :rewind => desk.seek(0)
     :erase => desk.erase_touches()
     :perform => performance.toggle_playing()
     :repeat => performance.toggle_looping()
     :first_beat => performance.seek(1)
-    :mute => clock.toggle_mute()
+    :mute => music.toggle_mute()
     :help => open_help()
   }
 }

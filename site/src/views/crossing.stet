@@ -10,9 +10,9 @@ import ../rules/names
 import ../rules/nest { CrossRefusal }
 import ../rules/parts { Part }
 import ../rules/wiring { Mix, Wiring }
-import ../state/clock
 import ../state/desk
 import ../state/home
+import ../state/music
 import ../state/place
 import ./cables
 import ./creature as picture
@@ -67,7 +67,7 @@ pub view Crossing(on.close) {
       return
     }
 
-    clock.hush()
+    music.hush()
     desk.load(egg, [])
     place.go(:desk)
   }
@@ -97,8 +97,8 @@ pub view Crossing(on.close) {
       <p role="status">
         if @refusal is some(refusal) { {explain(refusal)} }
       </p>
-      if @refusal == :needs_care and not clock.is_quiet {
-        <button on.click={clock.hush()}>"Hush the room"</button>
+      if @refusal == :needs_care and not music.is_quiet {
+        <button on.click={music.hush()}>"Hush the room"</button>
       }
       <button on.click={@picks = shuffled()}><Icon name={icons.shuffle}/>"Shuffle"</button>
       <button on.click={on.close()}>"Cancel"</button>

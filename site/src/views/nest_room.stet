@@ -2,9 +2,9 @@
 import icons { Icon }
 
 import ../state/choir
-import ../state/clock
 import ../state/desk
 import ../state/home
+import ../state/music
 import ../state/performance
 import ../state/place
 import ./crossing { Crossing }
@@ -41,7 +41,7 @@ pub view NestRoom() {
 
   <header>
     <p class="noise" role="status">
-      <Icon name={if clock.is_quiet { icons.moon } else { icons.audio_lines }}/>{noise()}
+      <Icon name={if music.is_quiet { icons.moon } else { icons.audio_lines }}/>{noise()}
     </p>
     if home.creatures.size > 1 {
       <button
@@ -57,7 +57,7 @@ pub view NestRoom() {
         "All sing"
       </button>
     }
-    <button disabled={clock.is_quiet} on.click={clock.hush()}>"Hush"</button>
+    <button disabled={music.is_quiet} on.click={music.hush()}>"Hush"</button>
     if home.creatures.size > 1 {
       <button class="primary" on.click={@is_crossing = true}>
         <Icon name={icons.egg}/>"Cross two creatures"

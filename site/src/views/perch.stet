@@ -10,9 +10,9 @@ import ../rules/wiring { Mix }
 import ../sound/score
 import ../sound/speaker { Speaker }
 import ../state/choir
-import ../state/clock
 import ../state/desk
 import ../state/home
+import ../state/music
 import ../state/performance
 import ../state/pieces
 import ../state/place
@@ -33,7 +33,7 @@ pub action feed(id: Int) {
 action thank() {
   skip if running
 
-  if clock.is_quiet { Speaker.play(score.thanks(), 0.5) }
+  if music.is_quiet { Speaker.play(score.thanks(), 0.5) }
   await sleep(200ms)
 }
 
@@ -82,7 +82,7 @@ pub view Perch(creature: Creature) {
   live is_eating = feed.running_for(creature.id)
   live face: picture.Face = if @singing is not none or @is_eating {
     :awake
-  } else if clock.is_quiet and creature.care.rest < care.full {
+  } else if music.is_quiet and creature.care.rest < care.full {
     :asleep
   } else if creature.care.can_cross() {
     :awake

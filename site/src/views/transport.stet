@@ -3,6 +3,7 @@ import icons { Icon }
 
 import ../state/clock
 import ../state/desk
+import ../state/music
 import ./sharing { Sharing }
 
 pub view Transport() {
@@ -23,7 +24,7 @@ pub view Transport() {
       aria-label="Step one beat"
       data-tip="Step one beat"
       disabled={desk.session.is_out_of_tape()}
-      on.click={clock.step()}
+      on.click={music.step_desk()}
     >
       <Icon name={icons.step_forward}/>
     </button>
