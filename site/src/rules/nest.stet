@@ -8,6 +8,7 @@ import ./growth
 import ./names
 import ./session { Session }
 import ./starters
+import ./tempo { longest_beat_ms }
 import ./wiring { Wiring }
 
 part nest_care

@@ -1,8 +1,10 @@
 import ./samples { chase }
 
+fn beat_at(start: Time, singers: [Int]) -> Sound { Sound { start, milliseconds: 500, singers } }
+
 test "the time between beats isn't quiet, and the time after them is" {
   var nest = ready_pair()
-  for beat in 0..60 { nest.hear(6000 + beat * 500, 500, [2]) }
+  for beat in 0..60 { nest.hear(beat_at(6000 + beat * 500, [2])) }
   expect meters(nest) == [(62, 40), (54, 30)]
   nest.rest_until(36_000 + 6000)
   expect meters(nest) == [(61, 50), (54, 40)]
@@ -10,8 +12,8 @@ test "the time between beats isn't quiet, and the time after them is" {
 
 test "two sounds at once, as from two tabs, are counted as one" {
   var once = ready_pair(), twice = ready_pair()
-  once.hear(6000, 500, [])
-  for _ in 0..2 { twice.hear(6000, 500, []) }
+  once.hear(beat_at(6000, []))
+  for _ in 0..2 { twice.hear(beat_at(6000, [])) }
   expect once == twice
 }
 
@@ -29,9 +31,9 @@ test "each moment is paid for once, and as singing if the creature sings in any 
     sounds.push(Sound { start, milliseconds: u16(cue.length % 20 + 5) * 50, singers })
   }
 
-  for sound in sounds { nest = after_hearing(nest, sound) }
-  nest.rest_until(start + 1200)
-  for now in 6000..start + 1200 by 50 {
+  for sound in sounds { nest.hear(sound) }
+  nest.rest_until(start + longest_beat_ms)
+  for now in 6000..start + longest_beat_ms by 50 {
     heard = sounds.filter(it => it.start <= now < it.start + it.milliseconds)
     for at, edit care in model {
       is_singing = heard.any(it => it.singers.has(at + 1))
@@ -61,10 +63,10 @@ test "creatures still rest after the clock is set back" {
 
 test "a singer still pays in full beside another sound after the clock is set back" {
   var nest = ready_pair()
-  nest.hear(9000, 500, [2])
+  nest.hear(beat_at(9000, [2]))
   for beat in 0..6 {
-    nest.hear(1000 + beat * 500, 500, [])
-    nest.hear(1000 + beat * 500, 500, [2])
+    nest.hear(beat_at(1000 + beat * 500, []))
+    nest.hear(beat_at(1000 + beat * 500, [2]))
   }
 
   (listener, singer) = (nest.creatures[0].care, nest.creatures[1].care)
@@ -73,8 +75,8 @@ test "a singer still pays in full beside another sound after the clock is set ba
 
 test "a nest and a tally that were saved before singing had its own count still open" {
   var nest = ready_pair(), later = ready_pair()
-  later.hear(6000, 500, [])
-  tally = Tally { from: nest.meters(), to: later.meters() }
+  later.hear(beat_at(6000, []))
+  tally = Tally { from: nest.ledger(), to: later.ledger() }
   [old_nest, old_tally] = [json.encode(nest), json.encode(tally)].map(saved => {
     expect saved.contains(`,"sung_until":[]`)
     saved.replace(`,"sung_until":[]`, "")

@@ -2,7 +2,7 @@
 import storage
 
 import ../rules/breeding { Adult, Egg, Lineage, Picks }
-import ../rules/nest { Creature, CrossRefusal, Nest, Sound, Tally }
+import ../rules/nest { Creature, CrossRefusal, Nest, Sound, Tally, Time, latest_time }
 import ../rules/session { Session }
 import ../rules/wiring { Wiring }
 
@@ -33,7 +33,7 @@ pub live adults = @kept.map(it => it.adult)
 pub live eggs = @saved.value.eggs
 pub live is_unreadable = @saved.is_unreadable or (@saved.found is none and @older.is_unreadable)
 
-fn time_now() -> Size { Clock.now().ms().clamp(0, 1 << 50) }
+fn time_now() -> Time { Clock.now().ms().clamp(0, latest_time) }
 
 fn caught_up(take home: Nest, latest: Tally) -> Nest {
   home.catch_up(latest)
@@ -51,12 +51,12 @@ task watch_the_clock {
   loop {
     await sleep(500ms)
     read_the_clock()
-    if @counted.is_ahead_of(@now) { save_meters(@present) }
+    if @counted.is_ahead_of(@now) { save_tally(@present) }
   }
 }
 
-fn save_meters(later: Nest) {
-  @tally.set(Tally { from: @saved.value.meters(), to: later.meters() })
+fn save_tally(later: Nest) {
+  @tally.set(Tally { from: @saved.value.ledger(), to: later.ledger() })
 }
 
 // Every change starts by bringing the creatures' care up to date.
@@ -133,15 +133,15 @@ pub fn hear(length: Duration, singers: [Int], lateness: Duration) {
   read_the_clock()
   sound = Sound { start: @now - lateness.ms(), milliseconds: u16(length.ms()), singers }
   @sounding = sound
-  save_meters(nest.after_hearing(@counted, sound))
+  save_tally(@counted.after(sound))
 }
 
 // Two tabs that play in step save at the same moments, so one may lose every beat. Counting a beat
 // again changes nothing unless it was lost.
 fn count_again() {
   sound = @sounding else return
-  is_sounding = sound.start <= time_now() < sound.start + sound.milliseconds
+  is_sounding = sound.start <= time_now() < sound.end()
   if not is_sounding or @counted.is_ahead_of(sound.start) { return }
-  later = nest.after_hearing(@counted, sound)
-  if later.meters() != @counted.meters() { save_meters(later) }
+  later = @counted.after(sound)
+  if later.ledger() != @counted.ledger() { save_tally(later) }
 }
