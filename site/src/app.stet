@@ -17,7 +17,7 @@ import ./state/music
 import ./state/performance
 import ./state/pieces
 import ./state/place { Place }
-import ./state/songbook
+import ./state/saves
 import ./views/controls
 import ./views/double_press
 import ./views/faders { Faders }
@@ -49,17 +49,17 @@ view Page() {
   >
     <TopBar/>
     <main>
-      if home.is_unreadable {
+      if saves.is_nest_unreadable {
         <p class="alert warning" role="alert">
           "Your saved nest couldn't be read, so this is a new one."
         </p>
       }
-      if songbook.is_unreadable {
+      if saves.is_songbook_unreadable {
         <p class="alert warning" role="alert">
           "The songs you had found couldn't be read, so that list starts again."
         </p>
       }
-      if pieces.is_unreadable {
+      if saves.pieces.is_unreadable {
         <p class="alert warning" role="alert">
           "Your saved pieces couldn't be read, so the stage starts afresh."
         </p>

@@ -5,10 +5,7 @@ import ../rules/breeding { Adult, Egg, Lineage, Picks }
 import ../rules/nest { Creature, CrossRefusal, Nest, Sound, Tally, Time, latest_time }
 import ../rules/session { Session }
 import ../rules/wiring { Wiring }
-
-// Only :unsent outlasts a crash. Until it has a nest, one that an older version saved stands in.
-live older = storage.slot("nest", Nest())
-live saved = storage.slot("nest", @older.value, area: :unsent)
+import ./saves
 
 // A browser has no lock on its storage, so of two tabs' saves at one moment, one is lost. Only a
 // press or a link saves the nest, then, and what happens by itself goes in the tally.
@@ -21,17 +18,16 @@ var sounding: Sound? = none
 live discards = storage.slot("discards", 0)
 var now = time_now()
 
-live counted = caught_up(@saved.value, @tally.value)
+live counted = caught_up(saves.nest.value, @tally.value)
 
 // Quiet is worked out from the clock, so nothing has to be saved while the creatures rest.
 live present = rested(@counted, @now)
 pub live creatures = @present.creatures
 
 // The same creatures with the meters of their last save, for what needn't follow every beat.
-pub live kept = @saved.value.creatures
+pub live kept = saves.nest.value.creatures
 pub live adults = @kept.map(it => it.adult)
-pub live eggs = @saved.value.eggs
-pub live is_unreadable = @saved.is_unreadable or (@saved.found is none and @older.is_unreadable)
+pub live eggs = saves.nest.value.eggs
 
 fn time_now() -> Time { Clock.now().ms().clamp(0, latest_time) }
 
@@ -56,7 +52,7 @@ task watch_the_clock {
 }
 
 fn save_tally(later: Nest) {
-  @tally.set(Tally { from: @saved.value.ledger(), to: later.ledger() })
+  @tally.set(Tally { from: saves.nest.value.ledger(), to: later.ledger() })
 }
 
 // Every change starts by bringing the creatures' care up to date.
@@ -64,16 +60,12 @@ fn change<R: Owned, E>(make_change: pure fn(edit Nest) -> R fails E) -> R fails 
   time = time_now()
   @now = time
   latest = copy @tally.value
-  @saved.change(home => {
+  saves.nest.change(home => {
     home.catch_up(latest)
     home.rest_until(time)
     make_change(edit home)
   })
 }
-
-// What a crash took is put back a moment after the page opens, over anything that was saved before
-// then. Storage's files wait their turn behind that, so any one will do, even one that's missing.
-pub fn wait_for_recovery() { _ = await Storage.get_file("nest") }
 
 pub fn add_egg(wiring: Wiring, lineage: Lineage) -> Egg {
   change(home => home.add_egg(wiring, lineage))
@@ -81,7 +73,7 @@ pub fn add_egg(wiring: Wiring, lineage: Lineage) -> Egg {
 
 // The egg that add_egg would return.
 pub fn preview_egg(wiring: Wiring, lineage: Lineage) -> Egg {
-  var trial = copy @saved.value
+  var trial = copy saves.nest.value
   trial.add_egg(wiring, lineage)
 }
 
@@ -98,7 +90,7 @@ pub action add_linked_egg(wiring: Wiring, lineage: Lineage) {
   }
 }
 
-pub fn egg(wiring: Wiring) -> Egg? { @saved.value.egg(wiring) }
+pub fn egg(wiring: Wiring) -> Egg? { saves.nest.value.egg(wiring) }
 
 pub fn discard_egg(wiring: Wiring) {
   @discards.set(@discards.value + 1)
@@ -107,7 +99,7 @@ pub fn discard_egg(wiring: Wiring) {
 
 pub fn keep(egg: Egg, session: Session) -> Creature { change(home => home.keep(egg, session)) }
 
-pub fn twin_of(adult: Adult) -> Creature? { @saved.value.twin_of(adult) }
+pub fn twin_of(adult: Adult) -> Creature? { saves.nest.value.twin_of(adult) }
 
 pub fn creature(id: Int) -> Creature? { @creatures.first_where(it => it.id == id) }
 

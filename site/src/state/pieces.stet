@@ -1,23 +1,18 @@
 // The listener's pieces, which are saved in the browser, and the one that's on the stage.
 import page
-import storage
 import unicode
 import widgets/toasts
 
 import ../rules/cast { Performer }
 import ../rules/nest { Tag }
 import ../rules/piece { Bar, Drag, Piece, Row, RowRefusal, max_rows }
-import ../rules/playbill { Playbill }
 import ../rules/tempo { Tempo }
 import ../rules/wiring { Gene }
 import ./home
+import ./saves
 
-// This is kept where the nest is, and only a press saves it. It's a save of its own, so that damage
-// to it costs nothing else.
-live saved = storage.slot("pieces", Playbill(), area: :unsent)
-pub live is_unreadable = @saved.is_unreadable
-pub live all = @saved.value.pieces
-pub live is_full = @saved.value.is_full()
+pub live all = saves.pieces.value.pieces
+pub live is_full = saves.pieces.value.is_full()
 
 // Each tab has its own choice. Until it makes one, or once that's deleted, it shows the first
 // piece.
@@ -39,14 +34,14 @@ pub fn choose(id: Text) { @choice = id }
 
 pub fn make() {
   id = page.uuid()
-  if @saved.change(playbill => playbill.add(id)) { choose(id) }
+  if saves.pieces.change(playbill => playbill.add(id)) { choose(id) }
 }
 
-pub fn delete(id: Text) { @saved.change(playbill => playbill.delete(id)) }
+pub fn delete(id: Text) { saves.pieces.change(playbill => playbill.delete(id)) }
 
 // Edits the latest save of a piece, unless another tab has deleted it.
 fn revise<E>(id: Text, make_change: pure fn(edit Piece) fails E) fails E {
-  @saved.change(playbill => {
+  saves.pieces.change(playbill => {
     var revised = playbill.pieces.get(id) else return
     make_change(edit revised)
     playbill.replace(id, revised)
@@ -96,8 +91,10 @@ pub fn switch_voice(id: Text, singer: Tag, gene: Gene) {
   revise(id, it => it.switch_voice(singer, gene))
 }
 
-pub fn count_with(singer: Tag) -> Size { @saved.value.count_pieces_with(singer) }
+pub fn count_with(singer: Tag) -> Size { saves.pieces.value.count_pieces_with(singer) }
 
 pub fn remove_rows_of(singer: Tag) {
-  if count_with(singer) > 0 { @saved.change(playbill => playbill.remove_rows_of(singer)) }
+  if count_with(singer) > 0 {
+    saves.pieces.change(playbill => playbill.remove_rows_of(singer))
+  }
 }

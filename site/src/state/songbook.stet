@@ -1,25 +1,20 @@
 // The songs that the listener has found, each with the touches that found it.
-import storage
 
 import ../rules/breeding { Adult }
 import ../rules/growth { Song }
 import ../rules/song_list { SongList }
 import ./desk
 import ./home
+import ./saves
 
-// This is kept where the nest is, and in the same way.
-live older = storage.slot("songbook", List<Adult>())
-live saved = storage.slot("songbook", @older.value, area: :unsent)
-pub live is_unreadable = @saved.is_unreadable or (@saved.found is none and @older.is_unreadable)
-
-live desk_songs = SongList.of(desk.wiring, @saved.value)
+live desk_songs = SongList.of(desk.wiring, saves.songbook.value)
 pub live entries = @desk_songs.entries
 
 // The title of a song of the egg that's on the desk, whether it's been found or not.
 pub fn title_on_desk(song: Song) -> Text { @desk_songs.title_among(song, home.adults) }
 
 pub fn title_of(adult: Adult) -> Text {
-  SongList.of(adult.wiring, @saved.value).title_among(adult.song(), home.adults)
+  SongList.of(adult.wiring, saves.songbook.value).title_among(adult.song(), home.adults)
 }
 
 task note_each_adult {
@@ -28,5 +23,5 @@ task note_each_adult {
 
   adult = Adult.of(desk.wiring, desk.life.touches) else panic("it grows the same way again")
   kept = copy home.adults
-  @saved.change(book => song_list.add_find(edit book, adult, kept))
+  saves.songbook.change(book => song_list.add_find(edit book, adult, kept))
 }

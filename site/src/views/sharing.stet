@@ -12,6 +12,7 @@ import ../sound/score { Note }
 import ../state/clock
 import ../state/desk
 import ../state/home
+import ../state/saves
 
 pub fn save_sound(name: Text, beats: List<List<Note>>, beat_seconds: F64) {
   sound = await recording.record(beats, beat_seconds) catch _ {
@@ -46,7 +47,7 @@ task receive_link {
   if link.read(text) is some(life) {
     gift = Lineage { is_gift: true }
     desk.load(home.preview_egg(life.wiring, gift), life.touches)
-    await home.wait_for_recovery()
+    await saves.wait_for_recovery()
     home.add_linked_egg(life.wiring, gift)
   } else {
     toasts.show("That link is damaged, so its egg couldn't be read.", kind: :error)
