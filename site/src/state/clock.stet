@@ -4,8 +4,8 @@ import ../sound/score { Note }
 import ../sound/speaker { Speaker }
 import ./choir
 import ./desk
-import ./home
 import ./metronome
+import ./tally
 
 pub var tempo: Tempo = 120
 
@@ -28,7 +28,7 @@ fn next_desk_notes() -> List<Note> {
 // The creatures hear the desk and each other even when the listener has muted the page.
 fn play(voices: [List<Note>], lateness: Duration) {
   Speaker.play(score.together(voices), @beat_seconds)
-  home.hear(@beat_length, choir.singers.map(singer => singer.id), lateness)
+  tally.hear(@beat_length, choir.singers.map(singer => singer.id), lateness)
 }
 
 // Plays one beat of the desk at once. Any singers keep to the tempo.

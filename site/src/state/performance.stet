@@ -12,6 +12,7 @@ import ./clock
 import ./home
 import ./metronome
 import ./pieces
+import ./tally
 
 pub var playhead = Playhead()
 
@@ -62,7 +63,7 @@ pub fn seek(beat: Int) {
 
 fn shortages() -> List<Shortage> {
   piece = pieces.chosen else return []
-  home.read_the_clock()
+  tally.read_the_clock()
   needs.shortages(pieces.performers, home.creatures, piece.tempo, @next_beat)
 }
 
@@ -103,11 +104,11 @@ task give_way {
 
 fn play_beat(tempo: Tempo, lateness: Duration) {
   // Another tab may have worn a singer down since the last beat, and a loop does so in the end.
-  home.read_the_clock()
+  tally.read_the_clock()
   stop_for(needs.before_next_beat(pieces.performers, home.creatures, tempo, @playhead, @is_looping))
   beat = @playhead.advance(@length, @is_looping) else return
   Speaker.play(score.piece_notes(pieces.performers, beat), beat_seconds(tempo))
-  home.hear(beat_length(tempo), @singers.map(it => it.row.singer.id), lateness)
+  tally.hear(beat_length(tempo), @singers.map(it => it.row.singer.id), lateness)
 }
 
 task perform {
