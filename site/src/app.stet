@@ -15,7 +15,6 @@ import ./state/home
 import ./state/metronome { Timekeeper, WebWorker }
 import ./state/music
 import ./state/performance
-import ./state/pieces
 import ./state/place { Place }
 import ./state/saves
 import ./views/controls

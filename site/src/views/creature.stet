@@ -66,6 +66,12 @@ const markings: [Literal; 4] = [
   "M-24-29l11-2M24-29l-11-2",
 ]
 
+// A creature that isn't singing holds a pose from its song, and opens its mouth only to eat.
+pub fn pose(take mix: Mix, is_eating: Bool) -> Mix {
+  mix[Part.throat.gene()] = if is_eating { 7 } else { 1 }
+  mix
+}
+
 // This goes in an <svg>, where it fills about 200 units around the origin.
 pub view Creature(wiring: Wiring, mix: Mix, face: Face) {
   <g class="creature" style.--hue={hue(wiring)} style.--trim-hue={tint(wiring, :wings)}>

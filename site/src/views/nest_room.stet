@@ -3,6 +3,7 @@ import icons { Icon }
 
 import ../state/choir
 import ../state/desk
+import ../state/feeding
 import ../state/home
 import ../state/music
 import ../state/performance
@@ -46,7 +47,7 @@ pub view NestRoom() {
     if home.creatures.size > 1 {
       <button
         disabled={@with_appetite.is_empty()}
-        on.click={for it in @with_appetite { perch.feed(it.id) }}
+        on.click={for it in @with_appetite { feeding.feed(it.id) }}
       >
         "Feed all"
       </button>

@@ -2,15 +2,13 @@
 import icons { Icon }
 import widgets/dialog
 
-import ../rules/care { Meter }
+import ../rules/care
 import ../rules/names
 import ../rules/nest { Creature }
-import ../rules/parts { Part }
 import ../rules/wiring { Mix }
-import ../sound/score
-import ../sound/speaker { Speaker }
 import ../state/choir
 import ../state/desk
+import ../state/feeding
 import ../state/home
 import ../state/music
 import ../state/performance
@@ -18,24 +16,8 @@ import ../state/pieces
 import ../state/place
 import ../state/songbook
 import ./creature as picture
+import ./gauge { Gauge }
 import ./plot
-
-// While this runs, the creature is shown eating.
-pub action feed(id: Int) {
-  restart if running for id
-
-  home.feed(id)
-  thank()
-  await sleep(700ms)
-}
-
-// However many are fed at once, they give thanks once.
-action thank() {
-  skip if running
-
-  if music.is_quiet { Speaker.play(score.thanks(), 0.5) }
-  await sleep(200ms)
-}
 
 fn in_pieces(count: Size) -> Text {
   match count {
@@ -67,19 +49,13 @@ fn replay(creature: Creature) {
   place.go(:desk)
 }
 
-// A creature that isn't singing holds a pose from its song, and opens its mouth only to eat.
-pub fn pose(take mix: Mix, is_eating: Bool) -> Mix {
-  mix[Part.throat.gene()] = if is_eating { 7 } else { 1 }
-  mix
-}
-
 pub view Perch(creature: Creature) {
   live adult = creature.adult
   live life = @adult.life()
   live title = songbook.title_of(@adult)
   live in_choir = choir.mix_of(creature.id)
   live singing: Mix? = if @in_choir is none { performance.mix_of(creature.id) } else { @in_choir }
-  live is_eating = feed.running_for(creature.id)
+  live is_eating = feeding.is_eating(creature.id)
   live face: picture.Face = if @singing is not none or @is_eating {
     :awake
   } else if music.is_quiet and creature.care.rest < care.full {
@@ -101,7 +77,7 @@ pub view Perch(creature: Creature) {
       <ellipse class="cushion" cy="70" rx="72" ry="13"/>
       <picture.Creature
         wiring={@adult.wiring}
-        mix={@singing else pose(song.mixes[0], @is_eating)}
+        mix={@singing else picture.pose(song.mixes[0], @is_eating)}
         face={@face}
       />
       if @face == :asleep { <text class="snore" x="58" y="-54">"z z z"</text> }
@@ -122,16 +98,6 @@ pub view Perch(creature: Creature) {
   </article>
 }
 
-pub view Gauge(label: Str, meter: Meter, wanted: Int) {
-  percent = care.percent(meter)
-
-  <div class="gauge" class.low={meter < wanted} style.--wanted="{wanted * 100 / care.full}%">
-    <span>{label}</span>
-    <span class="bar"><span style.width="{percent}%"></span></span>
-    <span class="figure">"{percent}%"</span>
-  </div>
-}
-
 view Buttons(creature: Creature, is_singing: Bool) {
   verb = if is_singing { "Stop" } else { "Sing" }
 
@@ -139,7 +105,7 @@ view Buttons(creature: Creature, is_singing: Bool) {
     <button
       aria-label="Feed {creature.name}"
       disabled={creature.care.is_full()}
-      on.click={feed(creature.id)}
+      on.click={feeding.feed(creature.id)}
     >
       "Feed"
     </button>

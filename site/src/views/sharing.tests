@@ -1,8 +1,8 @@
 import math { tau }
-import test_tabs { BrowserTab, becomes_true, css, open_tab, wait }
+import test_tabs { becomes_true, open_tab }
 
 import ../state/metronome { Timekeeper }
-import ../steps { FakeSpeaker, NoWorker, tip_first_egg }
+import ../steps { NoWorker }
 
 with test_tabs, Timekeeper = NoWorker {}
 

@@ -6,20 +6,21 @@ import ../rules/needs
 import ../rules/parts { Part }
 import ../rules/tempo { Tempo }
 import ../rules/wiring { Mix }
+import ../state/feeding
 import ../state/home
 import ../state/performance
 import ../state/pieces
 import ../state/songbook
 import ./bars { Bars }
 import ./creature as picture
-import ./perch { Gauge }
+import ./gauge { Gauge }
 
 pub view StageRow(piece_id: Text, performer: Performer, place: Size, tempo: Tempo) {
   live adult = performer.adult
   live title = songbook.title_of(@adult)
   live song = @adult.song()
   live is_on = performer.row.sings_on(performance.playhead.beat)
-  live is_eating = perch.feed.running_for(performer.row.singer.id)
+  live is_eating = feeding.is_eating(performer.row.singer.id)
   live levels = performer.levels_at(performance.playhead.beat)
 
   <article
@@ -33,7 +34,7 @@ pub view StageRow(piece_id: Text, performer: Performer, place: Size, tempo: Temp
       <ellipse class="boards" cy="70" rx="78" ry="14"/>
       <picture.Creature
         wiring={@adult.wiring}
-        mix={if @is_on { @levels } else { perch.pose(@song.mixes[0], @is_eating) }}
+        mix={if @is_on { @levels } else { picture.pose(@song.mixes[0], @is_eating) }}
         face={:awake}
       />
     </svg>
@@ -74,7 +75,7 @@ view Upkeep(performer: Performer, tempo: Tempo) {
       class="small"
       aria-label="Feed {creature.name}"
       disabled={creature.care.is_full()}
-      on.click={perch.feed(creature.id)}
+      on.click={feeding.feed(creature.id)}
     >
       "Feed"
     </button>

@@ -1,20 +1,10 @@
 // The buttons that run a piece.
 import icons { Icon }
 
-import ../rules/tempo { Tempo, beat_seconds }
-import ../sound/recording
+import ../rules/tempo { Tempo }
+import ../state/downloads
 import ../state/performance
 import ../state/pieces
-import ./sharing
-
-// It's of the piece as it is now, whatever is done while it's being recorded.
-action download(id: Text) {
-  skip if running for id
-
-  piece = copy pieces.chosen else return
-  beats = recording.of_piece(pieces.performers)
-  await sharing.save_sound(piece.name, beats, beat_seconds(piece.tempo))
-}
 
 pub view StageTransport(id: Text, tempo: Tempo) {
   live beat = performance.playhead.beat
@@ -90,9 +80,9 @@ pub view StageTransport(id: Text, tempo: Tempo) {
       class="icon download"
       aria-label="Download as sound"
       data-tip="Download this piece as a WAV file"
-      aria-busy={download.running_for(id)}
+      aria-busy={downloads.save_piece.running_for(id)}
       disabled={performance.length == 0}
-      on.click={download(id)}
+      on.click={downloads.save_piece(id)}
     >
       <Icon name={icons.download}/>
     </button>
