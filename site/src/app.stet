@@ -12,14 +12,15 @@ import ./sound/speaker { Speaker, WebAudio }
 import ./state/choir
 import ./state/desk
 import ./state/home
+import ./state/keyboard
 import ./state/metronome { Timekeeper, WebWorker }
 import ./state/music
 import ./state/performance
 import ./state/place { Place }
 import ./state/saves
-import ./views/controls
 import ./views/double_press
 import ./views/faders { Faders }
+import ./views/help { Help }
 import ./views/incubator { Incubator }
 import ./views/nest_room { NestRoom }
 import ./views/songs { Songs }
@@ -36,15 +37,15 @@ claim before Nest.discard_egg(_, _) { dialog.confirm returned true }
 claim before Playbill.delete(_, _) { dialog.confirm returned true }
 
 // Whatever the keyboard's layout, a key that types a shortcut never holds a fader.
-claim before desk.grab(_, holder) { holder != :digit or controls.shortcut_of returned none }
+claim before desk.grab(_, holder) { holder != :digit or keyboard.shortcut_of returned none }
 
 view Page() {
   <div
     class="app dark"
     style.--glide="{music.beat_length.ms() * 3 / 5}ms"
     on.pointerup={double_press.note_release(event)}
-    on.keydown={controls.key_down(event)}
-    on.keyup={controls.key_up(event)}
+    on.keydown={keyboard.key_down(event)}
+    on.keyup={keyboard.key_up(event)}
   >
     <TopBar/>
     <main>
@@ -71,7 +72,7 @@ view Page() {
         }
       </tabs.Panel>
     </main>
-    if controls.shows_help { <controls.Help/> }
+    if place.shows_help { <Help/> }
     <dialog.ConfirmDialog/>
     <toasts.ToastList/>
     <tooltips.Tooltips/>
@@ -111,7 +112,7 @@ view TopBar() {
         class="ghost icon"
         aria-label="How it works"
         data-tip="How it works"
-        on.click={controls.open_help()}
+        on.click={place.open_help()}
       >
         <Icon name={icons.circle_question_mark}/>
       </button>

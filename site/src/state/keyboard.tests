@@ -1,8 +1,8 @@
 import test_tabs { css, open_tab, wait }
 
 import ../sound/speaker { Speaker }
-import ../state/metronome { Timekeeper }
 import ../steps { FakeSpeaker, NoWorker, beat, levels }
+import ./metronome { Timekeeper }
 
 with test_tabs, Speaker = FakeSpeaker {}, Timekeeper = NoWorker {}
 
