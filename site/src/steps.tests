@@ -120,8 +120,8 @@ pub fn bars(first: Int, last: Int) -> List<Int> {
 
 // Each row's creature, and its bars and voices, as in "Miki 1 2 4 without Feet".
 pub fn rows(tab: BrowserTab) -> List<Text> {
-  tab.texts(css(".part h3")).map(name => {
-    row = ".part[aria-label=\"{name}'s row\"]"
+  tab.texts(css(".stage-row h3")).map(name => {
+    row = ".stage-row[aria-label=\"{name}'s row\"]"
     off = tab.texts(css("{row} .cell[aria-pressed=false]"))
     on = bars(1, 32).map(bar => "{bar}").filter(bar => not off.has(bar))
     muted = tab.texts(css("{row} .voice[aria-pressed=false] .label"))

@@ -142,7 +142,7 @@ class Tab:
             self.click("Add a singer")
             until("the singers", lambda: self.texts("[role=menuitem]"))
             self.click(singer)
-            until(f"{singer}'s row", lambda: singer in self.texts(".part h3"))
+            until(f"{singer}'s row", lambda: singer in self.texts(".stage-row h3"))
             for bar in bars:
                 self.click(f"{singer}, bar {bar}")
 

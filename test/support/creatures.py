@@ -9,7 +9,7 @@ def meters(tab):
 
 def meters_of(tab, name):
     """One creature's food and rest."""
-    place = tab.texts(".perch h2, .part h3").index(name)
+    place = tab.texts(".perch h2, .stage-row h3").index(name)
     return meters(tab)[place * 2:place * 2 + 2]
 
 

@@ -31,7 +31,7 @@ test "the playhead can be put on any beat, silently, and each row shows its leve
   tab = open_duet()
   sounds = Speaker.play.calls.size
   expect tab.is_visible("32 beats") and tab.attribute("Playhead", "max") == "32"
-  expect tab.texts(css(".part .title")) == ["Rainy Waltz", "Pebble Round"]
+  expect tab.texts(css(".stage-row .title")) == ["Rainy Waltz", "Pebble Round"]
   for (at, expected) in duet {
     tab.type("Playhead", "{at}")
     expect beat(tab) == "{at}" and row_levels(tab) == expected

@@ -14,8 +14,8 @@ import ../state/desk
 import ../state/home
 import ../state/music
 import ../state/place
+import ./body { Body }
 import ./cables
-import ./creature as picture
 import ./plot
 
 // Every part is shown at its fullest, so that it's easy to see whose it is.
@@ -111,7 +111,7 @@ pub view Crossing(on.close) {
 
 view Portrait(wiring: Wiring) {
   <svg class="portrait" viewBox="-100 -92 200 170" aria-hidden="true">
-    <picture.Creature wiring={wiring} mix={portrait} face={:awake}/>
+    <Body wiring={wiring} mix={portrait} face={:awake}/>
   </svg>
 }
 

@@ -44,33 +44,33 @@ view Strip(part: Part, on.choose) {
 }
 
 // Which pointer has a fader, and where both of them were when it was pressed.
-data Drag { pointer: Int, y: F64, level: Level }
+data Press { pointer: Int, y: F64, level: Level }
 
 // The share of a fader's height that its cap travels through, as in faders.css.
 const travel = 0.8
 
 // A press anywhere in the slot holds the fader where it is, since a moving cap is hard to hit.
 view Fader(part: Part) {
-  var drag: Drag? = none
+  var pressed: Press? = none
 
   live gene = part.gene()
   live level = desk.session.level(@gene)
 
   fn press(event: PointerEvent) {
     if event.button != 0 or double_press.is_stray(event) { return }
-    @drag = Drag { pointer: event.id, y: event.client_y, level: @level }
+    @pressed = Press { pointer: event.id, y: event.client_y, level: @level }
     desk.grab(@gene, :pointer(event.id))
   }
 
   fn follow(event: PointerEvent) {
-    start = @drag else return
+    start = @pressed else return
     if start.pointer != event.id { return }
     notches = (start.y - event.client_y) / (event.height * travel) * F64(top_level)
     desk.slide(@gene, (F64(start.level) + notches).round().to_int_clamped(0, top_level))
   }
 
   fn release(event: PointerEvent) {
-    if @drag?.pointer == event.id { @drag = none }
+    if @pressed?.pointer == event.id { @pressed = none }
     desk.lift(@gene, :pointer(event.id))
   }
 

@@ -5,7 +5,7 @@ import ../state/desk
 import ../state/home
 import ../state/place
 import ../state/songbook
-import ./creature { Creature }
+import ./body { Body }
 
 // The shell is in two halves, which meet along a crack.
 const shell_top = "M-99 10C-96-56-54-122 0-122S96-56 99 10L70-4L44 16L14-4L-14 16L-44-4L-70 16z"
@@ -26,7 +26,7 @@ pub view Incubator() {
       role="img"
       aria-label={if @is_adult { "{@name}, hatched" } else { "{@name}, in the egg" }}
       class.hatched={@is_adult}
-      style.--hue={creature.hue(desk.life.wiring)}
+      style.--hue={body.hue(desk.life.wiring)}
       style.--loudness={F64(desk.session.mix().sum(level => Int(level))) / 56.0}
     >
       <radialGradient id="halo">
@@ -35,7 +35,7 @@ pub view Incubator() {
       </radialGradient>
       <circle class="halo" r="150" fill="url(#halo)"/>
       <g class="embryo" style.--size={if @is_adult { 1.3 } else { embryo_size(desk.session.beat) }}>
-        <Creature
+        <Body
           wiring={desk.life.wiring}
           mix={desk.session.mix()}
           face={if @is_adult { :awake } else { :asleep }}

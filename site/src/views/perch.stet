@@ -15,7 +15,7 @@ import ../state/performance
 import ../state/pieces
 import ../state/place
 import ../state/songbook
-import ./creature as picture
+import ./body { Body }
 import ./gauge { Gauge }
 import ./plot
 
@@ -56,7 +56,7 @@ pub view Perch(creature: Creature) {
   live in_choir = choir.mix_of(creature.id)
   live singing: Mix? = if @in_choir is none { performance.mix_of(creature.id) } else { @in_choir }
   live is_eating = feeding.is_eating(creature.id)
-  live face: picture.Face = if @singing is not none or @is_eating {
+  live face: body.Face = if @singing is not none or @is_eating {
     :awake
   } else if music.is_quiet and creature.care.rest < care.full {
     :asleep
@@ -68,16 +68,12 @@ pub view Perch(creature: Creature) {
 
   song = @life.song() else panic("an adult has a song")
 
-  <article
-    class="perch"
-    class.singing={@singing is not none}
-    style.--hue={picture.hue(@adult.wiring)}
-  >
+  <article class="perch" class.singing={@singing is not none} style.--hue={body.hue(@adult.wiring)}>
     <svg viewBox="-125 -100 250 190" aria-hidden="true">
       <ellipse class="cushion" cy="70" rx="72" ry="13"/>
-      <picture.Creature
+      <Body
         wiring={@adult.wiring}
-        mix={@singing else picture.pose(song.mixes[0], @is_eating)}
+        mix={@singing else body.pose(song.mixes[0], @is_eating)}
         face={@face}
       />
       if @face == :asleep { <text class="snore" x="58" y="-54">"z z z"</text> }

@@ -1,4 +1,4 @@
-.stage, .parts { outline: none; }
+.stage, .stage-rows { outline: none; }
 
 /* This leaves room to scroll the last row clear of a toast. */
 .stage { padding-bottom: 90px; }

@@ -75,7 +75,7 @@ view Theater(id: Text, piece: Piece) {
     </header>
     <StageTransport id={id} tempo={piece.tempo}/>
     <Ruler/>
-    <div class="parts" tabindex="-1">
+    <div class="stage-rows" tabindex="-1">
       for place, performer in pieces.performers key performer.row.singer.id {
         <StageRow piece_id={id} performer={performer} place={place} tempo={piece.tempo}/>
       }

@@ -1,4 +1,4 @@
-.part {
+.stage-row {
   display: grid;
   grid-template-columns: 112px 230px minmax(0, 1fr);
   align-items: center;
@@ -66,12 +66,12 @@ h3 { margin: 0; font: italic 500 20px/1.2 var(--font-heading); }
 .voice[aria-pressed="false"] .label { text-decoration: line-through; }
 
 @media (max-width: 1080px) {
-  .part { grid-template-columns: 96px minmax(0, 1fr); }
+  .stage-row { grid-template-columns: 96px minmax(0, 1fr); }
   .arrangement { grid-column: 1 / -1; }
 }
 
 @media (max-width: 640px) {
-  .part { column-gap: 6px; padding: 10px 8px; }
+  .stage-row { column-gap: 6px; padding: 10px 8px; }
   .voices { gap: 2px; }
   .voice { flex-direction: column-reverse; justify-content: center; gap: 0; min-height: 42px; padding: 0; font-size: 10px; }
 }

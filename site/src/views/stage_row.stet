@@ -12,7 +12,7 @@ import ../state/performance
 import ../state/pieces
 import ../state/songbook
 import ./bars { Bars }
-import ./creature as picture
+import ./body { Body }
 import ./gauge { Gauge }
 
 pub view StageRow(piece_id: Text, performer: Performer, place: Size, tempo: Tempo) {
@@ -24,17 +24,17 @@ pub view StageRow(piece_id: Text, performer: Performer, place: Size, tempo: Temp
   live levels = performer.levels_at(performance.playhead.beat)
 
   <article
-    class="part"
+    class="stage-row"
     class.lit={@is_on}
     aria-label="{performer.name}'s row"
-    style.--hue={picture.hue(@adult.wiring)}
+    style.--hue={body.hue(@adult.wiring)}
   >
     <svg class="spot" viewBox="-105 -100 210 190" aria-hidden="true">
       <path class="beam" d="M-22-112H22L82 70H-82z"/>
       <ellipse class="boards" cy="70" rx="78" ry="14"/>
-      <picture.Creature
+      <Body
         wiring={@adult.wiring}
-        mix={if @is_on { @levels } else { picture.pose(@song.mixes[0], @is_eating) }}
+        mix={if @is_on { @levels } else { body.pose(@song.mixes[0], @is_eating) }}
         face={:awake}
       />
     </svg>

@@ -47,7 +47,7 @@ test "a row starts with no bars and every voice, and its last voice stays on" {
   tab = open_with_three_creatures()
   make_piece(tab, "Lullaby")
   add_row(tab, "Jumble", [])
-  expect rows(tab) == ["Jumble"] and tab.texts(css(".part .title")) == ["Pebble Round"]
+  expect rows(tab) == ["Jumble"] and tab.texts(css(".stage-row .title")) == ["Pebble Round"]
   for voice in ["Feet", "Tail", "Throat", "Ears", "Crest", "Lantern", "Belly"] {
     tab.click("Jumble's {voice}")
   }

@@ -6,7 +6,7 @@ import ../rules/breeding { Lineage }
 import ../rules/wild
 import ../state/desk
 import ../state/home
-import ./creature
+import ./body
 
 fn find_wild_egg() {
   desk.load(home.add_egg(wild.find(Random.below(1 << 50)), Lineage {}), [])
@@ -54,7 +54,7 @@ pub view Tray() {
           aria-pressed={is_on_desk}
           on.click={if not is_on_desk { desk.load(egg, []) }}
         >
-          <span class="egg" style.--hue={creature.hue(egg.wiring)}></span>
+          <span class="egg" style.--hue={body.hue(egg.wiring)}></span>
           {egg.name}
         </button>
       }

@@ -4,20 +4,20 @@
   --ink: #2a1a30;
 }
 
-.piece, .body { transition: transform var(--glide) ease-in-out; }
+.body-part, .torso { transition: transform var(--glide) ease-in-out; }
 
 /* A part takes on more of its fader's color as that rises. */
-.piece path {
+.body-part path {
   fill: color-mix(in oklch, currentColor calc(10% + var(--level) * 7%), var(--trim));
   stroke: var(--ink);
   stroke-width: 1.6;
   stroke-linejoin: round;
 }
 
-.body { transform: scale(calc(0.94 + var(--level) * 0.022), calc(1 + var(--level) * 0.004)); }
-.body path { fill: var(--skin); stroke: var(--ink); stroke-width: 1.8; }
-.body .markings { fill: none; stroke: var(--trim); stroke-width: 5; stroke-linecap: round; }
-.body ellipse { opacity: calc(0.15 + var(--level) * 0.1); transition: opacity var(--glide); }
+.torso { transform: scale(calc(0.94 + var(--level) * 0.022), calc(1 + var(--level) * 0.004)); }
+.torso path { fill: var(--skin); stroke: var(--ink); stroke-width: 1.8; }
+.torso .markings { fill: none; stroke: var(--trim); stroke-width: 5; stroke-linecap: round; }
+.torso ellipse { opacity: calc(0.15 + var(--level) * 0.1); transition: opacity var(--glide); }
 
 .part-feet { transform: rotate(calc(var(--level) * -5deg)) scale(calc(0.85 + var(--level) * 0.06)); }
 .part-tail { transform: rotate(calc(40deg - var(--level) * 7deg)) scale(calc(0.7 + var(--level) * 0.06)); }

@@ -1,6 +1,5 @@
-// A creature's picture. Each gene's connections decide the shape of its part of the body, so a
-// child has a parent's ears if it has that parent's Ears gene. Each fader's level then moves that
-// part.
+// Draws a creature's body. Each gene's connections decide the shape of its part, so a child has
+// a parent's ears if it has that parent's Ears gene. Each fader's level then moves that part.
 import ../rules/names
 import ../rules/parts { Part }
 import ../rules/wiring { Mix, Wiring }
@@ -73,20 +72,20 @@ pub fn pose(take mix: Mix, is_eating: Bool) -> Mix {
 }
 
 // This goes in an <svg>, where it fills about 200 units around the origin.
-pub view Creature(wiring: Wiring, mix: Mix, face: Face) {
+pub view Body(wiring: Wiring, mix: Mix, face: Face) {
   <g class="creature" style.--hue={hue(wiring)} style.--trim-hue={tint(wiring, :wings)}>
-    <g transform="translate(36 34)"><Piece wiring={wiring} mix={mix} part={:tail}/></g>
+    <g transform="translate(36 34)"><BodyPart wiring={wiring} mix={mix} part={:tail}/></g>
     <path class="stalk" d="M-4-40C-8-84-44-92-52-66"/>
-    <g transform="translate(-53 -60)"><Piece wiring={wiring} mix={mix} part={:lantern}/></g>
-    <g transform="translate(0 -45)"><Piece wiring={wiring} mix={mix} part={:crest}/></g>
+    <g transform="translate(-53 -60)"><BodyPart wiring={wiring} mix={mix} part={:lantern}/></g>
+    <g transform="translate(0 -45)"><BodyPart wiring={wiring} mix={mix} part={:crest}/></g>
     for side in [1, -1] {
       <g transform="scale({side} 1)">
-        <g transform="translate(38 0)"><Piece wiring={wiring} mix={mix} part={:wings}/></g>
-        <g transform="translate(25 -35)"><Piece wiring={wiring} mix={mix} part={:ears}/></g>
-        <g transform="translate(19 49)"><Piece wiring={wiring} mix={mix} part={:feet}/></g>
+        <g transform="translate(38 0)"><BodyPart wiring={wiring} mix={mix} part={:wings}/></g>
+        <g transform="translate(25 -35)"><BodyPart wiring={wiring} mix={mix} part={:ears}/></g>
+        <g transform="translate(19 49)"><BodyPart wiring={wiring} mix={mix} part={:feet}/></g>
       </g>
     }
-    <g class="body" style.--level={mix[Part.belly.gene()]}>
+    <g class="torso" style.--level={mix[Part.belly.gene()]}>
       <path d={shape(wiring, :belly)}/>
       <path class="markings" d={markings[tint(wiring, :tail) % 4]}/>
       <ellipse cy="31" rx="22" ry="14" fill={Part.belly.color}/>
@@ -94,12 +93,12 @@ pub view Creature(wiring: Wiring, mix: Mix, face: Face) {
     for side in [1, -1] {
       <g transform="scale({side} 1) translate(17 -14)"><Eye face={face}/></g>
     }
-    <g transform="translate(0 3)"><Piece wiring={wiring} mix={mix} part={:throat}/></g>
+    <g transform="translate(0 3)"><BodyPart wiring={wiring} mix={mix} part={:throat}/></g>
   </g>
 }
 
-view Piece(wiring: Wiring, mix: Mix, part: Part) {
-  <g class="piece part-{part.name}" style.color={part.color} style.--level={mix[part.gene()]}>
+view BodyPart(wiring: Wiring, mix: Mix, part: Part) {
+  <g class="body-part part-{part.name}" style.color={part.color} style.--level={mix[part.gene()]}>
     <path d={shape(wiring, part)}/>
   </g>
 }
