@@ -109,6 +109,16 @@ pub fn Row.switch_voice(edit self, gene: Gene) {
   if not @is_only_voice(gene) { @voices[gene] = not @voices[gene] }
 }
 
+pub type RowEdit = set_bars(Bar, Bar, Bool) | drag_to(Drag, Bar) | switch_voice(Gene)
+
+fn Row.apply(edit self, change: RowEdit) {
+  match change {
+    :set_bars(one, other, is_on) => @set_bars(one, other, is_on)
+    :drag_to(drag, to) => @drag_to(drag, to)
+    :switch_voice(gene) => @switch_voice(gene)
+  }
+}
+
 pub type Piece { pub name: Text, pub tempo: Tempo, pub readonly rows: List<Row> }
   claim @rows.size <= max_rows
   // Each row is for a different creature.
@@ -156,27 +166,11 @@ pub fn Piece.remove_row(edit self, singer: Tag) {
   @rows.retain(row => row.singer != singer)
 }
 
-pub fn Piece.set_bars(edit self, singer: Tag, one: Bar, other: Bar, is_on: Bool) {
+pub fn Piece.edit_row(edit self, singer: Tag, change: RowEdit) {
   claim changes_only(singer, old @rows, @rows)
 
   for edit row in @rows {
-    if row.singer == singer { row.set_bars(one, other, is_on) }
-  }
-}
-
-pub fn Piece.drag_to(edit self, singer: Tag, drag: Drag, to: Bar) {
-  claim changes_only(singer, old @rows, @rows)
-
-  for edit row in @rows {
-    if row.singer == singer { row.drag_to(drag, to) }
-  }
-}
-
-pub fn Piece.switch_voice(edit self, singer: Tag, gene: Gene) {
-  claim changes_only(singer, old @rows, @rows)
-
-  for edit row in @rows {
-    if row.singer == singer { row.switch_voice(gene) }
+    if row.singer == singer { row.apply(change) }
   }
 }
 

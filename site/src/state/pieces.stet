@@ -5,9 +5,8 @@ import widgets/toasts
 
 import ../rules/cast { Performer }
 import ../rules/nest { Tag }
-import ../rules/piece { Bar, Drag, Piece, Row, RowRefusal, max_rows }
+import ../rules/piece { Piece, Row, RowEdit, RowRefusal, max_rows }
 import ../rules/tempo { Tempo }
-import ../rules/wiring { Gene }
 import ./home
 import ./saves
 
@@ -79,16 +78,8 @@ pub action remove_row(id: Text, performer: Performer, place: Size) {
   }
 }
 
-pub fn set_bars(id: Text, singer: Tag, one: Bar, other: Bar, is_on: Bool) {
-  revise(id, it => it.set_bars(singer, one, other, is_on))
-}
-
-pub fn drag_to(id: Text, singer: Tag, drag: Drag, to: Bar) {
-  revise(id, it => it.drag_to(singer, drag, to))
-}
-
-pub fn switch_voice(id: Text, singer: Tag, gene: Gene) {
-  revise(id, it => it.switch_voice(singer, gene))
+pub fn edit_row(id: Text, singer: Tag, change: RowEdit) {
+  revise(id, it => it.edit_row(singer, change))
 }
 
 pub fn count_with(singer: Tag) -> Size { saves.pieces.value.count_pieces_with(singer) }

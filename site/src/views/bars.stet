@@ -35,7 +35,7 @@ pub view Bars(piece_id: Text, performer: Performer) {
   live playhead_bar = bar_of(performance.playhead.beat)
 
   fn set(one: Bar, other: Bar, is_on: Bool) {
-    pieces.set_bars(piece_id, @singer, one, other, is_on)
+    pieces.edit_row(piece_id, @singer, :set_bars(one, other, is_on))
   }
 
   // Nothing is switched yet, since a finger may be about to scroll the page.
@@ -52,7 +52,7 @@ pub view Bars(piece_id: Text, performer: Performer) {
     if from.pointer != event.id or (event.touch and is_upright and not @has_dragged) { return }
     bar = nearest_bar(@singer.id, event) else return
     if bar == from.drag.last { return }
-    pieces.drag_to(piece_id, @singer, from.drag, bar)
+    pieces.edit_row(piece_id, @singer, :drag_to(from.drag, bar))
     @stroke = Stroke { ..from, drag: Drag { ..from.drag, last: bar } }
     @has_dragged = true
   }

@@ -106,7 +106,7 @@ view Voices(piece_id: Text, performer: Performer, levels: Mix) {
         aria-pressed={performer.row.voices[part.gene()]}
         aria-disabled={is_only}
         data-tip={if is_only { "At least one voice stays on" } else { "The {part.voice}" }}
-        on.click={pieces.switch_voice(piece_id, performer.row.singer, part.gene())}
+        on.click={pieces.edit_row(piece_id, performer.row.singer, :switch_voice(part.gene()))}
       >
         <span class="label">{part.label}</span>
         <span class="level">"{levels[part.gene()]}"</span>
