@@ -86,6 +86,14 @@ html:has(.theater) { scroll-padding-top: 100px; }
   box-shadow: inset 0 1px #ffffff1a, inset 0 0 0 1px #0008, 0 18px 40px #0009;
 }
 
+/* The desk and the stage each have this row of buttons, and their own sheets have what differs. */
+.transport { display: flex; flex-wrap: wrap; align-items: center; gap: 8px; }
+.play { min-width: 100px; }
+.counter { margin: 0 auto; }
+.counter b { display: inline-block; min-width: 3ch; color: var(--lamp); font: 700 18px var(--font-mono); }
+.tempo, .tempo label { display: flex; align-items: center; gap: 10px; }
+.counter, label.tempo, .tempo label { color: var(--muted-foreground); font-size: 13px; }
+
 .console button, .theater .transport button, .theater footer > button { box-shadow: inset 0 0 0 1px #ffffff1f, 0 1px 2px #0008; }
 button:enabled:hover { filter: brightness(1.15); }
 
@@ -105,5 +113,8 @@ button:enabled:hover { filter: brightness(1.15); }
   [role="tablist"] { gap: 10px; }
   [role="tab"] { padding-inline: 0; font-size: 13px; }
   .console { border-inline-width: 4px; }
+  .play { min-width: 88px; }
+  .counter { order: 1; margin: 0; }
+  .tempo { order: 2; }
   .bench { padding: 0 6px; }
 }

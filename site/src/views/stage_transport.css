@@ -1,23 +1,9 @@
 /* Stop stays within reach, however far down the rows go. */
-.transport {
-  position: sticky;
-  top: 0;
-  z-index: 2;
-  display: flex;
-  flex-wrap: wrap;
-  align-items: center;
-  gap: 8px;
-  padding: 8px 14px;
-  background: #2e2938f2;
-}
-.play { min-width: 100px; }
+.transport { position: sticky; top: 0; z-index: 2; padding: 8px 14px; background: #2e2938f2; }
+
 .loop { display: flex; align-items: center; gap: 6px; align-self: stretch; padding-inline: 4px; font-size: 13px; }
 
-.counter { margin: 0 auto; color: var(--muted-foreground); font-size: 13px; }
-.counter b { display: inline-block; min-width: 3ch; color: var(--lamp); font: 700 18px var(--font-mono); }
-
-.tempo, .tempo label { display: flex; align-items: center; gap: 10px; }
-.tempo label { flex: 1; color: var(--muted-foreground); font-size: 13px; }
+.tempo label { flex: 1; }
 .tempo label input { width: 190px; }
 .tempo > input { width: 56px; padding-inline: 0; font-family: var(--font-mono); text-align: center; }
 
@@ -27,10 +13,8 @@
 }
 @media (max-width: 640px) {
   .transport { gap: 6px 4px; padding: 8px; }
-  .play { min-width: 88px; }
   .download { margin-left: auto; }
-  .counter { order: 1; margin: 0; }
-  .tempo { flex: 1 1 55%; order: 2; }
+  .tempo { flex: 1 1 55%; }
   .tempo, .tempo label { gap: 6px; }
   .tempo label input { flex: 1; width: 0; }
 }
