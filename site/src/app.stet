@@ -18,13 +18,13 @@ import ./state/music
 import ./state/performance
 import ./state/place { Place }
 import ./state/saves
-import ./views/double_press
 import ./views/faders { Faders }
 import ./views/help { Help }
 import ./views/incubator { Incubator }
 import ./views/nest_room { NestRoom }
 import ./views/songs { Songs }
 import ./views/stage { Stage }
+import ./views/stray_presses
 import ./views/tape { Tape }
 import ./views/transport { Transport }
 import ./views/tray { Tray }
@@ -40,10 +40,9 @@ claim before Playbill.delete(_, _) { dialog.confirm returned true }
 claim before desk.grab(_, holder) { holder != :digit or keyboard.shortcut_of returned none }
 
 view Page() {
-  <div
+  <stray_presses.Lookout
     class="app dark"
     style.--glide="{music.beat_length.ms() * 3 / 5}ms"
-    on.pointerup={double_press.note_release(event)}
     on.keydown={keyboard.key_down(event)}
     on.keyup={keyboard.key_up(event)}
   >
@@ -76,7 +75,7 @@ view Page() {
     <dialog.ConfirmDialog/>
     <toasts.ToastList/>
     <tooltips.Tooltips/>
-  </div>
+  </stray_presses.Lookout>
 }
 
 view TopBar() {
@@ -123,17 +122,11 @@ view TopBar() {
 view Studio() {
   <div class="studio">
     <Incubator/>
-    <section
-      class="console"
-      aria-label="The desk"
-      on.pointerdown={double_press.screen_press(event)}
-      on.touchstart={if double_press.is_dropping { event.prevent_default() }}
-      on.mousedown={double_press.keep_focus(event)}
-    >
+    <stray_presses.Guard class="console" aria-label="The desk">
       <Transport/>
       <Tape/>
       <Faders/>
-    </section>
+    </stray_presses.Guard>
     <div class="bench">
       <Songs/>
       <Tray/>

@@ -3,7 +3,7 @@ import ../rules/parts { Part }
 import ../rules/wiring { Level, top_level }
 import ../state/desk
 import ./cables { Cables }
-import ./double_press
+import ./stray_presses { PressTarget }
 
 pub view Faders() {
   var chosen: Part? = none
@@ -57,7 +57,7 @@ view Fader(part: Part) {
   live level = desk.session.level(@gene)
 
   fn press(event: PointerEvent) {
-    if event.button != 0 or double_press.is_stray(event) { return }
+    if event.button != 0 { return }
     @pressed = Press { pointer: event.id, y: event.client_y, level: @level }
     desk.grab(@gene, :pointer(event.id))
   }
@@ -74,7 +74,7 @@ view Fader(part: Part) {
     desk.lift(@gene, :pointer(event.id))
   }
 
-  <div
+  <PressTarget
     class="fader"
     role="slider"
     tabindex="0"
@@ -85,7 +85,7 @@ view Fader(part: Part) {
     aria-valuenow={@level}
     aria-readonly={not desk.session.is_growing()}
     style.--level={@level}
-    on.pointerdown={press(event)}
+    on.press={press(value)}
     on.pointermove={follow(event)}
     on.pointerup={release(event)}
     on.pointercancel={release(event)}
@@ -94,5 +94,5 @@ view Fader(part: Part) {
   >
     <div class="slot"><div class="glow"></div></div>
     <div class="cap">"{@level}"</div>
-  </div>
+  </PressTarget>
 }
