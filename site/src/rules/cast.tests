@@ -1,28 +1,5 @@
-import ./breeding { Lineage }
-import ./samples { epic, holding, plain_mixes }
-import ./starters
-import ./wiring { Gene, Hands, Wiring, hands_off }
-
-fn creature(name: Str, wiring: Wiring, touches: [Hands]) -> Creature {
-  adult = Adult.of(wiring, touches) else panic("it should be adult")
-  Creature { id: 1, name, adult, lineage: Lineage {} }
-}
-
-// Its Crest was held from beat 11 to beat 15.
-pub fn miki() -> Creature {
-  crest = growth.grow(starters.first, []).mixes[11][6]
-  creature("Miki", starters.first, List.filled(11, hands_off) + List.filled(4, holding(6, crest)))
-}
-
-pub fn jumble() -> Creature { creature("Jumble", starters.second, []) }
-
-// These bars count from 1, as they do on the page.
-pub fn given(singer: Creature, bars: [Int], without: [Gene] = []) -> Performer {
-  var row = Row(singer.tag())
-  for bar in bars { row.set_bars(bar - 1, bar - 1, true) }
-  for gene in without { row.switch_voice(gene) }
-  of([row], [singer])[0]
-}
+import ./samples { creature, epic, given, jumble, miki, plain_mixes }
+import ./wiring { Gene, hands_off }
 
 test "each run of bars starts on the mix that the creature became adult on" {
   performers = [given(miki(), [1, 2, 4]), given(jumble(), [2, 3, 4])]

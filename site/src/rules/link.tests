@@ -1,7 +1,6 @@
 import sim
 
-import ./samples { chase, holding, older_link, wired }
-import ./starters
+import ./samples { chase, holding, older_link, rainy_waltz, wired }
 
 test "a link grows just the same levels" (wiring: Wiring, touches: List<Hands>) {
   life = growth.grow(wiring, touches)
@@ -42,12 +41,6 @@ test "no changed character gives another growth" (wiring: Wiring, touches: List<
   at = Sim.below(whole.size)
   received = read("{whole[..at]}{to}{whole[at + 1..]}")
   expect received is none or received == read(whole)
-}
-
-// Miki's Crest is held from beat 11 to beat 15.
-fn rainy_waltz() -> Life {
-  level = growth.grow(starters.first, []).mixes[11][6]
-  growth.grow(starters.first, List.filled(11, hands_off) + List.filled(4, holding(6, level)))
 }
 
 test "a link is refused at every length but its own, with touches or without" {

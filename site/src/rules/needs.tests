@@ -1,4 +1,4 @@
-import ./cast { given, jumble, miki }
+import ./samples { given, jumble, miki }
 
 fn part(first: Int, last: Int) -> Row {
   given(miki(), List.filled_by(last - first + 1, at => first + at)).row

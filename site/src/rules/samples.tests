@@ -1,4 +1,10 @@
-// Sample wirings. Some are small enough to work out by hand, and three grow for a very long time.
+// The wirings, touches and creatures that the tests share. Some wirings are small enough to work
+// out by hand, and three grow for a very long time.
+import ./breeding { Adult, Lineage }
+import ./cast { Performer }
+import ./growth { Life }
+import ./nest { Creature }
+import ./piece { Row }
 import ./starters
 import ./wiring { Gene, Hands, Inputs, Level, Mix, Urge, Weight, Wiring, hands_off, silence }
 
@@ -81,7 +87,30 @@ pub const wanderer = Wiring {
   ],
 }
 
-// Miki with its Crest held from beat 11 to beat 15, from before links had a seal.
+// Miki's growth with its Crest held from beat 11 to beat 15.
+pub fn rainy_waltz() -> Life {
+  crest = growth.grow(starters.first, []).mixes[11][6]
+  growth.grow(starters.first, List.filled(11, hands_off) + List.filled(4, holding(6, crest)))
+}
+
+pub fn creature(name: Str, wiring: Wiring, touches: [Hands]) -> Creature {
+  adult = Adult.of(wiring, touches) else panic("it should be adult")
+  Creature { id: 1, name, adult, lineage: Lineage {} }
+}
+
+pub fn miki() -> Creature { creature("Miki", starters.first, rainy_waltz().touches) }
+
+pub fn jumble() -> Creature { creature("Jumble", starters.second, []) }
+
+// A creature with its row in a piece. These bars count from 1, as they do on the page.
+pub fn given(singer: Creature, bars: [Int], without: [Gene] = []) -> Performer {
+  var row = Row(singer.tag())
+  for bar in bars { row.set_bars(bar - 1, bar - 1, true) }
+  for gene in without { row.switch_voice(gene) }
+  cast.of([row], [singer])[0]
+}
+
+// A link to Rainy Waltz, from before links had a seal.
 pub const older_link = "amRlY2RkZGNkW2VkZGRmZWRkZWJkZGRkZWZkemRkYmRkYmRja2RkZGRkY2NlYGVlZGRkZGRkYWRkZmJkZmRkXmRkZGZmY2RkAvADMANwA7A"
 
 // The mixes from beat 0 to `last`, each worked out from the one before, with no use of a Life.

@@ -3,9 +3,8 @@ import math { tau }
 import random
 import test_tabs { BrowserTab, becomes_true, css, wait }
 
-import ../rules/cast { given, jumble, miki }
 import ../rules/parts { Part }
-import ../rules/samples { holding, wired }
+import ../rules/samples { given, holding, jumble, miki, wired }
 import ../rules/wiring { Gene, Hands, Level }
 import ../state/metronome { Timekeeper }
 import ../steps { NoWorker, add_row, make_piece, open_egg, open_with_three_creatures }

@@ -1,4 +1,4 @@
-import ../rules/cast { given, jumble, miki }
+import ../rules/samples { given, jumble, miki }
 
 test "in a piece, a voice is heard as it comes in, and then keeps its rhythm from the bar" {
   // Miki's Belly stays at 7, and the bass has the rhythm x..x..x.

@@ -1,6 +1,6 @@
 import test_tabs { BrowserTab, css, open_tab, wait }
 
-import ../rules/cast { given, jumble, miki }
+import ../rules/samples { given, jumble, miki }
 import ../sound/score { Note }
 import ../sound/speaker { Speaker }
 import ./metronome { Timekeeper }

@@ -1,7 +1,8 @@
 // A performance with Loop on.
 import test_tabs { BrowserTab, open_tab, wait }
 
-import ../rules/cast { Performer, given, jumble, miki }
+import ../rules/cast { Performer }
+import ../rules/samples { given, jumble, miki }
 import ../sound/score { Note }
 import ../sound/speaker { Speaker }
 import ./metronome { Timekeeper }
