@@ -1,6 +1,8 @@
 import test_tabs { css, open_tab, wait }
 
-import ./steps { FakeSpeaker, NoWorker, belongings, keep, raise_wild_egg, saves }
+import ./steps {
+  FakeSpeaker, NoWorker, belongings, keep, keep_egg, open_with_hatchlings, raise_wild_egg, saves,
+}
 
 with test_tabs, Speaker = FakeSpeaker {}, Timekeeper = NoWorker {}
 
@@ -9,9 +11,7 @@ test "the desk, the nest and the crossing fit a phone and a tablet" {
   tab.resize(each(360, 820), 800)
   expect not tab.overflows_horizontally(css("html"))
   keep(tab)
-  tab.click("Desk")
-  tab.click("Zubo's egg")
-  keep(tab)
+  keep_egg(tab, "Zubo")
   expect not tab.overflows_horizontally(css("html"))
   tab.click("Cross two creatures")
   expect not tab.overflows_horizontally(css("dialog"))
@@ -66,11 +66,7 @@ test "a saved nest that's damaged is reported, and set aside" {
 }
 
 test "so is one whose ids would mix up two creatures" {
-  tab = open_tab("/")
-  keep(tab)
-  tab.click("Desk")
-  tab.click("Zubo's egg")
-  keep(tab)
+  tab = open_with_hatchlings(["Miki", "Zubo"])
   (sound, damaged) = each((`"id":2`, `"id":1`), (`"next_id":3`, `"next_id":2`))
   saved = (tab.stored(:unsent, "nest") else "").replace(sound, damaged)
   tab.store(:unsent, "nest", saved)
@@ -107,11 +103,7 @@ test "a full disk doesn't stop the game" {
 
 test "nothing that's pressed at random breaks the page" {
   set_time_limit(3m)
-  tab = open_tab("/")
-  keep(tab)
-  tab.click("Desk")
-  tab.click("Jumble's egg")
-  keep(tab)
+  tab = open_with_hatchlings(["Miki", "Jumble"])
   tab.click(each("Desk", "Cross two creatures"))
   tab.run_random_steps(60)
 }

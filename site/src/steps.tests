@@ -16,6 +16,11 @@ pub FakeSpeaker is Speaker {
   fn set_volume(self, _volume: F64) {}
 }
 
+// The notes of each beat that has been played, from this call of the speaker on.
+pub fn heard_since(call: Size) -> List<List<Note>> {
+  Speaker.play.calls[call..].map(it => it.args.notes)
+}
+
 // The page's own timers keep the beat. test/hidden.py tries the worker.
 pub data NoWorker {}
 
@@ -32,6 +37,9 @@ pub fn open_egg(wiring: Wiring, touches: [Hands]) -> BrowserTab {
 pub fn levels(tab: BrowserTab) -> Text { tab.texts(css(".cap")).join(" ") }
 
 pub fn beat(tab: BrowserTab) -> Text { tab.texts(css(".counter b")).join(" ") }
+
+// The line that says which song the desk's growth is heading for.
+pub fn outlook(tab: BrowserTab) -> Text { tab.texts(css(".outlook")).join("") }
 
 pub fn step(tab: BrowserTab, beats: Int) {
   for _ in 0..beats { tab.click("Step one beat") }
@@ -52,6 +60,22 @@ pub fn keep(tab: BrowserTab) {
   tab.type("Playhead", tab.attribute("Playhead", "max") else "")
   tab.click("Keep in the nest")
 }
+
+// Grows one of the tray's eggs with no touches, and keeps the creature.
+pub fn keep_egg(tab: BrowserTab, name: Str) {
+  tab.click("Desk")
+  tab.click("{name}'s egg")
+  keep(tab)
+}
+
+// Opens the nest with these eggs' creatures, untouched and just kept.
+pub fn open_with_hatchlings(names: [Str]) -> BrowserTab {
+  tab = open_tab("/")
+  for name in names { keep_egg(tab, name) }
+  tab
+}
+
+pub fn visit_nest(tab: BrowserTab) { tab.click(css("[role=tab]", showing: "Nest")) }
 
 // Each creature's food and then its rest, as in "30% 40%".
 pub fn meters(tab: BrowserTab) -> Text { tab.texts(css(".gauge .figure")).join(" ") }
@@ -96,12 +120,7 @@ pub fn open_with_three_creatures() -> BrowserTab {
   tab = open_tab("/")
   tip_first_egg(tab)
   keep(tab)
-  for name in ["Jumble", "Zubo"] {
-    tab.click("Desk")
-    tab.click("{name}'s egg")
-    keep(tab)
-  }
-
+  for name in ["Jumble", "Zubo"] { keep_egg(tab, name) }
   wait(37s)
   for _ in 0..2 { tab.click("Feed all") }
   tab
@@ -114,7 +133,17 @@ pub fn add_row(tab: BrowserTab, name: Str, bars: [Int]) {
   for bar in bars { tab.click("{name}, bar {bar}") }
 }
 
-pub fn bars(first: Int, last: Int) -> List<Int> {
+// Opens the stage with a piece in which Miki and Jumble have these bars.
+pub fn open_duet(miki_bars: [Int], jumble_bars: [Int]) -> BrowserTab {
+  tab = open_with_three_creatures()
+  make_piece(tab, "Duet")
+  add_row(tab, "Miki", miki_bars)
+  add_row(tab, "Jumble", jumble_bars)
+  tab
+}
+
+// A run of bars or of beats.
+pub fn from_to(first: Int, last: Int) -> List<Int> {
   List.filled_by(last - first + 1, at => first + at)
 }
 
@@ -123,7 +152,7 @@ pub fn rows(tab: BrowserTab) -> List<Text> {
   tab.texts(css(".stage-row h3")).map(name => {
     row = ".stage-row[aria-label=\"{name}'s row\"]"
     off = tab.texts(css("{row} .cell[aria-pressed=false]"))
-    on = bars(1, 32).map(bar => "{bar}").filter(bar => not off.has(bar))
+    on = from_to(1, 32).map(bar => "{bar}").filter(bar => not off.has(bar))
     muted = tab.texts(css("{row} .voice[aria-pressed=false] .label"))
     ([name] + on + (if muted.is_empty() { [] } else { ["without"] }) + muted).join(" ")
   })

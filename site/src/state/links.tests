@@ -3,7 +3,7 @@ import test_tabs { BrowserTab, css, open_tab, wait }
 import ../rules/growth
 import ../rules/samples
 import ../sound/speaker { Speaker }
-import ../steps { FakeSpeaker, NoWorker, tip_first_egg }
+import ../steps { FakeSpeaker, NoWorker, outlook, tip_first_egg }
 import ./metronome { Timekeeper }
 
 with test_tabs, Timekeeper = NoWorker {}
@@ -45,7 +45,7 @@ test "a cut link is refused, and leaves the desk and the tray alone" with Speake
   tip_first_egg(tab)
   whole = copied_egg(tab)
   friend = open_tab("/?egg={whole[..whole.size - each(3, 5, 8, 11)]}", browser: "friend")
-  expect friend.texts(css(".outlook")) == ["Heading for Harbor Ballad, a phrase of 32 beats"]
+  expect outlook(friend) == "Heading for Harbor Ballad, a phrase of 32 beats"
   expect friend.is_visible("That link is damaged, so its egg couldn't be read.")
   expect friend.count(css("rect.touch")) == 0 and friend.count(css(".tray button")) == 3
 }
@@ -61,7 +61,7 @@ test "so is a cut link to a new egg that has no touches" {
 test "an older link opens as it did" {
   tab = open_tab("/?egg={samples.older_link}")
   expect tab.texts(css(".incubator h2")) == ["Miki"]
-  expect tab.texts(css(".outlook")) == ["Heading for Rainy Waltz, a phrase of 9 beats"]
+  expect outlook(tab) == "Heading for Rainy Waltz, a phrase of 9 beats"
 }
 
 test "two links that open at one moment both reach the tray" {

@@ -1,22 +1,16 @@
 import test_tabs { BrowserTab, css, open_tab, wait }
 
 import ../rules/samples { given, jumble, miki }
-import ../sound/score { Note }
+import ../sound/score
 import ../sound/speaker { Speaker }
 import ./metronome { Timekeeper }
 import ../steps {
-  FakeSpeaker, NoWorker, add_row, bars, beat, make_piece, open_with_three_creatures, row_levels,
+  FakeSpeaker, NoWorker, add_row, beat, from_to, heard_since, make_piece, open_duet, row_levels,
 }
 
 with test_tabs, Speaker = FakeSpeaker {}, Timekeeper = NoWorker {}
 
-fn open_duet() -> BrowserTab {
-  tab = open_with_three_creatures()
-  make_piece(tab, "Duet")
-  add_row(tab, "Miki", [1, 2, 4])
-  add_row(tab, "Jumble", [2, 3, 4])
-  tab
-}
+fn open_long_duet() -> BrowserTab { open_duet([1, 2, 4], [2, 3, 4]) }
 
 const duet: List<(Int, List<Text>)> = [
   (1, ["7 7 0 6 2 7 0 3", "0 0 0 0 0 0 0 0"]),
@@ -28,7 +22,7 @@ const duet: List<(Int, List<Text>)> = [
 ]
 
 test "the playhead can be put on any beat, silently, and each row shows its levels there" {
-  tab = open_duet()
+  tab = open_long_duet()
   sounds = Speaker.play.calls.size
   expect tab.is_visible("32 beats") and tab.attribute("Playhead", "max") == "32"
   expect tab.texts(css(".stage-row .title")) == ["Rainy Waltz", "Pebble Round"]
@@ -47,7 +41,7 @@ test "the playhead can be put on any beat, silently, and each row shows its leve
 }
 
 test "the playhead goes back to beat 1 for good if an edit strands it, or in another piece" {
-  tab = open_duet()
+  tab = open_long_duet()
   tab.type("Playhead", "25")
   tab.click("Miki, bar 4")
   tab.click("Duet")
@@ -63,13 +57,8 @@ test "the playhead goes back to beat 1 for good if an edit strands it, or in ano
   expect beat(tab) == "1" and tab.is_visible("32 beats")
 }
 
-// The notes of each beat that has been played, from this call of the speaker on.
-fn heard_since(call: Size) -> List<List<Note>> {
-  Speaker.play.calls[call..].map(it => it.args.notes)
-}
-
 test "a piece that's played from the start has the same levels, and ends on beat 1" {
-  tab = open_duet()
+  tab = open_long_duet()
   sounds = Speaker.play.calls.size
   tab.click("Play")
   wait(250ms)
@@ -81,11 +70,11 @@ test "a piece that's played from the start has the same levels, and ends on beat
 
   expect beat(tab) == "1" and tab.is_visible("Play")
   performers = [given(miki(), [1, 2, 4]), given(jumble(), [2, 3, 4])]
-  expect heard_since(sounds) == bars(1, 32).map(at => score.piece_notes(performers, at))
+  expect heard_since(sounds) == from_to(1, 32).map(at => score.piece_notes(performers, at))
 }
 
 test "a beat has the same notes wherever Play began, and the creature's own song is as it was" {
-  tab = open_duet()
+  tab = open_long_duet()
   for voice in ["Feet", "Tail", "Throat", "Ears", "Crest", "Lantern"] {
     tab.click("Jumble's {voice}")
   }
@@ -117,7 +106,7 @@ test "a beat has the same notes wherever Play began, and the creature's own song
 }
 
 test "an edit, a new tempo and a move of the playhead are heard from the next beat" {
-  tab = open_duet()
+  tab = open_long_duet()
   sounds = Speaker.play.calls.size
   tab.click("Play")
   wait(100ms)
@@ -135,7 +124,7 @@ test "an edit, a new tempo and a move of the playhead are heard from the next be
 }
 
 test "an edit that strands a performance ends it, and an empty piece can't be played or saved" {
-  tab = open_duet()
+  tab = open_long_duet()
   tab.type("Playhead", "26")
   tab.click("Play")
   tab.click("Remove Miki's row")
@@ -147,7 +136,7 @@ test "an edit that strands a performance ends it, and an empty piece can't be pl
 }
 
 test "Play hushes the desk and the choir, and a visit to another room doesn't stop it" {
-  tab = open_duet()
+  tab = open_long_duet()
   tab.click("Nest (3)")
   tab.click("Sing, Zubo")
   tab.click("Desk")
@@ -178,7 +167,7 @@ const interruptions: List<List<Str>> = [
 
 test "any other sound stops a performance, on the next beat, and so do Hush and a new egg" {
   set_time_limit(2m)
-  tab = open_duet()
+  tab = open_long_duet()
   tab.click("Desk")
   tab.click("Miki's egg")
   tab.click("Stage")
@@ -191,7 +180,7 @@ test "any other sound stops a performance, on the next beat, and so do Hush and 
 }
 
 test "so does another piece, even when another tab's deletion brings it on" {
-  tab = open_duet()
+  tab = open_long_duet()
   make_piece(tab, "Solo")
   add_row(tab, "Zubo", [1, 2])
   tab.click("Play")

@@ -4,7 +4,8 @@ import test_tabs { BrowserTab, css, open_tab, wait }
 import ../sound/speaker { Speaker }
 import ./metronome { Timekeeper }
 import ../steps {
-  FakeSpeaker, NoWorker, add_row, bars, beat, keep, make_piece, meters, open_with_three_creatures,
+  FakeSpeaker, NoWorker, add_row, beat, from_to, keep, make_piece, meters,
+  open_with_three_creatures,
 }
 
 with test_tabs, Speaker = FakeSpeaker {}, Timekeeper = NoWorker {}
@@ -17,14 +18,14 @@ fn open_solo(tempo: Int, first_bar: Int, last_bar: Int) -> BrowserTab {
   tab = open_with_three_creatures()
   make_piece(tab, "Solo")
   tab.type("Tempo", "{tempo}")
-  add_row(tab, "Miki", bars(first_bar, last_bar))
+  add_row(tab, "Miki", from_to(first_bar, last_bar))
   tab
 }
 
 test "a creature sings in its own bars and listens to the rest, muted or not, and then rests" {
   set_time_limit(2m)
   tab = open_solo(120, 1, 15)
-  add_row(tab, "Jumble", bars(4, 9))
+  add_row(tab, "Jumble", from_to(4, 9))
   if each(false, true) { tab.click("Mute") }
   tab.click("Play")
   tab.click("Nest (3)")
@@ -81,7 +82,7 @@ test "a hatchling can't perform until it's cared for, and a tempo that leaves it
   steps.tip_first_egg(tab)
   keep(tab)
   make_piece(tab, "Solo")
-  add_row(tab, "Miki", bars(1, 32))
+  add_row(tab, "Miki", from_to(1, 32))
   (saved, sounds) = (steps.saves(tab), Speaker.play.calls.size)
   tab.click("Play")
   expect warnings(tab) == [
@@ -157,7 +158,7 @@ test "singing costs the same while another tab plays the desk, whichever starts 
   (desk_tempo, is_desk_first) = each((50, true), (50, false), (240, true), (240, false))
   tab = open_with_three_creatures()
   make_piece(tab, "Solo")
-  add_row(tab, "Zubo", bars(1, 16))
+  add_row(tab, "Zubo", from_to(1, 16))
   other = open_tab("/")
   other.type("Tempo", "{desk_tempo}")
   (first, second) = if is_desk_first { (other, tab) } else { (tab, other) }

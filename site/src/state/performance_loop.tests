@@ -7,27 +7,18 @@ import ../sound/score { Note }
 import ../sound/speaker { Speaker }
 import ./metronome { Timekeeper }
 import ../steps {
-  FakeSpeaker, NoWorker, add_row, bars, beat, make_piece, open_with_three_creatures, row_levels,
+  FakeSpeaker, NoWorker, add_row, beat, from_to, heard_since, make_piece, open_duet,
+  open_with_three_creatures, row_levels,
 }
 
 with test_tabs, Speaker = FakeSpeaker {}, Timekeeper = NoWorker {}
 
-fn open_duet() -> BrowserTab {
-  tab = open_with_three_creatures()
-  make_piece(tab, "Duet")
-  add_row(tab, "Miki", [1, 2])
-  add_row(tab, "Jumble", [2])
-  tab
-}
+fn open_short_duet() -> BrowserTab { open_duet([1, 2], [2]) }
 
 fn duet() -> List<Performer> { [given(miki(), [1, 2]), given(jumble(), [2])] }
 
 fn notes_of(performers: [Performer], beats: [Int]) -> List<List<Note>> {
   beats.map(at => score.piece_notes(performers, at))
-}
-
-fn heard_since(call: Size) -> List<List<Note>> {
-  Speaker.play.calls[call..].map(it => it.args.notes)
 }
 
 // Waits through these beats at tempo 120, from 10 ms into the one before. Each has to be on time.
@@ -48,19 +39,19 @@ fn start_loop(tab: BrowserTab) {
 }
 
 test "a loop goes round in time, and each time round has the same levels and notes" {
-  tab = open_duet()
+  tab = open_short_duet()
   (sounds, pieces) = (Speaker.play.calls.size, tab.stored(:unsent, "pieces"))
   start_loop(tab)
   for round in 1..=3 {
     if round > 1 { follow(tab, [1]) }
     expect row_levels(tab) == ["7 7 0 6 2 7 0 3", "0 0 0 0 0 0 0 0"]
-    follow(tab, bars(2, 9))
+    follow(tab, from_to(2, 9))
     expect row_levels(tab) == ["7 7 0 7 1 7 0 2", "3 0 1 6 0 6 1 0"]
-    follow(tab, bars(10, 16))
+    follow(tab, from_to(10, 16))
     expect row_levels(tab) == ["7 7 0 7 0 7 0 1", "6 0 1 2 3 7 2 0"]
   }
 
-  once = notes_of(duet(), bars(1, 16))
+  once = notes_of(duet(), from_to(1, 16))
   expect heard_since(sounds) == once + once + once and tab.stored(:unsent, "pieces") == pieces
   tab.click("Stop")
   tab.click("Play")
@@ -70,7 +61,7 @@ test "a loop goes round in time, and each time round has the same levels and not
 
 test "it goes back to beat 1 wherever Play began, and Stop leaves the playhead on the next beat" {
   (heard, left_on): (List<Int>, Text) = each(([13, 14, 15, 16, 1, 2], "3"), ([13, 14, 15, 16], "1"))
-  tab = open_duet()
+  tab = open_short_duet()
   tab.type("Playhead", "13")
   sounds = Speaker.play.calls.size
   start_loop(tab)
@@ -81,7 +72,7 @@ test "it goes back to beat 1 wherever Play began, and Stop leaves the playhead o
 }
 
 test "Loop can be switched at any time, without a sound or a move of the playhead" {
-  tab = open_duet()
+  tab = open_short_duet()
   sounds = Speaker.play.calls.size
   tab.type("Playhead", "7")
   for _ in 0..2 { tab.click("Loop") }
@@ -89,19 +80,19 @@ test "Loop can be switched at any time, without a sound or a move of the playhea
   tab.click("Rewind")
   tab.click("Play")
   wait(10ms)
-  follow(tab, bars(2, 16))
+  follow(tab, from_to(2, 16))
   tab.click("Loop")
   expect beat(tab) == "16" and tab.is_checked("Loop")
-  follow(tab, bars(1, 5))
+  follow(tab, from_to(1, 5))
   tab.click("Loop")
-  follow(tab, bars(6, 16))
+  follow(tab, from_to(6, 16))
   wait(2s)
-  expect heard_since(sounds) == notes_of(duet(), bars(1, 16) + bars(1, 16))
+  expect heard_since(sounds) == notes_of(duet(), from_to(1, 16) + from_to(1, 16))
   expect beat(tab) == "1" and tab.is_visible("Play")
 }
 
 test "switching it off during the last beat is soon enough" {
-  tab = open_duet()
+  tab = open_short_duet()
   tab.type("Playhead", "16")
   sounds = Speaker.play.calls.size
   start_loop(tab)
@@ -111,16 +102,16 @@ test "switching it off during the last beat is soon enough" {
 }
 
 test "a loop follows its piece's length, and starts over if it's stranded, until the piece is empty" {
-  tab = open_duet()
+  tab = open_short_duet()
   other = open_tab("/")
   other.click("Stage")
   editor = if each(false, true) { other } else { tab }
   start_loop(tab)
-  follow(tab, bars(2, 12))
+  follow(tab, from_to(2, 12))
   editor.click("Jumble, bar 3")
-  follow(tab, bars(13, 24))
+  follow(tab, from_to(13, 24))
   expect row_levels(tab)[1] == "3 0 2 5 0 6 1 0"
-  follow(tab, bars(1, 20))
+  follow(tab, from_to(1, 20))
   sounds = Speaker.play.calls.size
   editor.click("Jumble, bar 3")
   follow(tab, [1, 2])
@@ -133,7 +124,7 @@ test "a loop follows its piece's length, and starts over if it's stranded, until
 }
 
 test "an edit that strands a stopped playhead doesn't start a loop" {
-  tab = open_duet()
+  tab = open_short_duet()
   tab.click("Jumble, bar 3")
   tab.type("Playhead", "20")
   for label in ["Loop", "Jumble, bar 3"] { tab.click(label) }
@@ -156,7 +147,7 @@ test "empty bars at the start are played as silence each time round" {
 }
 
 test "Loop belongs to the tab, and lasts through another room, Hush and another piece" {
-  tab = open_duet()
+  tab = open_short_duet()
   saved = steps.saves(tab)
   expect not tab.is_checked("Loop")
   tab.click("Loop")

@@ -5,17 +5,15 @@ import ../rules/link
 import ../rules/samples
 import ../sound/speaker { Speaker }
 import ./metronome { Timekeeper }
-import ../steps { FakeSpeaker, NoWorker, keep }
+import ../steps { FakeSpeaker, NoWorker, keep, outlook, visit_nest }
 
 with test_tabs, Speaker = FakeSpeaker {}, Timekeeper = NoWorker {}
 
 // Bora, with its Tail held from beat 2 to beat 6.
 const tipped_bora = "amRlY2RkZGNkWmVkZGRkZmVkYmVkZGRkZGVkemRkYmRkYmRjYmRlZGRkZWRkZGRkZWVkZGNkYmRkY2VkZmRkXmRkZGZmY2RkAJAA0AEQAVA"
 
-fn outlook(tab: BrowserTab) -> Text { tab.texts(css(".outlook")).join("") }
-
 fn sung_in_nest(tab: BrowserTab) -> List<Text> {
-  tab.click(css("[role=tab]", showing: "Nest"))
+  visit_nest(tab)
   tab.texts(css(".perch .song b"))
 }
 

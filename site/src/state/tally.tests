@@ -1,7 +1,7 @@
 import test_tabs { css, open_tab, wait }
 
 import ../sound/speaker { Speaker }
-import ../steps { FakeSpeaker, NoWorker, meters, saves }
+import ../steps { FakeSpeaker, NoWorker, keep_egg, meters, saves, visit_nest }
 import ./metronome { Timekeeper }
 
 with test_tabs, Speaker = FakeSpeaker {}, Timekeeper = NoWorker {}
@@ -15,14 +15,13 @@ test "a beat that's saved late doesn't undo what was done in another tab" {
   late = saves(playing).filter(save => not earlier.has(save))
 
   other = open_tab("/")
-  other.click("Zubo's egg")
-  steps.keep(other)
+  keep_egg(other, "Zubo")
   other.click("Feed Miki")
 
   // A browser has no lock on its storage, so the beat's saves can land after those.
   for save in late { other.store(save.area, save.name, save.text) }
   other.reload()
-  other.click(css("[role=tab]", showing: "Nest"))
+  visit_nest(other)
   expect other.texts(css(".perch h2")) == ["Miki", "Zubo"] and meters(other) == "64% 39% 30% 40%"
 }
 
@@ -40,7 +39,7 @@ test "any sound costs the same if another tab saves over each of its beats" {
   )
   var earlier = tab.stored(:local, "tally")
   for label in [room, start] { tab.click(label) }
-  tab.click(css("[role=tab]", showing: "Nest"))
+  visit_nest(tab)
   for beat in 0..23 {
     wait(if beat == 0 { 10ms } else { 500ms })
     tab.store(:local, "tally", earlier)

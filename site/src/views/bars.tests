@@ -3,7 +3,7 @@ import test_tabs { BrowserTab, css, open_tab }
 
 import ../sound/speaker { Speaker }
 import ../state/metronome { Timekeeper }
-import ../steps { FakeSpeaker, NoWorker, add_row, keep, make_piece, rows }
+import ../steps { FakeSpeaker, NoWorker, add_row, from_to, keep, make_piece, rows }
 
 with test_tabs, Speaker = FakeSpeaker {}, Timekeeper = NoWorker {}
 
@@ -107,7 +107,7 @@ test "wherever a drag has been, it leaves switched only the bars from its start 
     tab.pointer_down()
     for now in [1 + start % 32] + List.filled_by(4, _ => 1 + rng.below(32)) {
       tab.point_at("Miki, bar {now}", 10.0, 10.0)
-      on = steps.bars(1, 32).filter(bar => {
+      on = from_to(1, 32).filter(bar => {
         if min(start, now) <= bar <= max(start, now) {
           not before.has(start)
         } else {

@@ -1,18 +1,16 @@
-import test_tabs { BrowserTab, css, open_tab, wait }
+import test_tabs { css, open_tab, wait }
 
 import ../rules/samples
 import ../rules/starters
 import ../rules/wiring { Hands }
 import ../sound/speaker { Speaker }
 import ../state/metronome { Timekeeper }
-import ../steps { FakeSpeaker, NoWorker, beat, step }
+import ../steps { FakeSpeaker, NoWorker, beat, outlook, step }
 
 with test_tabs, Speaker = FakeSpeaker {}, Timekeeper = NoWorker {}
 
 const out_of_tape =
   "The tape ran out before a mix repeated with no touch in between. Rewind and try another touch."
-
-fn outlook(tab: BrowserTab) -> Text { tab.texts(css(".outlook")).join("") }
 
 test "an egg hatches on the beat that repeats, and not one beat sooner" {
   tab = open_tab("/")

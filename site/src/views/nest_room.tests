@@ -2,7 +2,7 @@ import test_tabs { css, open_tab, wait }
 
 import ../sound/speaker { Speaker }
 import ../state/metronome { Timekeeper }
-import ../steps { FakeSpeaker, NoWorker, keep, meters, tip_first_egg }
+import ../steps { FakeSpeaker, NoWorker, keep, meters, open_with_hatchlings, tip_first_egg }
 
 with test_tabs, Speaker = FakeSpeaker {}, Timekeeper = NoWorker {}
 
@@ -116,13 +116,7 @@ test "two tabs share one nest, and a singer that one releases stops in the other
 }
 
 test "only the creature that's named is fed or released, and only once that's confirmed" {
-  tab = open_tab("/")
-  for name in ["Miki", "Jumble", "Zubo"] {
-    tab.click("Desk")
-    tab.click("{name}'s egg")
-    keep(tab)
-  }
-
+  tab = open_with_hatchlings(["Miki", "Jumble", "Zubo"])
   tab.click("Feed Jumble")
   expect meters(tab) == "30% 40% 65% 40% 30% 40%"
   tab.click("Release Jumble")
@@ -150,11 +144,7 @@ test "the whole nest can sing together, and one singer can be stopped" {
 }
 
 test "a nest that has gone hungry can't sing until it's fed" {
-  tab = open_tab("/")
-  keep(tab)
-  tab.click("Desk")
-  tab.click("Zubo's egg")
-  keep(tab)
+  tab = open_with_hatchlings(["Miki", "Zubo"])
   wait(5m)
   expect tab.is_disabled("All sing")
   tab.click("Feed all")

@@ -3,7 +3,8 @@ import test_tabs { BrowserTab, css, open_tab, role, wait }
 import ../sound/speaker { Speaker }
 import ../state/metronome { Timekeeper }
 import ../steps {
-  FakeSpeaker, NoWorker, add_row, bars, keep, make_piece, meters, open_with_three_creatures, rows,
+  FakeSpeaker, NoWorker, add_row, from_to, keep, make_piece, meters, open_with_three_creatures,
+  rows, visit_nest,
 }
 
 with test_tabs, Speaker = FakeSpeaker {}, Timekeeper = NoWorker {}
@@ -30,7 +31,7 @@ fn both_pieces(tab: BrowserTab) -> List<List<Text>> {
 }
 
 fn release(tab: BrowserTab, name: Str) {
-  tab.click(css("[role=tab]", showing: "Nest"))
+  visit_nest(tab)
   tab.click("Release {name}")
   tab.click("Release")
 }
@@ -154,8 +155,8 @@ test "a piece says where singers come from, while the nest is empty" {
 test "each row shows what it needs from the playhead on, with advice if nobody could have that" {
   tab = open_with_three_creatures()
   make_piece(tab, "Lullaby")
-  add_row(tab, "Miki", bars(1, 15))
-  add_row(tab, "Jumble", bars(4, 9))
+  add_row(tab, "Miki", from_to(1, 15))
+  add_row(tab, "Jumble", from_to(4, 9))
   expect tab.texts(css(".needs p"))
     == ["Needs 30% food and 50% rest", "Needs 19% food and 30% rest"]
   tab.type("Playhead", "73")

@@ -3,7 +3,7 @@ import test_tabs { BrowserTab, css, open_tab, wait }
 import ../rules/parts { Part }
 import ../sound/speaker { Speaker }
 import ../state/metronome { Timekeeper }
-import ../steps { FakeSpeaker, NoWorker, keep, open_with_three_creatures }
+import ../steps { FakeSpeaker, NoWorker, keep, keep_egg, open_with_three_creatures }
 
 with test_tabs, Speaker = FakeSpeaker {}, Timekeeper = NoWorker {}
 
@@ -45,8 +45,7 @@ test "a double click on a creature's Replay grows its own song" {
   set_time_limit(2m)
   tab = open_tab("/")
   tab.resize(1280, 900)
-  tab.click("Jumble's egg")
-  keep(tab)
+  keep_egg(tab, "Jumble")
   for label in ["Desk", "Miki's egg"] { tab.click(label) }
   steps.tip_first_egg(tab)
   keep(tab)
