@@ -1,7 +1,7 @@
 // These listen to downloads. test/listen.py checks that the desk sounds just like a download.
 import math { tau }
 import random
-import test_tabs { BrowserTab, becomes_true, css, wait }
+import test_tabs { BrowserTab, becomes_true, css, open_tab, wait }
 
 import ../rules/parts { Part }
 import ../rules/samples { given, holding, jumble, miki, wired }
@@ -11,12 +11,12 @@ import ../steps { NoWorker, add_row, make_piece, open_egg, open_with_three_creat
 
 with test_tabs, Timekeeper = NoWorker {}
 
-fn download(tab: BrowserTab) -> List<u8> {
+fn download(tab: BrowserTab, limit: Duration = 6h) -> List<u8> {
   earlier = tab.downloads().size
   tab.click("Download as sound")
 
   // The test's clock runs far ahead of the real time that the browser needs for this.
-  expect becomes_true(6h, () => tab.downloads().size == earlier + 1)
+  expect becomes_true(limit, () => tab.downloads().size == earlier + 1)
   tab.downloads()[earlier].body
 }
 
@@ -71,6 +71,24 @@ fn character(file: [u8], start: F64, pitch: F64) -> Text {
     ratio => (strength(onset, pitch * ratio) * 1e6).to_int() else 0
   )
   "{if is_held { "held" } else { "struck" }}, {side}, {(overtone else 0.0).to_fixed(2)}"
+}
+
+test "a growth's download is its own music, and is neither faint nor clipped" {
+  set_time_limit(2m)
+  tab = open_tab("/")
+  tab.type("Tempo", "240")
+  file = download(tab, limit: 15m)
+  expect tab.downloads()[0].name == "Miki.wav" and file.starts_with("RIFF")
+
+  // That's 43 beats of growth, 16 of song and one to spare, and then two seconds of echo.
+  expect file.size == 44 + 17 * 32_000 * 4
+  sound = excerpt(file, 0, 0.0, 17.0)
+  expect 0.3 < (sound.max() else 0.0) < 0.99 and (sound.min() else 0.0) > -0.99
+
+  // The Belly fader is at 1 on the first beat, which is a low D, and at 5 on the fifth, an A.
+  (first, fifth) = (excerpt(file, 0, 0.0, 0.25), excerpt(file, 0, 1.0, 1.25))
+  expect strength(first, 73.42) > 12.0 * strength(first, 110.0)
+  expect strength(fifth, 110.0) > 12.0 * strength(fifth, 73.42)
 }
 
 test "each fader is heard as its own voice, higher and louder as it rises, and silent at 0" {
