@@ -17,7 +17,7 @@ test "the desk, the nest and the crossing fit a phone and a tablet" {
   expect not tab.overflows_horizontally(css("dialog"))
 }
 
-test "so does the stage, with a long name, and its bars stay still under the finger" {
+test "the stage fits any screen, with a long name, and its bars stay still under the finger" {
   set_time_limit(2m)
   tab = steps.open_with_three_creatures()
   tab.resize(each(360, 820, 1280), 800)
@@ -65,7 +65,7 @@ test "a saved nest that's damaged is reported, and set aside" {
   expect tab.count(css(".alert")) == 0 and tab.stored(:unsent, "nest.unread") == `{"eggs":[]}`
 }
 
-test "so is one whose ids would mix up two creatures" {
+test "a saved nest whose ids would mix up two creatures is reported, and set aside" {
   tab = open_with_hatchlings(["Miki", "Zubo"])
   (sound, damaged) = each((`"id":2`, `"id":1`), (`"next_id":3`, `"next_id":2`))
   saved = (tab.stored(:unsent, "nest") else "").replace(sound, damaged)
@@ -108,7 +108,7 @@ test "nothing that's pressed at random breaks the page" {
   tab.run_random_steps(60)
 }
 
-test "nor on the stage, during a performance" {
+test "nothing that's pressed at random breaks the stage, during a performance" {
   set_time_limit(3m)
   tab = steps.open_with_three_creatures()
   steps.make_piece(tab, "Lullaby")

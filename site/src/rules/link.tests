@@ -8,7 +8,7 @@ test "a link grows just the same levels" (wiring: Wiring, touches: List<Hands>) 
   expect received.wiring == wiring and received.mixes == life.mixes
 }
 
-test "so does one for a whole tape of touches" {
+test "a link with a whole tape of touches opens the same growth" {
   life = growth.grow(chase(), List.filled(tape_length, each(holding(7, 7), [7; 8])))
   expect read(write(life)) == life
 }

@@ -41,7 +41,10 @@ test "a wild egg's moments are those that growing it again would find" {
   expect tips(life) == plain_tips(life)
 }
 
-test "so are any wiring's" (wiring: Wiring, touches: List<Hands>) {
+test "any wiring's moments are those that growing it again would find" (
+  wiring: Wiring,
+  touches: List<Hands>,
+) {
   life = growth.grow(wiring, touches)
   expect tips(life) == plain_tips(life)
 }

@@ -46,7 +46,7 @@ test "no button loses touches for good" {
   expect growth_on(tab) == made
 }
 
-test "nor does a key, and leaving the page asks first" {
+test "no key loses touches for good, and leaving the page asks first" {
   tab = open_tab("/")
   tip_first_egg(tab)
   made = growth_on(tab)
@@ -86,7 +86,7 @@ test "an Undo brings back a discarded egg, and can itself be undone" {
   expect tab.count(css("rect.touch")) == 2 and tab.texts(css(".incubator h2")) == ["Jumble"]
 }
 
-test "the offer doesn't cover the desk, the tray or the tabs" {
+test "the offer of Undo doesn't cover the desk, the tray or the tabs" {
   tab = open_tab("/")
   tab.resize(each(390, 1280), 800)
   tip_first_egg(tab)

@@ -50,7 +50,7 @@ test "a cut link is refused, and leaves the desk and the tray alone" with Speake
   expect friend.count(css("rect.touch")) == 0 and friend.count(css(".tray button")) == 3
 }
 
-test "so is a cut link to a new egg that has no touches" {
+test "a cut link to a new egg that has no touches is refused, and adds nothing to the tray" {
   whole = copied_egg(steps.open_egg(samples.bora(), []))
   friend = open_tab("/?egg={whole[..each(1, 2, 10, 96, whole.size - 1)]}", browser: "friend")
   expect friend.is_visible("That link is damaged, so its egg couldn't be read.")

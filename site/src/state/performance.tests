@@ -179,7 +179,7 @@ test "any other sound stops a performance, on the next beat, and so do Hush and 
   expect beat(tab) == "4" and tab.is_visible("Play")
 }
 
-test "so does another piece, even when another tab's deletion brings it on" {
+test "another piece stops a performance, even when another tab's deletion brings it on" {
   tab = open_long_duet()
   make_piece(tab, "Solo")
   add_row(tab, "Zubo", [1, 2])

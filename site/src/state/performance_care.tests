@@ -57,7 +57,7 @@ test "a part that needs all of its singer's rest is sung to the end, whatever vo
   expect Speaker.play.calls.size == sounds + 184 and warnings(tab).is_empty()
 }
 
-test "a part that needs more is refused with advice, and the desk plays on" {
+test "a part that needs more than a full meter is refused with advice, and the desk plays on" {
   tab = open_solo(80, 3, 24)
   expect tab.is_visible("Needs 55% food and 102% rest")
   tab.click("Desk")
@@ -105,7 +105,7 @@ test "a hatchling can't perform until it's cared for, and a tempo that leaves it
   expect tab.value("Tempo") == "120"
 }
 
-test "so does one more bar, here or in another tab, and so does going back, but not a new name" {
+test "a performance stops if a bar from any tab or a rewind leaves it short, but not a new name" {
   tab = open_solo(80, 2, 23)
   other = open_tab("/")
   other.click("Stage")
@@ -124,7 +124,7 @@ test "so does one more bar, here or in another tab, and so does going back, but 
   expect (steps.rows(tab)[0].ends_with("23 24")) == (beat(tab) == "11")
 }
 
-test "it stops when another tab leaves a singer too little to finish, and not for less" {
+test "a performance stops when another tab leaves a singer too little to finish, and not for less" {
   // The crossing leaves Miki 60% of its rest. The longer part takes 64, and the shorter one 56.
   last_bar = each(24, 21)
   tab = open_solo(120, 1, last_bar)

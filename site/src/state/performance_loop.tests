@@ -59,7 +59,7 @@ test "a loop goes round in time, and each time round has the same levels and not
   expect beat(tab) == "9"
 }
 
-test "it goes back to beat 1 wherever Play began, and Stop leaves the playhead on the next beat" {
+test "a loop goes back to beat 1 wherever Play began, and Stop leaves it on the next beat" {
   (heard, left_on): (List<Int>, Text) = each(([13, 14, 15, 16, 1, 2], "3"), ([13, 14, 15, 16], "1"))
   tab = open_short_duet()
   tab.type("Playhead", "13")
@@ -91,7 +91,7 @@ test "Loop can be switched at any time, without a sound or a move of the playhea
   expect beat(tab) == "1" and tab.is_visible("Play")
 }
 
-test "switching it off during the last beat is soon enough" {
+test "switching Loop off during the last beat is soon enough" {
   tab = open_short_duet()
   tab.type("Playhead", "16")
   sounds = Speaker.play.calls.size

@@ -125,7 +125,7 @@ test "creatures keep their songs' titles apart when the list of songs has been s
   expect sung_in_nest(tab) == ["Ember Chord", "Ember Chord 2", "Ember Chord 3"]
 }
 
-test "a creature's song that's found again after that has its title, and takes no other's" {
+test "a creature's song that's found again after the list was lost has its title, and no other's" {
   tab = open_tab("/")
   for number in ember_chords[..2] {
     head_for_chord(tab, number)
