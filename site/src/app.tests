@@ -6,6 +6,22 @@ import ./steps {
 
 with test_tabs, Speaker = FakeSpeaker {}, Timekeeper = NoWorker {}
 
+test "the README's first creature grows as it says" {
+  tab = open_tab("/")
+  expect steps.outlook(tab).starts_with("Heading for Harbor Ballad")
+  for _ in 0..11 { tab.press("s") }
+  expect tab.texts(css(".sensitive .lamp, .sensitive .scribble b")) == ["Hold me", "Crest"]
+  tab.click("Hold Crest")
+  for _ in 0..4 { tab.press("s") }
+  expect steps.beat(tab) == "15"
+  expect steps.outlook(tab) == "Let go now for Rainy Waltz, a phrase of 9 beats"
+  for label in ["Hold Crest", "Play"] { tab.click(label) }
+  wait(12s)
+  expect tab.has_text(css(".advice"), "Adult, since beat 37 ")
+  for label in ["Keep in the nest", "Feed Miki", "Sing, Miki"] { tab.click(label) }
+  expect tab.texts(css(".singing h2, .singing .song b")) == ["Miki", "Rainy Waltz"]
+}
+
 test "the desk, the nest and the crossing fit a phone and a tablet" {
   tab = open_tab("/")
   tab.resize(each(360, 820), 800)

@@ -79,6 +79,8 @@ fn Nest.care_after(self, sound: Sound, creature: Creature) -> Care {
   creature.care.after_joining_in(owed).after(:singing, uncounted)
 }
 
+// The nest as it would be once it had heard a sound, for a claim or a caller that wants to compare
+// the two.
 pub fn Nest.after(take self, sound: Sound) -> Nest {
   @hear(sound)
   self
