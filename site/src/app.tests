@@ -1,7 +1,8 @@
 import test_tabs { css, open_tab, wait }
 
 import ./steps {
-  FakeSpeaker, NoWorker, belongings, keep, keep_egg, open_with_hatchlings, raise_wild_egg, saves,
+  FakeSpeaker, NoWorker, all_stored, belongings, keep, keep_egg, open_with_hatchlings,
+  raise_wild_egg,
 }
 
 with test_tabs, Speaker = FakeSpeaker {}, Timekeeper = NoWorker {}
@@ -97,8 +98,8 @@ test "whichever save is damaged, the page says so or has lost nothing" {
   raise_wild_egg(tab)
   steps.step(tab, 1)
   owned = belongings(tab)
-  expect owned.has("Nest (1)") and not saves(tab).is_empty()
-  for save in saves(tab) {
+  expect owned.has("Nest (1)") and not all_stored(tab).is_empty()
+  for save in all_stored(tab) {
     tab.store(save.area, save.name, save.text.first_bytes(save.text.size / 2))
     tab.reload()
     is_reported = tab.count(css(".alert")) == 1

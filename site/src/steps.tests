@@ -95,7 +95,7 @@ pub fn belongings(tab: BrowserTab) -> List<Text> {
 pub data Save { area: TabStorageArea, name: Text, text: Text }
 
 // Everything that the page has stored for its next visit.
-pub fn saves(tab: BrowserTab) -> List<Save> {
+pub fn all_stored(tab: BrowserTab) -> List<Save> {
   var found = List<Save>()
   for area in [TabStorageArea.local, :unsent] {
     for name in tab.stored_keys(area) {

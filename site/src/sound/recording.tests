@@ -170,9 +170,9 @@ test "a piece downloads whole and under its name, for nothing, however hungry it
   expect steps.row_levels(tab) == ["0 0 0 0 0 0 0 7"]
   wait(20m)
   expect steps.meters(tab) == "0% 100%"
-  saved = steps.saves(tab)
+  saved = steps.all_stored(tab)
   file = download(tab)
-  expect tab.downloads()[0].name == "Lullaby.wav" and steps.saves(tab) == saved
+  expect tab.downloads()[0].name == "Lullaby.wav" and steps.all_stored(tab) == saved
   expect steps.meters(tab) == "0% 100%" and steps.beat(tab) == "20"
 
   // The bell rings as it comes in, and then on the second and the sixth beat of each bar.

@@ -83,12 +83,12 @@ test "a hatchling can't perform until it's cared for, and a tempo that leaves it
   keep(tab)
   make_piece(tab, "Solo")
   add_row(tab, "Miki", from_to(1, 32))
-  (saved, sounds) = (steps.saves(tab), Speaker.play.calls.size)
+  (saved, sounds) = (steps.all_stored(tab), Speaker.play.calls.size)
   tab.click("Play")
   expect warnings(tab) == [
     "This can't be played yet. Miki lacks food (has 30%, needs 53%) and rest (has 40%, needs 96%).",
   ]
-  expect steps.saves(tab) == saved and Speaker.play.calls.size == sounds
+  expect steps.all_stored(tab) == saved and Speaker.play.calls.size == sounds
   tab.click("Feed Miki")
   wait(40s)
   tab.click("Play")

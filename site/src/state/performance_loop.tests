@@ -148,10 +148,10 @@ test "empty bars at the start are played as silence each time round" {
 
 test "Loop belongs to the tab, and lasts through another room, Hush and another piece" {
   tab = open_short_duet()
-  saved = steps.saves(tab)
+  saved = steps.all_stored(tab)
   expect not tab.is_checked("Loop")
   tab.click("Loop")
-  expect steps.saves(tab) == saved
+  expect steps.all_stored(tab) == saved
   make_piece(tab, "Solo")
   for label in ["Duet", "Play", "Nest (3)"] { tab.click(label) }
   wait(10_250ms)

@@ -1,7 +1,7 @@
 import test_tabs { css, open_tab, wait }
 
 import ../sound/speaker { Speaker }
-import ../steps { FakeSpeaker, NoWorker, belongings, meters, raise_wild_egg, saves }
+import ../steps { FakeSpeaker, NoWorker, all_stored, belongings, meters, raise_wild_egg }
 import ./metronome { Timekeeper }
 
 with test_tabs, Speaker = FakeSpeaker {}, Timekeeper = NoWorker {}
@@ -10,7 +10,7 @@ test "nothing that a person has made is kept only where a crash can lose it" {
   tab = open_tab("/")
   raise_wild_egg(tab)
   owned = belongings(tab)
-  for save in saves(tab) {
+  for save in all_stored(tab) {
     if save.area != :unsent { tab.store(save.area, save.name, none) }
   }
 

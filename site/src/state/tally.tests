@@ -1,7 +1,7 @@
 import test_tabs { css, open_tab, wait }
 
 import ../sound/speaker { Speaker }
-import ../steps { FakeSpeaker, NoWorker, keep_egg, meters, saves, visit_nest }
+import ../steps { FakeSpeaker, NoWorker, all_stored, keep_egg, meters, visit_nest }
 import ./metronome { Timekeeper }
 
 with test_tabs, Speaker = FakeSpeaker {}, Timekeeper = NoWorker {}
@@ -10,9 +10,9 @@ test "a beat that's saved late doesn't undo what was done in another tab" {
   playing = open_tab("/")
   steps.keep(playing)
   playing.click("Desk")
-  earlier = saves(playing)
+  earlier = all_stored(playing)
   steps.step(playing, 1)
-  late = saves(playing).filter(save => not earlier.has(save))
+  late = all_stored(playing).filter(save => not earlier.has(save))
 
   other = open_tab("/")
   keep_egg(other, "Zubo")
@@ -57,13 +57,14 @@ test "a tab that's left alone never saves an egg or a creature, whatever it's do
   tab.click("Desk")
   tab.click("Zubo's egg")
   if each(false, true) { tab.click("Play") }
-  [nest] = saves(tab).filter(save => save.text.contains("Miki")) else panic("Miki is saved once")
+  [nest] =
+    all_stored(tab).filter(save => save.text.contains("Miki")) else panic("Miki is saved once")
 
   // Another digit makes it look as if the clock has been set back.
   text = nest.text.replace(`"counted_until":`, each(`"counted_until":`, `"counted_until":1`))
   tab.store(nest.area, nest.name, text)
   wait(70s)
-  expect saves(tab).map(save => save.text).filter(saved => saved.contains("Miki")) == [text]
+  expect all_stored(tab).map(save => save.text).filter(saved => saved.contains("Miki")) == [text]
 }
 
 test "noise is counted once, through a reload and a meal" {
